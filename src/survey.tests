@@ -1,0 +1,53 @@
+import file_details
+import system { FakeDisk }
+import ./drive { Load }
+import ./samples { folder_at, make_drive, surveyed }
+
+fn unknown_folders(drive: Drive) -> List<Text> {
+  var paths = List<Text>()
+  for id, folder in drive.folders {
+    if folder.problem is not none { paths.push(drive.path(id)) }
+  }
+
+  paths
+}
+
+test "folders are numbered so that a branch is a range" {
+  drive = surveyed(["b/", "a/y/", "a/x/deep/"])
+  expect drive.folders.map(folder => folder.name) == ["", "a", "x", "deep", "y", "b"]
+  expect drive.folders.map(folder => folder.end) == [6, 5, 4, 4, 5, 6]
+  expect drive.path(3) == "a/x/deep/"
+}
+
+test "a file belongs to the folder that holds it, even after a subfolder" {
+  drive = surveyed(["a/1 5", "a/m/f 7", "a/z 6", "z 1"])
+  expect drive.own_loads()
+    == [Load { bytes: 1, files: 1 }, Load { bytes: 11, files: 2 }, Load { bytes: 7, files: 1 }]
+}
+
+test "each name of a file counts, and its bytes count once" {
+  drive = surveyed(["a/f 10", "b/g = a/f", "c/f 3", "../outside = c/f"])
+  expect drive.total() == Load { bytes: 13, files: 3 }
+  expect drive.files.map(file => file.has_unseen_names()) == [false, true]
+}
+
+test "a symbolic link is a small file, and isn't followed" {
+  drive = surveyed(["a/f 100", "b/l -> ../a"])
+  expect drive.own_loads()[folder_at(drive, "b/")] == Load { bytes: 4, files: 1 }
+  expect drive.names[1].target == "../a"
+}
+
+test "a folder that can't be read has an unknown size, and the survey goes on" {
+  drive = surveyed(["a/f 1", "b/secret/f 1", "b/secret ?", "c/f 1"])
+  expect unknown_folders(drive) == ["b/secret/"]
+  expect drive.total().files == 2
+}
+
+test "so has one whose entries can be listed but not examined"
+    with Fs, Disk, FileInfo, FileControl = FakeDisk.new() {
+  make_drive(["a/f 1", "b/sub/f 1", "c/f 1"])
+  file_details.chmod("/srv/drive/a", 0o444)
+  file_details.chmod("/srv/drive/b", 0o444)
+  unknown = unknown_folders(survey("/srv/drive"))
+  expect unknown == ["a/", "b/", "b/sub/"]
+}
