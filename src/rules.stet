@@ -1,0 +1,213 @@
+// What a plan is, the rules that it has to keep, and a check that's proved to enforce them. Nothing
+// here knows how plans are made.
+import ./calendar { Days, Weekend, saturday, sunday }
+import ./drive { Drive, File, FolderId, Load, Name }
+
+// Days on which nothing in a folder's branch may move.
+pub data Ban { folder: FolderId, days: Days }
+
+pub data Terms { limits: Load, dates: Days, bans: List<Ban> = [] }
+
+// Why a folder can't be placed.
+pub type Reason =
+  | unknown_size
+  | tied_to_unknown
+  | unseen_names
+  | too_large
+  | too_large_together
+  | no_open_weekend
+  | no_room
+
+// A plan is a list with a place for each folder. A file goes wherever its folder does.
+pub type Place = moves(Weekend) | stays(Reason)
+
+spec fn moves_on(places: [Place], folder: Int, weekend: Int) -> Bool {
+  places.get(folder) is some(:moves(chosen)) and chosen == weekend
+}
+
+spec fn is_scheduled(places: [Place], folder: Int) -> Bool { places.get(folder) is some(:moves(_)) }
+
+spec fn move_together(places: [Place], a: Int, b: Int) -> Bool {
+  if places.get(a) is some(:moves(weekend)) {
+    moves_on(places, b, weekend)
+  } else {
+    not is_scheduled(places, b)
+  }
+}
+
+// The numbers are those of the rules in NOTES.md.
+pub spec fn keeps_rules(drive: Drive, terms: Terms, places: [Place]) -> Bool {
+  every_file_has_a_place(drive, places)
+    and shared_files_move_together(drive, places)
+    and no_weekend_is_over(drive, terms.limits, places)
+    and unknown_sizes_stay(drive, places)
+    and dates_are_respected(drive, terms, places)
+}
+
+// Rule 1.
+spec fn every_file_has_a_place(drive: Drive, places: [Place]) -> Bool {
+  places.size == drive.folders.size and every name in drive.names { name.folder < places.size }
+}
+
+// Rule 2. The first part ties the names to the folder that's charged for the file's bytes.
+spec fn shared_files_move_together(drive: Drive, places: [Place]) -> Bool {
+  (every name in drive.names {
+    drive.files.get(name.file) is some(file) and move_together(places, name.folder, file.home)
+  })
+    and (every a in drive.names {
+      every b in drive.names {
+        if a.file == b.file { move_together(places, a.folder, b.folder) }
+      }
+    })
+}
+
+spec fn bytes_on(files: [File], places: [Place], weekend: Int) -> Int {
+  files.sum(file => if moves_on(places, file.home, weekend) { file.bytes } else { 0 })
+}
+
+spec fn files_on(names: [Name], places: [Place], weekend: Int) -> Int {
+  names.count(name => moves_on(places, name.folder, weekend))
+}
+
+// Rule 3.
+spec fn no_weekend_is_over(drive: Drive, limits: Load, places: [Place]) -> Bool {
+  every place in places {
+    if place is :moves(weekend) {
+      bytes_on(drive.files, places, weekend) <= limits.bytes
+        and files_on(drive.names, places, weekend) <= limits.files
+    }
+  }
+}
+
+// Rule 4.
+spec fn unknown_sizes_stay(drive: Drive, places: [Place]) -> Bool {
+  every id in 0..drive.folders.size {
+    if drive.folders[id].problem is not none { not is_scheduled(places, id) }
+  }
+}
+
+spec fn is_in_branch(drive: Drive, folder: Int, branch: Int) -> Bool {
+  drive.folders.get(branch) is some(head) and branch <= folder < head.end
+}
+
+spec fn may_move(drive: Drive, terms: Terms, folder: Int, day: Int) -> Bool {
+  terms.dates.first <= day <= terms.dates.last and every ban in terms.bans {
+    not (is_in_branch(drive, folder, ban.folder) and ban.days.first <= day <= ban.days.last)
+  }
+}
+
+// Rule 5.
+spec fn dates_are_respected(drive: Drive, terms: Terms, places: [Place]) -> Bool {
+  every id in 0..places.size {
+    if places[id] is :moves(weekend) {
+      may_move(drive, terms, id, saturday(weekend)) and may_move(drive, terms, id, sunday(weekend))
+    }
+  }
+}
+
+pub fn Place.weekend(self) -> Weekend? {
+  if self is :moves(weekend) { weekend } else { none }
+}
+
+// What moves on each weekend that moves any file.
+pub fn weekend_loads(drive: Drive, places: [Place]) -> Map<Int, Load> {
+  claim every weekend: Int {
+    (result.get(weekend)?.bytes else 0) == bytes_on(drive.files, places, weekend)
+      and (result.get(weekend)?.files else 0) == files_on(drive.names, places, weekend)
+  }
+
+  var loads = Map<Int, Load>()
+  for at, file in drive.files {
+    invariant every weekend: Int {
+      (loads.get(weekend)?.bytes else 0) == bytes_on(drive.files[..at], places, weekend)
+        and (loads.get(weekend)?.files else 0) == 0
+    }
+
+    if places[file.home] is :moves(weekend) {
+      loads.get_or_insert(weekend, Load {}).bytes += file.bytes
+    }
+  }
+
+  for at, name in drive.names {
+    invariant every weekend: Int {
+      (loads.get(weekend)?.bytes else 0) == bytes_on(drive.files, places, weekend)
+        and (loads.get(weekend)?.files else 0) == files_on(drive.names[..at], places, weekend)
+    }
+
+    if places[name.folder] is :moves(weekend) { loads.get_or_insert(weekend, Load {}).files += 1 }
+  }
+
+  loads
+}
+
+pub fn check(drive: Drive, terms: Terms, places: [Place]) -> Bool {
+  claim result == keeps_rules(drive, terms, places)
+
+  check_places(drive, places)
+    and check_shared_files(drive, places)
+    and check_limits(drive, terms.limits, places)
+    and check_unknown_sizes(drive, places)
+    and check_dates(drive, terms, places)
+}
+
+fn check_places(drive: Drive, places: [Place]) -> Bool {
+  claim result == every_file_has_a_place(drive, places)
+
+  places.size == drive.folders.size and drive.names.all(name => name.folder < places.size)
+}
+
+fn check_shared_files(drive: Drive, places: [Place]) -> Bool {
+  claim result == shared_files_move_together(drive, places)
+
+  for name in drive.names {
+    home = drive.files[name.file].home
+    if places[name.folder].weekend() != places[home].weekend() { return false }
+  }
+
+  true
+}
+
+fn check_limits(drive: Drive, limits: Load, places: [Place]) -> Bool {
+  claim result == no_weekend_is_over(drive, limits, places)
+
+  loads = weekend_loads(drive, places)
+  for place in places {
+    if place is :moves(weekend) and not (loads.get(weekend) else Load {}).fits(limits) {
+      return false
+    }
+  }
+
+  true
+}
+
+fn check_unknown_sizes(drive: Drive, places: [Place]) -> Bool {
+  claim result == unknown_sizes_stay(drive, places)
+
+  for id, folder in drive.folders {
+    if folder.problem is not none and places[id] is :moves(_) { return false }
+  }
+
+  true
+}
+
+fn check_dates(drive: Drive, terms: Terms, places: [Place]) -> Bool {
+  claim result == dates_are_respected(drive, terms, places)
+
+  for id, place in places {
+    :moves(weekend) = place else continue
+    if not is_open(drive, terms, id, saturday(weekend)) { return false }
+    if not is_open(drive, terms, id, sunday(weekend)) { return false }
+  }
+
+  true
+}
+
+fn is_open(drive: Drive, terms: Terms, folder: FolderId, day: Int) -> Bool {
+  claim result == may_move(drive, terms, folder, day)
+
+  for ban in terms.bans {
+    if ban.days.has(day) and ban.folder <= folder < drive.folders[ban.folder].end { return false }
+  }
+
+  terms.dates.has(day)
+}
