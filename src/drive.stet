@@ -91,6 +91,8 @@ pub fn Drive.mark_unknown(edit self, folder: FolderId, problem: Str) {
   if @folders[folder].problem is none { @folders[folder].problem = problem }
 }
 
+pub fn Drive.is_complete(self) -> Bool { @folders.all(folder => folder.problem is none) }
+
 // The load of each folder's own files, without its subfolders.
 pub fn Drive.own_loads(self) -> List<Load> {
   var loads = List.filled(@folders.size, Load {})

@@ -1,0 +1,42 @@
+// Packs pieces into as few weekends as it can, by first fit with the largest first.
+import ./calendar { Weekend, WeekendSet }
+import ./drive { FolderId, Load }
+
+// Folders that are to move on the same weekend, which has to be one of `open`.
+pub data Piece { folders: List<FolderId>, load: Load, open: Frozen<WeekendSet> }
+
+data Booking { weekend: Weekend, load: Load }
+
+// The weekends in use, in order.
+pub type Schedule { limits: Load, bookings: List<Booking> = [], in_use: Set<Int> = Set() }
+
+pub fn Schedule.new(limits: Load) -> Schedule { Schedule { limits } }
+
+// Puts first the pieces with the fewest weekends to choose from, and among those the largest.
+pub fn sort_hardest_first(edit pieces: List<Piece>, limits: Load) {
+  pieces.sort_by(piece => (piece.open.count(), -share_of_weekend(piece.load, limits)))
+}
+
+// The larger of a load's two shares of the limits, times both limits so that it's exact.
+fn share_of_weekend(load: Load, limits: Load) -> i128 {
+  max(load.bytes * limits.files, limits.bytes * load.files)
+}
+
+// Books the earliest weekend in use that can take the piece, or else the earliest new one.
+pub fn Schedule.book(edit self, piece: Piece) -> Weekend? {
+  require piece.load.fits(@limits)
+
+  for edit booking in @bookings {
+    load = booking.load.plus(piece.load)
+    if load.fits(@limits) and piece.open.has(booking.weekend) {
+      booking.load = load
+      return booking.weekend
+    }
+  }
+
+  weekend = try piece.open.first_where(weekend => not @in_use.has(weekend))
+  at = @bookings.partition_point(booking => booking.weekend < weekend)
+  @bookings.insert(at, Booking { weekend, load: piece.load })
+  @in_use.add(weekend)
+  weekend
+}

@@ -1,0 +1,90 @@
+// Decides when each folder moves.
+import ./calendar { WeekendSet, weekends_within }
+import ./drive { Drive, top }
+import ./packing { Piece, Schedule, sort_hardest_first }
+import ./rules { Place, Reason, Terms, keeps_rules }
+import ./ties { Group }
+
+// Returns a place for each folder. `groups` are the drive's hard link groups.
+pub fn plan(drive: Drive, groups: [Group], terms: Terms) -> List<Place> {
+  claim keeps_rules(drive, terms, result)
+
+  places = propose(drive, groups, terms)
+  if not rules.check(drive, terms, places) { panic("the planner made a plan that breaks a rule") }
+  places
+}
+
+fn propose(drive: Drive, groups: [Group], terms: Terms) -> List<Place> {
+  var places: List<Place> = List.filled(drive.folders.size, :stays(:no_room))
+  var pieces = List<Piece>()
+  open = open_weekends(drive, terms)
+  is_at_risk = folders_with_names_at_risk(drive)
+  for group in groups {
+    piece = piece_of(group, open)
+    reason = obstacle(piece, drive, is_at_risk, terms) else {
+      pieces.push(piece)
+      continue
+    }
+
+    for folder in group.folders {
+      is_unknown = drive.folders[folder].problem is not none
+      places[folder] = :stays(if is_unknown { :unknown_size } else { reason })
+    }
+  }
+
+  var schedule = Schedule.new(terms.limits)
+  sort_hardest_first(edit pieces, terms.limits)
+  for piece in pieces {
+    weekend = schedule.book(piece) else continue
+    for folder in piece.folders { places[folder] = :moves(weekend) }
+  }
+
+  places
+}
+
+// The weekends on which each folder may move.
+fn open_weekends(drive: Drive, terms: Terms) -> List<Frozen<WeekendSet>> {
+  bans_by_folder = terms.bans.group_by(ban => ban.folder)
+  var open = List<Frozen<WeekendSet>>()
+  for id, folder in drive.folders {
+    var set = if id == top { Frozen.of(weekends_within(terms.dates)) } else { open[folder.parent] }
+    if bans_by_folder.get(id) is some(bans) {
+      for ban in bans { set = Frozen.of(set.without(ban.days)) }
+    }
+
+    open.push(set)
+  }
+
+  open
+}
+
+// Says of each folder whether one of its files may have another name in a folder that wasn't read.
+fn folders_with_names_at_risk(drive: Drive) -> List<Bool> {
+  var is_at_risk = List.filled(drive.folders.size, false)
+  if drive.is_complete() { return is_at_risk }
+  for file in drive.files {
+    if file.has_unseen_names() { is_at_risk[file.home] = true }
+  }
+
+  is_at_risk
+}
+
+fn piece_of(group: Group, open: [Frozen<WeekendSet>]) -> Piece {
+  var shared_open = open[group.folders[0]]
+  for folder in group.folders[1..] {
+    shared_open = Frozen.of(shared_open.intersection(open[folder].value))
+  }
+
+  Piece { folders: group.folders, load: group.load, open: shared_open }
+}
+
+// Why a hard link group couldn't move even if it had the calendar to itself.
+fn obstacle(piece: Piece, drive: Drive, is_at_risk: [Bool], terms: Terms) -> Reason? {
+  if piece.folders.any(id => drive.folders[id].problem is not none) { return :tied_to_unknown }
+  if piece.folders.any(id => is_at_risk[id]) { return :unseen_names }
+  if not piece.load.fits(terms.limits) {
+    return if piece.folders.size == 1 { :too_large } else { :too_large_together }
+  }
+
+  if piece.open.is_empty() { :no_open_weekend } else { none }
+}

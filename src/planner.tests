@@ -1,0 +1,90 @@
+import ./calendar { Days, saturday }
+import ./drive { Load }
+import ./rules { Ban }
+import ./samples { folder_at, surveyed }
+
+// Plans for weekends of 100 bytes and 4 files, counted from 0, and says where each folder that
+// holds a file or can't move is placed. A ban is a folder and a weekend.
+fn planned(lines: [Str], weekends: Int = 50, bans: [(Str, Int)] = []) -> Text {
+  drive = surveyed(lines)
+  terms = Terms {
+    limits: Load { bytes: 100, files: 4 },
+    dates: Days { first: 0, last: 7 * weekends },
+    bans: bans.map(((path, weekend)) => Ban {
+      folder: folder_at(drive, path),
+      days: Days { first: saturday(weekend), last: saturday(weekend) },
+    }),
+  }
+
+  loads = drive.own_loads()
+  var words = List<Text>()
+  for id, place in plan(drive, ties.hard_link_groups(drive), terms) {
+    match place {
+      :moves(weekend) => if loads[id].files > 0 { words.push("{drive.path(id)}{weekend}") }
+      :stays(reason) => words.push("{drive.path(id)}{reason.name}")
+    }
+  }
+
+  words.join(" ")
+}
+
+test "the largest pieces go first, and smaller ones fill the gaps" {
+  expect planned(["a/f 30", "b/f 40", "c/f 60", "d/f 70"]) == "a/0 b/1 c/1 d/0"
+}
+
+test "the number of files is a limit too" {
+  expect planned(["a/1 0", "a/2 0", "a/3 0", "b/1 0", "b/2 0", "c/1 0"]) == "a/0 b/1 c/0"
+}
+
+test "a chain of hard links keeps its folders together" {
+  expect planned(["a/f 10", "b/f = a/f", "b/g 10", "c/g = b/g", "d/f 90"]) == "a/0 b/0 c/0 d/1"
+}
+
+test "a folder that's too large stays, but its subfolders can move" {
+  expect planned(["a/f 101", "a/b/f 100"]) == "a/too_large a/b/0"
+}
+
+test "folders that are too large together all stay" {
+  expect planned(["a/f 60", "a/s 0", "b/f 60", "b/s = a/s"])
+    == "a/too_large_together b/too_large_together"
+}
+
+test "a folder of unknown size stays, and the files around it move" {
+  expect planned(["a/f 1", "a/b ?", "a/c/f 1"]) == "a/0 a/b/unknown_size a/c/0"
+}
+
+test "a folder that's tied to one of unknown size stays" {
+  var drive = surveyed(["a/f 1", "b/f = a/f"])
+  drive.mark_unknown(2, "partly read")
+  terms = Terms { limits: Load { bytes: 9, files: 9 }, dates: Days { first: 0, last: 9 } }
+  expect plan(drive, ties.hard_link_groups(drive), terms)
+    == [:moves(0), :stays(:tied_to_unknown), :stays(:unknown_size)]
+}
+
+test "a file isn't parted from a name that's hidden in an unreadable folder" {
+  expect planned(["a/f 1", "b/f = a/f", "b ?", "c/f 1"]) == "a/unseen_names b/unknown_size c/0"
+}
+
+test "a name that can only be outside the drive holds nothing back" {
+  expect planned(["a/f 1", "../f = a/f"]) == "a/0"
+}
+
+test "a ban on the top closes a weekend, and one on a folder covers its branch" {
+  expect planned(["a/f 60", "b/f 60"], bans: [("", 1)]) == "a/0 b/2"
+  expect planned(["a/x/f 70", "b/f 60"], bans: [("a/", 0)]) == "a/x/1 b/0"
+}
+
+test "tied folders need a weekend that suits them all" {
+  lines = ["a/f 1", "b/f = a/f"]
+  bans = [("a/"[..], 0), ("b/"[..], 1)]
+  expect planned(lines, 3, bans) == "a/2 b/2"
+  expect planned(lines, 2, bans) == "a/no_open_weekend b/no_open_weekend"
+}
+
+test "a folder with few open weekends chooses before a larger one" {
+  expect planned(["a/f 90", "b/f 60"], 2, [("b/", 1)]) == "a/1 b/0"
+}
+
+test "what doesn't fit before the last date stays" {
+  expect planned(["a/f 90", "b/f 80", "c/f 10"], 1) == "a/0 b/no_room c/0"
+}
