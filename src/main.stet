@@ -1,16 +1,74 @@
-// weekends DRIVE
+// weekends DRIVE --max-bytes SIZE --max-files COUNT --from DATE
 import cli
 import io
+import settings
+import time { Date }
+import ./calendar { Days, weekends_within }
+import ./drive { Load }
+import ./planner
+import ./report
+import ./rules { Terms }
 import ./survey { survey }
+import ./ties
 
-// Surveys a shared drive.
-data Options { drive: cli.File }
+const some_unplaced: u8 = 1
+const bad_input: u8 = 2
+const output_lost: u8 = 3
 
-Options is cli.Cli { drive as "DRIVE" }
+// Divides a shared drive into weekend-sized moves, and keeps linked folders together.
+data Options {
+  drive: cli.File,
+  max_bytes: ByteLimit,  // the most that one weekend moves, such as 2TB or 500GiB
+  max_files: FileLimit,  // the most files that one weekend moves
+  from: Date,            // the first day that can be used, such as 2027-01-09
+  until: Date?,          // the last day that can be used
+}
+
+Options is cli.Cli {
+  drive as "DRIVE",
+  max_bytes as "--max-bytes SIZE",
+  max_files as "--max-files COUNT",
+  from as "--from DATE",
+  until as "--until DATE"
+}
+
+type FileLimit = Int where it >= 1, "must be at least 1"
+type ByteLimit { bytes: Int }
+
+ByteLimit is Shown, FromText {
+  misfit = "must be a size above 0, such as 2TB or 500GiB"
+
+  fn text(self) -> Text { "{@bytes}" }
+
+  fn read(text: Str) -> ByteLimit? {
+    bytes = try settings.SizeBase.decimal.parse_size(text)
+    if bytes > 0 { ByteLimit { bytes } } else { none }
+  }
+}
+
+fn Options.dates(self) -> Days {
+  last = @until else Date { year: 9999, month: 12, day: 31 }
+  Days { first: @from.day_number(), last: last.day_number() }
+}
 
 fn main() -> u8 {
   options = cli.read<Options>("weekends") catch e { return cli.report(e) }
-  drive = survey(options.drive.path()) catch e { return io.report(2, "weekends: {e}") }
-  Console.print("Surveyed {drive.total().describe()}.")
-  0
+  if weekends_within(options.dates()).is_empty() {
+    return cli.report(cli.invalid("weekends", "there's no whole weekend from --from to --until"))
+  }
+
+  drive = survey(options.drive.path()) catch e { return io.report(bad_input, "weekends: {e}") }
+  limits = Load { bytes: options.max_bytes.bytes, files: options.max_files }
+  terms = Terms { limits, dates: options.dates() }
+  groups = ties.hard_link_groups(drive)
+  places = planner.plan(drive, groups, terms)
+
+  io.with_stdout(print => {
+    print(report.schedule(drive, limits, places))
+    print(report.hard_links(drive, groups))
+  }) catch e {
+    return io.report(output_lost, "weekends: the plan is incomplete: {e}")
+  }
+
+  if places.all(place => place is :moves(_)) { 0 } else { some_unplaced }
 }

@@ -17,10 +17,76 @@ fn with_drive(lines: [Str], scene: fn()) {
   })
 }
 
-test "a drive is surveyed" with scenarios {
-  with_drive(["a/f 1500", "b/g = a/f"], () => {
-    expect run_command("/srv/drive") == CommandResult { stdout: "Surveyed 1.5 kB in 2 files.\n" }
-    expect run_command("x")
-      == CommandResult { exit_code: 2, stderr: "weekends: \"x\": no such file or folder\n" }
+const usual = "/srv/drive --max-bytes 1kB --max-files 4 --from 2027-01-06"
+
+test "a drive that fits moves in one weekend" with scenarios {
+  with_drive(["a/f 600", "b/g 400"], () => {
+    expect run_command(usual) == CommandResult {
+      stdout: """
+        Surveyed 1.0 kB in 2 files and 3 folders.
+        A weekend takes at most 1.0 kB in 4 files.
+        Scheduled 1.0 kB in 2 files over 1 weekend.
+
+        Weekend 1, 2027-01-09 to 2027-01-10: 1.0 kB in 2 files
+            1.0 kB          2  ./
+
+        """,
+    }
+  })
+}
+
+test "a plan lists weekends, what can't be placed and hard links" with scenarios {
+  lines = ["a/f 700", "b/f = a/f", "c/f 600", "d/f 1001", "e/f 5", "locked/f = e/f", "locked ?"]
+  with_drive(lines, () => {
+    expect run_command(usual) == CommandResult {
+      exit_code: 1,
+      stdout: """
+        Surveyed 2.3 kB in 5 files and 7 folders.
+        A weekend takes at most 1.0 kB in 4 files.
+        Scheduled 1.3 kB in 3 files over 2 weekends.
+        Can't place 1.0 kB in 2 files, and what couldn't be read.
+
+        Weekend 1, 2027-01-09 to 2027-01-10: 700 B in 2 files
+               0 B          0  ./ (without subfolders)
+             700 B          1  a/
+               0 B          1  b/
+
+        Weekend 2, 2027-01-16 to 2027-01-17: 600 B in 1 file
+             600 B          1  c/
+
+        Can't place folders of unknown size: at least 0 B in 0 files
+                 ?          ?  locked/ (access is denied)
+
+        Can't place folders holding or tied to a file that may have a name in an unreadable folder: 5 B in 1 file
+               5 B          1  e/
+
+        Can't place folders too large for a weekend, even without subfolders: 1.0 kB in 1 file
+            1.0 kB          1  d/
+
+        Folders tied by hard links: 700 B in 2 files
+          a/
+          b/
+
+        Files with other names that the survey didn't find, which no weekend moves:
+          e/f
+
+        """,
+    }
+  })
+}
+
+fn is_refused(arguments: Str, message: Str) -> Bool {
+  result = run_command(arguments)
+  result.exit_code == 2 and result.stdout == "" and result.stderr.contains(message)
+}
+
+test "a bad command line gives no plan" with scenarios {
+  with_drive(["f 1"], () => {
+    expect is_refused(usual.replace("/srv/drive", "x"), "no such file or folder")
+    expect is_refused(usual.replace("/srv/drive", "/srv/drive/f"), "folder")
+    expect is_refused(usual.replace("1kB", each("0", "lots", "99999PB")), "must be a size above 0")
+    expect is_refused(usual.replace("files 4", "files 0"), "must be at least 1")
+    expect is_refused(usual.replace("01-06", "02-30"), "--from")
+    expect is_refused("{usual} --until 2027-01-09", "no whole weekend")
   })
 }

@@ -1,0 +1,43 @@
+// Shortens a plan into rows, so that a branch that moves as one is listed once.
+import ./drive { Drive, FolderId }
+import ./rules { Place }
+
+// The folders from `first` up to `end`. That's a whole branch, or else one folder's own files.
+pub data Row { first: FolderId, end: Size, place: Place }
+
+spec fn is_true_row(row: Row, drive: Drive, places: [Place]) -> Bool {
+  row.first < row.end <= places.size
+    and (row.end == row.first + 1 or drive.folders.get(row.first)?.end == row.end)
+    and every id in row.first..row.end { places[id] == row.place }
+}
+
+// Each row begins where the one before it ends, from folder 0 up to `end`.
+spec fn covers_once(listed: [Row], end: Int) -> Bool {
+  (listed.first()?.first else 0) == 0
+    and (listed.last()?.end else 0) == end
+    and every at in 1..listed.size { listed[at].first == listed[at - 1].end }
+}
+
+pub fn rows(drive: Drive, places: [Place]) -> List<Row> {
+  // Every folder is in exactly one row, and that row gives its place.
+  claim covers_once(result, places.size)
+  claim every row in result { is_true_row(row, drive, places) }
+
+  // The folders from `first` up to `same_until` all have the same place.
+  var listed = List<Row>(), first: Size = 0, same_until: Size = 0
+  while first < places.size {
+    invariant first <= same_until <= places.size and covers_once(listed, first)
+    invariant every id in first..same_until { places[id] == places[first] }
+    invariant every row in listed { is_true_row(row, drive, places) }
+
+    while same_until < places.size and places[same_until] == places[first] { same_until += 1 }
+    branch_end = drive.folders[first].end
+    end = if first < branch_end <= same_until { branch_end } else { first + 1 }
+    listed.push(Row { first, end, place: places[first] })
+    first = end
+  }
+
+  listed
+}
+
+pub fn Row.is_whole_branch(self, drive: Drive) -> Bool { @end == drive.folders[@first].end }

@@ -1,0 +1,126 @@
+// Writes a plan for people to read.
+import system
+import ./calendar { saturday_date, sunday_date }
+import ./drive { Drive, FolderId, Load, Name, describe_bytes, describe_count, top }
+import ./listing { Row }
+import ./rules { Place, Reason }
+import ./ties { Group }
+
+table explain(reason: Reason) -> Str {
+  :unknown_size       => "of unknown size"
+  :tied_to_unknown    => "tied by hard links to a folder of unknown size"
+  :unseen_names       => "holding or tied to a file that may have a name in an unreadable folder"
+  :too_large          => "too large for a weekend, even without subfolders"
+  :too_large_together => "tied by hard links into a group that's too large for a weekend"
+  :no_open_weekend    => "ruled out on every weekend, alone or through hard links"
+  :no_room            => "without room on any open weekend up to the last date"
+}
+
+// Shows a name so that no two look alike, and none can forge a line or steer a terminal.
+pub fn escaped(name: Str) -> Text {
+  var shown = ""
+  for char in name.chars {
+    if char == '\\' {
+      shown.add(`\\`)
+    } else if char.is_unsafe_to_print() or char is '\t' | '\n' | '\r' or is_raw_byte(char) {
+      for byte in system.raw_name_bytes("{char}") { shown.add(`\x` + Int(byte).hex(2)) }
+    } else {
+      shown.push_char(char)
+    }
+  }
+
+  shown
+}
+
+// The system module keeps each byte that isn't UTF-8 as one of these characters.
+fn is_raw_byte(char: Char) -> Bool { 0x10_fe80 <= Int(char) <= 0x10_feff }
+
+fn folder_path(drive: Drive, folder: FolderId) -> Text {
+  if folder == top { "./" } else { escaped(drive.path(folder)) }
+}
+
+// The summary, each weekend's folders, and the folders that can't be placed.
+pub fn schedule(drive: Drive, limits: Load, places: [Place]) -> Text {
+  loads = drive.own_loads()
+  rows = listing.rows(drive, places)
+  moving = rows.filter(row => row.place is :moves(_))
+  staying = rows.filter(row => row.place is :stays(_))
+  by_weekend = moving.group_by(row => row.place.weekend() else panic("these rows all move"))
+
+  var text = "Surveyed {drive.total().describe()} and {describe_count(places.size, "folder")}.\n"
+  text.add("A weekend takes at most {limits.describe()}.\n")
+  text.add("Scheduled {load_of(moving, loads).describe()} ")
+  text.add("over {describe_count(by_weekend.size, "weekend")}.\n")
+  if not staying.is_empty() {
+    unknown = if drive.is_complete() { "" } else { ", and what couldn't be read" }
+    text.add("Can't place {load_of(staying, loads).describe()}{unknown}.\n")
+  }
+
+  for at, weekend in by_weekend.keys().sorted() {
+    text.add("\nWeekend {at + 1}, {saturday_date(weekend)} to {sunday_date(weekend)}: ")
+    text.add(folder_list(drive, by_weekend[weekend], loads))
+  }
+
+  for reason in Reason.all {
+    with_reason = staying.filter(row => row.place == :stays(reason))
+    if with_reason.is_empty() { continue }
+    text.add("\nCan't place folders {explain(reason)}: ")
+    text.add(folder_list(drive, with_reason, loads))
+  }
+
+  text
+}
+
+fn load_of(rows: [Row], loads: [Load]) -> Load {
+  var total = Load {}
+  for row in rows {
+    for load in loads[row.first..row.end] { total = total.plus(load) }
+  }
+
+  total
+}
+
+// The end of a heading, with the rows' total, and then a line for each row.
+fn folder_list(drive: Drive, rows: [Row], loads: [Load]) -> Text {
+  is_unknown = rows[0].place == :stays(:unknown_size)
+  var text = "{if is_unknown { "at least " } else { "" }}{load_of(rows, loads).describe()}\n"
+  for row in rows {
+    load = load_of([row], loads)
+    bytes = if is_unknown { "?" } else { describe_bytes(load.bytes) }
+    files = if is_unknown { "?" } else { load.files.with_commas() }
+    text.add("  {bytes.pad_start(8)}  {files.pad_start(9)}  {folder_path(drive, row.first)}")
+    if not row.is_whole_branch(drive) { text.add(" (without subfolders)") }
+    if drive.folders[row.first].problem is some(problem) { text.add(" ({problem})") }
+    text.add("\n")
+  }
+
+  text
+}
+
+// The groups of tied folders, and the files that have names the survey didn't find.
+pub fn hard_links(drive: Drive, groups: [Group]) -> Text {
+  var text = ""
+  for group in groups {
+    if group.folders.size == 1 { continue }
+    text.add("\nFolders tied by hard links: {group.load.describe()}\n")
+    for folder in group.folders { text.add("  {folder_path(drive, folder)}\n") }
+  }
+
+  var lines = ""
+  for name in drive.names {
+    if drive.files[name.file].has_unseen_names() { lines.add("  {name_path(drive, name)}\n") }
+  }
+
+  text
+    + section("Files with other names that the survey didn't find, which no weekend moves", lines)
+}
+
+fn name_path(drive: Drive, name: Name) -> Text { escaped(drive.path(name.folder) + name.text) }
+
+fn section(heading: Str, lines: Str) -> Text {
+  if lines.is_empty() { "" } else { "\n{heading}:\n{lines}" }
+}
+
+expect escaped("café 2027") == "café 2027"
+expect escaped("a\nb\\x0a\t") == `a\x0ab\\x0a\x09`
+expect escaped(system.decode_file_name([0xff, 0x1b, 0x80])) == `\xff\x1b\x80`
