@@ -1,6 +1,7 @@
 // Packs pieces into as few weekends as it can, by first fit with the largest first.
 import ./calendar { Weekend, WeekendSet }
 import ./drive { FolderId, Load }
+import ./rules { Place }
 
 // Folders that are to move on the same weekend, which has to be one of `open`.
 pub data Piece { folders: List<FolderId>, load: Load, open: Frozen<WeekendSet> }
@@ -12,9 +13,15 @@ pub type Schedule { limits: Load, bookings: List<Booking> = [], in_use: Set<Int>
 
 pub fn Schedule.new(limits: Load) -> Schedule { Schedule { limits } }
 
-// Puts first the pieces with the fewest weekends to choose from, and among those the largest.
-pub fn sort_hardest_first(edit pieces: List<Piece>, limits: Load) {
-  pieces.sort_by(piece => (piece.open.count(), -share_of_weekend(piece.load, limits)))
+// Gives a weekend to each piece that has none yet, if there's room. The pieces with the fewest
+// weekends to choose from go first, and among those the largest.
+pub fn Schedule.place(edit self, take pieces: List<Piece>, edit places: [Place]) {
+  pieces.retain(piece => places[piece.folders[0]] is :stays(_))
+  pieces.sort_by(piece => (piece.open.count(), -share_of_weekend(piece.load, @limits)))
+  for piece in pieces {
+    weekend = @book(piece) else continue
+    for folder in piece.folders { places[folder] = :moves(weekend) }
+  }
 }
 
 // The larger of a load's two shares of the limits, times both limits so that it's exact.
@@ -23,7 +30,7 @@ fn share_of_weekend(load: Load, limits: Load) -> i128 {
 }
 
 // Books the earliest weekend in use that can take the piece, or else the earliest new one.
-pub fn Schedule.book(edit self, piece: Piece) -> Weekend? {
+fn Schedule.book(edit self, piece: Piece) -> Weekend? {
   require piece.load.fits(@limits)
 
   for edit booking in @bookings {

@@ -1,7 +1,8 @@
 // Decides when each folder moves.
 import ./calendar { WeekendSet, weekends_within }
 import ./drive { Drive, top }
-import ./packing { Piece, Schedule, sort_hardest_first }
+import ./joining { Joiner }
+import ./packing { Piece, Schedule }
 import ./rules { Place, Reason, Terms, keeps_rules }
 import ./ties { Group }
 
@@ -16,9 +17,27 @@ pub fn plan(drive: Drive, groups: [Group], terms: Terms) -> List<Place> {
 
 fn propose(drive: Drive, groups: [Group], terms: Terms) -> List<Place> {
   var places: List<Place> = List.filled(drive.folders.size, :stays(:no_room))
-  var pieces = List<Piece>()
+  smallest = movable_pieces(drive, groups, terms, edit places)
+  var joiner = Joiner.new(drive, smallest, terms.limits)
+  joiner.join_branches(drive)
+
+  // A piece that finds no room before the last date is tried again in its smaller parts.
+  var schedule = Schedule.new(terms.limits)
+  schedule.place(joiner.pieces(), edit places)
+  schedule.place(smallest, edit places)
+  places
+}
+
+// Returns a piece for each group that can move, and notes in `places` why each other one can't.
+fn movable_pieces(
+  drive: Drive,
+  groups: [Group],
+  terms: Terms,
+  edit places: [Place],
+) -> List<Piece> {
   open = open_weekends(drive, terms)
   is_at_risk = folders_with_names_at_risk(drive)
+  var pieces = List<Piece>()
   for group in groups {
     piece = piece_of(group, open)
     reason = obstacle(piece, drive, is_at_risk, terms) else {
@@ -32,14 +51,7 @@ fn propose(drive: Drive, groups: [Group], terms: Terms) -> List<Place> {
     }
   }
 
-  var schedule = Schedule.new(terms.limits)
-  sort_hardest_first(edit pieces, terms.limits)
-  for piece in pieces {
-    weekend = schedule.book(piece) else continue
-    for folder in piece.folders { places[folder] = :moves(weekend) }
-  }
-
-  places
+  pieces
 }
 
 // The weekends on which each folder may move.

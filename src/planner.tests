@@ -88,3 +88,27 @@ test "a folder with few open weekends chooses before a larger one" {
 test "what doesn't fit before the last date stays" {
   expect planned(["a/f 90", "b/f 80", "c/f 10"], 1) == "a/0 b/no_room c/0"
 }
+
+test "a branch that fits stays whole, even where its parts would fill gaps" {
+  expect planned(["a/x/f 30", "a/y/f 30", "b/f 70", "c/f 70"]) == "a/x/2 a/y/2 b/0 c/1"
+}
+
+test "an oversized branch is split no further than it has to be" {
+  expect planned(["a/f 10", "a/x/1/f 30", "a/x/2/f 30", "a/y/f 65"]) == "a/0 a/x/1/1 a/x/2/1 a/y/0"
+}
+
+test "a branch is split if a hard link ties it to too much" {
+  expect planned(["a/x/f 50", "a/y/f 30", "b/f 40", "b/g = a/x/f"]) == "a/x/0 a/y/1 b/0"
+}
+
+test "a branch waits for a weekend that suits all of it" {
+  expect planned(["a/f 1", "b/f 1"], bans: [("b/", 0)]) == "a/1 b/1"
+}
+
+test "a branch is split if no weekend suits all of it" {
+  expect planned(["a/f 1", "b/f 1"], 2, [("a/", 1), ("b/", 0)]) == "a/0 b/1"
+}
+
+test "a branch that finds no room before the last date is split to fill the gaps" {
+  expect planned(["a/x/f 30", "a/y/f 30", "b/f 70", "c/f 70"], 2) == "a/x/0 a/y/1 b/0 c/1"
+}
