@@ -91,6 +91,10 @@ pub fn Drive.mark_unknown(edit self, folder: FolderId, problem: Str) {
   if @folders[folder].problem is none { @folders[folder].problem = problem }
 }
 
+pub fn Drive.is_in_branch(self, folder: FolderId, head: FolderId) -> Bool {
+  head <= folder < @folders[head].end
+}
+
 pub fn Drive.is_complete(self) -> Bool { @folders.all(folder => folder.problem is none) }
 
 // The load of each folder's own files, without its subfolders.

@@ -1,0 +1,116 @@
+// Follows a path through a surveyed drive as Linux would, and notes the folders that it relies on.
+// It works on the survey alone, so it never leaves the drive or waits for another machine.
+import ./drive { Drive, FolderId, top }
+
+// Linux gives up on a path that takes more symbolic links than this.
+const max_links = 40
+
+pub type Destination =
+  | file(in_folder: FolderId)
+  | folder(FolderId)
+  | unread(FolderId)  // The path goes on in a folder that the survey couldn't read.
+  | outside
+  | nowhere
+
+// `through` has the first folder, those that hold links on the way, and those that the path enters
+// only to leave again by `..`.
+pub data Route { through: List<FolderId>, destination: Destination }
+
+type Entry = folder(FolderId) | file | link(target: Str)
+type Position = inside(FolderId) | outside(path: List<Str>)
+
+pub type Router {
+  drive: read Drive,
+  entries: Map<(FolderId, Str), Entry>,
+  // The absolute paths that lead to the top, as lists of names. The first is its real path.
+  addresses: List<List<Str>>,
+}
+
+pub fn Router.new(drive: Drive, real_path: Str, aliases: [Text]) -> Router {
+  var entries = Map<(FolderId, Str), Entry>()
+  for id, folder in drive.folders {
+    if id != top { entries[(folder.parent, folder.name[..])] = :folder(id) }
+  }
+
+  for name in drive.names {
+    entries[(name.folder, name.text[..])] = if name.target is some(target) {
+      :link(target)
+    } else {
+      :file
+    }
+  }
+
+  var addresses: List<List<Str>> = [names_in(real_path)]
+  for alias in aliases { addresses.push(names_in(alias)) }
+  Router { drive, entries, addresses }
+}
+
+fn names_in(path: Str) -> List<Str> { path.split('/').filter(name => name != "" and name != ".") }
+
+// Follows `path` as if it were the target of a link in `start`.
+pub fn Router.follow(self, start: FolderId, path: Str) -> Route {
+  var through: List<FolderId> = [start], link_count = 1
+  var position = @start_of(path, start), steps = path.split('/').list().reversed()
+  while steps.pop() is some(step) {
+    if step == "" or step == "." { continue }
+    folder = match position {
+      :inside(id) => id
+      :outside(place) => {
+        position = @step_outside(place, step)
+        continue
+      }
+    }
+
+    if step == ".." {
+      // A folder exists wherever something below it does. Any other has to be there itself.
+      if not through.any(other => @drive.is_in_branch(other, folder)) { through.push(folder) }
+      position = @above(folder)
+      continue
+    }
+
+    match @entries.get((folder, step)) {
+      some(:folder(child)) => position = :inside(child)
+      some(:file) => {
+        return Route {
+          through,
+          destination: if steps.is_empty() { :file(folder) } else { :nowhere },
+        }
+      }
+      some(:link(target)) => {
+        link_count += 1
+        if link_count > max_links { return Route { through, destination: :nowhere } }
+        through.push_unique(folder)
+        position = @start_of(target, folder)
+        steps.append(target.split('/').list().reversed())
+      }
+      none => {
+        is_known = @drive.folders[folder].problem is none
+        return Route { through, destination: if is_known { :nowhere } else { :unread(folder) } }
+      }
+    }
+  }
+
+  Route {
+    through,
+    destination: if position is :inside(folder) { :folder(folder) } else { :outside },
+  }
+}
+
+fn Router.start_of(self, path: Str, folder: FolderId) -> Position {
+  if path.starts_with("/") { @locate([]) } else { :inside(folder) }
+}
+
+fn Router.above(self, folder: FolderId) -> Position {
+  if folder != top { return :inside(@drive.folders[folder].parent) }
+  @step_outside(@addresses[0], "..")
+}
+
+// Outside the drive there's only the spelling to go by.
+fn Router.step_outside(self, take path: List<Str>, step: Str) -> Position {
+  if step == ".." { _ = path.pop() } else { path.push(step) }
+  @locate(path)
+}
+
+fn Router.locate(self, take path: List<Str>) -> Position {
+  if @addresses.has(path) { :inside(top) } else { :outside(path) }
+}

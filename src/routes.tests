@@ -1,0 +1,54 @@
+import ./samples { folder_at, surveyed }
+
+const sample: List<Str> = ["a/f 1", "b/c/f 1", "d/to_c -> ../b/c", "d/loop -> loop", "locked ?"]
+
+// Where a link in a/ would lead, and the other folders that it would rely on.
+fn route(path: Str, lines: [Str] = sample) -> Text {
+  drive = surveyed(lines)
+  aliases: List<Text> = ["/mnt/shared/"]
+  found = Router.new(drive, "/srv/drive", aliases).follow(folder_at(drive, "a/"), path)
+  var text: Text = match found.destination {
+    :file(folder) => "file in {drive.path(folder)}"
+    :folder(folder) => "folder {drive.path(folder)}"
+    :unread(folder) => "unread {drive.path(folder)}"
+    :outside => "outside"
+    :nowhere => "nowhere"
+  }
+
+  for folder in found.through[1..] { text.add(" through {drive.path(folder)}") }
+  text
+}
+
+test "a relative path starts at the link's folder" {
+  expect route("f") == "file in a/" and route("..//b/./c/f") == "file in b/c/"
+  expect route("../b/") == "folder b/" and route(".") == "folder a/"
+}
+
+test "an absolute path comes in by the drive's real path or an alias" {
+  expect route(each("/srv/drive/b/c/f", "/mnt/shared/b/c/f", "/../srv/drive/b/c/f"))
+    == "file in b/c/"
+  expect route(each("/srv/drive2/b", "/srv", "/", "../../other")) == "outside"
+}
+
+test "a path can leave the drive and come back" { expect route("../../drive/b") == "folder b/" }
+
+test "a path relies on the links along it, and .. goes up from where they lead" {
+  expect route("../d/to_c/f") == "file in b/c/ through d/"
+  expect route("../d/to_c/..") == "folder b/ through d/ through b/c/"
+}
+
+test "a missing name, a loop and a file used as a folder lead nowhere" {
+  expect route(each("missing", "missing/../f", "f/", "f/../f")) == "nowhere"
+  expect route("../d/loop") == "nowhere through d/"
+}
+
+test "a name in an unreadable folder may exist" {
+  expect route("../locked/x/y") == "unread locked/"
+}
+
+test "forty links are followed, and no more" {
+  var lines: List<Text> = ["a/0 1"]
+  for n in 1..=40 { lines.push("a/{n} -> {n - 1}") }
+  borrowed = lines.map(line => line[..])
+  expect route("39", borrowed) == "file in a/" and route("40", borrowed) == "nowhere"
+}
