@@ -3,6 +3,7 @@ import graph { UnionFind }
 import ./calendar { WeekendSet }
 import ./drive { Drive, FolderId, Load }
 import ./packing { Piece }
+import ./ties { Needs }
 
 // What a set of joined pieces asks of its weekend.
 data Demand { load: Load, open: Frozen<WeekendSet> }
@@ -29,7 +30,7 @@ pub fn Joiner.new(drive: Drive, pieces: [Piece], limits: Load) -> Joiner {
 }
 
 // Joins the pieces of all these folders, or else changes nothing and returns false.
-pub fn Joiner.join(edit self, folders: [FolderId]) -> Bool {
+fn Joiner.join(edit self, folders: [FolderId]) -> Bool {
   require not folders.is_empty()
 
   first = @sets.find(@piece_of[folders[0]] else return false)
@@ -52,12 +53,23 @@ fn Demand.plus(self, other: Demand) -> Demand {
   Demand { load: @load.plus(other.load), open: Frozen.of(@open.intersection(other.open.value)) }
 }
 
-pub fn Joiner.join_branch(edit self, drive: Drive, head: FolderId) -> Bool {
+fn Joiner.join_branch(edit self, drive: Drive, head: FolderId) -> Bool {
   if @tried_branches.get(head) is some(is_joined) { return is_joined }
   branch: List<FolderId> = List.filled_by(drive.folders[head].end - head, at => head + at)
   is_joined = @join(branch)
   @tried_branches[head] = is_joined
   is_joined
+}
+
+// Keeps a symbolic link working, if all that it needs can move at once.
+pub fn Joiner.join_needs(edit self, drive: Drive, needs: Needs) {
+  var folders = needs.folders
+  if needs.branch is some(head) {
+    if not @join_branch(drive, head) { return }
+    folders.push(head)
+  }
+
+  _ = @join(folders)
 }
 
 // Keeps each branch whole if it can. One that can't is split into its folder's own files and its

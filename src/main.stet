@@ -7,6 +7,7 @@ import ./calendar { Days, weekends_within }
 import ./drive { Load }
 import ./planner
 import ./report
+import ./routes { Router }
 import ./rules { Terms }
 import ./survey { survey }
 import ./ties
@@ -22,6 +23,7 @@ data Options {
   max_files: FileLimit,  // the most files that one weekend moves
   from: Date,            // the first day that can be used, such as 2027-01-09
   until: Date?,          // the last day that can be used
+  aliases: List<Alias>,  // another absolute path by which links reach the drive
 }
 
 Options is cli.Cli {
@@ -32,6 +34,7 @@ Options is cli.Cli {
   until as "--until DATE"
 }
 
+type Alias = Text where it.starts_with("/"), "must be an absolute path"
 type FileLimit = Int where it >= 1, "must be at least 1"
 type ByteLimit { bytes: Int }
 
@@ -51,24 +54,50 @@ fn Options.dates(self) -> Days {
   Days { first: @from.day_number(), last: last.day_number() }
 }
 
+// The drive may have been named through a link, which its own links are then likely to use too.
+fn Options.all_aliases(self) -> List<Text> {
+  var aliases = @aliases.map(alias => "{alias}")
+  if @drive.text().starts_with("/") { aliases.push(@drive.text()) }
+  aliases
+}
+
+type OutputLost { cause: io.Error }
+
+// Prints the plan, and returns whether everything has a weekend.
+fn run(options: Options) -> Bool {
+  real_path = io.real_path(options.drive.path())
+  drive = survey(options.drive.path())
+  aliases = options.all_aliases()
+  router = Router.new(drive, real_path, aliases)
+  limits = Load { bytes: options.max_bytes.bytes, files: options.max_files }
+  terms = Terms { limits, dates: options.dates() }
+
+  groups = ties.hard_link_groups(drive)
+  links = ties.symbolic_links(drive, router)
+  places = planner.plan(drive, groups, links, terms)
+
+  io.with_stdout(print => {
+    print(report.schedule(drive, limits, places))
+    print(report.hard_links(drive, groups))
+  }) catch cause {
+    fail OutputLost { cause }
+  }
+
+  places.all(place => place is :moves(_))
+}
+
 fn main() -> u8 {
   options = cli.read<Options>("weekends") catch e { return cli.report(e) }
   if weekends_within(options.dates()).is_empty() {
     return cli.report(cli.invalid("weekends", "there's no whole weekend from --from to --until"))
   }
 
-  drive = survey(options.drive.path()) catch e { return io.report(bad_input, "weekends: {e}") }
-  limits = Load { bytes: options.max_bytes.bytes, files: options.max_files }
-  terms = Terms { limits, dates: options.dates() }
-  groups = ties.hard_link_groups(drive)
-  places = planner.plan(drive, groups, terms)
-
-  io.with_stdout(print => {
-    print(report.schedule(drive, limits, places))
-    print(report.hard_links(drive, groups))
-  }) catch e {
-    return io.report(output_lost, "weekends: the plan is incomplete: {e}")
+  is_all_placed = run(options) catch e {
+    return match e {
+      io.Error(cause) => io.report(bad_input, "weekends: {cause}")
+      OutputLost(lost) => io.report(output_lost, "weekends: the plan is incomplete: {lost.cause}")
+    }
   }
 
-  if places.all(place => place is :moves(_)) { 0 } else { some_unplaced }
+  if is_all_placed { 0 } else { some_unplaced }
 }

@@ -1,30 +1,47 @@
 // Decides when each folder moves.
 import ./calendar { WeekendSet, weekends_within }
-import ./drive { Drive, top }
+import ./drive { Drive, Load, top }
 import ./joining { Joiner }
 import ./packing { Piece, Schedule }
 import ./rules { Place, Reason, Terms, keeps_rules }
-import ./ties { Group }
+import ./ties { Group, Link }
 
-// Returns a place for each folder. `groups` are the drive's hard link groups.
-pub fn plan(drive: Drive, groups: [Group], terms: Terms) -> List<Place> {
+// Returns a place for each folder, given the drive's hard link groups and symbolic links.
+pub fn plan(drive: Drive, groups: [Group], links: [Link], terms: Terms) -> List<Place> {
   claim keeps_rules(drive, terms, result)
 
-  places = propose(drive, groups, terms)
+  places = propose(drive, groups, links, terms)
   if not rules.check(drive, terms, places) { panic("the planner made a plan that breaks a rule") }
   places
 }
 
-fn propose(drive: Drive, groups: [Group], terms: Terms) -> List<Place> {
+fn propose(drive: Drive, groups: [Group], links: [Link], terms: Terms) -> List<Place> {
   var places: List<Place> = List.filled(drive.folders.size, :stays(:no_room))
   smallest = movable_pieces(drive, groups, terms, edit places)
+
+  // Working links matter more than whole branches, so they're joined first.
   var joiner = Joiner.new(drive, smallest, terms.limits)
+  for tie in ties.symbolic_ties(links) { joiner.join_needs(drive, tie.needs) }
+  linked = joiner.pieces()
   joiner.join_branches(drive)
 
-  // A piece that finds no room before the last date is tried again in its smaller parts.
-  var schedule = Schedule.new(terms.limits)
-  schedule.place(joiner.pieces(), edit places)
-  schedule.place(smallest, edit places)
+  // If some piece finds no room before the last date, starting from smaller ones may fit them all.
+  cuts = [joiner.pieces(), linked, smallest]
+  tidiest = packed(cuts, terms.limits, places)
+  if not tidiest.has(:stays(:no_room)) { return tidiest }
+  for first in 1..cuts.size {
+    tighter = packed(cuts[first..], terms.limits, places)
+    if not tighter.has(:stays(:no_room)) { return tighter }
+  }
+
+  tidiest
+}
+
+// Each of `cuts` divides the same folders more finely than the one before, so a piece that finds no
+// room is tried again in parts.
+fn packed(cuts: [List<Piece>], limits: Load, take places: List<Place>) -> List<Place> {
+  var schedule = Schedule.new(limits)
+  for pieces in cuts { schedule.place(pieces, edit places) }
   places
 }
 

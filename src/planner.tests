@@ -1,7 +1,7 @@
 import ./calendar { Days, saturday }
 import ./drive { Load }
 import ./rules { Ban }
-import ./samples { folder_at, surveyed }
+import ./samples { folder_at, links_of, surveyed }
 
 // Plans for weekends of 100 bytes and 4 files, counted from 0, and says where each folder that
 // holds a file or can't move is placed. A ban is a folder and a weekend.
@@ -18,7 +18,7 @@ fn planned(lines: [Str], weekends: Int = 50, bans: [(Str, Int)] = []) -> Text {
 
   loads = drive.own_loads()
   var words = List<Text>()
-  for id, place in plan(drive, ties.hard_link_groups(drive), terms) {
+  for id, place in plan(drive, ties.hard_link_groups(drive), links_of(drive), terms) {
     match place {
       :moves(weekend) => if loads[id].files > 0 { words.push("{drive.path(id)}{weekend}") }
       :stays(reason) => words.push("{drive.path(id)}{reason.name}")
@@ -57,7 +57,7 @@ test "a folder that's tied to one of unknown size stays" {
   var drive = surveyed(["a/f 1", "b/f = a/f"])
   drive.mark_unknown(2, "partly read")
   terms = Terms { limits: Load { bytes: 9, files: 9 }, dates: Days { first: 0, last: 9 } }
-  expect plan(drive, ties.hard_link_groups(drive), terms)
+  expect plan(drive, ties.hard_link_groups(drive), links_of(drive), terms)
     == [:moves(0), :stays(:tied_to_unknown), :stays(:unknown_size)]
 }
 
@@ -111,4 +111,31 @@ test "a branch is split if no weekend suits all of it" {
 
 test "a branch that finds no room before the last date is split to fill the gaps" {
   expect planned(["a/x/f 30", "a/y/f 30", "b/f 70", "c/f 70"], 2) == "a/x/0 a/y/1 b/0 c/1"
+}
+
+test "a symbolic link keeps its folder with its target's" {
+  expect planned(["a/f 30", "a/l -> ../b/f", "b/f 30", "c/f 60"]) == "a/0 b/0 c/1"
+}
+
+test "a link to a folder keeps it with that whole branch" {
+  expect planned(["a/l -> ../b", "b/x/f 40", "b/y/f 40", "c/f 90"]) == "a/1 b/x/1 b/y/1 c/0"
+}
+
+test "a link matters more than a whole branch" {
+  expect planned(["a/x/f 40", "a/y/f 50", "b/f 30", "b/l -> ../a/x/f"]) == "a/x/0 a/y/1 b/0"
+}
+
+test "a link gives way to the limits, and holds nothing back" {
+  expect planned(["a/f 60", "a/l -> ../b/f", "b/f 60"]) == "a/0 b/1"
+  expect planned(["a/l -> ../b/f", "b ?"]) == "a/0 b/unknown_size"
+}
+
+test "the tie with more links wins" {
+  lines: List<Str> = ["a/f 60", "b/f 60", "c/1 -> ../a/f", "c/2 -> ../b/f", "c/3 -> ../b/f"]
+  expect planned(lines) == "a/1 b/0 c/0"
+}
+
+test "a branch that's split for want of room keeps its links" {
+  lines: List<Str> = ["a/x/f 10", "a/y/f 9", "a/y/l -> ../x/f", "a/z/f 28", "b/f 60", "c/f 70"]
+  expect planned(lines, 2) == "a/x/0 a/y/0 a/z/1 b/1 c/0"
 }

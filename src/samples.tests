@@ -3,7 +3,9 @@ import file_details
 import io
 import system { FakeDisk }
 import ./drive { Drive, FolderId }
+import ./routes { Router }
 import ./survey { survey }
+import ./ties { Link }
 
 fn path_of(name: Str) -> Path { system.any_path("/srv/drive/{name}") }
 
@@ -57,4 +59,8 @@ pub fn folder_at(drive: Drive, path: Str) -> FolderId {
   }
 
   panic("no folder {path}")
+}
+
+pub fn links_of(drive: Drive) -> List<Link> {
+  ties.symbolic_links(drive, Router.new(drive, "/srv/drive", []))
 }
