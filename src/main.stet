@@ -31,7 +31,8 @@ Options is cli.Cli {
   max_bytes as "--max-bytes SIZE",
   max_files as "--max-files COUNT",
   from as "--from DATE",
-  until as "--until DATE"
+  until as "--until DATE",
+  aliases as "--alias PATH"
 }
 
 type Alias = Text where it.starts_with("/"), "must be an absolute path"
@@ -76,13 +77,8 @@ fn run(options: Options) -> Bool {
   links = ties.symbolic_links(drive, router)
   places = planner.plan(drive, groups, links, terms)
 
-  io.with_stdout(print => {
-    print(report.schedule(drive, limits, places))
-    print(report.hard_links(drive, groups))
-  }) catch cause {
-    fail OutputLost { cause }
-  }
-
+  text = report.write(drive, limits, places, groups, links)
+  io.with_stdout(print => print(text)) catch cause { fail OutputLost { cause } }
   places.all(place => place is :moves(_))
 }
 

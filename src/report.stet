@@ -1,10 +1,11 @@
 // Writes a plan for people to read.
 import system
-import ./calendar { saturday_date, sunday_date }
+import ./calendar { Weekend, saturday_date, sunday_date }
 import ./drive { Drive, FolderId, Load, Name, describe_bytes, describe_count, top }
 import ./listing { Row }
+import ./outages { Outage, outages }
 import ./rules { Place, Reason }
-import ./ties { Group }
+import ./ties { Group, Link }
 
 table explain(reason: Reason) -> Str {
   :unknown_size       => "of unknown size"
@@ -17,7 +18,7 @@ table explain(reason: Reason) -> Str {
 }
 
 // Shows a name so that no two look alike, and none can forge a line or steer a terminal.
-pub fn escaped(name: Str) -> Text {
+fn escaped(name: Str) -> Text {
   var shown = ""
   for char in name.chars {
     if char == '\\' {
@@ -39,21 +40,47 @@ fn folder_path(drive: Drive, folder: FolderId) -> Text {
   if folder == top { "./" } else { escaped(drive.path(folder)) }
 }
 
-// The summary, each weekend's folders, and the folders that can't be placed.
-pub fn schedule(drive: Drive, limits: Load, places: [Place]) -> Text {
+pub fn write(drive: Drive, limits: Load, places: [Place], groups: [Group], links: [Link]) -> Text {
   loads = drive.own_loads()
   rows = listing.rows(drive, places)
+  link_outages = outages(drive, places, links.map(link => link.needs))
+  summary(drive, limits, rows, loads)
+    + link_summary(link_outages)
+    + weekend_lists(drive, rows, loads)
+    + unplaced_lists(drive, rows, loads)
+    + broken_links(drive, links, link_outages)
+    + stray_links(drive, links)
+    + hard_links(drive, groups)
+    + symbolic_ties(drive, places, links)
+}
+
+fn summary(drive: Drive, limits: Load, rows: [Row], loads: [Load]) -> Text {
   moving = rows.filter(row => row.place is :moves(_))
   staying = rows.filter(row => row.place is :stays(_))
-  by_weekend = moving.group_by(row => row.place.weekend() else panic("these rows all move"))
+  weekends = Set.of(rows.filter_map(row => row.place.weekend()))
 
-  var text = "Surveyed {drive.total().describe()} and {describe_count(places.size, "folder")}.\n"
+  var text = "Surveyed {drive.total().describe()} and {describe_count(loads.size, "folder")}.\n"
   text.add("A weekend takes at most {limits.describe()}.\n")
   text.add("Scheduled {load_of(moving, loads).describe()} ")
-  text.add("over {describe_count(by_weekend.size, "weekend")}.\n")
+  text.add("over {describe_count(weekends.size, "weekend")}.\n")
   if not staying.is_empty() {
     unknown = if drive.is_complete() { "" } else { ", and what couldn't be read" }
     text.add("Can't place {load_of(staying, loads).describe()}{unknown}.\n")
+  }
+
+  text
+}
+
+fn link_summary(link_outages: [Outage?]) -> Text {
+  if link_outages.is_empty() { return "" }
+  broken = link_outages.count(outage => outage is not none)
+  "The moves break {broken.with_commas()} of {describe_count(link_outages.size, "symbolic link")}.\n"
+}
+
+fn weekend_lists(drive: Drive, rows: [Row], loads: [Load]) -> Text {
+  var by_weekend = Map<Weekend, List<Row>>(), text = ""
+  for row in rows {
+    if row.place is :moves(weekend) { by_weekend.get_or_insert(weekend, []).push(row) }
   }
 
   for at, weekend in by_weekend.keys().sorted() {
@@ -61,8 +88,13 @@ pub fn schedule(drive: Drive, limits: Load, places: [Place]) -> Text {
     text.add(folder_list(drive, by_weekend[weekend], loads))
   }
 
+  text
+}
+
+fn unplaced_lists(drive: Drive, rows: [Row], loads: [Load]) -> Text {
+  var text = ""
   for reason in Reason.all {
-    with_reason = staying.filter(row => row.place == :stays(reason))
+    with_reason = rows.filter(row => row.place == :stays(reason))
     if with_reason.is_empty() { continue }
     text.add("\nCan't place folders {explain(reason)}: ")
     text.add(folder_list(drive, with_reason, loads))
@@ -97,8 +129,66 @@ fn folder_list(drive: Drive, rows: [Row], loads: [Load]) -> Text {
   text
 }
 
+fn broken_links(drive: Drive, links: [Link], link_outages: [Outage?]) -> Text {
+  var lines_by_outage = Map<Outage, Text>()
+  for at, link in links {
+    edit lines = lines_by_outage.get_or_insert(link_outages[at] else continue, "")
+    lines.add(link_line(drive, link))
+  }
+
+  var text = ""
+  in_order = lines_by_outage.keys()
+    .sorted_by(outage => (outage.from, outage.until is none, outage.until else outage.from))
+  for outage in in_order {
+    end = if outage.until is some(until) {
+      "to {sunday_date(until)}"
+    } else {
+      "on, since something that they need can't be placed"
+    }
+
+    heading = "Symbolic links broken from {saturday_date(outage.from)} {end}"
+    text.add(section(heading, lines_by_outage[outage]))
+  }
+
+  text
+}
+
+// The links that no plan can keep working.
+fn stray_links(drive: Drive, links: [Link]) -> Text {
+  var outside = "", nowhere = ""
+  for link in links {
+    if link.destination is :outside { outside.add(link_line(drive, link)) }
+    if link.destination is :nowhere { nowhere.add(link_line(drive, link)) }
+  }
+
+  section("Symbolic links that lead outside the drive, and may break once they move", outside)
+    + section("Symbolic links that are already broken", nowhere)
+}
+
+fn link_line(drive: Drive, link: Link) -> Text {
+  name = drive.names[link.name]
+  target = name.target else panic("a link has a target")
+  "  {name_path(drive, name)} -> {escaped(target)}\n"
+}
+
+fn symbolic_ties(drive: Drive, places: [Place], links: [Link]) -> Text {
+  all_ties = ties.symbolic_ties(links)
+  tie_outages = outages(drive, places, all_ties.map(tie => tie.needs))
+  var lines = ""
+  for at, tie in all_ties {
+    var paths = tie.needs.folders.map(folder => folder_path(drive, folder))
+    if tie.needs.branch is some(head) { paths.push("all of {folder_path(drive, head)}") }
+    fate = if tie_outages[at] is none { "together" } else { "parted" }
+    lines.add(
+      "  {fate.pad_end(8)}  {tie.link_count.with_commas().pad_start(9)}  {paths.join(" + ")}\n"
+    )
+  }
+
+  section("Folders tied by symbolic links, and by how many", lines)
+}
+
 // The groups of tied folders, and the files that have names the survey didn't find.
-pub fn hard_links(drive: Drive, groups: [Group]) -> Text {
+fn hard_links(drive: Drive, groups: [Group]) -> Text {
   var text = ""
   for group in groups {
     if group.folders.size == 1 { continue }

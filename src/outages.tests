@@ -1,0 +1,41 @@
+import ./samples { links_of, surveyed }
+
+// The outage of the first link, given a weekend for each folder below the top. With none, it stays.
+fn first_outage(lines: [Str], weekends: [Weekend?]) -> Outage? {
+  drive = surveyed(lines)
+  var places: List<Place> = [:moves(0)]
+  for weekend in weekends {
+    places.push(if weekend is some(chosen) { :moves(chosen) } else { :stays(:no_room) })
+  }
+
+  outages(drive, places, links_of(drive).map(link => link.needs))[0]
+}
+
+const to_file: List<Str> = ["a/l -> ../b/f", "b/f 1"]
+
+test "a link is broken between its move and its target's, in either order" {
+  expect first_outage(to_file, [1, 3]) == Outage { from: 1, until: 3 }
+  expect first_outage(to_file, [3, 1]) == Outage { from: 1, until: 3 }
+}
+
+test "a link that moves or stays with its target is never broken" {
+  expect first_outage(to_file, [2, 2]) is none and first_outage(to_file, [none, none]) is none
+}
+
+test "a link isn't mended if one end stays" {
+  expect first_outage(to_file, [2, none]) == Outage { from: 2, until: none }
+  expect first_outage(to_file, [none, 2]) == Outage { from: 2, until: none }
+}
+
+test "a link also needs the links that it passes through" {
+  lines: List<Str> = ["a/l -> ../b/l", "b/l -> ../c/f", "c/f 1"]
+  expect first_outage(lines, [1, 4, 1]) == Outage { from: 1, until: 4 }
+}
+
+test "a link to a folder needs all that's below it" {
+  expect first_outage(["a/l -> ../b", "b/c/f 1"], [1, 1, 2]) == Outage { from: 1, until: 2 }
+}
+
+test "the moves don't break a link that's already broken" {
+  expect first_outage(["a/l -> ../b/l", "b/l -> missing"], [1, 2]) is none
+}
