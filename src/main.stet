@@ -1,13 +1,15 @@
-// weekends DRIVE --max-bytes SIZE --max-files COUNT --from DATE
+// weekends DRIVE --max-bytes SIZE --max-files COUNT --from DATE [options]
 import cli
 import io
 import settings
+import system
 import time { Date }
 import ./calendar { Days, weekends_within }
 import ./drive { Load }
 import ./planner
 import ./report
 import ./routes { Router }
+import ./ruled_out { BadLine, Request }
 import ./rules { Terms }
 import ./survey { survey }
 import ./ties
@@ -19,11 +21,12 @@ const output_lost: u8 = 3
 // Divides a shared drive into weekend-sized moves, and keeps linked folders together.
 data Options {
   drive: cli.File,
-  max_bytes: ByteLimit,  // the most that one weekend moves, such as 2TB or 500GiB
-  max_files: FileLimit,  // the most files that one weekend moves
-  from: Date,            // the first day that can be used, such as 2027-01-09
-  until: Date?,          // the last day that can be used
-  aliases: List<Alias>,  // another absolute path by which links reach the drive
+  max_bytes: ByteLimit,       // the most that one weekend moves, such as 2TB or 500GiB
+  max_files: FileLimit,       // the most files that one weekend moves
+  from: Date,                 // the first day that can be used, such as 2027-01-09
+  until: Date?,               // the last day that can be used
+  ruled_out: List<cli.File>,  // a file with lines of DATE[..DATE] [FOLDER]
+  aliases: List<Alias>,       // another absolute path by which links reach the drive
 }
 
 Options is cli.Cli {
@@ -32,6 +35,7 @@ Options is cli.Cli {
   max_files as "--max-files COUNT",
   from as "--from DATE",
   until as "--until DATE",
+  ruled_out as "--ruled-out FILE",
   aliases as "--alias PATH"
 }
 
@@ -62,16 +66,32 @@ fn Options.all_aliases(self) -> List<Text> {
   aliases
 }
 
+fn read_requests(files: [cli.File]) -> List<Request> {
+  var requests = List<Request>()
+  for file in files {
+    var number = 0
+    io.reader(file.path()).each_line(line => {
+      number += 1
+      if ruled_out.parse_line(file.text(), number, line) is some(request) { requests.push(request) }
+    })
+  }
+
+  requests
+}
+
 type OutputLost { cause: io.Error }
 
 // Prints the plan, and returns whether everything has a weekend.
 fn run(options: Options) -> Bool {
+  // A survey can take hours, so a mistyped date is reported first.
+  requests = read_requests(options.ruled_out)
   real_path = io.real_path(options.drive.path())
   drive = survey(options.drive.path())
   aliases = options.all_aliases()
   router = Router.new(drive, real_path, aliases)
+  bans = requests.map(request => request.ban(router))
   limits = Load { bytes: options.max_bytes.bytes, files: options.max_files }
-  terms = Terms { limits, dates: options.dates() }
+  terms = Terms { limits, dates: options.dates(), bans }
 
   groups = ties.hard_link_groups(drive)
   links = ties.symbolic_links(drive, router)
@@ -91,6 +111,10 @@ fn main() -> u8 {
   is_all_placed = run(options) catch e {
     return match e {
       io.Error(cause) => io.report(bad_input, "weekends: {cause}")
+      BadLine(line) => {
+        message = system.unquoted_line(line.problem.message)
+        io.report(bad_input, "weekends: {line.source}, line {line.number}: {message}")
+      }
       OutputLost(lost) => io.report(output_lost, "weekends: the plan is incomplete: {lost.cause}")
     }
   }

@@ -156,3 +156,32 @@ test "a bad command line gives no plan" with scenarios {
     expect is_refused("{usual} --until 2027-01-09", "no whole weekend")
   })
 }
+
+test "every team's dates are respected" with scenarios {
+  with_drive(["exams/f 900", "office/f 800"], () => {
+    write_file("all", "# A Sunday\r\n2027-01-10\r\n")
+    write_file("exam_team", "2027-01-01..2027-02-26 exams")
+    result = run_command("{usual} --ruled-out all --ruled-out exam_team")
+    expect result.exit_code == 0
+    expect result.stdout.contains("Weekend 1, 2027-01-16 to 2027-01-17: 800 B")
+    expect result.stdout.contains("Weekend 2, 2027-02-27 to 2027-02-28: 900 B")
+
+    in_january = run_command("{usual} --ruled-out exam_team --until 2027-01-31")
+    expect in_january.exit_code == 1
+    expect in_january.stdout.contains(
+      "ruled out on every weekend, alone or through hard links: 900 B"
+    )
+  })
+}
+
+test "a mistake in the ruled-out dates gives no plan" with scenarios {
+  with_drive(["exams/f 1"], () => {
+    write_file("dates", "2027-01-10\n\n2027-01-16 exam\n")
+    expect run_command("{usual} --ruled-out dates") == CommandResult {
+      exit_code: 2,
+      stderr: "weekends: dates, line 3: the drive has no such folder\n",
+    }
+
+    expect is_refused("{usual} --ruled-out missing", "no such file or folder")
+  })
+}
