@@ -4,14 +4,13 @@ import server/scenarios { CommandResult, run_command, write_file }
 import ./samples { make_drive }
 
 // A program on that machine, which makes the drive.
-fn make_sample() -> u8 {
-  make_drive(io.read_text("sample").lines()) catch e { return io.report(1, "{e}") }
+fn make_sample(lines: [Str]) -> u8 {
+  make_drive(lines) catch e { return io.report(1, "{e}") }
   0
 }
 
 fn with_drive(lines: [Str], scene: fn()) {
-  scenarios.run(main, autostart: false, other_programs: _ => make_sample(), () => {
-    write_file("sample", lines.join("\n"))
+  scenarios.run(main, autostart: false, other_programs: _ => make_sample(lines), () => {
     expect run_command("", program: "make_sample") == CommandResult {}
     scene()
   })

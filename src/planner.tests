@@ -139,3 +139,96 @@ test "a branch that's split for want of room keeps its links" {
   lines: List<Str> = ["a/x/f 10", "a/y/f 9", "a/y/l -> ../x/f", "a/z/f 28", "b/f 60", "c/f 70"]
   expect planned(lines, 2) == "a/x/0 a/y/0 a/z/1 b/1 c/0"
 }
+
+// Generated drives have these folders, so that links and bans often meet.
+const spots: List<Str> = ["a", "a/x", "a/x/1", "a/y", "b", "b/x", "c"]
+
+type Spot = Int where 0 <= it < 7
+type Bytes = Int where 0 <= it <= 105
+type Early = Int where 0 <= it <= 3
+type Step = file(Spot, Bytes) | hard(Spot, Spot) | to_file(Spot, Spot) | to_folder(Spot, Spot)
+
+fn generated(steps: [Step], unknown: Spot?) -> Drive {
+  var lines = spots.map(spot => "{spot}/f 0")
+  for at, step in steps.first_items(12) {
+    lines.push(match step {
+      :file(spot, bytes) => "{spots[spot]}/{at}f {bytes}"
+      :hard(spot, other) => "{spots[spot]}/{at}h = {spots[other]}/f"
+      :to_file(spot, other) => "{spots[spot]}/{at}l -> /srv/drive/{spots[other]}/f"
+      :to_folder(spot, other) => "{spots[spot]}/{at}l -> /srv/drive/{spots[other]}"
+    })
+  }
+
+  var drive = surveyed(lines.map(line => line[..]))
+  if unknown is some(spot) {
+    drive.mark_unknown(folder_at(drive, "{spots[spot]}/"), "partly read")
+  }
+
+  drive
+}
+
+// `plan` checks the rules itself, but a plan that moved nothing would keep them all.
+test "nothing stays that some weekend could still take" (
+  steps: List<Step>,
+  unknown: Spot?,
+  banned: List<(Spot, Early)>,
+  last: Early,
+) {
+  drive = generated(steps, unknown)
+  bans = banned.first_items(4).map(((spot, weekend)) => Ban {
+    folder: folder_at(drive, "{spots[spot]}/"),
+    days: Days { first: saturday(weekend), last: saturday(weekend) },
+  })
+
+  dates = Days { first: 0, last: saturday(last) + 1 }
+  terms = Terms { limits: Load { bytes: 100, files: 6 }, dates, bans }
+  groups = ties.hard_link_groups(drive)
+  places = plan(drive, groups, links_of(drive), terms)
+  for group in groups {
+    if places[group.folders[0]] is :moves(_) { continue }
+    for weekend in 0..=last {
+      var fuller = copy places
+      for folder in group.folders { fuller[folder] = :moves(weekend) }
+      expect not rules.check(drive, terms, fuller)
+    }
+  }
+}
+
+// Labels each folder, so that those which links connect, however indirectly, have the same label.
+fn connected(drive: Drive) -> List<Int> {
+  var pairs: List<(Int, Int)> =
+    drive.names.map(name => (Int(name.folder), Int(drive.files[name.file].home)))
+  for link in links_of(drive) {
+    own = drive.names[link.name].folder
+    for folder in link.needs.folders { pairs.push((own, folder)) }
+    head = link.needs.branch else continue
+    for folder in head..drive.folders[head].end { pairs.push((own, folder)) }
+  }
+
+  var labels = List.filled_by(drive.folders.size, id => Int(id))
+  for (a, b) in pairs {
+    (kept, dropped) = (labels[a], labels[b])
+    labels = labels.map(label => if label == dropped { kept } else { label })
+  }
+
+  labels
+}
+
+test "with time enough, linked folders that fit in one weekend move in one" (steps: List<Step>) {
+  drive = generated(steps, none)
+  terms = Terms { limits: Load { bytes: 150, files: 8 }, dates: Days { first: 0, last: 999 } }
+  places = plan(drive, ties.hard_link_groups(drive), links_of(drive), terms)
+  labels = connected(drive)
+  for label in labels {
+    var together = Load {}, used = Set<Place>()
+    for folder, load in drive.own_loads() {
+      if labels[folder] != label { continue }
+      together = together.plus(load)
+      used.add(places[folder])
+    }
+
+    if together.fits(terms.limits) {
+      expect used.size == 1 and used.all(place => place is :moves(_))
+    }
+  }
+}
