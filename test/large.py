@@ -1,0 +1,51 @@
+#!/usr/bin/env python3
+"""Plans a large drive, with a deep branch and many links. The argument is the number of files."""
+import os
+import random
+import subprocess
+import sys
+import time
+
+count = int(sys.argv[1]) if len(sys.argv) > 1 else 100_000
+rng = random.Random(1)
+folders, files, total = ["drive"], [], 0
+os.mkdir("drive")
+for n in range(count // 10):
+    folders.append(f"{rng.choice(folders)}/d{n}")
+    os.mkdir(folders[-1])
+for n in range(count):
+    folder = rng.choice(folders)
+    name = f"{folder}/document {n}.odt"
+    if n % 500 == 499:
+        os.link(rng.choice(files), name)
+    elif n % 20 == 19:
+        target = rng.choice([rng.choice(files), rng.choice(folders), "drive"])
+        os.symlink(os.path.relpath(target, folder), name)
+    else:
+        with open(name, "wb") as file:
+            file.truncate(rng.randrange(2_000_000))
+        files.append(name)
+
+# This path is longer than the kernel takes in one call.
+depth = 2500
+at = os.open("drive", os.O_RDONLY)
+for _ in range(depth):
+    os.mkdir("z", dir_fd=at)
+    os.close(os.open("zz", os.O_CREAT | os.O_WRONLY, dir_fd=at))
+    above, at = at, os.open("z", os.O_RDONLY, dir_fd=at)
+    os.close(above)
+os.close(at)
+
+try:
+    start = time.monotonic()
+    run = subprocess.run([os.environ["PROGRAM"], "drive", "--max-bytes", str(count * 100_000),
+                          "--max-files", str(count // 9), "--from", "2027-01-06"],
+                         capture_output=True, text=True)
+    summary = run.stdout.split("\n\n")[0]
+    print(f"{summary}\n{time.monotonic() - start:.1f} s")
+    assert run.returncode == 0, run.stderr
+    assert f"in {count + depth:,} files and {len(folders) + depth:,} folders" in summary
+    assert f"in {count + depth:,} files over 10 weekends" in summary
+finally:
+    if len(sys.argv) == 1:
+        subprocess.run(["rm", "-rf", "drive"], check=True)
