@@ -1,5 +1,5 @@
 import ./calendar { Days, saturday }
-import ./drive { Load }
+import ./drive { File, Name }
 import ./rules { Ban }
 import ./samples { folder_at, links_of, surveyed }
 
@@ -231,4 +231,21 @@ test "with time enough, linked folders that fit in one weekend move in one" (ste
       expect used.size == 1 and used.all(place => place is :moves(_))
     }
   }
+}
+
+test "files as large as Linux allows don't overflow a total" {
+  var drive = Drive.new()
+  for file, name in ["a", "b", "b2"] {
+    folder = if name == "b2" { 2 } else { drive.add_folder(top, name) }
+    drive.add_name(
+      Name { folder, text: name, file },
+      File { bytes: Int.max_value(), home: folder, link_count: 1 },
+    )
+  }
+
+  limits = Load { bytes: Int.max_value(), files: Int.max_value() }
+  terms = Terms { limits, dates: Days { first: 0, last: 99 } }
+  expect plan(drive, ties.hard_link_groups(drive), [], terms)
+    == [:moves(0), :moves(0), :stays(:too_large)]
+  expect drive.total().describe() == "over 9.2 EB in 3 files"
 }

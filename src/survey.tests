@@ -51,3 +51,22 @@ test "so has one whose entries can be listed but not examined"
   unknown = unknown_folders(survey("/srv/drive"))
   expect unknown == ["a/", "b/", "b/sub/"]
 }
+
+test "whichever call fails, no folder is taken to be smaller than it is"
+    with Fs, Disk, FileInfo, FileControl = FakeDisk.new() {
+  make_drive(["a/f 1", "a/x/f 2", "a/x/l -> f", "a/z 4", "b/f = a/f", "f 8"])
+  whole = survey("/srv/drive")
+  Fs.failing_calls = [each(0..40)]
+  partial = survey("/srv/drive") catch _ { return }
+  for id, folder in partial.folders {
+    if folder.problem is not none { continue }
+    expect entries(partial, id) == entries(whole, folder_at(whole, partial.path(id)))
+  }
+}
+
+fn entries(drive: Drive, id: FolderId) -> List<Text> {
+  files = drive.names.filter(name => name.folder == id)
+  subfolders = drive.folders[1..].filter(folder => folder.parent == id)
+  files.map(name => "{name.text} {drive.files[name.file].bytes}")
+    + subfolders.map(folder => folder.name)
+}
