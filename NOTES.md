@@ -8,6 +8,8 @@
 - **What if a file has names that the survey didn't find?** If every folder was read, they're
   outside the drive, so the file moves and the plan warns of it. If not, one may be in a folder that
   can't move, so the file's folders are held back too.
+- **Will absolute links into the drive still work on the new one?** The plan assumes that the drive
+  keeps its path, or that the mover rewrites them, and so treats them like relative ones.
 
 ## Rules that must always hold
 1. Every surveyed file is in exactly one weekend, or on the list of what can't be placed.
@@ -17,3 +19,22 @@
 5. Nothing moves on a date that was ruled out for it, or outside the dates given.
 6. Every symbolic link that the moves will break is listed, with when it breaks and when it's mended.
 7. Planning changes nothing on the drive.
+
+## Other rules
+- A weekend is a Saturday and its Sunday. Ruling out either day rules out both.
+- Every name counts as one file, including links, pipes and devices. Folders don't count.
+- A file's bytes are its full length, even if it's sparse, and count once however many names it has.
+- The survey enters disks that are mounted in the drive, and never follows a symbolic link.
+- A folder's size is unknown if it can't be listed, or one of its entries can't be examined. Its
+  parent's own files and its readable subfolders can still move. Links inside it may go unlisted.
+- Hard links are never parted. Symbolic links are kept where the limits and dates allow, starting
+  with the folders that the most links tie. Whole branches come after that, and few weekends last.
+- A piece goes to a weekend that's already in use before a new one, even if the new one is earlier.
+- If something finds no room by `--until`, branches and then symbolic ties are split to make it fit.
+- A symbolic link needs its target, any links on the way, and all of a folder that it leads to.
+  Needing something that can't be placed doesn't hold it back, and it's listed as broken with no end.
+- Outside the drive, a link's path is judged by its spelling. It comes back in only by the drive's
+  real path, the absolute path that it was given as, or an `--alias`.
+- Ruled-out dates only stop a folder from moving. Its links may be broken on those dates.
+- A ruled-out folder is relative to the drive's top, or absolute. One that doesn't exist is an error.
+- In the plan, a backslash is `\\`, and control characters and bytes that aren't UTF-8 are `\xNN`.
