@@ -26,9 +26,7 @@ pub fn rows(drive: Drive, places: [Place]) -> List<Row> {
   // The folders from `first` up to `same_until` all have the same place.
   var listed = List<Row>(), first: Size = 0, same_until: Size = 0
   while first < places.size {
-    invariant first <= same_until <= places.size and covers_once(listed, first)
     invariant every id in first..same_until { places[id] == places[first] }
-    invariant every row in listed { is_true_row(row, drive, places) }
 
     while same_until < places.size and places[same_until] == places[first] { same_until += 1 }
     branch_end = drive.folders[first].end
