@@ -38,6 +38,28 @@ pub type Drive {
   pub readonly files: List<File> = [],
   pub readonly names: List<Name> = [],
 }
+  claim is_tree(@folders)
+  claim every name in @names { name.folder < @folders.size and name.file < @files.size }
+  claim every file in @files { file.home < @folders.size }
+  claim every id, file in @files {
+    @names.first_where(name => name.file == id)?.folder == file.home
+  }
+  claim every id, file in @files { file.name_count == @names.count(name => name.file == id) }
+
+spec fn is_tree(folders: [Folder]) -> Bool {
+  folders.size > 0
+    and folders[top].parent == top
+    and folders[top].end == folders.size
+    and (every id in 1..folders.size {
+      folders[id].parent < id < folders[id].end <= folders[folders[id].parent].end <= folders.size
+    })
+    // A folder is below another just if its parent is in that one's branch.
+    and every head in 0..folders.size {
+      every id in 1..folders.size {
+        (head < id < folders[head].end) == (head <= folders[id].parent < folders[head].end)
+      }
+    }
+}
 
 // An amount to move. Each name counts as a file, but a file's bytes count once.
 pub data Load { bytes: i128 = 0, files: Int = 0 }
@@ -69,10 +91,24 @@ pub fn Drive.new() -> Drive {
 pub fn Drive.add_folder(edit self, parent: FolderId, take name: Text) -> FolderId {
   require @folders[parent].end == @folders.size  // Folders have to come in the order of a walk.
 
+  spec before = @folders
   id = @folders.size
   @folders.push(Folder { name, parent, end: id + 1 })
   var above: FolderId = id
   while above != top {
+    invariant @folders.size == id + 1
+      and @folders[id].parent == parent
+      and @folders[id].end == id + 1
+    invariant above == id or (above <= parent and before[above].end == id)
+    invariant every other in 0..id { @folders[other].parent == before[other].parent }
+    invariant every other in 0..id {
+      if above <= other <= parent < before[other].end {
+        before[other].end == id and @folders[other].end == id + 1
+      } else {
+        @folders[other].end == before[other].end
+      }
+    }
+
     above = @folders[above].parent
     @folders[above].end = id + 1
   }
@@ -80,15 +116,41 @@ pub fn Drive.add_folder(edit self, parent: FolderId, take name: Text) -> FolderI
   id
 }
 
-// Adds a name, and with it `file` unless the name is for a file that's already there.
-pub fn Drive.add_name(edit self, take name: Name, file: File) {
-  if name.file == @files.size { @files.push(file) } else { @files[name.file].name_count += 1 }
+// Adds a name, and with it a file unless the name is for one that's already there.
+pub fn Drive.add_name(edit self, take name: Name, bytes: Size128, link_count: Int) {
+  require name.folder < @folders.size and name.file <= @files.size
+
+  if name.file == @files.size {
+    @files.push(File { bytes, home: name.folder, link_count })
+  } else {
+    @files[name.file].name_count += 1
+  }
+
   @names.push(name)
 }
 
 // The first problem is the one that's kept.
 pub fn Drive.mark_unknown(edit self, folder: FolderId, problem: Str) {
   if @folders[folder].problem is none { @folders[folder].problem = problem }
+}
+
+// Whether `head` is met on the way from `folder` up to the top.
+spec fn climbs_to(drive: Drive, folder: Int, head: Int) -> Bool {
+  decreases folder
+
+  if not 0 <= folder < drive.folders.size { return false }
+  folder == head or (folder != top and climbs_to(drive, drive.folders[folder].parent, head))
+}
+
+// Rows and ruled-out dates go by a branch's range, and paths go by parents. The two agree.
+pub proof fn a_branch_is_a_range(drive: Drive, folder: Int, head: Int) {
+  require 0 <= head < drive.folders.size
+  claim climbs_to(drive, folder, head) == (head <= folder < drive.folders[head].end)
+  decreases folder
+
+  if 0 < folder < drive.folders.size {
+    a_branch_is_a_range(drive, drive.folders[folder].parent, head)
+  }
 }
 
 pub fn Drive.is_in_branch(self, folder: FolderId, head: FolderId) -> Bool {

@@ -1,5 +1,5 @@
 import ./calendar { Days, saturday }
-import ./drive { File, Name }
+import ./drive { Name }
 import ./rules { Ban }
 import ./samples { folder_at, links_of, surveyed }
 
@@ -237,10 +237,7 @@ test "files as large as Linux allows don't overflow a total" {
   var drive = Drive.new()
   for file, name in ["a", "b", "b2"] {
     folder = if name == "b2" { 2 } else { drive.add_folder(top, name) }
-    drive.add_name(
-      Name { folder, text: name, file },
-      File { bytes: Int.max_value(), home: folder, link_count: 1 },
-    )
+    drive.add_name(Name { folder, text: name, file }, bytes: Int.max_value(), link_count: 1)
   }
 
   limits = Load { bytes: Int.max_value(), files: Int.max_value() }

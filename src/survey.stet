@@ -2,7 +2,7 @@
 import file_trees { WalkEntry }
 import io
 import system
-import ./drive { Drive, File, FolderId, Name, top }
+import ./drive { Drive, FolderId, Name, top }
 
 type Surveyor {
   drive: Drive,
@@ -52,10 +52,8 @@ fn Surveyor.add_file(edit self, entry: WalkEntry) {
 
   folder = @parent_of(entry)
   file = @file_ids.get_or_insert((metadata.device, metadata.inode), @drive.files.size)
-  @drive.add_name(
-    Name { folder, text: name_of(entry), file, target },
-    File { bytes: metadata.size, home: folder, link_count: metadata.links },
-  )
+  name = Name { folder, text: name_of(entry), file, target }
+  @drive.add_name(name, metadata.size, metadata.links)
 }
 
 fn Surveyor.note_unreadable(edit self, entry: WalkEntry, reason: system.FsError) {
