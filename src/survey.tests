@@ -31,6 +31,46 @@ test "each name of a file counts, and its bytes count once" {
   expect drive.files.map(file => file.has_unseen_names()) == [false, true]
 }
 
+// Gives every file the same inode number, as the first file on each of several disks may have.
+type OneInode {}
+
+OneInode is FileInfo {
+  forward stat_of,
+    id_of,
+    open_parent,
+    read_folder,
+    read_names,
+    read_link_in,
+    disk_space,
+    get_attribute,
+    read_attributes,
+    check_access,
+    has_writer_in,
+    real_path_of,
+    take_cause,
+    forget_causes,
+    are_new_files_private
+
+  fn stat(self, at: system.At, follow: Bool) -> FileInfo.stat {
+    var answer = FileInfo.stat(at, follow)
+    if edit answer is :ok(metadata) and metadata.kind is :file { metadata.inode = 1_000_000 }
+    answer
+  }
+}
+
+test "files on different disks aren't one file, even with the same inode number"
+    with Fs, Disk, FileInfo, FileControl = FakeDisk.new() {
+  make_drive(["a/f 10", "b/"])
+  Fs.mount("/srv/drive/b")
+  make_drive(["b/f 20", "b/g = b/f"])
+  with FileInfo = OneInode {} {
+    expect file_details.metadata("/srv/drive/a/f", false)?.inode == 1_000_000
+    drive = survey("/srv/drive")
+    expect drive.names.map(name => name.file) == [0, 1, 1]
+    expect drive.total() == Load { bytes: 30, files: 3 }
+  }
+}
+
 test "a symbolic link is a small file, and isn't followed" {
   drive = surveyed(["a/f 100", "b/l -> ../a"])
   expect drive.own_loads()[folder_at(drive, "b/")] == Load { bytes: 4, files: 1 }
