@@ -1,8 +1,12 @@
 // Weekends, and sets of them.
 import time { Date, DayNumber }
 
+// The first and last weekends that have dates, in the years 0 and 9999.
+const first_weekend = -102_790
+const last_weekend = 418_984
+
 // A Saturday and the Sunday after it. Weekend 0 began on 3 January 1970, which is day 2.
-pub type Weekend = Int where -102_790 <= it <= 418_984
+pub type Weekend = Int where first_weekend <= it <= last_weekend
 
 // The days from `first` to `last`, including both.
 pub data Days { first: DayNumber, last: DayNumber }
@@ -17,29 +21,65 @@ pub fn sunday_date(weekend: Weekend) -> Date { Date.from_day_number(sunday(weeke
 
 pub fn Days.has(self, day: Int) -> Bool { @first <= day <= @last }
 
+pub spec fn Days.has_all_of(self, weekend: Weekend) -> Bool {
+  @first <= saturday(weekend) and sunday(weekend) <= @last
+}
+
+pub spec fn Days.has_part_of(self, weekend: Weekend) -> Bool {
+  @first <= saturday(weekend) <= @last or @first <= sunday(weekend) <= @last
+}
+
 // The weekends from `start` up to `end`, which isn't one of them.
 data Run { start: Int, end: Int }
 
-// The runs are in order, and none is empty. An open-ended calendar has too many weekends to list.
+// An open-ended calendar has too many weekends to list.
 pub type WeekendSet { runs: List<Run> }
+  claim every run in @runs { first_weekend <= run.start < run.end <= last_weekend + 1 }
+  claim every later in 0..@runs.size {
+    every earlier in 0..later { @runs[earlier].end <= @runs[later].start }
+  }
 
 // The weekends that have both of their days among `days`.
 pub fn weekends_within(days: Days) -> WeekendSet {
+  claim every weekend: Weekend { result.has(weekend) == days.has_all_of(weekend) }
+
   var set = WeekendSet { runs: [] }
   set.push((days.first - 2).ceil_div(7), (days.last - 3).floor_div(7) + 1)
   set
 }
 
 fn WeekendSet.push(edit self, start: Int, end: Int) {
+  proved require if start < end {
+    first_weekend <= start and end <= last_weekend + 1 and every run in @runs { run.end <= start }
+  }
+
+  claim @runs == if start < end { old @runs + [Run { start, end }] } else { old @runs }
+  claim every weekend: Weekend {
+    @has(weekend) == ((old self).has(weekend) or start <= weekend < end)
+  }
+
   if start < end { @runs.push(Run { start, end }) }
 }
 
 // Leaves out each weekend that has either of its days among `days`.
 pub fn WeekendSet.without(self, days: Days) -> WeekendSet {
+  claim every weekend: Weekend {
+    result.has(weekend) == (@has(weekend) and not days.has_part_of(weekend))
+  }
+
   gap = Run { start: (days.first - 3).ceil_div(7), end: (days.last - 2).floor_div(7) + 1 }
   if days.last < days.first or gap.end <= gap.start { return self }
   var rest = WeekendSet { runs: [] }
-  for run in @runs {
+  for at, run in @runs {
+    invariant every kept in rest.runs { at > 0 and kept.end <= @runs[at - 1].end }
+    invariant every weekend: Weekend {
+      rest.has(weekend)
+        == (at > 0
+          and weekend < @runs[at - 1].end
+          and @has(weekend)
+          and not gap.start <= weekend < gap.end)
+    }
+
     rest.push(run.start, min(run.end, gap.start))
     rest.push(max(run.start, gap.end), run.end)
   }
@@ -47,9 +87,24 @@ pub fn WeekendSet.without(self, days: Days) -> WeekendSet {
   rest
 }
 
+spec fn WeekendSet.start_of(self, at: Int) -> Int { @runs.get(at)?.start else (last_weekend + 1) }
+
 pub fn WeekendSet.intersection(self, other: WeekendSet) -> WeekendSet {
+  claim every weekend: Weekend {
+    result.has(weekend) == (@has(weekend) and other.has(weekend))
+  }
+
   var both = WeekendSet { runs: [] }, at = 0, other_at = 0
   while @runs.get(at) is some(mine) and other.runs.get(other_at) is some(theirs) {
+    invariant 0 <= at <= @runs.size and 0 <= other_at <= other.runs.size
+    invariant every run in both.runs { run.end <= max(@start_of(at), other.start_of(other_at)) }
+    invariant every weekend: Weekend {
+      both.has(weekend)
+        == (@has(weekend)
+          and other.has(weekend)
+          and weekend < max(@start_of(at), other.start_of(other_at)))
+    }
+
     both.push(max(mine.start, theirs.start), min(mine.end, theirs.end))
     if mine.end < theirs.end { at += 1 } else { other_at += 1 }
   }
@@ -61,11 +116,21 @@ pub fn WeekendSet.has(self, weekend: Int) -> Bool {
   @runs.any(run => run.start <= weekend < run.end)
 }
 
-pub fn WeekendSet.is_empty(self) -> Bool { @runs.is_empty() }
+pub fn WeekendSet.is_empty(self) -> Bool {
+  claim result == every weekend: Weekend { not @has(weekend) }
+
+  prove if @runs.first() is some(run) { @has(run.start) }
+  @runs.is_empty()
+}
 
 pub fn WeekendSet.count(self) -> Int { @runs.sum(run => run.end - run.start) }
 
 pub fn WeekendSet.first_where(self, is_wanted: fn(Weekend) -> Bool) -> Weekend? {
+  claim if result is some(weekend) { @has(weekend) and is_wanted(weekend) }
+  claim if result is none {
+    every weekend: Weekend { not (@has(weekend) and is_wanted(weekend)) }
+  }
+
   for run in @runs {
     for weekend in run.start..run.end {
       if is_wanted(weekend) { return weekend }
