@@ -159,11 +159,54 @@ pub fn Drive.is_in_branch(self, folder: FolderId, head: FolderId) -> Bool {
 
 pub fn Drive.is_complete(self) -> Bool { @folders.all(folder => folder.problem is none) }
 
+pub spec fn bytes_in(files: [File], folders: [FolderId]) -> Int {
+  claim result >= 0
+
+  files.sum(file => if folders.has(file.home) { file.bytes } else { 0 })
+}
+
+pub spec fn files_in(names: [Name], folders: [FolderId]) -> Int {
+  claim result >= 0
+
+  names.count(name => folders.has(name.folder))
+}
+
+// Whether this is the load of these folders' own files.
+pub spec fn Load.is_of(self, drive: Drive, folders: [FolderId]) -> Bool {
+  @bytes == bytes_in(drive.files, folders) and @files == files_in(drive.names, folders)
+}
+
+pub proof fn loads_add_up(drive: Drive, a: [FolderId], b: [FolderId], both: [FolderId]) {
+  require every id in 0..drive.folders.size {
+    both.has(id) == (a.has(id) or b.has(id)) and not (a.has(id) and b.has(id))
+  }
+
+  claim bytes_in(drive.files, both) == bytes_in(drive.files, a) + bytes_in(drive.files, b)
+  claim files_in(drive.names, both) == files_in(drive.names, a) + files_in(drive.names, b)
+}
+
 // The load of each folder's own files, without its subfolders.
 pub fn Drive.own_loads(self) -> List<Load> {
+  claim result.size == @folders.size
+  claim every id, load in result { load.is_of(self, [id]) }
+
   var loads = List.filled(@folders.size, Load {})
-  for file in @files { loads[file.home].bytes += file.bytes }
-  for name in @names { loads[name.folder].files += 1 }
+  for at, file in @files {
+    invariant every id, load in loads {
+      load.bytes == bytes_in(@files[..at], [id]) and load.files == 0
+    }
+
+    loads[file.home].bytes += file.bytes
+  }
+
+  for at, name in @names {
+    invariant every id, load in loads {
+      load.bytes == bytes_in(@files, [id]) and load.files == files_in(@names[..at], [id])
+    }
+
+    loads[name.folder].files += 1
+  }
+
   loads
 }
 

@@ -27,7 +27,7 @@ spec fn moves_on(places: [Place], folder: Int, weekend: Int) -> Bool {
 
 spec fn is_scheduled(places: [Place], folder: Int) -> Bool { places.get(folder) is some(:moves(_)) }
 
-spec fn move_together(places: [Place], a: Int, b: Int) -> Bool {
+pub spec fn move_together(places: [Place], a: Int, b: Int) -> Bool {
   if places.get(a) is some(:moves(weekend)) {
     moves_on(places, b, weekend)
   } else {
@@ -50,7 +50,7 @@ spec fn every_file_has_a_place(drive: Drive, places: [Place]) -> Bool {
 }
 
 // Rule 2. The first part ties the names to the folder that's charged for the file's bytes.
-spec fn shared_files_move_together(drive: Drive, places: [Place]) -> Bool {
+pub spec fn shared_files_move_together(drive: Drive, places: [Place]) -> Bool {
   (every name in drive.names {
     drive.files.get(name.file) is some(file) and move_together(places, name.folder, file.home)
   })
