@@ -1,10 +1,35 @@
 // Packs pieces into as few weekends as it can, by first fit with the largest first.
 import ./calendar { Weekend, WeekendSet }
-import ./drive { FolderId, Load }
-import ./rules { Place }
+import ./drive { Drive, FolderId, Load }
+import ./rules { Place, Terms, may_move_on }
+import ./ties { parts_no_file }
 
 // Folders that are to move on the same weekend, which has to be one of `open`.
 pub data Piece { folders: List<FolderId>, load: Load, open: Frozen<WeekendSet> }
+
+// The piece would break no rule if it had one of its open weekends to itself.
+pub spec fn Piece.can_move(self, drive: Drive, terms: Terms) -> Bool {
+  @load.is_of(drive, @folders)
+    and @load.fits(terms.limits)
+    and parts_no_file(drive, @folders)
+    and every id in @folders { suits(@open.value, drive, terms, id) }
+}
+
+// The folder's size is known, and it may move on any of these weekends.
+pub spec fn suits(open: WeekendSet, drive: Drive, terms: Terms, id: Int) -> Bool {
+  drive.folders.get(id) is some(folder) and folder.problem is none and every weekend: Weekend {
+    if open.has(weekend) { may_move_on(drive, terms, id, weekend) }
+  }
+}
+
+// No folder is in two pieces.
+pub spec fn are_apart(pieces: [Piece]) -> Bool {
+  every later in 0..pieces.size {
+    every earlier in 0..later {
+      every id in pieces[earlier].folders { not pieces[later].folders.has(id) }
+    }
+  }
+}
 
 data Booking { weekend: Weekend, load: Load }
 

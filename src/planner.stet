@@ -1,13 +1,14 @@
 // Decides when each folder moves.
-import ./calendar { WeekendSet, weekends_within }
+import ./calendar { Weekend, WeekendSet, weekends_within }
 import ./drive { Drive, Load, top }
 import ./joining { Joiner }
-import ./packing { Piece, Schedule }
-import ./rules { Place, Reason, Terms, keeps_rules }
-import ./ties { Group, Link }
+import ./packing { Piece, Schedule, are_apart }
+import ./rules { Place, Reason, Terms, keeps_rules, may_move_on }
+import ./ties { Group, Link, are_groups }
 
 // Returns a place for each folder, given the drive's hard link groups and symbolic links.
 pub fn plan(drive: Drive, groups: [Group], links: [Link], terms: Terms) -> List<Place> {
+  proved require are_groups(drive, groups)
   claim keeps_rules(drive, terms, result)
 
   places = propose(drive, groups, links, terms)
@@ -16,6 +17,8 @@ pub fn plan(drive: Drive, groups: [Group], links: [Link], terms: Terms) -> List<
 }
 
 fn propose(drive: Drive, groups: [Group], links: [Link], terms: Terms) -> List<Place> {
+  proved require are_groups(drive, groups)
+
   var places: List<Place> = List.filled(drive.folders.size, :stays(:no_room))
   smallest = movable_pieces(drive, groups, terms, edit places)
 
@@ -52,10 +55,20 @@ fn movable_pieces(
   terms: Terms,
   edit places: [Place],
 ) -> List<Piece> {
+  proved require are_groups(drive, groups)
+  claim every piece in result { piece.can_move(drive, terms) }
+  claim are_apart(result)
+
   open = open_weekends(drive, terms)
   is_at_risk = folders_with_names_at_risk(drive)
   var pieces = List<Piece>()
-  for group in groups {
+  for at, group in groups {
+    invariant every piece in pieces { piece.can_move(drive, terms) }
+    invariant are_apart(pieces)
+    invariant every piece in pieces {
+      any done in 0..at { piece.folders == groups[done].folders }
+    }
+
     piece = piece_of(group, open)
     reason = obstacle(piece, drive, is_at_risk, terms) else {
       pieces.push(piece)
@@ -73,12 +86,33 @@ fn movable_pieces(
 
 // The weekends on which each folder may move.
 fn open_weekends(drive: Drive, terms: Terms) -> List<Frozen<WeekendSet>> {
+  claim result.size == drive.folders.size
+  claim every id, set in result {
+    every weekend: Weekend { set.has(weekend) == may_move_on(drive, terms, id, weekend) }
+  }
+
   bans_by_folder = terms.bans.group_by(ban => ban.folder)
   var open = List<Frozen<WeekendSet>>()
   for id, folder in drive.folders {
+    invariant open.size == id
+    invariant every done, known in open {
+      every weekend: Weekend {
+        known.has(weekend) == may_move_on(drive, terms, done, weekend)
+      }
+    }
+
     var set = if id == top { Frozen.of(weekends_within(terms.dates)) } else { open[folder.parent] }
     if bans_by_folder.get(id) is some(bans) {
-      for ban in bans { set = Frozen.of(set.without(ban.days)) }
+      spec inherited = set
+      for at, ban in bans {
+        invariant every weekend: Weekend {
+          set.has(weekend)
+            == (inherited.has(weekend)
+              and every done in bans[..at] { not done.days.has_part_of(weekend) })
+        }
+
+        set = Frozen.of(set.without(ban.days))
+      }
     }
 
     open.push(set)
@@ -99,6 +133,12 @@ fn folders_with_names_at_risk(drive: Drive) -> List<Bool> {
 }
 
 fn piece_of(group: Group, open: [Frozen<WeekendSet>]) -> Piece {
+  claim result.folders == group.folders and result.load == group.load
+  claim every weekend: Weekend {
+    result.open.has(weekend)
+      == every id in group.folders { open.get(id) is some(set) and set.has(weekend) }
+  }
+
   var shared_open = open[group.folders[0]]
   for folder in group.folders[1..] {
     shared_open = Frozen.of(shared_open.intersection(open[folder].value))

@@ -96,12 +96,15 @@ spec fn may_move(drive: Drive, terms: Terms, folder: Int, day: Int) -> Bool {
   }
 }
 
+pub spec fn may_move_on(drive: Drive, terms: Terms, folder: Int, weekend: Weekend) -> Bool {
+  may_move(drive, terms, folder, saturday(weekend))
+    and may_move(drive, terms, folder, sunday(weekend))
+}
+
 // Rule 5.
 spec fn dates_are_respected(drive: Drive, terms: Terms, places: [Place]) -> Bool {
   every id in 0..places.size {
-    if places[id] is :moves(weekend) {
-      may_move(drive, terms, id, saturday(weekend)) and may_move(drive, terms, id, sunday(weekend))
-    }
+    if places[id] is :moves(weekend) { may_move_on(drive, terms, id, weekend) }
   }
 }
 
