@@ -9,14 +9,24 @@ pub data Piece { folders: List<FolderId>, load: Load, open: Frozen<WeekendSet> }
 
 // The piece would break no rule if it had one of its open weekends to itself.
 pub spec fn Piece.can_move(self, drive: Drive, terms: Terms) -> Bool {
-  @load.is_of(drive, @folders)
-    and @load.fits(terms.limits)
-    and parts_no_file(drive, @folders)
-    and every id in @folders { suits(@open.value, drive, terms, id) }
+  can_move_as_one(drive, terms, @folders, @load, @open.value)
+}
+
+pub spec fn can_move_as_one(
+  drive: Drive,
+  terms: Terms,
+  folders: [FolderId],
+  load: Load,
+  open: WeekendSet,
+) -> Bool {
+  load.is_of(drive, folders)
+    and load.fits(terms.limits)
+    and parts_no_file(drive, folders)
+    and every id in folders { suits(open, drive, terms, id) }
 }
 
 // The folder's size is known, and it may move on any of these weekends.
-pub spec fn suits(open: WeekendSet, drive: Drive, terms: Terms, id: Int) -> Bool {
+spec fn suits(open: WeekendSet, drive: Drive, terms: Terms, id: Int) -> Bool {
   drive.folders.get(id) is some(folder) and folder.problem is none and every weekend: Weekend {
     if open.has(weekend) { may_move_on(drive, terms, id, weekend) }
   }

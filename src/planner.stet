@@ -23,10 +23,10 @@ fn propose(drive: Drive, groups: [Group], links: [Link], terms: Terms) -> List<P
   smallest = movable_pieces(drive, groups, terms, edit places)
 
   // Working links matter more than whole branches, so they're joined first.
-  var joiner = Joiner.new(drive, smallest, terms.limits)
-  for tie in ties.symbolic_ties(links) { joiner.join_needs(drive, tie.needs) }
+  var joiner = Joiner.new(drive, terms, smallest)
+  for tie in ties.symbolic_ties(links) { joiner.join_needs(tie.needs) }
   linked = joiner.pieces()
-  joiner.join_branches(drive)
+  joiner.join_branches()
 
   // If some piece finds no room before the last date, starting from smaller ones may fit them all.
   cuts = [joiner.pieces(), linked, smallest]
