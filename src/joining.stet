@@ -26,10 +26,6 @@ pub type Joiner {
   claim every piece in @piece_of {
     if piece is some(at) { at < @demands.size }
   }
-  claim every at in 0..@demands.size {
-    root = @sets.smallest_in_set(at)
-    0 <= root <= at and @sets.smallest_in_set(root) == root
-  }
   claim every at, folders in @members {
     if @sets.smallest_in_set(at) == at {
       every id: FolderId { folders.has(id) == is_in_set(@piece_of, @sets, id, at) }

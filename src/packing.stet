@@ -1,7 +1,7 @@
 // Packs pieces into as few weekends as it can, by first fit with the largest first.
 import ./calendar { Weekend, WeekendSet }
-import ./drive { Drive, FolderId, Load }
-import ./rules { Place, Terms, may_move_on }
+import ./drive { Drive, FolderId, Load, bytes_in, files_in }
+import ./rules { Place, Terms, bytes_on, files_on, is_scheduled, keeps_rules, may_move_on }
 import ./ties { parts_no_file }
 
 // Folders that are to move on the same weekend, which has to be one of `open`.
@@ -44,18 +44,105 @@ pub spec fn are_apart(pieces: [Piece]) -> Bool {
 data Booking { weekend: Weekend, load: Load }
 
 // The weekends in use, in order.
-pub type Schedule { limits: Load, bookings: List<Booking> = [], in_use: Set<Int> = Set() }
+type Schedule { limits: Load, bookings: List<Booking> = [], in_use: Set<Int> = Set() }
+  claim every weekend: Weekend {
+    @in_use.has(weekend) == any booking in @bookings { booking.weekend == weekend }
+  }
+  claim every later in 0..@bookings.size {
+    every earlier in 0..later { @bookings[earlier].weekend != @bookings[later].weekend }
+  }
 
-pub fn Schedule.new(limits: Load) -> Schedule { Schedule { limits } }
+spec fn Schedule.booked(self, weekend: Weekend) -> Load {
+  @bookings.first_where(booking => booking.weekend == weekend)?.load else Load {}
+}
 
-// Gives a weekend to each piece that has none yet, if there's room. The pieces with the fewest
-// weekends to choose from go first, and among those the largest.
-pub fn Schedule.place(edit self, take pieces: List<Piece>, edit places: [Place]) {
-  pieces.retain(piece => places[piece.folders[0]] is :stays(_))
-  pieces.sort_by(piece => (piece.open.count(), -share_of_weekend(piece.load, @limits)))
-  for piece in pieces {
-    weekend = @book(piece) else continue
-    for folder in piece.folders { places[folder] = :moves(weekend) }
+// What's booked for each weekend is just what the plan moves then.
+spec fn Schedule.matches(self, drive: Drive, places: [Place]) -> Bool {
+  every weekend: Weekend {
+    @booked(weekend).bytes == bytes_on(drive.files, places, weekend)
+      and @booked(weekend).files == files_on(drive.names, places, weekend)
+  }
+}
+
+// Each of `cuts` divides the same folders more finely than the one before, so a piece that finds no
+// room is tried again in parts. `reasons` is the plan in which everything stays.
+pub fn packed(drive: Drive, terms: Terms, cuts: [List<Piece>], reasons: [Place]) -> List<Place> {
+  proved require reasons.size == drive.folders.size
+    and every place in reasons { place is :stays(_) }
+  proved require every pieces in cuts {
+    every piece in pieces { piece.can_move(drive, terms) }
+  }
+
+  claim keeps_rules(drive, terms, result)
+
+  var schedule = Schedule { limits: terms.limits }, places = copy reasons
+  for pieces in cuts {
+    invariant schedule.limits == terms.limits and schedule.matches(drive, places)
+    invariant keeps_rules(drive, terms, places)
+
+    for piece in hardest_first(pieces, terms.limits) {
+      invariant schedule.limits == terms.limits and schedule.matches(drive, places)
+      invariant keeps_rules(drive, terms, places)
+
+      schedule.place(drive, terms, piece, edit places)
+    }
+  }
+
+  places
+}
+
+// The pieces with the fewest weekends to choose from go first, and among those the largest.
+fn hardest_first(pieces: [Piece], limits: Load) -> List<Piece> {
+  claim is_permutation(result, pieces)
+
+  pieces.sorted_by(piece => (piece.open.count(), -share_of_weekend(piece.load, limits)))
+}
+
+// Gives the piece a weekend, if it has none yet and there's room.
+fn Schedule.place(edit self, drive: Drive, terms: Terms, piece: Piece, edit places: [Place]) {
+  proved require @limits == terms.limits and piece.can_move(drive, terms)
+  proved require @matches(drive, places) and keeps_rules(drive, terms, places)
+  claim @limits == terms.limits
+  claim @matches(drive, places) and keeps_rules(drive, terms, places)
+
+  if piece.folders.any(folder => places[folder] is :moves(_)) { return }
+  weekend = @book(piece) else return
+  spec before = places
+  for at, folder in piece.folders {
+    invariant every id in 0..places.size {
+      places[id] == if piece.folders[..at].has(id) { :moves(weekend) } else { before[id] }
+    }
+
+    places[folder] = :moves(weekend)
+  }
+
+  prove @matches(drive, places) by {
+    moving_adds_load(drive, piece.folders, weekend, before, places)
+  }
+}
+
+// Scheduling folders that had no weekend adds their load to that weekend, and to no other.
+proof fn moving_adds_load(
+  drive: Drive,
+  folders: [FolderId],
+  chosen: Weekend,
+  before: [Place],
+  after: [Place],
+) {
+  require before.size == drive.folders.size and after.size == before.size
+  require every id in folders { not is_scheduled(before, id) }
+  require every id, place in after {
+    place == if folders.has(id) { :moves(chosen) } else { before[id] }
+  }
+
+  claim every weekend: Weekend {
+    bytes_on(drive.files, after, weekend) - bytes_on(drive.files, before, weekend)
+      == if weekend == chosen { bytes_in(drive.files, folders) } else { 0 }
+  }
+
+  claim every weekend: Weekend {
+    files_on(drive.names, after, weekend) - files_on(drive.names, before, weekend)
+      == if weekend == chosen { files_in(drive.names, folders) } else { 0 }
   }
 }
 
@@ -67,6 +154,13 @@ fn share_of_weekend(load: Load, limits: Load) -> i128 {
 // Books the earliest weekend in use that can take the piece, or else the earliest new one.
 fn Schedule.book(edit self, piece: Piece) -> Weekend? {
   require piece.load.fits(@limits)
+  claim @limits == old @limits
+  claim if result is some(weekend) { piece.open.has(weekend) and @booked(weekend).fits(@limits) }
+  claim every weekend: Weekend {
+    added = if result == weekend { piece.load } else { Load {} }
+    @booked(weekend).bytes == (old self).booked(weekend).bytes + added.bytes
+      and @booked(weekend).files == (old self).booked(weekend).files + added.files
+  }
 
   for edit booking in @bookings {
     load = booking.load.plus(piece.load)

@@ -2,7 +2,7 @@
 import ./calendar { Weekend, WeekendSet, weekends_within }
 import ./drive { Drive, Load, top }
 import ./joining { Joiner }
-import ./packing { Piece, Schedule, are_apart }
+import ./packing { Piece, are_apart, packed }
 import ./rules { Place, Reason, Terms, keeps_rules, may_move_on }
 import ./ties { Group, Link, are_groups }
 
@@ -12,12 +12,15 @@ pub fn plan(drive: Drive, groups: [Group], links: [Link], terms: Terms) -> List<
   claim keeps_rules(drive, terms, result)
 
   places = propose(drive, groups, links, terms)
+
+  // This is proved to pass. It's kept for builds and tests that are made without the proofs.
   if not rules.check(drive, terms, places) { panic("the planner made a plan that breaks a rule") }
   places
 }
 
 fn propose(drive: Drive, groups: [Group], links: [Link], terms: Terms) -> List<Place> {
   proved require are_groups(drive, groups)
+  claim keeps_rules(drive, terms, result)
 
   var places: List<Place> = List.filled(drive.folders.size, :stays(:no_room))
   smallest = movable_pieces(drive, groups, terms, edit places)
@@ -30,22 +33,14 @@ fn propose(drive: Drive, groups: [Group], links: [Link], terms: Terms) -> List<P
 
   // If some piece finds no room before the last date, starting from smaller ones may fit them all.
   cuts = [joiner.pieces(), linked, smallest]
-  tidiest = packed(cuts, terms.limits, places)
+  tidiest = packed(drive, terms, cuts, places)
   if not tidiest.has(:stays(:no_room)) { return tidiest }
   for first in 1..cuts.size {
-    tighter = packed(cuts[first..], terms.limits, places)
+    tighter = packed(drive, terms, cuts[first..], places)
     if not tighter.has(:stays(:no_room)) { return tighter }
   }
 
   tidiest
-}
-
-// Each of `cuts` divides the same folders more finely than the one before, so a piece that finds no
-// room is tried again in parts.
-fn packed(cuts: [List<Piece>], limits: Load, take places: List<Place>) -> List<Place> {
-  var schedule = Schedule.new(limits)
-  for pieces in cuts { schedule.place(pieces, edit places) }
-  places
 }
 
 // Returns a piece for each group that can move, and notes in `places` why each other one can't.
@@ -58,6 +53,7 @@ fn movable_pieces(
   proved require are_groups(drive, groups)
   claim every piece in result { piece.can_move(drive, terms) }
   claim are_apart(result)
+  claim every id, place in places { place is :stays(_) or place == (old places)[id] }
 
   open = open_weekends(drive, terms)
   is_at_risk = folders_with_names_at_risk(drive)
@@ -65,6 +61,7 @@ fn movable_pieces(
   for at, group in groups {
     invariant every piece in pieces { piece.can_move(drive, terms) }
     invariant are_apart(pieces)
+    invariant every id, place in places { place is :stays(_) or place == (old places)[id] }
     invariant every piece in pieces {
       any done in 0..at { piece.folders == groups[done].folders }
     }

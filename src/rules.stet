@@ -25,7 +25,9 @@ spec fn moves_on(places: [Place], folder: Int, weekend: Int) -> Bool {
   places.get(folder) is some(:moves(chosen)) and chosen == weekend
 }
 
-spec fn is_scheduled(places: [Place], folder: Int) -> Bool { places.get(folder) is some(:moves(_)) }
+pub spec fn is_scheduled(places: [Place], folder: Int) -> Bool {
+  places.get(folder) is some(:moves(_))
+}
 
 pub spec fn move_together(places: [Place], a: Int, b: Int) -> Bool {
   if places.get(a) is some(:moves(weekend)) {
@@ -61,11 +63,11 @@ pub spec fn shared_files_move_together(drive: Drive, places: [Place]) -> Bool {
     })
 }
 
-spec fn bytes_on(files: [File], places: [Place], weekend: Int) -> Int {
+pub spec fn bytes_on(files: [File], places: [Place], weekend: Int) -> Int {
   files.sum(file => if moves_on(places, file.home, weekend) { file.bytes } else { 0 })
 }
 
-spec fn files_on(names: [Name], places: [Place], weekend: Int) -> Int {
+pub spec fn files_on(names: [Name], places: [Place], weekend: Int) -> Int {
   names.count(name => moves_on(places, name.folder, weekend))
 }
 
