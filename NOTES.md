@@ -19,6 +19,7 @@
 5. Nothing moves on a date that was ruled out for it, or outside the dates given.
 6. Every symbolic link that the moves will break is listed, with when it breaks and when it's mended.
 7. Planning changes nothing on the drive.
+8. The reason given for a folder that can't be placed is true.
 
 ## Other rules
 - A weekend is a Saturday and its Sunday. Ruling out either day rules out both.

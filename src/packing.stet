@@ -1,6 +1,7 @@
 // Packs pieces into as few weekends as it can, by first fit with the largest first.
 import ./calendar { Weekend, WeekendSet }
 import ./drive { Drive, FolderId, Load, bytes_in, files_in }
+import ./reasons { would_overfill }
 import ./rules { Place, Terms, bytes_on, files_on, is_scheduled, keeps_rules, may_move_on }
 import ./ties { parts_no_file }
 
@@ -64,25 +65,43 @@ spec fn Schedule.matches(self, drive: Drive, places: [Place]) -> Bool {
   }
 }
 
+// Some of the piece moves, or else none of its open weekends has room for it.
+pub spec fn Piece.had_its_turn(self, drive: Drive, terms: Terms, places: [Place]) -> Bool {
+  @folders.is_empty()
+    or (any id in @folders { is_scheduled(places, id) })
+    or every weekend: Weekend {
+      if @open.has(weekend) { would_overfill(drive, terms, @folders, places, weekend) }
+    }
+}
+
 // Each of `cuts` divides the same folders more finely than the one before, so a piece that finds no
-// room is tried again in parts. `reasons` is the plan in which everything stays.
-pub fn packed(drive: Drive, terms: Terms, cuts: [List<Piece>], reasons: [Place]) -> List<Place> {
-  proved require reasons.size == drive.folders.size
-    and every place in reasons { place is :stays(_) }
+// room is tried again in parts. `unplaced` is the plan in which everything stays.
+pub fn packed(drive: Drive, terms: Terms, cuts: [List<Piece>], unplaced: [Place]) -> List<Place> {
+  proved require unplaced.size == drive.folders.size
+    and every place in unplaced { place is :stays(_) }
   proved require every pieces in cuts {
     every piece in pieces { piece.can_move(drive, terms) }
   }
 
   claim keeps_rules(drive, terms, result)
+  claim every id, place in result { place is :moves(_) or place == unplaced[id] }
+  claim if cuts.last() is some(finest) {
+    every piece in finest { piece.had_its_turn(drive, terms, result) }
+  }
 
-  var schedule = Schedule { limits: terms.limits }, places = copy reasons
-  for pieces in cuts {
+  var schedule = Schedule { limits: terms.limits }, places = copy unplaced
+  for cut, pieces in cuts {
     invariant schedule.limits == terms.limits and schedule.matches(drive, places)
     invariant keeps_rules(drive, terms, places)
+    invariant every id, place in places { place is :moves(_) or place == unplaced[id] }
+    invariant cut == 0 or every piece in cuts[cut - 1] { piece.had_its_turn(drive, terms, places) }
 
-    for piece in hardest_first(pieces, terms.limits) {
+    in_order = hardest_first(pieces, terms.limits)
+    for at, piece in in_order {
       invariant schedule.limits == terms.limits and schedule.matches(drive, places)
       invariant keeps_rules(drive, terms, places)
+      invariant every id, place in places { place is :moves(_) or place == unplaced[id] }
+      invariant every done in in_order[..at] { done.had_its_turn(drive, terms, places) }
 
       schedule.place(drive, terms, piece, edit places)
     }
@@ -104,6 +123,14 @@ fn Schedule.place(edit self, drive: Drive, terms: Terms, piece: Piece, edit plac
   proved require @matches(drive, places) and keeps_rules(drive, terms, places)
   claim @limits == terms.limits
   claim @matches(drive, places) and keeps_rules(drive, terms, places)
+  claim piece.had_its_turn(drive, terms, places)
+
+  // It only adds to the plan, so no piece that found no room could find some now.
+  claim every id, place in places { place is :moves(_) or place == (old places)[id] }
+  claim every weekend: Weekend {
+    bytes_on(drive.files, places, weekend) >= bytes_on(drive.files, old places, weekend)
+      and files_on(drive.names, places, weekend) >= files_on(drive.names, old places, weekend)
+  }
 
   if piece.folders.any(folder => places[folder] is :moves(_)) { return }
   weekend = @book(piece) else return
@@ -155,6 +182,15 @@ fn share_of_weekend(load: Load, limits: Load) -> i128 {
 fn Schedule.book(edit self, piece: Piece) -> Weekend? {
   require piece.load.fits(@limits)
   claim @limits == old @limits
+  claim if result is none {
+    every weekend: Weekend {
+      if piece.open.has(weekend) {
+        @booked(weekend).bytes + piece.load.bytes > @limits.bytes
+          or @booked(weekend).files + piece.load.files > @limits.files
+      }
+    }
+  }
+
   claim if result is some(weekend) { piece.open.has(weekend) and @booked(weekend).fits(@limits) }
   claim every weekend: Weekend {
     added = if result == weekend { piece.load } else { Load {} }

@@ -1,8 +1,9 @@
 // Decides when each folder moves.
 import ./calendar { Weekend, WeekendSet, weekends_within }
-import ./drive { Drive, Load, top }
+import ./drive { Drive, FolderId, Load, top }
 import ./joining { Joiner }
 import ./packing { Piece, are_apart, packed }
+import ./reasons { applies, is_open_to, is_unknown, may_have_hidden_names, reasons_are_true }
 import ./rules { Place, Reason, Terms, keeps_rules, may_move_on }
 import ./ties { Group, Link, are_groups }
 
@@ -10,6 +11,7 @@ import ./ties { Group, Link, are_groups }
 pub fn plan(drive: Drive, groups: [Group], links: [Link], terms: Terms) -> List<Place> {
   proved require are_groups(drive, groups)
   claim keeps_rules(drive, terms, result)
+  claim reasons_are_true(drive, terms, groups, result)
 
   places = propose(drive, groups, links, terms)
 
@@ -21,6 +23,7 @@ pub fn plan(drive: Drive, groups: [Group], links: [Link], terms: Terms) -> List<
 fn propose(drive: Drive, groups: [Group], links: [Link], terms: Terms) -> List<Place> {
   proved require are_groups(drive, groups)
   claim keeps_rules(drive, terms, result)
+  claim reasons_are_true(drive, terms, groups, result)
 
   var places: List<Place> = List.filled(drive.folders.size, :stays(:no_room))
   smallest = movable_pieces(drive, groups, terms, edit places)
@@ -43,6 +46,32 @@ fn propose(drive: Drive, groups: [Group], links: [Link], terms: Terms) -> List<P
   tidiest
 }
 
+// Each of the group's folders has a reason that applies. If that's only a want of room, the group
+// is among the pieces, with every weekend that's open to it.
+spec fn is_accounted_for(
+  group: Group,
+  drive: Drive,
+  terms: Terms,
+  places: [Place],
+  pieces: [Piece],
+) -> Bool {
+  every id in group.folders {
+    places.get(id) is some(:stays(reason))
+      and applies(reason, drive, terms, group.folders, id)
+      and if reason is :no_room {
+        any piece in pieces {
+          piece.folders == group.folders and has_all_open_weekends(piece, drive, terms)
+        }
+      }
+  }
+}
+
+spec fn has_all_open_weekends(piece: Piece, drive: Drive, terms: Terms) -> Bool {
+  every weekend: Weekend {
+    piece.open.has(weekend) == is_open_to(drive, terms, piece.folders, weekend)
+  }
+}
+
 // Returns a piece for each group that can move, and notes in `places` why each other one can't.
 fn movable_pieces(
   drive: Drive,
@@ -51,9 +80,12 @@ fn movable_pieces(
   edit places: [Place],
 ) -> List<Piece> {
   proved require are_groups(drive, groups)
+  proved require places.size == drive.folders.size
+    and every place in places { place == :stays(:no_room) }
   claim every piece in result { piece.can_move(drive, terms) }
   claim are_apart(result)
-  claim every id, place in places { place is :stays(_) or place == (old places)[id] }
+  claim every place in places { place is :stays(_) }
+  claim every group in groups { is_accounted_for(group, drive, terms, places, result) }
 
   open = open_weekends(drive, terms)
   is_at_risk = folders_with_names_at_risk(drive)
@@ -61,24 +93,45 @@ fn movable_pieces(
   for at, group in groups {
     invariant every piece in pieces { piece.can_move(drive, terms) }
     invariant are_apart(pieces)
-    invariant every id, place in places { place is :stays(_) or place == (old places)[id] }
+    invariant every place in places { place is :stays(_) }
+    invariant every done in 0..at { is_accounted_for(groups[done], drive, terms, places, pieces) }
+    invariant every later in at..groups.size {
+      every id in groups[later].folders { places[id] == :stays(:no_room) }
+    }
+
     invariant every piece in pieces {
       any done in 0..at { piece.folders == groups[done].folders }
     }
 
     piece = piece_of(group, open)
-    reason = obstacle(piece, drive, is_at_risk, terms) else {
+    prove has_all_open_weekends(piece, drive, terms)
+    if obstacle(piece, drive, is_at_risk, terms) is some(reason) {
+      hold_back(drive, group.folders, reason, edit places)
+    } else {
       pieces.push(piece)
-      continue
     }
 
-    for folder in group.folders {
-      is_unknown = drive.folders[folder].problem is not none
-      places[folder] = :stays(if is_unknown { :unknown_size } else { reason })
-    }
+    prove is_accounted_for(group, drive, terms, places, pieces)
+    prove every done in 0..at { is_accounted_for(groups[done], drive, terms, places, pieces) }
   }
 
   pieces
+}
+
+fn hold_back(drive: Drive, folders: [FolderId], reason: Reason, edit places: [Place]) {
+  claim every id, place in places {
+    place
+      == if folders.has(id) {
+        :stays(if is_unknown(drive, id) { :unknown_size } else { reason })
+      } else {
+        (old places)[id]
+      }
+  }
+
+  for folder in folders {
+    is_known = drive.folders[folder].problem is none
+    places[folder] = :stays(if is_known { reason } else { :unknown_size })
+  }
 }
 
 // The weekends on which each folder may move.
@@ -120,6 +173,9 @@ fn open_weekends(drive: Drive, terms: Terms) -> List<Frozen<WeekendSet>> {
 
 // Says of each folder whether one of its files may have another name in a folder that wasn't read.
 fn folders_with_names_at_risk(drive: Drive) -> List<Bool> {
+  claim result.size == drive.folders.size
+  claim every id in 0..result.size { result[id] == may_have_hidden_names(drive, id) }
+
   var is_at_risk = List.filled(drive.folders.size, false)
   if drive.is_complete() { return is_at_risk }
   for file in drive.files {
@@ -146,6 +202,23 @@ fn piece_of(group: Group, open: [Frozen<WeekendSet>]) -> Piece {
 
 // Why a hard link group couldn't move even if it had the calendar to itself.
 fn obstacle(piece: Piece, drive: Drive, is_at_risk: [Bool], terms: Terms) -> Reason? {
+  proved require piece.load.is_of(drive, piece.folders)
+    and has_all_open_weekends(piece, drive, terms)
+  proved require every at in 1..piece.folders.size { piece.folders[at - 1] < piece.folders[at] }
+  proved require every id in 0..is_at_risk.size {
+    is_at_risk[id] == may_have_hidden_names(drive, id)
+  }
+
+  claim every id in piece.folders {
+    if is_unknown(drive, id) {
+      result is not none
+    } else {
+      applies(result else :no_room, drive, terms, piece.folders, id)
+    }
+  }
+
+  claim result != :no_room
+
   if piece.folders.any(id => drive.folders[id].problem is not none) { return :tied_to_unknown }
   if piece.folders.any(id => is_at_risk[id]) { return :unseen_names }
   if not piece.load.fits(terms.limits) {

@@ -23,6 +23,7 @@ pub spec fn are_tied(drive: Drive, a: Int, b: Int) -> Bool {
 
 pub spec fn is_group(drive: Drive, group: Group) -> Bool {
   group.folders.size > 0
+    and (every at in 1..group.folders.size { group.folders[at - 1] < group.folders[at] })
     and group.load.is_of(drive, group.folders)
     and parts_no_file(drive, group.folders)
     and every id in group.folders {
@@ -56,6 +57,10 @@ pub fn hard_link_groups(drive: Drive) -> List<Group> {
     invariant every first, group in groups { group.folders.first() == first }
     invariant every first, group in groups {
       every id in group.folders { id < folder and firsts[id] == first }
+    }
+
+    invariant every _, group in groups {
+      every at in 1..group.folders.size { group.folders[at - 1] < group.folders[at] }
     }
 
     invariant every _, group in groups { group.load.is_of(drive, group.folders) }
