@@ -32,8 +32,11 @@
   with the folders that the most links tie. Whole branches come after that, and few weekends last.
 - A piece goes to a weekend that's already in use before a new one, even if the new one is earlier.
 - If something finds no room by `--until`, branches and then symbolic ties are split to make it fit.
-- A symbolic link needs its target, any links on the way, and all of a folder that it leads to.
-  Needing something that can't be placed doesn't hold it back, and it's listed as broken with no end.
+- A symbolic link needs its target, any links on the way, and all of a folder that it leads to, even
+  the folders in that branch that hold no file.
+- A folder that a link's path only enters and leaves by `..` just has to exist. It exists on the new
+  drive once any of its branch has moved, and on the old one until all has. The plan says "any of".
+- Needing something that can't be placed doesn't hold a link back. It's listed as broken with no end.
 - Outside the drive, a link's path is judged by its spelling. It comes back in only by the drive's
   real path, the absolute path that it was given as, or an `--alias`.
 - Ruled-out dates only stop a folder from moving. Its links may be broken on those dates.

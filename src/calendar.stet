@@ -2,8 +2,8 @@
 import time { Date, DayNumber }
 
 // The first and last weekends that have dates, in the years 0 and 9999.
-const first_weekend = -102_790
-const last_weekend = 418_984
+pub const first_weekend = -102_790
+pub const last_weekend = 418_984
 
 // A Saturday and the Sunday after it. Weekend 0 began on 3 January 1970, which is day 2.
 pub type Weekend = Int where first_weekend <= it <= last_weekend

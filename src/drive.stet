@@ -157,6 +157,10 @@ pub fn Drive.is_in_branch(self, folder: FolderId, head: FolderId) -> Bool {
   head <= folder < @folders[head].end
 }
 
+pub fn Drive.branch_has_any(self, head: FolderId, folders: [FolderId]) -> Bool {
+  folders.any(folder => @is_in_branch(folder, head))
+}
+
 pub fn Drive.is_complete(self) -> Bool { @folders.all(folder => folder.problem is none) }
 
 pub spec fn bytes_in(files: [File], folders: [FolderId]) -> Int {

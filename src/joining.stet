@@ -133,8 +133,23 @@ pub fn Joiner.join_needs(edit self, needs: Needs) {
     folders.push(head)
   }
 
-  _ = @join(folders)
+  if not @join(folders) { return }
+  for head in needs.passed { @join_any_of(folders[0], head) }
 }
+
+// Joins `folder` to some folder in the branch of `head`, unless it's with one already.
+fn Joiner.join_any_of(edit self, folder: FolderId, head: FolderId) {
+  end = @drive.folders[head].end
+  for other in head..end {
+    if @root_of(other) == @root_of(folder) { return }
+  }
+
+  for other in head..end {
+    if @join([folder, other]) { return }
+  }
+}
+
+fn Joiner.root_of(edit self, folder: FolderId) -> Size? { @sets.find(try @piece_of[folder]) }
 
 // Keeps each branch whole if it can. One that can't is split into its folder's own files and its
 // subfolders' branches, which are tried in turn.

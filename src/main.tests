@@ -130,6 +130,15 @@ test "a plan lists the links that it breaks, and when" with scenarios {
   })
 }
 
+test "a link isn't listed as broken while a folder that it passes is on both drives"
+    with scenarios {
+  with_drive(["a/f 500", "a/l -> ../b/../a/f", "b/f 800", "b/sub/f 400"], () => {
+    plan = run_command(usual).stdout
+    expect plan.contains("over 2 weekends.\nThe moves break 0 of 1 symbolic link.")
+    expect plan.contains("together          1  a/ + any of b/")
+  })
+}
+
 test "links can reach the drive by the name that it was given, or by an alias" with scenarios {
   lines: List<Str> = ["../s -> drive", "a/1 -> /srv/s/b/f", "a/2 -> /mnt/s/b/f", "b/f 1"]
   with_drive(lines, () => {

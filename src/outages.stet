@@ -1,5 +1,5 @@
 // Works out when a plan leaves each symbolic link broken.
-import ./calendar { Weekend }
+import ./calendar { Weekend, first_weekend, last_weekend }
 import ./drive { Drive, FolderId }
 import ./rules { Place }
 import ./ties { Needs }
@@ -18,12 +18,24 @@ spec fn branch_is(drive: Drive, places: [Place], head: Int, after: Int, moved: B
   }
 }
 
+// A folder exists on the new drive once any of its branch has moved, and on the old until all has.
+spec fn all_exist(
+  drive: Drive,
+  places: [Place],
+  heads: [FolderId],
+  after: Int,
+  moved: Bool,
+) -> Bool {
+  every head in heads { not branch_is(drive, places, head, after, not moved) }
+}
+
 spec fn needs_are(drive: Drive, places: [Place], needs: Needs, after: Int, moved: Bool) -> Bool {
   (every id in needs.folders { has_moved(places, id, after) == moved })
+    and all_exist(drive, places, needs.passed, after, moved)
     and if needs.branch is some(head) { branch_is(drive, places, head, after, moved) }
 }
 
-// A link is broken while some of what it needs has moved and some hasn't.
+// A link is broken while neither drive has all that it needs.
 spec fn is_broken(drive: Drive, places: [Place], needs: Needs, after: Int) -> Bool {
   not needs_are(drive, places, needs, after, true)
     and not needs_are(drive, places, needs, after, false)
@@ -56,8 +68,22 @@ pub fn outages(drive: Drive, places: [Place], all_needs: [Needs]) -> List<Outage
 
     var span = span_of_folders(places, needs.folders)
     if needs.branch is some(head) {
-      if not branch_spans.has(head) { branch_spans[head] = span_of_branch(drive, places, head) }
-      span = span.plus(branch_spans[head])
+      span = span.plus(cached_span(drive, places, head, edit branch_spans))
+    }
+
+    spec direct = span
+    for done, head in needs.passed {
+      invariant every known, cached in branch_spans { spans_branch(cached, drive, places, known) }
+      invariant every after: Weekend {
+        span.all_moved(after)
+            == (direct.all_moved(after)
+              and all_exist(drive, places, needs.passed[..done], after, true))
+          and span.none_moved(after)
+            == (direct.none_moved(after)
+              and all_exist(drive, places, needs.passed[..done], after, false))
+      }
+
+      span = span.plus(cached_span(drive, places, head, edit branch_spans).any_part())
     }
 
     found.push(span.outage())
@@ -66,16 +92,19 @@ pub fn outages(drive: Drive, places: [Place], all_needs: [Needs]) -> List<Outage
   found
 }
 
-// The first and the last weekend on which any of some folders moves, and whether any stays.
-data Span { moves: (Weekend, Weekend)? = none, some_stay: Bool = false }
+// A link works on the old drive before the weekend `first`, and on the new one once `last` is over.
+// With no needs, it always works on both.
+data Span { first: Turn = after_all, last: Turn = before_all }
 
-spec fn Span.all_moved(self, after: Int) -> Bool {
-  not @some_stay and if @moves is some((_, last)) { last <= after }
-}
+// A weekend, or a time before or after all of them. A folder that stays moves after them all.
+type Turn = Int where before_all <= it <= after_all
 
-spec fn Span.none_moved(self, after: Int) -> Bool {
-  if @moves is some((first, _)) { after < first }
-}
+const before_all = first_weekend - 1
+const after_all = last_weekend + 1
+
+spec fn Span.all_moved(self, after: Int) -> Bool { @last <= after }
+
+spec fn Span.none_moved(self, after: Int) -> Bool { after < @first }
 
 spec fn spans_branch(span: Span, drive: Drive, places: [Place], head: Int) -> Bool {
   every after: Weekend {
@@ -85,24 +114,19 @@ spec fn spans_branch(span: Span, drive: Drive, places: [Place], head: Int) -> Bo
 }
 
 fn span_of(place: Place) -> Span {
-  if place is :moves(weekend) {
-    Span { moves: (weekend, weekend) }
-  } else {
-    Span { some_stay: true }
-  }
+  turn: Turn = if place is :moves(weekend) { weekend } else { after_all }
+  Span { first: turn, last: turn }
 }
 
 fn Span.plus(self, other: Span) -> Span {
-  some_stay = @some_stay or other.some_stay
-  (first, last) = @moves else return Span { moves: other.moves, some_stay }
-  (other_first, other_last) = other.moves else return Span { moves: @moves, some_stay }
-  Span { moves: (min(first, other_first), max(last, other_last)), some_stay }
+  Span { first: min(@first, other.first), last: max(@last, other.last) }
 }
 
+// The span for needing any of some folders, given the one for needing all of them.
+fn Span.any_part(self) -> Span { Span { first: @last, last: @first } }
+
 fn Span.outage(self) -> Outage? {
-  (first, last) = try @moves
-  if @some_stay { return Outage { from: first, until: none } }
-  if first < last { Outage { from: first, until: last } } else { none }
+  if @first < @last { Outage { from: @first, until: Weekend.of(@last) } } else { none }
 }
 
 fn span_of_folders(places: [Place], folders: [FolderId]) -> Span {
@@ -114,6 +138,16 @@ fn span_of_folders(places: [Place], folders: [FolderId]) -> Span {
   var span = Span {}
   for folder in folders { span = span.plus(span_of(places[folder])) }
   span
+}
+
+fn cached_span(
+  drive: Drive,
+  places: [Place],
+  head: FolderId,
+  edit spans: Map<FolderId, Span>,
+) -> Span {
+  if not spans.has(head) { spans[head] = span_of_branch(drive, places, head) }
+  spans[head]
 }
 
 fn span_of_branch(drive: Drive, places: [Place], head: FolderId) -> Span {

@@ -39,3 +39,19 @@ test "a link to a folder needs all that's below it" {
 test "the moves don't break a link that's already broken" {
   expect first_outage(["a/l -> ../b/l", "b/l -> missing"], [1, 2]) is none
 }
+
+// The weekends are for a/, b/ and b/sub/.
+const detour: List<Str> = ["a/l -> ../b/../a/f", "a/f 1", "b/f 1", "b/sub/f 1"]
+
+test "a link that only passes a folder works while any of that branch is on its side" {
+  expect first_outage(detour, [1, 2, 1]) is none and first_outage(detour, [2, 1, 2]) is none
+  expect first_outage(detour, [2, 1, 3]) is none and first_outage(detour, [2, 1, none]) is none
+  expect first_outage(detour, [none, 1, none]) is none
+}
+
+test "and is broken while none of it is" {
+  expect first_outage(detour, [1, 3, 2]) == Outage { from: 1, until: 2 }
+  expect first_outage(detour, [3, 1, 2]) == Outage { from: 2, until: 3 }
+  expect first_outage(detour, [1, none, none]) == Outage { from: 1, until: none }
+  expect first_outage(detour, [none, 1, 2]) == Outage { from: 2, until: none }
+}

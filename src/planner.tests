@@ -121,6 +121,11 @@ test "a link to a folder keeps it with that whole branch" {
   expect planned(["a/l -> ../b", "b/x/f 40", "b/y/f 40", "c/f 90"]) == "a/1 b/x/1 b/y/1 c/0"
 }
 
+test "a link that passes a folder is kept with some part of that branch" {
+  lines: List<Str> = ["a/f 20", "a/l -> ../b/../a/f", "b/f 90", "b/sub/f 10"]
+  expect planned(lines) == "a/1 b/0 b/sub/1"
+}
+
 test "a link matters more than a whole branch" {
   expect planned(["a/x/f 40", "a/y/f 50", "b/f 30", "b/l -> ../a/x/f"]) == "a/x/0 a/y/1 b/0"
 }

@@ -178,6 +178,7 @@ fn symbolic_ties(drive: Drive, places: [Place], links: [Link]) -> Text {
   for at, tie in all_ties {
     var paths = tie.needs.folders.map(folder => folder_path(drive, folder))
     if tie.needs.branch is some(head) { paths.push("all of {folder_path(drive, head)}") }
+    for head in tie.needs.passed { paths.push("any of {folder_path(drive, head)}") }
     fate = if tie_outages[at] is none { "together" } else { "parted" }
     lines.add(
       "  {fate.pad_end(8)}  {tie.link_count.with_commas().pad_start(9)}  {paths.join(" + ")}\n"

@@ -12,9 +12,9 @@ pub type Destination =
   | outside
   | nowhere
 
-// `through` has the first folder, those that hold links on the way, and those that the path enters
-// only to leave again by `..`.
-pub data Route { through: List<FolderId>, destination: Destination }
+// `through` has the first folder and those that hold links on the way. `passed` has others that the
+// path leaves again by `..`, which only have to exist.
+pub data Route { through: List<FolderId>, passed: List<FolderId>, destination: Destination }
 
 type Entry = folder(FolderId) | file | link(target: Str)
 type Position = inside(FolderId) | outside(path: List<Str>)
@@ -49,7 +49,7 @@ fn names_in(path: Str) -> List<Str> { path.split('/').filter(name => name != "" 
 
 // Follows `path` as if it were the target of a link in `start`.
 pub fn Router.follow(self, start: FolderId, path: Str) -> Route {
-  var through: List<FolderId> = [start], link_count = 1
+  var through: List<FolderId> = [start], passed = List<FolderId>(), link_count = 1
   var position = @start_of(path, start), steps = path.split('/').list().reversed()
   while steps.pop() is some(step) {
     if step == "" or step == "." { continue }
@@ -62,8 +62,11 @@ pub fn Router.follow(self, start: FolderId, path: Str) -> Route {
     }
 
     if step == ".." {
-      // A folder exists wherever something below it does. Any other has to be there itself.
-      if not through.any(other => @drive.is_in_branch(other, folder)) { through.push(folder) }
+      // A folder exists wherever something below it does.
+      if not @drive.branch_has_any(folder, through) and not @drive.branch_has_any(folder, passed) {
+        passed.push(folder)
+      }
+
       position = @above(folder)
       continue
     }
@@ -73,25 +76,31 @@ pub fn Router.follow(self, start: FolderId, path: Str) -> Route {
       some(:file) => {
         return Route {
           through,
+          passed,
           destination: if steps.is_empty() { :file(folder) } else { :nowhere },
         }
       }
       some(:link(target)) => {
         link_count += 1
-        if link_count > max_links { return Route { through, destination: :nowhere } }
+        if link_count > max_links { return Route { through, passed, destination: :nowhere } }
         through.push_unique(folder)
         position = @start_of(target, folder)
         steps.append(target.split('/').list().reversed())
       }
       none => {
         is_known = @drive.folders[folder].problem is none
-        return Route { through, destination: if is_known { :nowhere } else { :unread(folder) } }
+        return Route {
+          through,
+          passed,
+          destination: if is_known { :nowhere } else { :unread(folder) },
+        }
       }
     }
   }
 
   Route {
     through,
+    passed,
     destination: if position is :inside(folder) { :folder(folder) } else { :outside },
   }
 }

@@ -16,6 +16,7 @@ fn route(path: Str, lines: [Str] = sample) -> Text {
   }
 
   for folder in found.through[1..] { text.add(" through {drive.path(folder)}") }
+  for folder in found.passed { text.add(" past {drive.path(folder)}") }
   text
 }
 
@@ -34,7 +35,11 @@ test "a path can leave the drive and come back" { expect route("../../drive/b") 
 
 test "a path relies on the links along it, and .. goes up from where they lead" {
   expect route("../d/to_c/f") == "file in b/c/ through d/"
-  expect route("../d/to_c/..") == "folder b/ through d/ through b/c/"
+  expect route("../d/to_c/..") == "folder b/ through d/ past b/c/"
+}
+
+test "a folder that's left again isn't noted if one below it is" {
+  expect route("../b/c/../../a/f") == "file in a/ past b/c/"
 }
 
 test "a missing name, a loop and a file used as a folder lead nowhere" {

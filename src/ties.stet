@@ -101,8 +101,9 @@ fn first_tied_folders(drive: Drive) -> List<FolderId> {
 }
 
 // What has to be on the same side of the move for a symbolic link to work: the own files of
-// `folders`, which include the link's, and all of a branch if the link leads to a folder.
-pub data Needs { folders: List<FolderId>, branch: FolderId? }
+// `folders`, which include the link's, all of a branch if the link leads to a folder, and any
+// part of each branch in `passed`, whose head the link's path only enters and leaves.
+pub data Needs { folders: List<FolderId>, branch: FolderId? = none, passed: List<FolderId> = [] }
 
 // `name` is a position in `Drive.names`.
 pub data Link { name: Size, destination: Destination, needs: Needs }
@@ -111,12 +112,16 @@ pub fn symbolic_links(drive: Drive, router: Router) -> List<Link> {
   var links = List<Link>()
   for at, name in drive.names {
     route = router.follow(name.folder, name.target else continue)
-    var needs = Needs { folders: route.through, branch: none }
+    var needs = Needs { folders: route.through }
     match route.destination {
       :file(folder) | :unread(folder) => _ = needs.folders.push_unique(folder)
       :folder(folder) => needs.branch = folder
       :outside => {}
       :nowhere => needs.folders = [name.folder]  // No plan can break it any further.
+    }
+
+    if route.destination is not :nowhere {
+      needs.passed = route.passed.filter(head => not needs.reaches_into(drive, head)).sorted()
     }
 
     needs.folders.sort()
@@ -126,6 +131,16 @@ pub fn symbolic_links(drive: Drive, router: Router) -> List<Link> {
   links
 }
 
+// Whether the folders or the branch that are needed include some part of `head`'s branch.
+fn Needs.reaches_into(self, drive: Drive, head: FolderId) -> Bool {
+  if drive.branch_has_any(head, @folders) { return true }
+  @branch is some(target) and (drive.is_in_branch(target, head) or drive.is_in_branch(head, target))
+}
+
+fn Needs.ties_folders(self) -> Bool {
+  @folders.size > 1 or @branch is not none or not @passed.is_empty()
+}
+
 // The links that have the same needs.
 pub data Tie { needs: Needs, link_count: Int }
 
@@ -133,7 +148,7 @@ pub data Tie { needs: Needs, link_count: Int }
 pub fn symbolic_ties(links: [Link]) -> List<Tie> {
   var counts = Map<Needs, Int>()
   for link in links {
-    if link.needs.folders.size > 1 or link.needs.branch is not none { counts.increment(link.needs) }
+    if link.needs.ties_folders() { counts.increment(link.needs) }
   }
 
   counts.map((needs, link_count) => Tie { needs, link_count }).sorted_by(tie => -tie.link_count)
