@@ -6,6 +6,8 @@ import random
 import re
 import shutil
 import subprocess
+from collections import Counter
+from decimal import ROUND_HALF_UP, Decimal
 
 MAX_BYTES, MAX_FILES = 1000, 12
 OLD, NEW, ALIAS = "old/drive/", "new/drive/", "old/alias"
@@ -39,6 +41,27 @@ class Drive:
             else:
                 self.add_link(rng, name)
             self.names.append(name)
+        if rng.random() < 0.2:
+            os.link(OLD + rng.choice(plain), "outside")
+        # What a survey can see, in the order of its walk.
+        self.seen = {name: os.lstat(OLD + name)
+                     for name in sorted(self.names, key=lambda name: name.split("/"))
+                     if not self.is_locked(name)}
+
+    def load(self, folders):
+        """The bytes and files in these folders. A file's bytes go with its first name."""
+        firsts = {stat.st_ino: name for name, stat in reversed(self.seen.items())}.values()
+        return (sum(self.seen[name].st_size for name in firsts if folder_of(name) in folders),
+                sum(folder_of(name) in folders for name in self.seen))
+
+    def tied_to(self, folder):
+        """The folder, and all that a chain of hard links leads to from it."""
+        tied, more = set(), {folder}
+        while more:
+            tied |= more
+            files = {stat.st_ino for name, stat in self.seen.items() if folder_of(name) in tied}
+            more = {folder_of(name) for name in self.seen if self.seen[name].st_ino in files} - tied
+        return tied
 
     def is_locked(self, path):
         return path.startswith(tuple(self.locked))
@@ -69,36 +92,109 @@ def folder_of(name):
     return name[: name.rfind("/") + 1]
 
 
-def read_plan(text, folders):
-    """Returns each folder's Saturday or None, and each listed link's first and last day."""
-    days, outages = {}, {}
+def size_text(size):
+    # The library rounds a float, so 1,450 bytes are 1.4 kB and 1,250 are 1.3 kB.
+    kilobytes = Decimal(size / 1000).quantize(Decimal("0.1"), ROUND_HALF_UP)
+    return f"{size} B" if size < 1000 else f"{kilobytes} kB"
+
+
+def count_text(count, noun):
+    return f"{count} {noun}{'s' * (count != 1)}"
+
+
+def load_text(load):
+    return f"{size_text(load[0])} in {count_text(load[1], 'file')}"
+
+
+def read_rows(drive, heading, lines):
+    """Returns the folders that a section lists, once its bytes and counts are found true."""
+    listed = []
+    for line in lines:
+        size, count, path, note = re.fullmatch(r"  (.{8})  (.{9})  (.*/)(.*)", line).groups()
+        path = path.removeprefix("./")
+        alone = "without subfolders" in note
+        row = [path] if alone else [f for f in drive.folders if f.startswith(path)]
+        load = drive.load(row)
+        expected = ("?", "?") if path in drive.locked else (size_text(load[0]), str(load[1]))
+        assert (size.strip(), count.strip()) == expected, f"{line} should have {expected}"
+        listed += row
+    assert heading.endswith(" " + load_text(drive.load(listed))), heading
+    return listed
+
+
+def read_plan(drive, text):
+    """Returns each folder's Saturday or None, the reason for each that stays, and each listed
+    link's first and last day."""
+    days, reasons, outages = {}, {}, {}
     for heading, *lines in map(str.splitlines, text.split("\n\n")):
         dates = [datetime.date.fromisoformat(d) for d in re.findall(r"\d{4}-\d\d-\d\d", heading)]
         if heading.startswith(("Weekend", "Can't place")):
-            for line in lines:
-                path, note = re.fullmatch(r".{23}(.*/)(.*)", line).groups()
-                path = path.removeprefix("./")
-                alone = "without subfolders" in note
-                for folder in [path] if alone else [f for f in folders if f.startswith(path)]:
-                    assert folder not in days, f"{folder} is listed twice"
-                    days[folder] = dates[0] if dates else None
+            for folder in read_rows(drive, heading, lines):
+                assert folder not in days, f"{folder} is listed twice"
+                days[folder] = dates[0] if dates else None
+                if not dates:
+                    reasons[folder] = re.match("Can't place folders (.*):", heading)[1]
         elif heading.startswith("Symbolic links broken"):
             for line in lines:
                 outages[line[2:].split(" -> ")[0]] = (dates + [datetime.date.max])[:2]
-    assert sorted(days) == sorted(folders), "a folder isn't listed"
-    return days, outages
+    assert sorted(days) == sorted(drive.folders), "a folder isn't listed"
+    return days, reasons, outages
 
 
-def check_weekends(days, names, bans):
-    stats = {name: os.lstat(OLD + name) for name in names}
+def check_summary(drive, text, days, outages):
+    found = [f for f in drive.folders if f in drive.locked or not drive.is_locked(f)]
+    links = [name for name in drive.seen if os.path.islink(OLD + name)]
+    staying = [f for f in days if not days[f]]
+    weekends = count_text(len(set(days.values()) - {None}), "weekend")
+    lines = [f"Surveyed {load_text(drive.load(found))} and {count_text(len(found), 'folder')}.",
+             f"A weekend takes at most {load_text((MAX_BYTES, MAX_FILES))}.",
+             f"Scheduled {load_text(drive.load([f for f in days if days[f]]))} over {weekends}."]
+    if staying:
+        unread = ", and what couldn't be read" if drive.locked else ""
+        lines.append(f"Can't place {load_text(drive.load(staying))}{unread}.")
+    if links:
+        lines.append(f"The moves break {len(outages)} of {count_text(len(links), 'symbolic link')}.")
+    assert text.split("\n\n")[0].splitlines() == lines, lines
+
+
+def fits(load):
+    return load[0] <= MAX_BYTES and load[1] <= MAX_FILES
+
+
+def is_open(folders, saturday, bans):
+    return not any(folder.startswith(path) and 0 <= (banned - saturday).days <= 1
+                   for folder in folders for banned, path in bans)
+
+
+def check_weekends(drive, days, saturdays, bans):
+    stats = {name: os.lstat(OLD + name) for name in drive.names}
     for day in set(days.values()) - {None}:
-        moving = [name for name in names if days[folder_of(name)] == day]
+        moving = [name for name in stats if days[folder_of(name)] == day]
         sizes = {stats[name].st_ino: stats[name].st_size for name in moving}
-        assert day.weekday() == 5 and len(moving) <= MAX_FILES and sum(sizes.values()) <= MAX_BYTES
-        assert moving == [name for name in names if stats[name].st_ino in sizes], "names parted"
-    for banned, path in bans:
-        for folder, day in days.items():
-            assert not (day and folder.startswith(path) and 0 <= (banned - day).days <= 1)
+        assert fits((sum(sizes.values()), len(moving)))
+        assert moving == [name for name in stats if stats[name].st_ino in sizes], "names parted"
+        assert day in saturdays and is_open([f for f in days if days[f] == day], day, bans)
+
+
+def true_reason(drive, folder, days, saturdays, bans):
+    """Why a folder can't be added to the plan, or None if it can."""
+    if drive.is_locked(folder):
+        return "of unknown size"
+    tied = drive.tied_to(folder)
+    names_found = Counter(stat.st_ino for stat in drive.seen.values())
+    if drive.locked and any(folder_of(name) in tied and names_found[stat.st_ino] < stat.st_nlink
+                            for name, stat in drive.seen.items()):
+        return "holding or tied to a file that may have a name in an unreadable folder"
+    if not fits(drive.load(tied)):
+        if len(tied) == 1:
+            return "too large for a weekend, even without subfolders"
+        return "tied by hard links into a group that's too large for a weekend"
+    choices = [day for day in saturdays if is_open(tied, day, bans)]
+    if not choices:
+        return "ruled out on every weekend, alone or through hard links"
+    if not any(fits(drive.load(tied | {f for f in days if days[f] == day})) for day in choices):
+        return "without room on any open weekend up to the last date"
+    return None
 
 
 def reached(side, name):
@@ -145,36 +241,47 @@ def rehearse(drive, days, outages):
 
 
 def try_drive(rng):
+    """Returns how many times a link was found broken, and the reasons that the plan gave."""
     drive = Drive(rng)
     start = datetime.date(2027, 1, 6)
     bans = [(start + datetime.timedelta(rng.randrange(30)), rng.choice(drive.folders))
             for _ in range(8)]
     with open("dates", "w") as file:
         file.writelines(f"{day} {path}\n" for day, path in bans)
+    # With no last date, 40 weekends are enough for each folder to have its own.
+    weekends = rng.choice([1, 2, 5, 5, None, None])
+    saturdays = [start + datetime.timedelta(3 + 7 * n) for n in range(weekends or 40)]
+    until = ["--until", str(saturdays[-1] + datetime.timedelta(1))] if weekends else []
     for folder in drive.locked:
         os.chmod(OLD + folder, 0)
     run = subprocess.run(
         UNPRIVILEGED + [os.environ["PROGRAM"], OLD, "--max-bytes", str(MAX_BYTES), "--max-files",
                         str(MAX_FILES), "--from", str(start), "--ruled-out", "dates",
-                        "--alias", os.path.abspath(ALIAS)]
-        + rng.choice([[], ["--until", "2027-02-07"]]), capture_output=True, text=True)
+                        "--alias", os.path.abspath(ALIAS)] + until, capture_output=True, text=True)
     for folder in drive.locked:
         os.chmod(OLD + folder, 0o755)
     assert run.stderr == "", run.stderr
 
-    days, outages = read_plan(run.stdout, drive.folders)
+    days, reasons, outages = read_plan(drive, run.stdout)
     assert run.returncode == (None in days.values())
     assert not any(days[f] for f in days if drive.is_locked(f)), "a locked folder is scheduled"
-    check_weekends(days, drive.names, bans)
-    return rehearse(drive, days, outages)
+    check_summary(drive, run.stdout, days, outages)
+    check_weekends(drive, days, saturdays, bans)
+    for folder, reason in reasons.items():
+        assert reason == true_reason(drive, folder, days, saturdays, bans), f"{folder}: {reason}"
+    return rehearse(drive, days, outages), set(reasons.values())
 
 
-broken = 0
+broken, reasons = 0, Counter()
 for seed in range(300):
     print("seed", seed)
     os.mkdir("round")
     os.chdir("round")
-    broken += try_drive(random.Random(seed))
+    found_broken, given = try_drive(random.Random(seed))
+    broken += found_broken
+    reasons.update(given)
     os.chdir("..")
     shutil.rmtree("round")
 assert broken > 100, "too few links were broken to test anything"
+# The seventh reason takes a folder that's read in part, which src/report.tests has.
+assert len(reasons) == 6 and min(reasons.values()) >= 10, f"too few reasons were given: {reasons}"
