@@ -19,6 +19,8 @@ pub type Joiner {
   demands: List<Demand>,
   // Whether each branch that was tried could be joined. Sets only grow, so the answer is final.
   tried_branches: Map<FolderId, Bool> = Map(),
+  // The same goes for each set, by its root, that has looked for a partner in a branch.
+  tried_passes: Set<(Size, FolderId)> = Set(),
   // The folders that each of `demands` is for.
   members: ProofOnly<List<List<FolderId>>>,
 }
@@ -137,19 +139,15 @@ pub fn Joiner.join_needs(edit self, needs: Needs) {
   for head in needs.passed { @join_any_of(folders[0], head) }
 }
 
-// Joins `folder` to some folder in the branch of `head`, unless it's with one already.
+// Joins `folder` to the first folder in the branch of `head` that it can move with.
 fn Joiner.join_any_of(edit self, folder: FolderId, head: FolderId) {
-  end = @drive.folders[head].end
-  for other in head..end {
-    if @root_of(other) == @root_of(folder) { return }
-  }
-
-  for other in head..end {
+  root = @sets.find(@piece_of[folder] else return)
+  if @tried_passes.has((root, head)) { return }
+  @tried_passes.add((root, head))
+  for other in head..@drive.folders[head].end {
     if @join([folder, other]) { return }
   }
 }
-
-fn Joiner.root_of(edit self, folder: FolderId) -> Size? { @sets.find(try @piece_of[folder]) }
 
 // Keeps each branch whole if it can. One that can't is split into its folder's own files and its
 // subfolders' branches, which are tried in turn.
