@@ -1,7 +1,7 @@
 // Packs pieces into as few weekends as it can, by first fit with the largest first.
 import ./calendar { Weekend, WeekendSet }
 import ./drive { Drive, FolderId, Load, bytes_in, files_in }
-import ./reasons { would_overfill }
+import ./reasons { leaves_no_hidden_name, may_have_hidden_names, would_overfill }
 import ./rules { Place, Terms, bytes_on, files_on, is_scheduled, keeps_rules, may_move_on }
 import ./ties { parts_no_file }
 
@@ -23,7 +23,9 @@ pub spec fn can_move_as_one(
   load.is_of(drive, folders)
     and load.fits(terms.limits)
     and parts_no_file(drive, folders)
-    and every id in folders { suits(open, drive, terms, id) }
+    and every id in folders {
+      suits(open, drive, terms, id) and not may_have_hidden_names(drive, id)
+    }
 }
 
 // The folder's size is known, and it may move on any of these weekends.
@@ -83,7 +85,7 @@ pub fn packed(drive: Drive, terms: Terms, cuts: [List<Piece>], unplaced: [Place]
     every piece in pieces { piece.can_move(drive, terms) }
   }
 
-  claim keeps_rules(drive, terms, result)
+  claim keeps_rules(drive, terms, result) and leaves_no_hidden_name(drive, result)
   claim every id, place in result { place is :moves(_) or place == unplaced[id] }
   claim if cuts.last() is some(finest) {
     every piece in finest { piece.had_its_turn(drive, terms, result) }
@@ -92,14 +94,14 @@ pub fn packed(drive: Drive, terms: Terms, cuts: [List<Piece>], unplaced: [Place]
   var schedule = Schedule { limits: terms.limits }, places = copy unplaced
   for cut, pieces in cuts {
     invariant schedule.limits == terms.limits and schedule.matches(drive, places)
-    invariant keeps_rules(drive, terms, places)
+    invariant keeps_rules(drive, terms, places) and leaves_no_hidden_name(drive, places)
     invariant every id, place in places { place is :moves(_) or place == unplaced[id] }
     invariant cut == 0 or every piece in cuts[cut - 1] { piece.had_its_turn(drive, terms, places) }
 
     in_order = hardest_first(pieces, terms.limits)
     for at, piece in in_order {
       invariant schedule.limits == terms.limits and schedule.matches(drive, places)
-      invariant keeps_rules(drive, terms, places)
+      invariant keeps_rules(drive, terms, places) and leaves_no_hidden_name(drive, places)
       invariant every id, place in places { place is :moves(_) or place == unplaced[id] }
       invariant every done in in_order[..at] { done.had_its_turn(drive, terms, places) }
 
@@ -120,9 +122,11 @@ fn hardest_first(pieces: [Piece], limits: Load) -> List<Piece> {
 // Gives the piece a weekend, if it has none yet and there's room.
 fn Schedule.place(edit self, drive: Drive, terms: Terms, piece: Piece, edit places: [Place]) {
   proved require @limits == terms.limits and piece.can_move(drive, terms)
-  proved require @matches(drive, places) and keeps_rules(drive, terms, places)
+  proved require @matches(drive, places)
+  proved require keeps_rules(drive, terms, places) and leaves_no_hidden_name(drive, places)
   claim @limits == terms.limits
-  claim @matches(drive, places) and keeps_rules(drive, terms, places)
+  claim @matches(drive, places)
+  claim keeps_rules(drive, terms, places) and leaves_no_hidden_name(drive, places)
   claim piece.had_its_turn(drive, terms, places)
 
   // It only adds to the plan, so no piece that found no room could find some now.

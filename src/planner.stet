@@ -3,7 +3,9 @@ import ./calendar { Weekend, WeekendSet, weekends_within }
 import ./drive { Drive, FolderId, Load, top }
 import ./joining { Joiner }
 import ./packing { Piece, are_apart, packed }
-import ./reasons { applies, is_open_to, is_unknown, may_have_hidden_names, reasons_are_true }
+import ./reasons {
+  applies, is_open_to, is_unknown, leaves_no_hidden_name, may_have_hidden_names, reasons_are_true,
+}
 import ./rules { Place, Reason, Terms, keeps_rules, may_move_on }
 import ./ties { Group, Link, are_groups }
 
@@ -11,6 +13,7 @@ import ./ties { Group, Link, are_groups }
 pub fn plan(drive: Drive, groups: [Group], links: [Link], terms: Terms) -> List<Place> {
   proved require are_groups(drive, groups)
   claim keeps_rules(drive, terms, result)
+  claim leaves_no_hidden_name(drive, result)
   claim reasons_are_true(drive, terms, groups, result)
 
   places = propose(drive, groups, links, terms)
@@ -23,6 +26,7 @@ pub fn plan(drive: Drive, groups: [Group], links: [Link], terms: Terms) -> List<
 fn propose(drive: Drive, groups: [Group], links: [Link], terms: Terms) -> List<Place> {
   proved require are_groups(drive, groups)
   claim keeps_rules(drive, terms, result)
+  claim leaves_no_hidden_name(drive, result)
   claim reasons_are_true(drive, terms, groups, result)
 
   var places: List<Place> = List.filled(drive.folders.size, :stays(:no_room))
@@ -218,6 +222,9 @@ fn obstacle(piece: Piece, drive: Drive, is_at_risk: [Bool], terms: Terms) -> Rea
   }
 
   claim result != :no_room
+  claim if result is none {
+    every id in piece.folders { not may_have_hidden_names(drive, id) }
+  }
 
   if piece.folders.any(id => drive.folders[id].problem is not none) { return :tied_to_unknown }
   if piece.folders.any(id => is_at_risk[id]) { return :unseen_names }

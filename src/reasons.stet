@@ -2,7 +2,7 @@
 // made.
 import ./calendar { Weekend }
 import ./drive { Drive, FolderId, bytes_in, files_in }
-import ./rules { Place, Reason, Terms, bytes_on, files_on, may_move_on }
+import ./rules { Place, Reason, Terms, bytes_on, files_on, is_scheduled, may_move_on }
 import ./ties { Group }
 
 // Rule 8, given the drive's hard link groups.
@@ -42,6 +42,13 @@ pub spec fn is_unknown(drive: Drive, id: Int) -> Bool {
 pub spec fn may_have_hidden_names(drive: Drive, folder: Int) -> Bool {
   (any id in 0..drive.folders.size { is_unknown(drive, id) }) and any id, file in drive.files {
     file.home == folder and drive.names.count(name => name.file == id) < file.link_count
+  }
+}
+
+// The rest of rule 2: a file doesn't move away from a name that may be in an unreadable folder.
+pub spec fn leaves_no_hidden_name(drive: Drive, places: [Place]) -> Bool {
+  every id in 0..places.size {
+    not (is_scheduled(places, id) and may_have_hidden_names(drive, id))
   }
 }
 
