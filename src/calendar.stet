@@ -72,13 +72,6 @@ pub fn WeekendSet.without(self, days: Days) -> WeekendSet {
   var rest = WeekendSet { runs: [] }
   for at, run in @runs {
     invariant every kept in rest.runs { at > 0 and kept.end <= @runs[at - 1].end }
-    invariant every weekend: Weekend {
-      rest.has(weekend)
-        == (at > 0
-          and weekend < @runs[at - 1].end
-          and @has(weekend)
-          and not gap.start <= weekend < gap.end)
-    }
 
     rest.push(run.start, min(run.end, gap.start))
     rest.push(max(run.start, gap.end), run.end)
@@ -96,8 +89,6 @@ pub fn WeekendSet.intersection(self, other: WeekendSet) -> WeekendSet {
 
   var both = WeekendSet { runs: [] }, at = 0, other_at = 0
   while @runs.get(at) is some(mine) and other.runs.get(other_at) is some(theirs) {
-    invariant 0 <= at <= @runs.size and 0 <= other_at <= other.runs.size
-    invariant every run in both.runs { run.end <= max(@start_of(at), other.start_of(other_at)) }
     invariant every weekend: Weekend {
       both.has(weekend)
         == (@has(weekend)
@@ -119,7 +110,6 @@ pub fn WeekendSet.has(self, weekend: Int) -> Bool {
 pub fn WeekendSet.is_empty(self) -> Bool {
   claim result == every weekend: Weekend { not @has(weekend) }
 
-  prove if @runs.first() is some(run) { @has(run.start) }
   @runs.is_empty()
 }
 

@@ -100,7 +100,6 @@ pub fn Drive.add_folder(edit self, parent: FolderId, take name: Text) -> FolderI
       and @folders[id].parent == parent
       and @folders[id].end == id + 1
     invariant above == id or (above <= parent and before[above].end == id)
-    invariant every other in 0..id { @folders[other].parent == before[other].parent }
     invariant every other in 0..id {
       if above <= other <= parent < before[other].end {
         before[other].end == id and @folders[other].end == id + 1

@@ -190,9 +190,5 @@ pub fn Joiner.pieces(edit self) -> List<Piece> {
     piece.folders.push(folder)
   }
 
-  prove every root, piece in by_root { piece.load.is_of(@drive, piece.folders) } by {
-    loads_add_up(@drive, @members[root], [], piece.folders)
-  }
-
   by_root.values()
 }

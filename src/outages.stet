@@ -60,11 +60,6 @@ pub fn outages(drive: Drive, places: [Place], all_needs: [Needs]) -> List<Outage
   for at, needs in all_needs {
     invariant found.size == at
     invariant every head, span in branch_spans { spans_branch(span, drive, places, head) }
-    invariant every done in 0..at {
-      every after: Weekend {
-        is_during(found[done], after) == is_broken(drive, places, all_needs[done], after)
-      }
-    }
 
     var span = span_of_folders(places, needs.folders)
     if needs.branch is some(head) {

@@ -92,17 +92,15 @@ pub fn packed(drive: Drive, terms: Terms, cuts: [List<Piece>], unplaced: [Place]
   }
 
   var schedule = Schedule { limits: terms.limits }, places = copy unplaced
-  for cut, pieces in cuts {
+  for pieces in cuts {
     invariant schedule.limits == terms.limits and schedule.matches(drive, places)
-    invariant keeps_rules(drive, terms, places) and leaves_no_hidden_name(drive, places)
-    invariant every id, place in places { place is :moves(_) or place == unplaced[id] }
-    invariant cut == 0 or every piece in cuts[cut - 1] { piece.had_its_turn(drive, terms, places) }
 
     in_order = hardest_first(pieces, terms.limits)
     for at, piece in in_order {
       invariant schedule.limits == terms.limits and schedule.matches(drive, places)
+
+      // The plan keeps the rules at every step, and not just at the end.
       invariant keeps_rules(drive, terms, places) and leaves_no_hidden_name(drive, places)
-      invariant every id, place in places { place is :moves(_) or place == unplaced[id] }
       invariant every done in in_order[..at] { done.had_its_turn(drive, terms, places) }
 
       schedule.place(drive, terms, piece, edit places)

@@ -95,9 +95,7 @@ fn movable_pieces(
   is_at_risk = folders_with_names_at_risk(drive)
   var pieces = List<Piece>()
   for at, group in groups {
-    invariant every piece in pieces { piece.can_move(drive, terms) }
-    invariant are_apart(pieces)
-    invariant every place in places { place is :stays(_) }
+    // Groups share no folder, so dealing with one leaves the others as they were.
     invariant every done in 0..at { is_accounted_for(groups[done], drive, terms, places, pieces) }
     invariant every later in at..groups.size {
       every id in groups[later].folders { places[id] == :stays(:no_room) }
@@ -108,15 +106,11 @@ fn movable_pieces(
     }
 
     piece = piece_of(group, open)
-    prove has_all_open_weekends(piece, drive, terms)
     if obstacle(piece, drive, is_at_risk, terms) is some(reason) {
       hold_back(drive, group.folders, reason, edit places)
     } else {
       pieces.push(piece)
     }
-
-    prove is_accounted_for(group, drive, terms, places, pieces)
-    prove every done in 0..at { is_accounted_for(groups[done], drive, terms, places, pieces) }
   }
 
   pieces

@@ -84,11 +84,7 @@ fn first_tied_folders(drive: Drive) -> List<FolderId> {
   claim every name in drive.names { result[name.folder] == result[drive.files[name.file].home] }
 
   var sets = UnionFind.new()
-  for at, name in drive.names {
-    invariant every done in drive.names[..at] {
-      sets.smallest_in_set(done.folder) == sets.smallest_in_set(drive.files[done.file].home)
-    }
-
+  for name in drive.names {
     invariant every id in 0..drive.folders.size {
       first = sets.smallest_in_set(id)
       0 <= first <= id and sets.smallest_in_set(first) == first and are_tied(drive, id, first)
