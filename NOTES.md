@@ -25,6 +25,7 @@
 - A weekend is a Saturday and its Sunday. Ruling out either day rules out both.
 - Every name counts as one file, including links, pipes and devices. Folders don't count.
 - A file's bytes are its full length, even if it's sparse, and count once however many names it has.
+  They're shown in the folder of its first name, in the byte order of a walk.
 - The survey enters disks that are mounted in the drive, and never follows a symbolic link.
 - A folder's size is unknown if it can't be listed, or one of its entries can't be examined. Its
   parent's own files and its readable subfolders can still move. Links inside it may go unlisted,
