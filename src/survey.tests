@@ -71,6 +71,14 @@ test "files on different disks aren't one file, even with the same inode number"
   }
 }
 
+test "a new file isn't taken for a removed one whose inode number it was given"
+    with Fs, Disk, FileInfo, FileControl = FakeDisk.new() {
+  make_drive(["a/removed 1", "z/new 900"])
+  with FileInfo = OneInode {} {
+    expect survey("/srv/drive").total() == Load { bytes: 901, files: 2 }
+  }
+}
+
 test "a symbolic link is a small file, and isn't followed" {
   drive = surveyed(["a/f 100", "b/l -> ../a"])
   expect drive.own_loads()[folder_at(drive, "b/")] == Load { bytes: 4, files: 1 }
