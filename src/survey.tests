@@ -31,8 +31,9 @@ test "each name of a file counts, and its bytes count once" {
   expect drive.files.map(file => file.has_unseen_names()) == [false, true]
 }
 
-// Gives every file the same inode number, as the first file on each of several disks may have.
-type OneInode {}
+// Gives every file the same inode number, as the first file on each of several disks may have, or
+// as files that replace each other do. Each look at a file finds it written `pace` seconds later.
+type OneInode { pace: Int = 0, seconds: Int = 0 }
 
 OneInode is FileInfo {
   forward stat_of,
@@ -51,9 +52,14 @@ OneInode is FileInfo {
     forget_causes,
     are_new_files_private
 
-  fn stat(self, at: system.At, follow: Bool) -> FileInfo.stat {
+  fn stat(edit self, at: system.At, follow: Bool) -> FileInfo.stat {
     var answer = FileInfo.stat(at, follow)
-    if edit answer is :ok(metadata) and metadata.kind is :file { metadata.inode = 1_000_000 }
+    if edit answer is :ok(metadata) and metadata.kind is :file {
+      @seconds += @pace
+      metadata.inode = 1_000_000
+      metadata.modified = system.FileTime.from_seconds(@seconds)
+    }
+
     answer
   }
 }
@@ -76,6 +82,42 @@ test "a new file isn't taken for a removed one whose inode number it was given"
   make_drive(["a/removed 1", "z/new 900"])
   with FileInfo = OneInode {} {
     expect survey("/srv/drive").total() == Load { bytes: 901, files: 2 }
+  }
+}
+
+type Bytes = Int where 0 <= it <= 3
+type NameCount = Int where 1 <= it <= 3
+
+// Each file has the number of the one before it. That one may have had a name outside the drive,
+// but then a successor with several names couldn't be told from it.
+test "each file is counted once, with all of its names, however its number was used before" (
+  drawn: List<(Bytes, NameCount, Bool)>,
+) with Fs, Disk, FileInfo, FileControl = FakeDisk.new() {
+  files = drawn.first_items(8)
+  var lines = List<Text>(), file_of_each_name = List<Size>()
+  for file, (bytes, name_count, is_linked_outside) in files {
+    lines.push("{file}/0 {bytes}")
+    for name in 1..name_count { lines.push("{file}/{name} = {file}/0") }
+    if is_linked_outside and (files.get(file + 1)?.1 else 1) == 1 {
+      lines.push("../{file} = {file}/0")
+    }
+
+    file_of_each_name.grow_by(name_count, file)
+  }
+
+  make_drive(lines.map(line => line[..]))
+  with FileInfo = OneInode { pace: 1 } {
+    drive = survey("/srv/drive")
+    expect drive.names.map(name => name.file) == file_of_each_name
+    expect drive.total().bytes == files.sum(file => Int(file.0))
+  }
+}
+
+test "a file that's met again unchanged, as after a move or in a second mount, is one file"
+    with Fs, Disk, FileInfo, FileControl = FakeDisk.new() {
+  make_drive(["a/f 10", "b/f 10"])
+  with FileInfo = OneInode {} {
+    expect survey("/srv/drive").total() == Load { bytes: 10, files: 2 }
   }
 }
 
