@@ -26,6 +26,8 @@
 - Every name counts as one file, including links, pipes and devices. Folders don't count.
 - A file's bytes are its full length, even if it's sparse, and count once however many names it has.
   They're shown in the folder of its first name, in the byte order of a walk.
+- Names share a file if they have one disk and inode number, and either the file had more names to
+  find or its size and time of writing are the same. Otherwise the number was reused for a new file.
 - The survey enters disks that are mounted in the drive, and never follows a symbolic link.
 - A folder's size is unknown if it can't be listed, or one of its entries can't be examined. Its
   parent's own files and its readable subfolders can still move. Links inside it may go unlisted,

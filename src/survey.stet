@@ -2,19 +2,23 @@
 import file_trees { WalkEntry }
 import io
 import system
+import unix { Metadata }
 import ./drive { Drive, FolderId, Name, top }
 
 type Surveyor {
   drive: Drive,
   // The folder that the walk is in at each depth.
   trail: List<FolderId>,
-  // Each file's position in the drive, by its device and inode.
-  file_ids: Map<(Int, Int), Size>,
+  // The latest file that was found with each device and inode.
+  sightings: Map<(Int, Int), Sighting>,
 }
+
+// `file` is a position in `Drive.files`.
+data Sighting { file: Size, modified: system.FileTime }
 
 // Fails only if the top can't be read. Trouble further down leaves a folder of unknown size.
 pub fn survey(path: Path) -> Drive {
-  var surveyor = Surveyor { drive: Drive.new(), trail: [top], file_ids: Map() }
+  var surveyor = Surveyor { drive: Drive.new(), trail: [top], sightings: Map() }
   file_trees.walk_in(io.Folder.open_to_read(path), entry => {
     match entry.event {
       :found(:folder) => _ = surveyor.enter(entry)
@@ -51,9 +55,20 @@ fn Surveyor.add_file(edit self, entry: WalkEntry) {
   }
 
   folder = @parent_of(entry)
-  file = @file_ids.get_or_insert((metadata.device, metadata.inode), @drive.files.size)
+  file = @known_file(metadata) else @drive.files.size
+  @sightings[(metadata.device, metadata.inode)] = Sighting { file, modified: metadata.modified }
   name = Name { folder, text: name_of(entry), file, target }
   @drive.add_name(name, metadata.size, metadata.links)
+}
+
+// An inode number alone doesn't say that a file was found before, since a file that's removed
+// during the survey hands its number on to a new one.
+fn Surveyor.known_file(self, metadata: Metadata) -> Size? {
+  sighting = try @sightings.get((metadata.device, metadata.inode))
+  file = @drive.files[sighting.file]
+  is_another_name = file.has_unseen_names() and metadata.links > 1
+  is_unchanged = metadata.size == file.bytes and metadata.modified == sighting.modified
+  if is_another_name or is_unchanged { sighting.file } else { none }
 }
 
 fn Surveyor.note_unreadable(edit self, entry: WalkEntry, reason: system.FsError) {

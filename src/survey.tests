@@ -98,7 +98,7 @@ test "each file is counted once, with all of its names, however its number was u
   for file, (bytes, name_count, is_linked_outside) in files {
     lines.push("{file}/0 {bytes}")
     for name in 1..name_count { lines.push("{file}/{name} = {file}/0") }
-    if is_linked_outside and (files.get(file + 1)?.1 else 1) == 1 {
+    if is_linked_outside and files.get(file + 1) is none | some((_, 1, false)) {
       lines.push("../{file} = {file}/0")
     }
 
