@@ -182,6 +182,13 @@ test "every team's dates are respected" with scenarios {
   })
 }
 
+test "a comment doesn't hide the dates after it in a file whose lines end with CR" with scenarios {
+  with_drive(["exams/f 1"], () => {
+    write_file("dates", "# Exams\r2027-01-09\r")
+    expect run_command("{usual} --ruled-out dates").stdout.contains("Weekend 1, 2027-01-16")
+  })
+}
+
 test "a mistake in the ruled-out dates gives no plan" with scenarios {
   with_drive(["exams/f 1"], () => {
     write_file("dates", "2027-01-10\n\n2027-01-16 exam\n")
