@@ -1,6 +1,7 @@
 // These tests run the real main on a simulated machine.
 import io
 import server/scenarios { CommandResult, run_command, write_file }
+import ./calendar { saturday_date }
 import ./samples { make_drive }
 
 // A program on that machine, which makes the drive.
@@ -186,6 +187,44 @@ test "a comment doesn't hide the dates after it in a file whose lines end with C
   with_drive(["exams/f 1"], () => {
     write_file("dates", "# Exams\r2027-01-09\r")
     expect run_command("{usual} --ruled-out dates").stdout.contains("Weekend 1, 2027-01-16")
+  })
+}
+
+type LineKind = comment | blank | for_all | for_exams
+
+table Ending | text: Str {
+  lf         | "\n"
+  cr_lf      | "\r\n"
+  cr         | "\r"
+}
+
+// The weekend of 2027-01-09, which is the first that `usual` allows.
+const first_open = 2975
+
+// Each date is the first weekend that's still open, so the plan shows if any is dropped.
+test "every line of a ruled-out file counts, however it ends" (drawn: List<(LineKind, Ending)>)
+    with scenarios {
+  lines = drawn.first_items(8)
+  var text = "", open = first_open
+  for (kind, ending) in lines {
+    text.add(match kind {
+      :comment => "# Not {saturday_date(open)}"
+      :blank => " "
+      :for_all => "{saturday_date(open)}"
+      :for_exams => "{saturday_date(open)} exams"
+    })
+
+    text.add(ending.text)
+    if kind is :for_all | :for_exams { open += 1 }
+  }
+
+  with_drive(["exams/f 1"], () => {
+    write_file("dates", text)
+    plan = run_command("{usual} --ruled-out dates").stdout
+    expect plan.contains("Weekend 1, {saturday_date(open)}")
+
+    write_file("dates", "{text}soon")
+    expect is_refused("{usual} --ruled-out dates", "line {lines.size + 1}: expected a date")
   })
 }
 
