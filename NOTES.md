@@ -45,4 +45,5 @@
   real path, the absolute path that it was given as, or an `--alias`.
 - Ruled-out dates only stop a folder from moving. Its links may be broken on those dates.
 - A ruled-out folder is relative to the drive's top, or absolute. One that doesn't exist is an error.
+- A line of a ruled-out file ends with LF, CR LF or CR.
 - In the plan, a backslash is `\\`, and control characters and bytes that aren't UTF-8 are `\xNN`.

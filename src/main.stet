@@ -70,9 +70,12 @@ fn read_requests(files: [cli.File]) -> List<Request> {
   var requests = List<Request>()
   for file in files {
     var number = 0
-    io.reader(file.path()).each_line(line => {
-      number += 1
-      if ruled_out.parse_line(file.text(), number, line) is some(request) { requests.push(request) }
+    io.reader(file.path()).each_line(bytes => {
+      // A CR alone ends a line too, or else a comment would hide the dates after it.
+      for line in bytes.split('\r') {
+        number += 1
+        requests.push(ruled_out.parse_line(file.text(), number, line) else continue)
+      }
     })
   }
 
