@@ -135,6 +135,16 @@ test "a link gives way to the limits, and holds nothing back" {
   expect planned(["a/l -> ../b/f", "b ?"]) == "a/0 b/unknown_size"
 }
 
+test "a link to a folder that can't be kept doesn't cost another link" {
+  lines: List<Str> = ["a/f 60", "a/l -> ../b", "b/x/f 40", "b/y/f 40", "c/f 50", "c/l -> ../b/x/f"]
+  expect planned(lines) == "a/1 b/x/0 b/y/2 c/0"
+}
+
+test "nor does one that can't be kept with a folder that it passes" {
+  lines: List<Str> = ["a/f 30", "a/l -> ../b/../c/f", "b/f 99", "c/f 40", "d/f 50", "d/l -> ../c/f"]
+  expect planned(lines) == "a/2 b/0 c/1 d/1"
+}
+
 test "the tie with more links wins" {
   lines: List<Str> = ["a/f 60", "b/f 60", "c/1 -> ../a/f", "c/2 -> ../b/f", "c/3 -> ../b/f"]
   expect planned(lines) == "a/1 b/0 c/0"
