@@ -1,5 +1,6 @@
 import ./calendar { Days, saturday }
 import ./drive { Name }
+import ./outages { outages }
 import ./rules { Ban }
 import ./samples { folder_at, links_of, surveyed }
 
@@ -163,8 +164,16 @@ type Bytes = Int where 0 <= it <= 105
 type Early = Int where 0 <= it <= 3
 type Step = file(Spot, Bytes) | hard(Spot, Spot) | to_file(Spot, Spot) | to_folder(Spot, Spot)
 
-fn generated(steps: [Step], unknown: Spot?) -> Drive {
+// A link in the first folder, whose path enters and leaves the second, to a file in the third.
+type Detour = (Spot, Spot, Spot)
+
+fn generated(steps: [Step], unknown: Spot?, detours: [Detour] = []) -> Drive {
   var lines = spots.map(spot => "{spot}/f 0")
+  for at, (spot, passed, other) in detours.first_items(2) {
+    back = "../".repeat(spots[passed].count("/") + 1)
+    lines.push("{spots[spot]}/{at}d -> /srv/drive/{spots[passed]}/{back}{spots[other]}/f")
+  }
+
   for at, step in steps.first_items(12) {
     lines.push(match step {
       :file(spot, bytes) => "{spots[spot]}/{at}f {bytes}"
@@ -209,11 +218,12 @@ test "nothing stays that some weekend could still take" (
   }
 }
 
-// Labels each folder, so that those which links connect, however indirectly, have the same label.
-fn connected(drive: Drive) -> List<Int> {
+// Labels each folder, so that those which hard links and `links` connect, however indirectly, have
+// the same label.
+fn connected(drive: Drive, links: [Link]) -> List<Int> {
   var pairs: List<(Int, Int)> =
     drive.names.map(name => (Int(name.folder), Int(drive.files[name.file].home)))
-  for link in links_of(drive) {
+  for link in links {
     own = drive.names[link.name].folder
     for folder in link.needs.folders { pairs.push((own, folder)) }
     head = link.needs.branch else continue
@@ -233,7 +243,7 @@ test "with time enough, linked folders that fit in one weekend move in one" (ste
   drive = generated(steps, none)
   terms = Terms { limits: Load { bytes: 150, files: 8 }, dates: Days { first: 0, last: 999 } }
   places = plan(drive, ties.hard_link_groups(drive), links_of(drive), terms)
-  labels = connected(drive)
+  labels = connected(drive, links_of(drive))
   for label in labels {
     var together = Load {}, used = Set<Place>()
     for folder, load in drive.own_loads() {
@@ -245,6 +255,68 @@ test "with time enough, linked folders that fit in one weekend move in one" (ste
     if together.fits(terms.limits) {
       expect used.size == 1 and used.all(place => place is :moves(_))
     }
+  }
+}
+
+// The link, as if it needed all of `folders` too.
+fn with_folders(link: Link, folders: [FolderId]) -> Link {
+  var wider = link
+  wider.needs.folders.extend(folders)
+  wider
+}
+
+// Whether all that `links` connect to the last of them fits in one weekend.
+fn last_fits(drive: Drive, links: [Link], limits: Load) -> Bool {
+  labels = connected(drive, links)
+  label = labels[drive.names[links[links.size - 1].name].folder]
+  var together = Load {}
+  for folder, load in drive.own_loads() {
+    if labels[folder] == label { together = together.plus(load) }
+  }
+
+  together.fits(limits)
+}
+
+fn passed_folders(drive: Drive, link: Link) -> List<FolderId> {
+  link.needs.passed.flat_map(
+    head => List.filled_by(drive.folders[head].end - head, at => head + at)
+  )
+}
+
+// The links that a plan with time enough breaks, though they'd fit beside all those that it keeps.
+fn needlessly_broken(drive: Drive, limits: Load) -> List<Link> {
+  terms = Terms { limits, dates: Days { first: 0, last: 999 } }
+  links = links_of(drive)
+  places = plan(drive, ties.hard_link_groups(drive), links, terms)
+  var kept = List<Link>(), broken = List<Link>()
+  for at, outage in outages(drive, places, links.map(link => link.needs)) {
+    link = links[at]
+    place = places[drive.names[link.name].folder]
+    if outage is none {
+      kept.push(with_folders(link, passed_folders(drive, link).filter(id => places[id] == place)))
+    } else {
+      broken.push(link)
+    }
+  }
+
+  broken.filter(link => {
+    passed = passed_folders(drive, link)
+    ways = if passed.is_empty() { [link] } else { passed.map(id => with_folders(link, [id])) }
+    ways.any(way => last_fits(drive, kept + [way], limits))
+  })
+}
+
+test "a link breaks only if it doesn't fit beside those that are kept" (
+  steps: [Step; 6],
+  detours: List<Detour>,
+) {
+  drive = generated(steps, none, detours)
+  for files in 2..16 {
+    expect needlessly_broken(drive, Load { bytes: 999, files }).is_empty()
+  }
+
+  for bytes in 20..300 by 20 {
+    expect needlessly_broken(drive, Load { bytes, files: 99 }).is_empty()
   }
 }
 
