@@ -6,8 +6,15 @@ import ./packing { Piece, are_apart, can_move_as_one }
 import ./rules { Terms }
 import ./ties { Needs }
 
-// What a set of joined pieces asks of its weekend.
-data Demand { load: Load, open: Frozen<WeekendSet> }
+// What a set of joined pieces asks of its weekend. Its folders lie from `first` to `last`.
+data Demand { load: Load, open: Frozen<WeekendSet>, first: FolderId, last: FolderId }
+
+// Some sets that could move together, and that stay apart unless the draft is committed. `roots`
+// has the root of each, and `start` is one of those.
+data Draft { start: Size, roots: Set<Size>, demand: Demand, members: ProofOnly<List<FolderId>> }
+
+// What was last found out about a branch. Sets only grow, so it never comes to ask for less.
+type Branch = joined | apart(Demand) | unjoinable
 
 pub type Joiner {
   drive: read Drive,
@@ -17,10 +24,9 @@ pub type Joiner {
   sets: UnionFind,
   // By piece. Only the entry for the root of a set is up to date.
   demands: List<Demand>,
-  // Whether each branch that was tried could be joined. Sets only grow, so the answer is final.
-  tried_branches: Map<FolderId, Bool> = Map(),
-  // The same goes for each set, by its root, that has looked for a partner in a branch.
-  tried_passes: Set<(Size, FolderId)> = Set(),
+  // Many links may lead to one large branch, or pass it. These two save searching it for each.
+  branches: Map<FolderId, Branch> = Map(),
+  tried_needs: Set<Needs> = Set(),  // Each folder is given as the first of its set.
   // The folders that each of `demands` is for.
   members: ProofOnly<List<List<FolderId>>>,
 }
@@ -58,95 +64,169 @@ pub fn Joiner.new(drive: Drive, terms: Terms, pieces: [Piece]) -> Joiner {
     for folder in piece.folders { piece_of[folder] = at }
   }
 
-  demands = pieces.map(piece => Demand { load: piece.load, open: piece.open })
+  demands = pieces.map(piece => Demand {
+    load: piece.load,
+    open: piece.open,
+    first: piece.folders.min() else panic("a piece has a folder"),
+    last: piece.folders.max() else panic("a piece has a folder"),
+  })
+
   spec members = pieces.map(piece => piece.folders)
   Joiner { drive, terms, piece_of, sets: UnionFind.new(), demands, members: proof_only(members) }
 }
 
-// Joins the pieces of all these folders, or else changes nothing and returns false.
-fn Joiner.join(edit self, folders: [FolderId]) -> Bool {
-  require not folders.is_empty()
+// The draft is for just the folders in its sets, and they can move in one weekend.
+spec fn Joiner.can_commit(self, draft: Draft) -> Bool {
+  draft.roots.has(draft.start)
+    and (every root in draft.roots { root < @demands.size and @sets.smallest_in_set(root) == root })
+    and (every id: FolderId {
+      draft.members.has(id)
+        == (@piece_of.get(id) is some(some(piece))
+          and draft.roots.has(@sets.smallest_in_set(piece)))
+    })
+    and can_move_as_one(@drive, @terms, draft.members, draft.demand.load, draft.demand.open.value)
+}
 
-  first = @sets.find(@piece_of[folders[0]] else return false)
-  var roots = Set.of([first]), demand = @demands[first]
-  spec before = @sets
-  spec var members = @members[first]
-  for folder in folders[1..] {
-    invariant every at in 0..@demands.size {
-      @sets.smallest_in_set(at) == before.smallest_in_set(at)
-    }
+// Adds the folder's set to the draft, or else changes nothing and returns false.
+fn Joiner.add(edit self, edit draft: Draft, folder: FolderId) -> Bool {
+  proved require @can_commit(draft)
+  claim @can_commit(draft)
 
-    invariant roots.has(first)
-    invariant every root in roots {
-      root < @demands.size and before.smallest_in_set(root) == root
-    }
-
-    invariant every id: FolderId {
-      members.has(id)
-        == (@piece_of.get(id) is some(some(piece)) and roots.has(before.smallest_in_set(piece)))
-    }
-
-    invariant can_move_as_one(@drive, @terms, members, demand.load, demand.open.value)
-
-    root = @sets.find(@piece_of[folder] else return false)
-    if roots.has(root) { continue }
-    roots.add(root)
-    demand = demand.plus(@demands[root])
-    proof loads_add_up(@drive, members, @members[root], members + @members[root])
-    spec members += @members[root]
-    if not demand.load.fits(@terms.limits) or demand.open.is_empty() { return false }
-  }
-
-  for root in roots {
-    invariant 0 <= @sets.smallest_in_set(first) <= first and roots.has(@sets.smallest_in_set(first))
-    invariant @sets.smallest_in_set(first) == first or not _rest.has(@sets.smallest_in_set(first))
-    invariant every at in 0..@demands.size {
-      was = before.smallest_in_set(at)
-      is_joined = was == first or (roots.has(was) and not _rest.has(was))
-      @sets.smallest_in_set(at) == if is_joined { @sets.smallest_in_set(first) } else { was }
-    }
-
-    _ = @sets.union(first, root)
-  }
-
-  joined = @sets.find(first)
-  @demands[joined] = demand
-  @members = proof_only(@members.with_item_at(joined, members))
+  root = @sets.find(@piece_of[folder] else return false)
+  if draft.roots.has(root) { return true }
+  demand = draft.demand.plus(@demands[root])
+  if not demand.is_possible(@terms.limits) { return false }
+  proof loads_add_up(@drive, draft.members, @members[root], draft.members + @members[root])
+  draft.roots.add(root)
+  draft.demand = demand
+  draft.members = proof_only(draft.members + @members[root])
   true
 }
 
+// Adds the first folder in the branch of `head` that can move with the draft, if there is one.
+fn Joiner.add_any_of(edit self, edit draft: Draft, head: FolderId) -> Bool {
+  proved require @can_commit(draft)
+  claim @can_commit(draft)
+
+  for folder in head..@drive.folders[head].end {
+    invariant @can_commit(draft)
+
+    if @add(edit draft, folder) { return true }
+  }
+
+  false
+}
+
+// Returns a draft of the sets of all these folders, if they can move together.
+fn Joiner.draft(edit self, folders: [FolderId]) -> Draft? {
+  require not folders.is_empty()
+  claim if result is some(draft) { @can_commit(draft) }
+
+  start = @sets.find(try @piece_of[folders[0]])
+  var draft = Draft {
+    start,
+    roots: Set.of([start]),
+    demand: @demands[start],
+    members: proof_only(@members[start]),
+  }
+
+  for folder in folders[1..] {
+    invariant @can_commit(draft)
+
+    if not @add(edit draft, folder) { return none }
+  }
+
+  draft
+}
+
+// The same for a whole branch.
+fn Joiner.draft_branch(edit self, head: FolderId) -> Draft? {
+  claim if result is some(draft) { @can_commit(draft) }
+
+  match @branches.get(head) {
+    some(:joined) => return @draft([head])
+    some(:unjoinable) => return none
+    some(:apart(_)) | none => {}
+  }
+
+  folders: List<FolderId> = List.filled_by(@drive.folders[head].end - head, at => head + at)
+  draft = @draft(folders)
+  @branches[head] = match draft {
+    some(found) => if found.roots.size == 1 { :joined } else { :apart(found.demand) }
+    none => :unjoinable
+  }
+
+  draft
+}
+
+// Joins the draft's sets into one.
+fn Joiner.commit(edit self, draft: Draft) {
+  proved require @can_commit(draft)
+
+  start = draft.start
+  spec before = @sets
+  for root in draft.roots {
+    invariant 0 <= @sets.smallest_in_set(start) <= start
+      and draft.roots.has(@sets.smallest_in_set(start))
+    invariant @sets.smallest_in_set(start) == start or not _rest.has(@sets.smallest_in_set(start))
+    invariant every at in 0..@demands.size {
+      was = before.smallest_in_set(at)
+      is_joined = was == start or (draft.roots.has(was) and not _rest.has(was))
+      @sets.smallest_in_set(at) == if is_joined { @sets.smallest_in_set(start) } else { was }
+    }
+
+    _ = @sets.union(start, root)
+  }
+
+  joined = @sets.find(start)
+  @demands[joined] = draft.demand
+  @members = proof_only(@members.with_item_at(joined, draft.members))
+}
+
 fn Demand.plus(self, other: Demand) -> Demand {
-  Demand { load: @load.plus(other.load), open: Frozen.of(@open.intersection(other.open.value)) }
+  Demand {
+    load: @load.plus(other.load),
+    open: Frozen.of(@open.intersection(other.open.value)),
+    first: min(@first, other.first),
+    last: max(@last, other.last),
+  }
 }
 
-fn Joiner.join_branch(edit self, head: FolderId) -> Bool {
-  if @tried_branches.get(head) is some(is_joined) { return is_joined }
-  branch: List<FolderId> = List.filled_by(@drive.folders[head].end - head, at => head + at)
-  is_joined = @join(branch)
-  @tried_branches[head] = is_joined
-  is_joined
-}
+fn Demand.is_possible(self, limits: Load) -> Bool { @load.fits(limits) and not @open.is_empty() }
 
-// Keeps a symbolic link working, if all that it needs can move at once.
+// Keeps a symbolic link working, if all that it needs can move at once. Otherwise it joins nothing,
+// since a part would only crowd out other links.
 pub fn Joiner.join_needs(edit self, needs: Needs) {
-  var folders = needs.folders
+  var draft = @draft(needs.folders) else return
+  firsts = draft.roots.map(root => @demands[root].first).sorted()
+  if not @tried_needs.add(Needs { ..needs, folders: firsts }) { return }
+
   if needs.branch is some(head) {
-    if not @join_branch(head) { return }
-    folders.push(head)
+    if @is_known_to_clash(head, draft.demand) { return }
+    draft = @draft_branch(head) else return
+    for folder in needs.folders {
+      invariant @can_commit(draft)
+
+      if not @add(edit draft, folder) { return }
+    }
   }
 
-  if not @join(folders) { return }
-  for head in needs.passed { @join_any_of(folders[0], head) }
+  for head in needs.passed {
+    invariant @can_commit(draft)
+
+    if not @add_any_of(edit draft, head) { return }
+  }
+
+  @commit(draft)
 }
 
-// Joins `folder` to the first folder in the branch of `head` that it can move with.
-fn Joiner.join_any_of(edit self, folder: FolderId, head: FolderId) {
-  root = @sets.find(@piece_of[folder] else return)
-  if @tried_passes.has((root, head)) { return }
-  @tried_passes.add((root, head))
-  for other in head..@drive.folders[head].end {
-    if @join([folder, other]) { return }
-  }
+// Whether an earlier search of a branch shows that it can't move with `other`. The two demands
+// only add up if they share no folder.
+fn Joiner.is_known_to_clash(self, head: FolderId, other: Demand) -> Bool {
+  is_outside = other.last < head or other.first >= @drive.folders[head].end
+  is_outside
+    and @branches.get(head) is some(:apart(branch))
+    and not branch.plus(other).is_possible(@terms.limits)
 }
 
 // Keeps each branch whole if it can. One that can't is split into its folder's own files and its
@@ -154,7 +234,12 @@ fn Joiner.join_any_of(edit self, folder: FolderId, head: FolderId) {
 pub fn Joiner.join_branches(edit self) {
   var head: FolderId = 0
   while head < @drive.folders.size {
-    head = if @join_branch(head) { @drive.folders[head].end } else { head + 1 }
+    if @draft_branch(head) is some(draft) {
+      @commit(draft)
+      head = @drive.folders[head].end
+    } else {
+      head += 1
+    }
   }
 }
 
