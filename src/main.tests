@@ -150,6 +150,26 @@ test "links can reach the drive by the name that it was given, or by an alias" w
   })
 }
 
+test "an alias above or below the drive's real path hides no link" with scenarios {
+  lines: List<Str> = [
+    "a/1 -> /srv/drive/b/f",
+    "a/2 -> /srv/b/f",
+    "a/3 -> /srv/drive/s/b/f",
+    "b/f 1",
+  ]
+  with_drive(lines, () => {
+    alias = each("/srv", "/srv/drive/s")
+    expect run_command("{usual} --alias {alias}").stdout.contains("together          2  a/ + b/")
+  })
+}
+
+test "the name that the drive was given may have .. in it" with scenarios {
+  with_drive(["../s -> drive", "../bin/", "a/l -> /srv/bin/../s/b/f", "b/f 1"], () => {
+    roundabout = usual.replace("/srv/drive", "/srv/bin/../s")
+    expect run_command(roundabout).stdout.contains("together          1  a/ + b/")
+  })
+}
+
 fn is_refused(arguments: Str, message: Str) -> Bool {
   result = run_command(arguments)
   result.exit_code == 2 and result.stdout == "" and result.stderr.contains(message)
