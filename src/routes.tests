@@ -3,9 +3,8 @@ import ./samples { folder_at, surveyed }
 const sample: List<Str> = ["a/f 1", "b/c/f 1", "d/to_c -> ../b/c", "d/loop -> loop", "locked ?"]
 
 // Where a link in a/ would lead, and the other folders that it would rely on.
-fn route(path: Str, lines: [Str] = sample) -> Text {
+fn route(path: Str, lines: [Str] = sample, aliases: [Text] = ["/mnt/shared/"]) -> Text {
   drive = surveyed(lines)
-  aliases: List<Text> = ["/mnt/shared/"]
   found = Router.new(drive, "/srv/drive", aliases).follow(folder_at(drive, "a/"), path)
   var text: Text = match found.destination {
     :file(folder) => "file in {drive.path(folder)}"
@@ -29,6 +28,35 @@ test "an absolute path comes in by the drive's real path or an alias" {
   expect route(each("/srv/drive/b/c/f", "/mnt/shared/b/c/f", "/../srv/drive/b/c/f"))
     == "file in b/c/"
   expect route(each("/srv/drive2/b", "/srv", "/", "../../other")) == "outside"
+}
+
+table Step | text: Str {
+  srv      | "/srv"
+  drive    | "/drive"
+  mnt      | "//mnt/."
+}
+
+test "each address leads to the top, whatever other ones there are" (
+  drawn: List<(Bool, Step, List<Step>)>,
+) {
+  aliases = drawn.first_items(3).map(((is_roundabout, first, rest)) => {
+    start = if is_roundabout { "/bin/.." } else { "" }
+    start + first.text + rest.first_items(2).map(step => step.text).join("")
+  })
+
+  for address in aliases + ["/srv/drive", "../../drive"] {
+    expect route("{address}/b/c/f", ["a/", "b/c/f 1"], aliases) == "file in b/c/"
+  }
+
+  expect route("../../other", ["a/"], aliases) == "outside"
+}
+
+test "the root can be an alias" {
+  expect route(each("/b/c/f", "/srv/drive/b/c/f"), aliases: ["/"]) == "file in b/c/"
+}
+
+test "an alias doesn't hide what the real path leads to" {
+  expect route("/srv/drive/b/c/f", aliases: ["/srv/drive/b"]) == "file in b/c/"
 }
 
 test "a path can leave the drive and come back" { expect route("../../drive/b") == "folder b/" }
