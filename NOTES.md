@@ -42,7 +42,8 @@
   drive once any of its branch has moved, and on the old one until all has. The plan says "any of".
 - Needing something that can't be placed doesn't hold a link back. It's listed as broken with no end.
 - Outside the drive, a link's path is judged by its spelling. It comes back in only by the drive's
-  real path, the absolute path that it was given as, or an `--alias`.
+  real path, the absolute path that it was given as, or an `--alias`. If it spells several, the
+  longest counts. An alias that would hide one of the drive's own names is ignored.
 - Ruled-out dates only stop a folder from moving. Its links may be broken on those dates.
 - A ruled-out folder is relative to the drive's top, or absolute. One that doesn't exist is an error.
 - A line of a ruled-out file ends with LF, CR LF or CR.

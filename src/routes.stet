@@ -40,23 +40,44 @@ pub fn Router.new(drive: Drive, real_path: Str, aliases: [Text]) -> Router {
     }
   }
 
-  var addresses: List<List<Str>> = [names_in(real_path)]
-  for alias in aliases { addresses.push(names_in(alias)) }
+  real = names_in(real_path)
+  var addresses: List<List<Str>> = [real]
+  for alias in aliases {
+    address = names_in(alias)
+    hides_entry = names_after(real, address) is some([name, ..]) and entries.has((top, name))
+    if not hides_entry { addresses.push(address) }
+  }
+
   Router { drive, entries, addresses }
 }
 
-fn names_in(path: Str) -> List<Str> { path.split('/').filter(name => name != "" and name != ".") }
+// An empty step or a dot stays where it is.
+fn is_move(step: Str) -> Bool { step != "" and step != "." }
+
+fn names_in(path: Str) -> List<Str> {
+  var names = List<Str>()
+  for step in path.split('/').filter(is_move) {
+    if step == ".." { _ = names.pop() } else { names.push(step) }
+  }
+
+  names
+}
+
+// The rest of `path`, if it begins with `start`.
+fn names_after(start: [Str], path: [Str]) -> [Str]? {
+  if path.first_items(start.size) == start { path[start.size..] } else { none }
+}
 
 // Follows `path` as if it were the target of a link in `start`.
 pub fn Router.follow(self, start: FolderId, path: Str) -> Route {
   var through: List<FolderId> = [start], passed = List<FolderId>(), link_count = 1
-  var position = @start_of(path, start), steps = path.split('/').list().reversed()
+  var steps = path.split('/').list().reversed(), position = @start_of(path, start, steps)
   while steps.pop() is some(step) {
-    if step == "" or step == "." { continue }
+    if not is_move(step) { continue }
     folder = match position {
       :inside(id) => id
       :outside(place) => {
-        position = @step_outside(place, step)
+        position = @step_outside(place, step, steps)
         continue
       }
     }
@@ -84,8 +105,8 @@ pub fn Router.follow(self, start: FolderId, path: Str) -> Route {
         link_count += 1
         if link_count > max_links { return Route { through, passed, destination: :nowhere } }
         through.push_unique(folder)
-        position = @start_of(target, folder)
         steps.append(target.split('/').list().reversed())
+        position = @start_of(target, folder, steps)
       }
       none => {
         is_known = @drive.folders[folder].problem is none
@@ -105,21 +126,35 @@ pub fn Router.follow(self, start: FolderId, path: Str) -> Route {
   }
 }
 
-fn Router.start_of(self, path: Str, folder: FolderId) -> Position {
-  if path.starts_with("/") { @locate([]) } else { :inside(folder) }
+// Here and below, `steps` is the rest of the path, with the next step last.
+fn Router.start_of(self, path: Str, folder: FolderId, steps: [Str]) -> Position {
+  if path.starts_with("/") { @locate([], steps) } else { :inside(folder) }
 }
 
 fn Router.above(self, folder: FolderId) -> Position {
   if folder != top { return :inside(@drive.folders[folder].parent) }
-  @step_outside(@addresses[0], "..")
+  real = @addresses[0]
+  if real.is_empty() { :inside(top) } else { :outside(real[..real.size - 1]) }
 }
 
-// Outside the drive there's only the spelling to go by.
-fn Router.step_outside(self, take path: List<Str>, step: Str) -> Position {
-  if step == ".." { _ = path.pop() } else { path.push(step) }
-  @locate(path)
+// Outside the drive there's only the spelling to go by. Going up never leads back in.
+fn Router.step_outside(self, take path: List<Str>, step: Str, steps: [Str]) -> Position {
+  if step == ".." {
+    _ = path.pop()
+    return :outside(path)
+  }
+
+  path.push(step)
+  @locate(path, steps)
 }
 
-fn Router.locate(self, take path: List<Str>) -> Position {
-  if @addresses.has(path) { :inside(top) } else { :outside(path) }
+// A path comes in by the longest address that it spells.
+fn Router.locate(self, take path: List<Str>, steps: [Str]) -> Position {
+  is_entrance = @addresses.has(path) and not @addresses.any(address => {
+    names_after(path, address) is some(rest)
+      and not rest.is_empty()
+      and steps.reversed().filter(is_move).first_items(rest.size) == rest
+  })
+
+  if is_entrance { :inside(top) } else { :outside(path) }
 }
