@@ -140,6 +140,15 @@ test "a link isn't listed as broken while a folder that it passes is on both dri
   })
 }
 
+test "a link that leads into an unreadable folder is listed, even if it stays" with scenarios {
+  with_drive(["a/f 2000", "a/l -> ../locked/l", "c/f 1", "locked/l -> ../c/f", "locked ?"], () => {
+    expect run_command(usual).stdout.contains("""
+      Symbolic links that lead into an unreadable folder, and may break on any weekend:
+        a/l -> ../locked/l
+      """)
+  })
+}
+
 test "links can reach the drive by the name that it was given, or by an alias" with scenarios {
   lines: List<Str> = ["../s -> drive", "a/1 -> /srv/s/b/f", "a/2 -> /mnt/s/b/f", "b/f 1"]
   with_drive(lines, () => {
