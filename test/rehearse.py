@@ -29,6 +29,8 @@ class Drive:
         self.locked = rng.sample(self.folders[1:], rng.randrange(2))
         # The links whose way can't be known, since they're locked away or lead through one that is.
         self.untraceable = set()
+        # The links whose path goes on inside a locked folder, to a link or to anything else.
+        self.entering = set()
         plain = []
         for n in range(rng.randint(1, 70)):
             name, kind = f"{rng.choice(self.folders)}f{n}", rng.random()
@@ -70,6 +72,8 @@ class Drive:
         target = rng.choice(self.names + self.folders + ["missing"])
         if self.is_locked(name) or target in self.untraceable:
             self.untraceable.add(name)
+        if (self.is_locked(target) and target not in self.locked) or target in self.entering:
+            self.entering.add(name)
         steps, at = [], OLD + folder_of(name)
         if rng.random() < 0.3:
             # Extra slashes keep a link's size, and so the plan, the same wherever this is run.
@@ -139,6 +143,14 @@ def read_plan(drive, text):
                 outages[line[2:].split(" -> ")[0]] = (dates + [datetime.date.max])[:2]
     assert sorted(days) == sorted(drive.folders), "a folder isn't listed"
     return days, reasons, outages
+
+
+def check_warnings(drive, text):
+    """Each link that the survey saw but couldn't trace is warned of, and no other."""
+    warned = [line[2:].split(" -> ")[0]
+              for heading, *lines in map(str.splitlines, text.split("\n\n"))
+              if heading.startswith("Symbolic links that lead into") for line in lines]
+    assert warned == [name for name in drive.seen if name in drive.entering], warned
 
 
 def check_summary(drive, text, days, outages):
@@ -234,6 +246,7 @@ def rehearse(drive, days, outages):
             is_listed = name in outages and outages[name][0] < monday < outages[name][1]
             if name in drive.untraceable:
                 assert is_listed or side == OLD, f"{name} has left a locked folder behind"
+                assert name in drive.entering or name not in drive.seen, f"{name} has no warning"
             else:
                 assert is_listed == is_broken, f"{name} on {monday}: {is_listed=}, {is_broken=}"
                 broken += is_broken
@@ -266,6 +279,7 @@ def try_drive(rng):
     assert run.returncode == (None in days.values())
     assert not any(days[f] for f in days if drive.is_locked(f)), "a locked folder is scheduled"
     check_summary(drive, run.stdout, days, outages)
+    check_warnings(drive, run.stdout)
     check_weekends(drive, days, saturdays, bans)
     for folder, reason in reasons.items():
         assert reason == true_reason(drive, folder, days, saturdays, bans), f"{folder}: {reason}"
