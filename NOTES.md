@@ -30,8 +30,8 @@
   find or its size and time of writing are the same. Otherwise the number was reused for a new file.
 - The survey enters disks that are mounted in the drive, and never follows a symbolic link.
 - A folder's size is unknown if it can't be listed, or one of its entries can't be examined. Its
-  parent's own files and its readable subfolders can still move. Links inside it may go unlisted,
-  and so may a link that stays and whose path goes on inside it.
+  parent's own files and its readable subfolders can still move. Links inside it may go unlisted.
+  A link whose path goes on inside it is listed as one that may break on any weekend.
 - Hard links are never parted. Symbolic links are kept where the limits and dates allow, starting
   with the folders that the most links tie. Whole branches come after that, and few weekends last.
 - A piece goes to a weekend that's already in use before a new one, even if the new one is earlier.

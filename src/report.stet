@@ -153,15 +153,23 @@ fn broken_links(drive: Drive, links: [Link], link_outages: [Outage?]) -> Text {
   text
 }
 
-// The links that no plan can keep working.
+// The links that no plan can be sure to keep working.
 fn stray_links(drive: Drive, links: [Link]) -> Text {
-  var outside = "", nowhere = ""
+  var unread = "", outside = "", nowhere = ""
   for link in links {
-    if link.destination is :outside { outside.add(link_line(drive, link)) }
-    if link.destination is :nowhere { nowhere.add(link_line(drive, link)) }
+    match link.destination {
+      :unread(_) => unread.add(link_line(drive, link))
+      :outside => outside.add(link_line(drive, link))
+      :nowhere => nowhere.add(link_line(drive, link))
+      :file(_) | :folder(_) => {}
+    }
   }
 
-  section("Symbolic links that lead outside the drive, and may break once they move", outside)
+  section(
+    "Symbolic links that lead into an unreadable folder, and may break on any weekend",
+    unread,
+  )
+    + section("Symbolic links that lead outside the drive, and may break once they move", outside)
     + section("Symbolic links that are already broken", nowhere)
 }
 
