@@ -109,8 +109,6 @@ fn Joiner.add_any_of(edit self, edit draft: Draft, head: FolderId) -> Bool {
   claim @can_commit(draft)
 
   for folder in head..@drive.folders[head].end {
-    invariant @can_commit(draft)
-
     if @add(edit draft, folder) { return true }
   }
 
@@ -205,15 +203,11 @@ pub fn Joiner.join_needs(edit self, needs: Needs) {
     if @is_known_to_clash(head, draft.demand) { return }
     draft = @draft_branch(head) else return
     for folder in needs.folders {
-      invariant @can_commit(draft)
-
       if not @add(edit draft, folder) { return }
     }
   }
 
   for head in needs.passed {
-    invariant @can_commit(draft)
-
     if not @add_any_of(edit draft, head) { return }
   }
 

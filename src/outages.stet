@@ -59,6 +59,8 @@ pub fn outages(drive: Drive, places: [Place], all_needs: [Needs]) -> List<Outage
   var branch_spans = Map<FolderId, Span>(), found = List<Outage?>()
   for at, needs in all_needs {
     invariant found.size == at
+
+    // What's remembered of a branch is true.
     invariant every head, span in branch_spans { spans_branch(span, drive, places, head) }
 
     var span = span_of_folders(places, needs.folders)

@@ -97,6 +97,7 @@ pub fn packed(drive: Drive, terms: Terms, cuts: [List<Piece>], unplaced: [Place]
 
     in_order = hardest_first(pieces, terms.limits)
     for at, piece in in_order {
+      // The bookings always add up to what the plan moves.
       invariant schedule.limits == terms.limits and schedule.matches(drive, places)
 
       // The plan keeps the rules at every step, and not just at the end.
