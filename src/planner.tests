@@ -146,6 +146,12 @@ test "nor does one that can't be kept with a folder that it passes" {
   expect planned(lines) == "a/2 b/0 c/1 d/1"
 }
 
+test "a branch that one link couldn't join is still kept whole for a link inside it" {
+  branch: List<Str> = ["b/x/f 40", "b/x/l -> ..", "b/y/f 40"]
+  others: List<Str> = ["a/f 60", "a/l -> ../b", "c/f 50", "c/l -> ../b/y/f"]
+  expect planned(branch + others) == "a/1 b/x/0 b/y/0 c/2"
+}
+
 test "the tie with more links wins" {
   lines: List<Str> = ["a/f 60", "b/f 60", "c/1 -> ../a/f", "c/2 -> ../b/f", "c/3 -> ../b/f"]
   expect planned(lines) == "a/1 b/0 c/0"
