@@ -10,6 +10,18 @@
   can't move, so the file's folders are held back too.
 - **Will absolute links into the drive still work on the new one?** The plan assumes that the drive
   keeps its path, or that the mover rewrites them, and so treats them like relative ones.
+- **Will the drive be in use during the survey?** The plan assumes not, or that a snapshot is
+  surveyed. A file or folder that's renamed or moved before the survey reaches it can be missed
+  without warning, and the row that covers it is then too small. The alternative is to hold back each
+  folder that changed during the survey, which on a busy drive would be many.
+- **Should a ruled-out path that goes on inside an unreadable folder be refused?** It's taken on
+  trust, and rules the dates out for all of that folder's branch. If it's really a link to a readable
+  folder elsewhere, that one may move on those dates. Refusing it would stop the whole plan.
+- **When not everything fits by `--until`, should the plan leave as little as it can?** It keeps
+  links and branches whole first, and only gives that up for a plan that leaves nothing behind. That
+  plan may ignore every symbolic tie, even where parting one would do.
+- **Should folders wait for a neighbour's ruled-out dates?** They do if that keeps a branch whole or
+  saves a weekend, however long it takes. `--until` is the only limit on the wait.
 
 ## Rules that must always hold
 1. Every surveyed file is in exactly one weekend, or on the list of what can't be placed.
@@ -34,6 +46,7 @@
   A link whose path goes on inside it is listed as one that may break on any weekend.
 - Hard links are never parted. Symbolic links are kept where the limits and dates allow, starting
   with the folders that the most links tie. Whole branches come after that, and few weekends last.
+- A symbolic link that can't be kept with all that it needs isn't kept with a part of it.
 - A piece goes to a weekend that's already in use before a new one, even if the new one is earlier.
 - If something finds no room by `--until`, branches and then symbolic ties are split to make it fit.
 - A symbolic link needs its target, any links on the way, and all of a folder that it leads to, even
