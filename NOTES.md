@@ -1,27 +1,7 @@
 # Notes
 
 ## Open questions
-- **May the files of one folder be divided between weekends?** The spec plans in folders, so they
-  aren't. A folder whose own files exceed a limit can't be placed, and nor can folders that hard
-  links tie into more than a weekend's worth.
-- **Does a team rule out a date for everyone, or for its own folders?** Either can be written.
-- **What if a file has names that the survey didn't find?** If every folder was read, they're
-  outside the drive, so the file moves and the plan warns of it. If not, one may be in a folder that
-  can't move, so the file's folders are held back too.
-- **Will absolute links into the drive still work on the new one?** The plan assumes that the drive
-  keeps its path, or that the mover rewrites them, and so treats them like relative ones.
-- **Will the drive be in use during the survey?** The plan assumes not, or that a snapshot is
-  surveyed. A file or folder that's renamed or moved before the survey reaches it can be missed
-  without warning, and the row that covers it is then too small. The alternative is to hold back each
-  folder that changed during the survey, which on a busy drive would be many.
-- **Should a ruled-out path that goes on inside an unreadable folder be refused?** It's taken on
-  trust, and rules the dates out for all of that folder's branch. If it's really a link to a readable
-  folder elsewhere, that one may move on those dates. Refusing it would stop the whole plan.
-- **When not everything fits by `--until`, should the plan leave as little as it can?** It keeps
-  links and branches whole first, and only gives that up for a plan that leaves nothing behind. That
-  plan may ignore every symbolic tie, even where parting one would do.
-- **Should folders wait for a neighbour's ruled-out dates?** They do if that keeps a branch whole or
-  saves a weekend, however long it takes. `--until` is the only limit on the wait.
+None.
 
 ## Rules that must always hold
 1. Every surveyed file is in exactly one weekend, or on the list of what can't be placed.
@@ -40,6 +20,10 @@
   They're shown in the folder of its first name, in the byte order of a walk.
 - Names share a file if they have one disk and inode number, and either the file had more names to
   find or its size and time of writing are the same. Otherwise the number was reused for a new file.
+- One folder's files aren't divided. A folder whose own files exceed a limit can't be placed, and nor
+  can folders that hard links tie into more than a weekend's worth.
+- A file with names that the survey didn't find moves, with a warning, if every folder was read. If
+  not, one may be in a folder that can't move, so the file's folders are held back too.
 - The survey enters disks that are mounted in the drive, and never follows a symbolic link.
 - A folder's size is unknown if it can't be listed, or one of its entries can't be examined. Its
   parent's own files and its readable subfolders can still move. Links inside it may go unlisted.
@@ -48,12 +32,16 @@
   with the folders that the most links tie. Whole branches come after that, and few weekends last.
 - A symbolic link that can't be kept with all that it needs isn't kept with a part of it.
 - A piece goes to a weekend that's already in use before a new one, even if the new one is earlier.
+- Folders wait for a neighbour's ruled-out dates if that keeps a branch whole or saves a weekend.
+  `--until` is the only limit on the wait.
 - If something finds no room by `--until`, branches and then symbolic ties are split to make it fit.
 - A symbolic link needs its target, any links on the way, and all of a folder that it leads to, even
   the folders in that branch that hold no file.
 - A folder that a link's path only enters and leaves by `..` just has to exist. It exists on the new
   drive once any of its branch has moved, and on the old one until all has. The plan says "any of".
 - Needing something that can't be placed doesn't hold a link back. It's listed as broken with no end.
+- An absolute link into the drive is treated like a relative one. The drive is taken to keep its
+  path, or the mover to rewrite such links.
 - Outside the drive, a link's path is judged by its spelling. It comes back in only by the drive's
   real path, the absolute path that it was given as, or an `--alias`. If it spells several, the
   longest counts. An alias that would hide one of the drive's own names is ignored.

@@ -212,6 +212,94 @@ test "every team's dates are respected" with scenarios {
   })
 }
 
+const small = "/srv/drive --max-bytes 100 --max-files 10 --from 2027-01-06"
+
+test "a folder waits for a neighbour's dates, however long they last" with scenarios {
+  with_drive(["exams/p 10", "office/q 90"], () => {
+    write_file("dates", "2027-01-01..2029-12-31 exams\n")
+    expect run_command("{small} --ruled-out dates") == CommandResult {
+      stdout: """
+        Surveyed 100 B in 2 files and 3 folders.
+        A weekend takes at most 100 B in 10 files.
+        Scheduled 100 B in 2 files over 1 weekend.
+
+        Weekend 1, 2030-01-05 to 2030-01-06: 100 B in 2 files
+             100 B          2  ./
+
+        """,
+    }
+  })
+}
+
+test "the last date limits that wait" with scenarios {
+  with_drive(["exams/p 10", "office/q 90"], () => {
+    write_file("dates", "2027-01-01..2029-12-31 exams\n")
+    expect run_command("{small} --until 2027-01-31 --ruled-out dates") == CommandResult {
+      exit_code: 1,
+      stdout: """
+        Surveyed 100 B in 2 files and 3 folders.
+        A weekend takes at most 100 B in 10 files.
+        Scheduled 90 B in 1 file over 1 weekend.
+        Can't place 10 B in 1 file.
+
+        Weekend 1, 2027-01-09 to 2027-01-10: 90 B in 1 file
+               0 B          0  ./ (without subfolders)
+              90 B          1  office/
+
+        Can't place folders ruled out on every weekend, alone or through hard links: 10 B in 1 file
+              10 B          1  exams/
+
+        """,
+    }
+  })
+}
+
+test "a branch is split to meet the last date" with scenarios {
+  with_drive(["a/x/f 60", "a/y/f 40", "b/f 40", "c/f 60"], () => {
+    write_file("dates", "2027-01-16 b\n2027-01-10 c\n")
+    expect run_command("{small} --until 2027-01-17 --ruled-out dates") == CommandResult {
+      stdout: """
+        Surveyed 200 B in 4 files and 6 folders.
+        A weekend takes at most 100 B in 10 files.
+        Scheduled 200 B in 4 files over 2 weekends.
+
+        Weekend 1, 2027-01-09 to 2027-01-10: 100 B in 2 files
+               0 B          0  ./ (without subfolders)
+               0 B          0  a/ (without subfolders)
+              60 B          1  a/x/
+              40 B          1  b/
+
+        Weekend 2, 2027-01-16 to 2027-01-17: 100 B in 2 files
+              40 B          1  a/y/
+              60 B          1  c/
+
+        """,
+    }
+  })
+}
+
+test "what has no room by the last date is listed" with scenarios {
+  with_drive(["a/f 70", "b/f 60"], () => {
+    expect run_command("{small} --until 2027-01-10") == CommandResult {
+      exit_code: 1,
+      stdout: """
+        Surveyed 130 B in 2 files and 3 folders.
+        A weekend takes at most 100 B in 10 files.
+        Scheduled 70 B in 1 file over 1 weekend.
+        Can't place 60 B in 1 file.
+
+        Weekend 1, 2027-01-09 to 2027-01-10: 70 B in 1 file
+               0 B          0  ./ (without subfolders)
+              70 B          1  a/
+
+        Can't place folders without room on any open weekend up to the last date: 60 B in 1 file
+              60 B          1  b/
+
+        """,
+    }
+  })
+}
+
 test "a comment doesn't hide the dates after it in a file whose lines end with CR" with scenarios {
   with_drive(["exams/f 1"], () => {
     write_file("dates", "# Exams\r2027-01-09\r")
