@@ -1,3 +1,4 @@
+import random
 import ./calendar { Days, saturday }
 import ./drive { Name }
 import ./outages { outages }
@@ -289,11 +290,9 @@ fn passed_folders(drive: Drive, link: Link) -> List<FolderId> {
   )
 }
 
-// The links that a plan with time enough breaks, though they'd fit beside all those that it keeps.
-fn needlessly_broken(drive: Drive, limits: Load) -> List<Link> {
-  terms = Terms { limits, dates: Days { first: 0, last: 999 } }
-  links = links_of(drive)
-  places = plan(drive, ties.hard_link_groups(drive), links, terms)
+// Returns the links that a plan keeps, and those that it breaks. A kept one is taken to need all
+// that moves with it in a branch that it passes.
+fn kept_and_broken(drive: Drive, links: [Link], places: [Place]) -> (List<Link>, List<Link>) {
   var kept = List<Link>(), broken = List<Link>()
   for at, outage in outages(drive, places, links.map(link => link.needs)) {
     link = links[at]
@@ -305,6 +304,15 @@ fn needlessly_broken(drive: Drive, limits: Load) -> List<Link> {
     }
   }
 
+  (kept, broken)
+}
+
+// The links that a plan with time enough breaks, though they'd fit beside all those that it keeps.
+fn needlessly_broken(drive: Drive, limits: Load) -> List<Link> {
+  terms = Terms { limits, dates: Days { first: 0, last: 999 } }
+  links = links_of(drive)
+  places = plan(drive, ties.hard_link_groups(drive), links, terms)
+  (kept, broken) = kept_and_broken(drive, links, places)
   broken.filter(link => {
     passed = passed_folders(drive, link)
     ways = if passed.is_empty() { [link] } else { passed.map(id => with_folders(link, [id])) }
@@ -323,6 +331,82 @@ test "a link breaks only if it doesn't fit beside those that are kept" (
 
   for bytes in 20..300 by 20 {
     expect needlessly_broken(drive, Load { bytes, files: 99 }).is_empty()
+  }
+}
+
+// The broken links that one move would keep, found by trying it on each weekend up to `last`.
+fn one_move_from_working(drive: Drive, links: [Link], terms: Terms, last: Weekend) -> List<Link> {
+  places = plan(drive, ties.hard_link_groups(drive), links, terms)
+  (kept, broken) = kept_and_broken(drive, links, places)
+  broken.filter(link => {
+    if not link.needs.passed.is_empty() { return false }
+    labels = connected(drive, kept + [link])
+    own = labels[drive.names[link.name].folder]
+    for weekend in 0..=last {
+      var moved = copy places
+      for folder, label in labels {
+        if label != own { continue }
+        if places[folder] is :stays(_) { return false }
+        moved[folder] = :moves(weekend)
+      }
+
+      if rules.check(drive, terms, moved) { return true }
+    }
+
+    false
+  })
+}
+
+// A drive with a few large files and many small ones, so that packing it scatters the small ones.
+fn crowded_drive(edit rng: random.Rng) -> Drive {
+  var folders = List<Text>(), lines = List<Text>()
+  for at in 0..14 {
+    parent = if at > 0 and rng.below(3) == 0 { folders[rng.below(at)] } else { "" }
+    folders.push("{parent}{at}/")
+    lines.push("{folders[at]}f {rng.below(if rng.below(3) == 0 { 900 } else { 90 })}")
+  }
+
+  for at in 0..10 {
+    (own, other) = (folders[rng.below(14)], folders[rng.below(14)])
+    lines.push(match rng.below(10) {
+      0 => "{own}{at}h = {other}f"
+      1 | 2 => "{own}{at}l -> /srv/drive/{other}"
+      3 => "{own}{at}l -> /srv/drive/{other}{rng.below(10)}l"
+      else => "{own}{at}l -> /srv/drive/{other}f"
+    })
+  }
+
+  surveyed(lines.map(line => line[..]))
+}
+
+fn drawn_bans(edit rng: random.Rng, drive: Drive) -> List<Ban> {
+  List.filled_by(rng.below(5), _ => {
+    day = saturday(rng.below(4))
+    Ban { folder: rng.below(drive.folders.size), days: Days { first: day, last: day } }
+  })
+}
+
+// Limits from a little less than the drive needs, if it's to move by `last`, to a little more.
+fn tight_limits(drive: Drive, last: Weekend) -> List<Load> {
+  total = drive.total()
+  by_bytes = List.filled_by(12, at => Load {
+    bytes: total.bytes / (last + 1) * (90 + 4 * at) / 100,
+    files: 99,
+  })
+
+  by_bytes + List.filled_by(4, at => Load { bytes: 9999, files: total.files / (last + 1) + at })
+}
+
+test "no link is left broken that one move would keep" (seed: u32) {
+  var rng = random.new(seed)
+  drive = crowded_drive(edit rng)
+  links = links_of(drive)
+  bans = drawn_bans(edit rng, drive)
+  for last in 1..=3 {
+    dates = Days { first: 0, last: saturday(last) + 1 }
+    for limits in tight_limits(drive, last) {
+      expect one_move_from_working(drive, links, Terms { limits, dates, bans }, last).is_empty()
+    }
   }
 }
 
