@@ -11,7 +11,11 @@ None.
 5. Nothing moves on a date that was ruled out for it, or outside the dates given.
 6. Every symbolic link that the moves will break is listed, with when it breaks and when it's mended.
 7. Planning changes nothing on the drive.
-8. The reason given for a folder that can't be placed is true.
+8. The reason given for a folder that can't be placed is true of the final plan.
+9. With `--until`, no symbolic link is broken that one move would keep. That move takes the folders
+   that the link needs, with all that hard links and working links tie to them, to one weekend up to
+   the last date, in use or new, that's open to them all and has room. This doesn't cover a link that
+   needs something that can't be placed, and passing a folder by `..` only gets a best effort.
 
 ## Other rules
 - A weekend is a Saturday and its Sunday. Ruling out either day rules out both.
@@ -35,6 +39,9 @@ None.
 - Folders wait for a neighbour's ruled-out dates if that keeps a branch whole or saves a weekend.
   `--until` is the only limit on the wait.
 - If something finds no room by `--until`, branches and then symbolic ties are split to make it fit.
+- Room that's freed by keeping a link goes to folders that had none.
+- Without `--until`, nothing is moved to keep a link once it's packed, even if ruled-out dates close
+  the rest of the calendar.
 - A symbolic link needs its target, any links on the way, and all of a folder that it leads to, even
   the folders in that branch that hold no file.
 - A folder that a link's path only enters and leaves by `..` just has to exist. It exists on the new

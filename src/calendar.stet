@@ -48,6 +48,10 @@ pub fn weekends_within(days: Days) -> WeekendSet {
   set
 }
 
+pub fn only_weekend(weekend: Weekend) -> WeekendSet {
+  weekends_within(Days { first: saturday(weekend), last: sunday(weekend) })
+}
+
 fn WeekendSet.push(edit self, start: Int, end: Int) {
   proved require if start < end {
     first_weekend <= start and end <= last_weekend + 1 and every run in @runs { run.end <= start }

@@ -68,6 +68,10 @@ pub fn Load.plus(self, other: Load) -> Load {
   Load { bytes: @bytes + other.bytes, files: @files + other.files }
 }
 
+pub fn Load.minus(self, other: Load) -> Load {
+  Load { bytes: @bytes - other.bytes, files: @files - other.files }
+}
+
 pub fn Load.fits(self, limits: Load) -> Bool { @bytes <= limits.bytes and @files <= limits.files }
 
 pub fn Load.describe(self) -> Text {
@@ -150,6 +154,10 @@ pub proof fn a_branch_is_a_range(drive: Drive, folder: Int, head: Int) {
   if 0 < folder < drive.folders.size {
     a_branch_is_a_range(drive, drive.folders[folder].parent, head)
   }
+}
+
+pub fn Drive.branch(self, head: FolderId) -> List<FolderId> {
+  List.filled_by(@folders[head].end - head, at => head + at)
 }
 
 pub fn Drive.is_in_branch(self, folder: FolderId, head: FolderId) -> Bool {

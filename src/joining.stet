@@ -147,8 +147,7 @@ fn Joiner.draft_branch(edit self, head: FolderId) -> Draft? {
     some(:apart(_)) | none => {}
   }
 
-  folders: List<FolderId> = List.filled_by(@drive.folders[head].end - head, at => head + at)
-  draft = @draft(folders)
+  draft = @draft(@drive.branch(head))
   @branches[head] = match draft {
     some(found) => if found.roots.size == 1 { :joined } else { :apart(found.demand) }
     none => :unjoinable

@@ -94,7 +94,7 @@ fn run(options: Options) -> Bool {
   router = Router.new(drive, real_path, aliases)
   bans = requests.map(request => request.ban(router))
   limits = Load { bytes: options.max_bytes.bytes, files: options.max_files }
-  terms = Terms { limits, dates: options.dates(), bans }
+  terms = Terms { limits, dates: options.dates(), bans, has_last_date: options.until is not none }
 
   groups = ties.hard_link_groups(drive)
   links = ties.symbolic_links(drive, router)

@@ -300,6 +300,18 @@ test "what has no room by the last date is listed" with scenarios {
   })
 }
 
+test "links are only mended for --until, even if ruled-out dates leave as little time"
+    with scenarios {
+  large: List<Str> = ["a/f 550", "b/f 440", "c/f 400", "d/f 350", "d/l -> ../a/f", "e/f 200"]
+  with_drive(large + ["p/f 10", "q/l -> ../p/f"], () => {
+    write_file("dates", "2027-01-18..9999-12-31")
+    arguments = "{usual.replace("files 4", "files 99")} --ruled-out dates"
+    expect run_command(arguments).stdout.contains("The moves break 2 of 2")
+    expect run_command("{arguments} --until {each("2027-01-17", "9999-12-31")}").stdout
+      .contains("The moves break 1 of 2")
+  })
+}
+
 test "a comment doesn't hide the dates after it in a file whose lines end with CR" with scenarios {
   with_drive(["exams/f 1"], () => {
     write_file("dates", "# Exams\r2027-01-09\r")

@@ -76,8 +76,9 @@ pub spec fn Piece.had_its_turn(self, drive: Drive, terms: Terms, places: [Place]
     }
 }
 
-// Each of `cuts` divides the same folders more finely than the one before, so a piece that finds no
-// room is tried again in parts. `unplaced` is the plan in which everything stays.
+// Packs each of `cuts` in turn, and passes over a piece if any of it has a weekend. So a piece that
+// finds no room is tried again in parts, if a later cut divides it. `unplaced` is the plan in which
+// everything stays.
 pub fn packed(drive: Drive, terms: Terms, cuts: [List<Piece>], unplaced: [Place]) -> List<Place> {
   proved require unplaced.size == drive.folders.size
     and every place in unplaced { place is :stays(_) }

@@ -1,7 +1,8 @@
 // Decides when each folder moves.
-import ./calendar { Weekend, WeekendSet, weekends_within }
+import ./calendar { Weekend, WeekendSet, only_weekend, weekends_within }
 import ./drive { Drive, FolderId, Load, top }
 import ./joining { Joiner }
+import ./mending { mended }
 import ./packing { Piece, are_apart, packed }
 import ./reasons {
   applies, is_open_to, is_unknown, leaves_no_hidden_name, may_have_hidden_names, reasons_are_true,
@@ -29,25 +30,81 @@ fn propose(drive: Drive, groups: [Group], links: [Link], terms: Terms) -> List<P
   claim leaves_no_hidden_name(drive, result)
   claim reasons_are_true(drive, terms, groups, result)
 
-  var places: List<Place> = List.filled(drive.folders.size, :stays(:no_room))
-  smallest = movable_pieces(drive, groups, terms, edit places)
+  var unplaced: List<Place> = List.filled(drive.folders.size, :stays(:no_room))
+  smallest = movable_pieces(drive, groups, terms, edit unplaced)
 
   // Working links matter more than whole branches, so they're joined first.
   var joiner = Joiner.new(drive, terms, smallest)
-  for tie in ties.symbolic_ties(links) { joiner.join_needs(tie.needs) }
+  all_needs = ties.symbolic_ties(links).map(tie => tie.needs)
+  for needs in all_needs { joiner.join_needs(needs) }
   linked = joiner.pieces()
   joiner.join_branches()
 
   // If some piece finds no room before the last date, starting from smaller ones may fit them all.
   cuts = [joiner.pieces(), linked, smallest]
-  tidiest = packed(drive, terms, cuts, places)
-  if not tidiest.has(:stays(:no_room)) { return tidiest }
+  var places = packed_plan(drive, groups, terms, cuts, unplaced)
   for first in 1..cuts.size {
-    tighter = packed(drive, terms, cuts[first..], places)
-    if not tighter.has(:stays(:no_room)) { return tighter }
+    if not places.has(:stays(:no_room)) { break }
+    tighter = packed_plan(drive, groups, terms, cuts[first..], unplaced)
+    if not tighter.has(:stays(:no_room)) { places = tighter }
   }
 
-  tidiest
+  if not terms.has_last_date { return places }
+
+  // Mending only proposes weekends. Packing books them, and gives any room that they free to what
+  // had none, whose links may then need mending too.
+  loop {
+    wanted = mended(drive, terms, smallest, all_needs, places)
+    if wanted == places { return places }
+    held = held_to(smallest, wanted)
+    places = packed_plan(drive, groups, terms, [held] + cuts, unplaced)
+    if count_staying(places) >= count_staying(wanted) { return places }
+  }
+}
+
+// Whatever is packed first, the reasons come out true if each group is tried by itself at the end.
+fn packed_plan(
+  drive: Drive,
+  groups: [Group],
+  terms: Terms,
+  cuts: [List<Piece>],
+  unplaced: [Place],
+) -> List<Place> {
+  proved require are_groups(drive, groups)
+  proved require unplaced.size == drive.folders.size
+    and every place in unplaced { place is :stays(_) }
+  proved require every pieces in cuts {
+    every piece in pieces { piece.can_move(drive, terms) }
+  }
+
+  proved require cuts.last() is some(smallest)
+    and every group in groups { is_accounted_for(group, drive, terms, unplaced, smallest) }
+  claim keeps_rules(drive, terms, result)
+  claim leaves_no_hidden_name(drive, result)
+  claim reasons_are_true(drive, terms, groups, result)
+
+  packed(drive, terms, cuts, unplaced)
+}
+
+fn count_staying(places: [Place]) -> Int { places.count(place => place is :stays(_)) }
+
+// The pieces that a plan moves, each with no other weekend open to it.
+fn held_to(pieces: [Piece], places: [Place]) -> List<Piece> {
+  claim every narrowed in result {
+    any piece in pieces {
+      narrowed.folders == piece.folders and narrowed.load == piece.load and every weekend: Weekend {
+        if narrowed.open.has(weekend) { piece.open.has(weekend) }
+      }
+    }
+  }
+
+  var held = List<Piece>()
+  for piece in pieces {
+    :moves(weekend) = places[piece.folders[0]] else continue
+    held.push(Piece { ..piece, open: Frozen.of(piece.open.intersection(only_weekend(weekend))) })
+  }
+
+  held
 }
 
 // Each of the group's folders has a reason that applies. If that's only a want of room, the group

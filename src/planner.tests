@@ -163,6 +163,27 @@ test "a branch that's split for want of room keeps its links" {
   expect planned(lines, 2) == "a/x/0 a/y/0 a/z/1 b/1 c/0"
 }
 
+// These each have one weekend of three, and leave 12, 20 and 6 bytes for the rest.
+const fillers: List<Str> = ["x/f 88", "y/f 80", "z/f 94"]
+
+const filler_bans: List<(Str, Int)> = [
+  ("x/", 1),
+  ("x/", 2),
+  ("y/", 0),
+  ("y/", 2),
+  ("z/", 0),
+  ("z/", 1),
+]
+
+// At first p is packed where s could have gone, since it finds no room together with q and r.
+test "the room that keeping a link frees goes to a folder that had none" {
+  chain: List<Str> = ["p/f 10", "q/f 4", "q/l -> ../p/f", "r/f 19", "r/l -> ../q/f"]
+  pair: List<Str> = ["s/f 9", "t/l -> ../s/f"]
+  bans: List<(Str, Int)> = [("p/", 2), ("q/", 0), ("q/", 2), ("s/", 1), ("t/", 0), ("t/", 1)]
+  expect planned(fillers + chain + pair, 3, filler_bans + bans)
+    == "p/1 q/1 r/no_room s/0 t/2 x/0 y/1 z/2"
+}
+
 // Generated drives have these folders, so that links and bans often meet.
 const spots: List<Str> = ["a", "a/x", "a/x/1", "a/y", "b", "b/x", "c"]
 

@@ -6,7 +6,8 @@ import ./drive { Drive, File, FolderId, Load, Name }
 // Days on which nothing in a folder's branch may move.
 pub data Ban { folder: FolderId, days: Days }
 
-pub data Terms { limits: Load, dates: Days, bans: List<Ban> = [] }
+// If the user gave no last date, `dates` run to the end of the calendar.
+pub data Terms { limits: Load, dates: Days, bans: List<Ban> = [], has_last_date: Bool = true }
 
 // Why a folder can't be placed.
 pub type Reason =

@@ -1,0 +1,147 @@
+// Moves folders from one weekend of a plan to another, to keep the links that packing has parted.
+import ./calendar { Weekend, WeekendSet, only_weekend }
+import ./drive { Drive, FolderId, Load }
+import ./joining { Joiner }
+import ./outages { outages }
+import ./packing { Piece, are_apart }
+import ./rules { Place, Terms }
+import ./ties { Needs }
+
+// Returns the plan, changed until no move would keep any more of the ties. What stays still stays,
+// even if there's now room for it. `smallest` has a piece for each hard link group that can move.
+pub fn mended(
+  drive: Drive,
+  terms: Terms,
+  smallest: [Piece],
+  all_needs: [Needs],
+  start: [Place],
+) -> List<Place> {
+  proved require are_apart(smallest) and every piece in smallest { piece.can_move(drive, terms) }
+
+  // This ends, since each round but the last brings a tie's needs to one weekend, and none parts
+  // them.
+  var places = copy start
+  loop {
+    var (working, broken) = working_and_broken(drive, places, all_needs)
+    var joiner = Joiner.new(drive, terms, smallest)
+    for needs in working { joiner.join_needs(needs) }
+
+    var round = Round.new(drive, terms.limits, joiner.pieces(), places)
+    broken.retain(needs => not round.mend(needs))
+    if round.places == places { return places }
+    places = round.places
+  }
+}
+
+// Sorts the ties by whether the plan keeps them. In place of a branch that it only passes, each is
+// given a folder there that moves with it. If there's none, a broken one is given the branch's
+// head.
+fn working_and_broken(
+  drive: Drive,
+  places: [Place],
+  all_needs: [Needs],
+) -> (List<Needs>, List<Needs>) {
+  var working = List<Needs>(), broken = List<Needs>()
+  var companions = Map<(FolderId, Place), FolderId?>()
+  for at, outage in outages(drive, places, all_needs) {
+    var needs = copy all_needs[at]
+    place = places[needs.folders[0]]
+    for head in replace(edit needs.passed, []) {
+      companion = companions.get_or_insert_by((head, place), () => {
+        drive.branch(head).first_where(folder => places[folder] == place)
+      })
+
+      if companion is not none or outage is not none { needs.folders.push(companion else head) }
+    }
+
+    if outage is none { working.push(needs) } else { broken.push(needs) }
+  }
+
+  (working, broken)
+}
+
+// Each piece is all that hard links and working links tied together when the round began. Once it
+// has served to mend a link, no other weekend is open to it, so that the link stays mended.
+type Round {
+  drive: read Drive,
+  limits: Load,
+  pieces: List<Piece>,
+  piece_of: List<Size?>,  // By folder. One that stays has none.
+  places: List<Place>,
+  loads: Map<Weekend, Load>,
+}
+
+// What some pieces ask of a weekend that's to take them all, and how much of that is on each now.
+data Party { load: Load, open: Frozen<WeekendSet>, loads: Map<Weekend, Load> }
+
+fn Round.new(drive: Drive, limits: Load, take pieces: List<Piece>, places: [Place]) -> Round {
+  var piece_of: List<Size?> = List.filled(places.size, none), loads = Map<Weekend, Load>()
+  for at, piece in pieces {
+    :moves(weekend) = places[piece.folders[0]] else continue
+    add_load(edit loads, weekend, piece.load)
+    for folder in piece.folders { piece_of[folder] = at }
+  }
+
+  Round { drive, limits, pieces, piece_of, places, loads }
+}
+
+fn add_load(edit loads: Map<Weekend, Load>, weekend: Weekend, load: Load) {
+  edit total = loads.get_or_insert(weekend, Load {})
+  total = total.plus(load)
+}
+
+// Brings all that a link needs to one weekend, or else changes nothing and returns false.
+fn Round.mend(edit self, needs: Needs) -> Bool {
+  var folders = needs.folders
+  if needs.branch is some(head) { folders += @drive.branch(head) }
+  party = @party(folders) else return false
+  weekend = @weekend_for(party) else return false
+  @settle(folders, weekend)
+  true
+}
+
+// Returns the party of these folders' pieces, unless one of them stays or they could never share a
+// weekend.
+fn Round.party(self, folders: [FolderId]) -> Party? {
+  var party = Party { load: Load {}, open: @pieces[try @piece_of[folders[0]]].open, loads: Map() }
+  var counted = Set<Size>()
+  for folder in folders {
+    at = try @piece_of[folder]
+    if not counted.add(at) { continue }
+    piece = @pieces[at]
+    party.load = party.load.plus(piece.load)
+    party.open = Frozen.of(party.open.intersection(piece.open.value))
+    if not party.load.fits(@limits) or party.open.is_empty() { return none }
+    add_load(edit party.loads, @weekend_of(piece), piece.load)
+  }
+
+  party
+}
+
+fn Round.weekend_of(self, piece: Piece) -> Weekend {
+  @places[piece.folders[0]].weekend() else panic("a piece that stays isn't moved")
+}
+
+// The earliest weekend in use that can take the party, or else the earliest new one.
+fn Round.weekend_for(self, party: Party) -> Weekend? {
+  with_room = @loads.filter_map((weekend, load) => {
+    arriving = party.load.minus(party.loads.get(weekend) else Load {})
+    if party.open.has(weekend) and load.plus(arriving).fits(@limits) { weekend } else { none }
+  })
+
+  with_room.min() else party.open.first_where(weekend => not @loads.has(weekend))
+}
+
+// Moves these folders' pieces to the weekend, and holds them there.
+fn Round.settle(edit self, folders: [FolderId], weekend: Weekend) {
+  held = Frozen.of(only_weekend(weekend))
+  for folder in folders {
+    at = @piece_of[folder] else panic("a folder that stays isn't moved")
+    @pieces[at].open = held
+    from = @weekend_of(@pieces[at])
+    if from == weekend { continue }
+    @loads[from] = @loads[from].minus(@pieces[at].load)
+    add_load(edit @loads, weekend, @pieces[at].load)
+    for member in @pieces[at].folders { @places[member] = :moves(weekend) }
+  }
+}
