@@ -5,12 +5,12 @@ import ./outages { outages }
 import ./rules { Ban }
 import ./samples { folder_at, links_of, surveyed }
 
-// Plans for weekends of 100 bytes and 4 files, counted from 0, and says where each folder that
+// Plans for weekends of 100 bytes, counted from 0, and says where each folder that
 // holds a file or can't move is placed. A ban is a folder and a weekend.
-fn planned(lines: [Str], weekends: Int = 50, bans: [(Str, Int)] = []) -> Text {
+fn planned(lines: [Str], weekends: Int = 50, bans: [(Str, Int)] = [], files: Int = 4) -> Text {
   drive = surveyed(lines)
   terms = Terms {
-    limits: Load { bytes: 100, files: 4 },
+    limits: Load { bytes: 100, files },
     dates: Days { first: 0, last: 7 * weekends },
     bans: bans.map(((path, weekend)) => Ban {
       folder: folder_at(drive, path),
@@ -161,6 +161,14 @@ test "the tie with more links wins" {
 test "a branch that's split for want of room keeps its links" {
   lines: List<Str> = ["a/x/f 10", "a/y/f 9", "a/y/l -> ../x/f", "a/z/f 28", "b/f 60", "c/f 70"]
   expect planned(lines, 2) == "a/x/0 a/y/0 a/z/1 b/1 c/0"
+}
+
+const tight: List<Str> = ["b/f 75", "q/l -> ../p/f", "x/1/f 45", "x/2/f 15", "z/f 10"]
+
+// With x whole, p finds no room. Packed without regard to the link, both weekends end up full with
+// q apart from p, and no move would mend that.
+test "a branch is split to meet the last date before a link is parted" {
+  expect planned(tight + ["p/f 45", "q/f 4"], 2, files: 99) == "b/0 p/1 q/1 x/1/1 x/2/0 z/0"
 }
 
 // These each have one weekend of three, and leave 12, 20 and 6 bytes for the rest.
