@@ -171,6 +171,10 @@ test "a branch is split to meet the last date before a link is parted" {
   expect planned(tight + ["p/f 45", "q/f 4"], 2, files: 99) == "b/0 p/1 q/1 x/1/1 x/2/0 z/0"
 }
 
+test "and that's so even if parting the link would make everything fit" {
+  expect planned(tight + ["p/f 40", "q/f 9"], 2, files: 99) == "b/0 p/1 q/1 x/1/1 x/2/0 z/0"
+}
+
 // These each have one weekend of three, and leave 12, 20 and 6 bytes for the rest.
 const fillers: List<Str> = ["x/f 88", "y/f 80", "z/f 94"]
 
