@@ -443,6 +443,38 @@ test "no link is left broken that one move would keep" (seed: u32) {
   }
 }
 
+// Whether everything is packed if branches count for nothing, and none of `links` is parted.
+fn fits_in_linked_pieces(drive: Drive, links: [Link], terms: Terms) -> Bool {
+  open = Frozen.of(weekends_within(terms.dates))
+  labels = connected(drive, links)
+  var pieces = Map<Int, Piece>()
+  for folder, load in drive.own_loads() {
+    edit piece = pieces.get_or_insert(labels[folder], Piece { folders: [], load: Load {}, open })
+    piece.folders.push(folder)
+    piece.load = piece.load.plus(load)
+  }
+
+  unplaced: List<Place> = List.filled(drive.folders.size, :stays(:no_room))
+  pieces.all((_, piece) => piece.load.fits(terms.limits))
+    and count_staying(packed(drive, terms, [pieces.values()], unplaced)) == 0
+}
+
+test "the last date costs no link if splitting branches is enough to meet it" (seed: u32) {
+  var rng = random.new(seed)
+  drive = crowded_drive(edit rng)
+  (groups, links) = (ties.hard_link_groups(drive), links_of(drive))
+  for last in 1..=3 {
+    for limits in tight_limits(drive, last) {
+      unhurried = Terms { limits, dates: Days { first: 0, last: 999 }, has_last_date: false }
+      (kept, _) = kept_and_broken(drive, links, plan(drive, groups, links, unhurried))
+      terms = Terms { limits, dates: Days { first: 0, last: saturday(last) + 1 } }
+      if fits_in_linked_pieces(drive, kept, terms) {
+        expect kept_and_broken(drive, links, plan(drive, groups, links, terms)).0 == kept
+      }
+    }
+  }
+}
+
 test "files as large as Linux allows don't overflow a total" {
   var drive = Drive.new()
   for file, name in ["a", "b", "b2"] {
