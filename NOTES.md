@@ -39,6 +39,7 @@ None.
 - Folders wait for a neighbour's ruled-out dates if that keeps a branch whole or saves a weekend.
   `--until` is the only limit on the wait.
 - If something finds no room by `--until`, branches and then symbolic ties are split to make it fit.
+  If even that leaves something behind, only the pieces that found no room are split.
 - Room that's freed by keeping a link goes to folders that had none.
 - Without `--until`, nothing is moved to keep a link once it's packed, even if ruled-out dates close
   the rest of the calendar.

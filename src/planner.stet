@@ -44,9 +44,10 @@ fn propose(drive: Drive, groups: [Group], links: [Link], terms: Terms) -> List<P
   cuts = [joiner.pieces(), linked, smallest]
   var places = packed_plan(drive, groups, terms, cuts, unplaced)
   for first in 1..cuts.size {
-    if not places.has(:stays(:no_room)) { break }
+    flaw = worst_flaw(places, linked, terms)
+    if flaw is :flawless { break }
     tighter = packed_plan(drive, groups, terms, cuts[first..], unplaced)
-    if not tighter.has(:stays(:no_room)) { places = tighter }
+    if Int(worst_flaw(tighter, linked, terms)) < Int(flaw) { places = tighter }
   }
 
   if not terms.has_last_date { return places }
@@ -84,6 +85,15 @@ fn packed_plan(
   claim reasons_are_true(drive, terms, groups, result)
 
   packed(drive, terms, cuts, unplaced)
+}
+
+// From the least to the worst.
+type Flaw = flawless | parts_a_tie | lacks_room
+
+fn worst_flaw(places: [Place], linked: [Piece], terms: Terms) -> Flaw {
+  if places.has(:stays(:no_room)) { return :lacks_room }
+  is_parted = linked.any(piece => piece.folders.any(id => places[id] != places[piece.folders[0]]))
+  if is_parted and terms.has_last_date { :parts_a_tie } else { :flawless }
 }
 
 fn count_staying(places: [Place]) -> Int { places.count(place => place is :stays(_)) }
