@@ -5,11 +5,45 @@ import ./joining { Joiner }
 import ./outages { outages }
 import ./packing { Piece, are_apart }
 import ./rules { Place, Terms }
-import ./ties { Needs }
+import ./ties { Needs, Tie }
 
 // Returns the plan, changed until no move would keep any more of the ties. What stays still stays,
 // even if there's now room for it. `smallest` has a piece for each hard link group that can move.
 pub fn mended(
+  drive: Drive,
+  terms: Terms,
+  smallest: [Piece],
+  all_ties: [Tie],
+  start: [Place],
+) -> List<Place> {
+  proved require are_apart(smallest) and every piece in smallest { piece.can_move(drive, terms) }
+
+  all_needs = all_ties.map(tie => tie.needs)
+  careful = after_rounds(drive, terms, smallest, all_needs, start)
+  if all_needs.all(needs => needs.passed.is_empty()) { return careful }
+
+  // That ties a link to one folder of each branch that it passes, though another may serve as well.
+  var direct = List<Needs>()
+  for at, outage in outages(drive, careful, all_needs) {
+    needs = all_needs[at]
+    if outage is none or needs.passed.is_empty() { direct.push(Needs { ..needs, passed: [] }) }
+  }
+
+  bold = after_rounds(drive, terms, smallest, direct, careful)
+  is_better = count_broken(drive, bold, all_ties) < count_broken(drive, careful, all_ties)
+  if is_better { bold } else { careful }
+}
+
+fn count_broken(drive: Drive, places: [Place], all_ties: [Tie]) -> Int {
+  var count = 0
+  for at, outage in outages(drive, places, all_ties.map(tie => tie.needs)) {
+    if outage is not none { count += all_ties[at].link_count }
+  }
+
+  count
+}
+
+fn after_rounds(
   drive: Drive,
   terms: Terms,
   smallest: [Piece],

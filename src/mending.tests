@@ -19,8 +19,7 @@ fn after_mending(lines: [Str], start: Str, weekends: Int = 2) -> Text {
     .map(group => Piece { folders: group.folders, load: group.load, open })
   places = "0{start}".char_list()
     .map(char => if char.to_digit(10) is some(at) { Place.moves(at) } else { :stays(:no_room) })
-  all_needs = ties.symbolic_ties(links_of(drive)).map(tie => tie.needs)
-  mended(drive, terms, smallest, all_needs, places)[1..]
+  mended(drive, terms, smallest, ties.symbolic_ties(links_of(drive)), places)[1..]
     .map(place => if place is :moves(weekend) { "{weekend}" } else { "-" })
     .join("")
 }
@@ -69,4 +68,10 @@ test "a link that passes a folder is brought to it, and isn't parted from it" {
   lines: List<Str> = ["a 8", "a/l -> ../b/0", "a/m -> ../c/../a/0", "b 10", "c 10", "x 80"]
   expect after_mending(lines, "0100") == "1110"
   expect after_mending(lines, "1100") == "1110"
+}
+
+test "it leaves one part of that branch behind only if it still works beside another" {
+  lines: List<Str> = ["a 8", "a/l -> ../b/0", "a/m -> ../c/../a/0", "b 10", "c 85", "c/d 1"]
+  expect after_mending(lines, "0101") == "1101"
+  expect after_mending(lines, "0100") == "0100"
 }

@@ -35,8 +35,8 @@ fn propose(drive: Drive, groups: [Group], links: [Link], terms: Terms) -> List<P
 
   // Working links matter more than whole branches, so they're joined first.
   var joiner = Joiner.new(drive, terms, smallest)
-  all_needs = ties.symbolic_ties(links).map(tie => tie.needs)
-  for needs in all_needs { joiner.join_needs(needs) }
+  all_ties = ties.symbolic_ties(links)
+  for tie in all_ties { joiner.join_needs(tie.needs) }
   linked = joiner.pieces()
   joiner.join_branches()
 
@@ -55,7 +55,7 @@ fn propose(drive: Drive, groups: [Group], links: [Link], terms: Terms) -> List<P
   // Mending only proposes weekends. Packing books them, and gives any room that they free to what
   // had none, whose links may then need mending too.
   loop {
-    wanted = mended(drive, terms, smallest, all_needs, places)
+    wanted = mended(drive, terms, smallest, all_ties, places)
     if wanted == places { return places }
     held = held_to(smallest, wanted)
     places = packed_plan(drive, groups, terms, [held] + cuts, unplaced)
