@@ -1,4 +1,5 @@
 // Moves folders from one weekend of a plan to another, to keep the links that packing has parted.
+import random
 import ./calendar { Weekend, WeekendSet, only_weekend }
 import ./drive { Drive, FolderId, Load }
 import ./joining { Joiner }
@@ -56,12 +57,12 @@ fn after_rounds(
   // them.
   var places = copy start
   loop {
-    var (working, broken) = working_and_broken(drive, places, all_needs)
+    (working, broken) = working_and_broken(drive, places, all_needs)
     var joiner = Joiner.new(drive, terms, smallest)
     for needs in working { joiner.join_needs(needs) }
 
     var round = Round.new(drive, terms.limits, joiner.pieces(), places)
-    broken.retain(needs => not round.mend(needs))
+    round.mend_all(broken)
     if round.places == places { return places }
     places = round.places
   }
@@ -122,6 +123,19 @@ fn Round.new(drive: Drive, limits: Load, take pieces: List<Piece>, places: [Plac
 fn add_load(edit loads: Map<Weekend, Load>, weekend: Weekend, load: Load) {
   edit total = loads.get_or_insert(weekend, Load {})
   total = total.plus(load)
+}
+
+// Each move frees room that a link may have lacked, so those that are left are tried again. They're
+// shuffled first, in the same way on every run. Links that need room on the same weekend tend to
+// come in a row, and in that order each pass might mend just one.
+fn Round.mend_all(edit self, take broken: List<Needs>) {
+  var rng = random.new(0)
+  loop {
+    count = broken.size
+    broken.retain(needs => not @mend(needs))
+    if broken.size == count { return }
+    rng.shuffle(edit broken)
+  }
 }
 
 // Brings all that a link needs to one weekend, or else changes nothing and returns false.
