@@ -236,7 +236,7 @@ pub fn Joiner.join_branches(edit self) {
   }
 }
 
-// The pieces as they now are.
+// The pieces as they now are, each with its folders in order.
 pub fn Joiner.pieces(edit self) -> List<Piece> {
   claim every piece in result { piece.can_move(@drive, @terms) }
 

@@ -1,6 +1,6 @@
 // Moves folders from one weekend of a plan to another, to keep the links that packing has parted.
 import random
-import ./calendar { Weekend, WeekendSet, only_weekend }
+import ./calendar { Weekend, WeekendSet, only_weekend, weekends_within }
 import ./drive { Drive, FolderId, Load }
 import ./joining { Joiner }
 import ./outages { outages }
@@ -61,7 +61,7 @@ fn after_rounds(
     var joiner = Joiner.new(drive, terms, smallest)
     for needs in working { joiner.join_needs(needs) }
 
-    var round = Round.new(drive, terms.limits, joiner.pieces(), places)
+    var round = Round.new(drive, terms, joiner.pieces(), places)
     round.mend_all(broken)
     if round.places == places { return places }
     places = round.places
@@ -104,12 +104,16 @@ type Round {
   piece_of: List<Size?>,  // By folder. One that stays has none.
   places: List<Place>,
   loads: Map<Weekend, Load>,
+  nobody: Party,
+  // Many links may lead to one large branch. These two save searching it for each.
+  branches: Map<FolderId, Party?> = Map(),
+  gathered: Set<FolderId> = Set(),
 }
 
 // What some pieces ask of a weekend that's to take them all, and how much of that is on each now.
 data Party { load: Load, open: Frozen<WeekendSet>, loads: Map<Weekend, Load> }
 
-fn Round.new(drive: Drive, limits: Load, take pieces: List<Piece>, places: [Place]) -> Round {
+fn Round.new(drive: Drive, terms: Terms, take pieces: List<Piece>, places: [Place]) -> Round {
   var piece_of: List<Size?> = List.filled(places.size, none), loads = Map<Weekend, Load>()
   for at, piece in pieces {
     :moves(weekend) = places[piece.folders[0]] else continue
@@ -117,7 +121,8 @@ fn Round.new(drive: Drive, limits: Load, take pieces: List<Piece>, places: [Plac
     for folder in piece.folders { piece_of[folder] = at }
   }
 
-  Round { drive, limits, pieces, piece_of, places, loads }
+  nobody = Party { load: Load {}, open: Frozen.of(weekends_within(terms.dates)), loads: Map() }
+  Round { drive, limits: terms.limits, pieces, piece_of, places, loads, nobody }
 }
 
 fn add_load(edit loads: Map<Weekend, Load>, weekend: Weekend, load: Load) {
@@ -138,20 +143,45 @@ fn Round.mend_all(edit self, take broken: List<Needs>) {
   }
 }
 
-// Brings all that a link needs to one weekend, or else changes nothing and returns false.
+// Brings all that a link needs to one weekend, or else moves nothing and returns false.
 fn Round.mend(edit self, needs: Needs) -> Bool {
   var folders = needs.folders
-  if needs.branch is some(head) { folders += @drive.branch(head) }
-  party = @party(folders) else return false
-  weekend = @weekend_for(party) else return false
-  @settle(folders, weekend)
+  if needs.branch is some(head) {
+    if @gathered.has(head) {
+      folders.push(head)  // That's held on the weekend that has the rest.
+    } else {
+      if not @seems_to_fit(folders, head) { return false }
+      _ = @branches.swap_remove(head)
+      folders += @drive.branch(head)
+    }
+  }
+
+  party = @with_pieces_of(folders, @nobody) else return false
+  @settle(folders, @weekend_for(party) else return false)
+  if needs.branch is some(head) { @gathered.add(head) }
   true
 }
 
-// Returns the party of these folders' pieces, unless one of them stays or they could never share a
-// weekend.
-fn Round.party(self, folders: [FolderId]) -> Party? {
-  var party = Party { load: Load {}, open: @pieces[try @piece_of[folders[0]]].open, loads: Map() }
+// Whether some weekend could take these folders and a branch, going by the last search of that.
+// A move since then may make this wrong, but the last round makes no move.
+fn Round.seems_to_fit(edit self, folders: [FolderId], head: FolderId) -> Bool {
+  if not @branches.has(head) {
+    @branches[head] = @with_pieces_of(@drive.branch(head), @nobody)
+  }
+
+  branch = @branches[head] else return false
+  others = folders.filter(folder => not @is_tied_to_branch(folder, head))
+  @with_pieces_of(others, branch) is some(party) and @weekend_for(party) is not none
+}
+
+fn Round.is_tied_to_branch(self, folder: FolderId, head: FolderId) -> Bool {
+  tied = @pieces[@piece_of[folder] else return false].folders
+  tied.get(tied.partition_point(id => id < head)) is some(next) and @drive.is_in_branch(next, head)
+}
+
+// Adds these folders' pieces to a party that has none of them. Returns none if one of them stays,
+// or they could never share a weekend.
+fn Round.with_pieces_of(self, folders: [FolderId], take party: Party) -> Party? {
   var counted = Set<Size>()
   for folder in folders {
     at = try @piece_of[folder]

@@ -3,8 +3,7 @@
 import os
 import subprocess
 
-COUNT = 10_000
-# Each takes about a second. Going over all the links again for each of them takes over half a minute.
+# Each plan takes about a second, but 20 or more if the work grows with the square of the links.
 MAX_CPU_SECONDS = 10
 
 
@@ -19,11 +18,14 @@ def add_link(folder, target):
     os.symlink(os.path.relpath(target, folder), f"{folder}/l")
 
 
-def expect_broken(top, max_files, dates, broken):
-    # These only fit if D's link is parted, so the drive is first packed without regard to any link.
+def add_large_folders(top):
+    """These only fit if D's link is parted, so the drive is packed without regard to any link."""
     for name, megabytes in zip("ABCDE", [550, 450, 400, 350, 200]):
         add_file(f"{top}/{name}", megabytes * 1_000_000)
     add_link(f"{top}/D", f"{top}/A/f")
+
+
+def expect_broken(top, max_files, dates, broken):
     with open("dates", "w") as file:
         file.write(dates)
 
@@ -40,8 +42,20 @@ def expect_broken(top, max_files, dates, broken):
 
 
 # Every link is packed on the wrong weekend, and can only cross once another has crossed back.
-for n in range(COUNT):
+add_large_folders("seesaw")
+for n in range(10_000):
     for files, links in ("a", "n"), ("b", "m"):
         add_file(f"seesaw/{files}/{n}")
         add_link(f"seesaw/{links}/{n}", f"seesaw/{files}/{n}/f")
-expect_broken("seesaw", 2 * COUNT + 4, "2027-01-16 a\n2027-01-09 b\n", 1)
+expect_broken("seesaw", 20_004, "2027-01-16 a\n2027-01-09 b\n", 1)
+
+# Every link leads to one branch, which is packed on both weekends. Only the higher limit leaves
+# room to gather it.
+add_large_folders("hub")
+for n in range(25_000):
+    add_file(f"hub/f/{n}")
+for n in range(20_000):
+    add_file(f"hub/h/{n}")
+    add_link(f"hub/l/{n}", "hub/h")
+expect_broken("hub", 32_504, "", 20_001)
+expect_broken("hub", 41_000, "", 1)
