@@ -23,14 +23,16 @@ pub fn mended(
   careful = after_rounds(drive, terms, smallest, all_needs, start)
   if all_needs.all(needs => needs.passed.is_empty()) { return careful }
 
-  // That ties a link to one folder of each branch that it passes, though another may serve as well.
+  // A link was tied to one folder of each branch that it passes, though another may serve as well.
+  // So try without those ties, and then mend any such links that this broke.
   var direct = List<Needs>()
   for at, outage in outages(drive, careful, all_needs) {
     needs = all_needs[at]
     if outage is none or needs.passed.is_empty() { direct.push(Needs { ..needs, passed: [] }) }
   }
 
-  bold = after_rounds(drive, terms, smallest, direct, careful)
+  loosened = after_rounds(drive, terms, smallest, direct, careful)
+  bold = after_rounds(drive, terms, smallest, all_needs, loosened)
   is_better = count_broken(drive, bold, all_ties) < count_broken(drive, careful, all_ties)
   if is_better { bold } else { careful }
 }

@@ -341,13 +341,15 @@ fn kept_and_broken(drive: Drive, links: [Link], places: [Place]) -> (List<Link>,
 }
 
 // The links that a plan with time enough breaks, though they'd fit beside all those that it keeps.
-fn needlessly_broken(drive: Drive, limits: Load) -> List<Link> {
-  terms = Terms { limits, dates: Days { first: 0, last: 999 } }
+// With a last date, a link that passes a folder only gets a best effort.
+fn needlessly_broken(drive: Drive, limits: Load, has_last_date: Bool) -> List<Link> {
+  terms = Terms { limits, dates: Days { first: 0, last: 999 }, has_last_date }
   links = links_of(drive)
   places = plan(drive, ties.hard_link_groups(drive), links, terms)
   (kept, broken) = kept_and_broken(drive, links, places)
   broken.filter(link => {
     passed = passed_folders(drive, link)
+    if has_last_date and not passed.is_empty() { return false }
     ways = if passed.is_empty() { [link] } else { passed.map(id => with_folders(link, [id])) }
     ways.any(way => last_fits(drive, kept + [way], limits))
   })
@@ -358,12 +360,14 @@ test "a link breaks only if it doesn't fit beside those that are kept" (
   detours: List<Detour>,
 ) {
   drive = generated(steps, none, detours)
-  for files in 2..16 {
-    expect needlessly_broken(drive, Load { bytes: 999, files }).is_empty()
-  }
+  for has_last_date in [false, true] {
+    for files in 2..16 {
+      expect needlessly_broken(drive, Load { bytes: 999, files }, has_last_date).is_empty()
+    }
 
-  for bytes in 20..300 by 20 {
-    expect needlessly_broken(drive, Load { bytes, files: 99 }).is_empty()
+    for bytes in 20..300 by 20 {
+      expect needlessly_broken(drive, Load { bytes, files: 99 }, has_last_date).is_empty()
+    }
   }
 }
 
@@ -391,7 +395,7 @@ fn one_move_from_working(drive: Drive, links: [Link], terms: Terms, last: Weeken
 }
 
 // A drive with a few large files and many small ones, so that packing it scatters the small ones.
-fn crowded_drive(edit rng: random.Rng) -> Drive {
+fn crowded_drive(edit rng: random.Rng, detour_count: Int = 0) -> Drive {
   var folders = List<Text>(), lines = List<Text>()
   for at in 0..14 {
     parent = if at > 0 and rng.below(3) == 0 { folders[rng.below(at)] } else { "" }
@@ -407,6 +411,11 @@ fn crowded_drive(edit rng: random.Rng) -> Drive {
       3 => "{own}{at}l -> /srv/drive/{other}{rng.below(10)}l"
       else => "{own}{at}l -> /srv/drive/{other}f"
     })
+  }
+
+  for at in 0..detour_count {
+    (own, passed, other) = (folders[rng.below(14)], folders[rng.below(14)], folders[rng.below(14)])
+    lines.push("{own}{at}d -> /srv/drive/{passed}{"../".repeat(passed.count("/"))}{other}f")
   }
 
   surveyed(lines.map(line => line[..]))
@@ -430,15 +439,42 @@ fn tight_limits(drive: Drive, last: Weekend) -> List<Load> {
   by_bytes + List.filled_by(4, at => Load { bytes: 9999, files: total.files / (last + 1) + at })
 }
 
-test "no link is left broken that one move would keep" (seed: u32) {
+fn expect_no_move_left(seed: u32, has_detours: Bool) {
   var rng = random.new(seed)
-  drive = crowded_drive(edit rng)
+  drive = crowded_drive(edit rng, if has_detours { 5 } else { 0 })
   links = links_of(drive)
   bans = drawn_bans(edit rng, drive)
   for last in 1..=3 {
     dates = Days { first: 0, last: saturday(last) + 1 }
     for limits in tight_limits(drive, last) {
       expect one_move_from_working(drive, links, Terms { limits, dates, bans }, last).is_empty()
+    }
+  }
+}
+
+test "no link is left broken that one move would keep" (seed: u32, has_detours: Bool) {
+  expect_no_move_left(seed, has_detours)
+}
+
+test "nor is one that's only held back by a link which mending has broken" {
+  expect_no_move_left(0, has_detours: true)
+}
+
+test "keeping links leaves nothing more behind, and changes no plan that has none" (seed: u32) {
+  var rng = random.new(seed)
+  drive = crowded_drive(edit rng, 2)
+  (groups, links) = (ties.hard_link_groups(drive), links_of(drive))
+  bans = drawn_bans(edit rng, drive)
+  for last in 1..=3 {
+    for limits in tight_limits(drive, last) {
+      terms = Terms { limits, dates: Days { first: 0, last: saturday(last) + 1 }, bans }
+      unmended = Terms { ..terms, has_last_date: false }
+      before = plan(drive, groups, links, unmended)
+      for id, place in plan(drive, groups, links, terms) {
+        expect place is :moves(_) or place == before[id]
+      }
+
+      expect plan(drive, groups, [], terms) == plan(drive, groups, [], unmended)
     }
   }
 }
