@@ -61,7 +61,7 @@ test "a link takes the room that mending another has freed" {
 
 test "folders that were moved for one link are moved again for another" {
   lines: List<Str> = pair + ["c 49", "c/l -> ../b/0", "x 60"]
-  expect after_mending(lines, "0110") == "1110"
+  expect after_mending(lines, "0120", 3) == "2220"
 }
 
 test "a link that passes a folder is brought to it, and isn't parted from it" {
