@@ -47,8 +47,8 @@ None.
   the folders in that branch that hold no file.
 - A folder that a link's path only enters and leaves by `..` just has to exist. It exists on the new
   drive once any of its branch has moved, and on the old one until all has. The plan says "any of".
-  To keep another link, it's taken along with one folder of that branch, unless leaving that behind
-  breaks fewer links in all.
+- When folders move to keep a link, one that passes a branch by `..` takes one folder of that branch
+  along, unless leaving it breaks fewer links in all. If none moved with it, the move may break it.
 - Needing something that can't be placed doesn't hold a link back. It's listed as broken with no end.
 - An absolute link into the drive is treated like a relative one. The drive is taken to keep its
   path, or the mover to rewrite such links.
