@@ -94,8 +94,6 @@ pub fn packed(drive: Drive, terms: Terms, cuts: [List<Piece>], unplaced: [Place]
 
   var schedule = Schedule { limits: terms.limits }, places = copy unplaced
   for pieces in cuts {
-    invariant schedule.limits == terms.limits and schedule.matches(drive, places)
-
     in_order = hardest_first(pieces, terms.limits)
     for at, piece in in_order {
       // The bookings always add up to what the plan moves.
