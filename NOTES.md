@@ -1,21 +1,35 @@
 # Notes
 
 ## Open questions
-None.
+- Should a plan remember that a folder has moved while it can't be read? A folder of unknown size
+  never counts as moved, so the new plan lists it as unplaced, and has no row for what's hidden
+  inside it. If that plan is kept once the folder is readable, the folder is scheduled again.
+  README.md says to go back to the plan before.
 
 ## Rules that must always hold
-1. Every surveyed file is in exactly one weekend, or on the list of what can't be placed.
+1. Every surveyed file is in exactly one weekend, past or to come, or on the list of what can't be
+   placed.
 2. Names that share one file move on the same weekend, or all stay.
-3. No weekend has more bytes or more files than its limits.
-4. A folder of unknown size is never scheduled.
-5. Nothing moves on a date that was ruled out for it, or outside the dates given.
+3. No weekend to come has more bytes or more files than its limits.
+4. A folder of unknown size is never scheduled, and never counts as moved.
+5. Nothing is scheduled on a date that was ruled out for it, or outside the dates given.
 6. Every symbolic link that the moves will break is listed, with when it breaks and when it's mended.
 7. Planning changes nothing on the drive.
 8. The reason given for a folder that can't be placed is true of the final plan.
-9. With `--until`, no symbolic link is broken that one move would keep. That move takes the folders
-   that the link needs, with all that hard links and working links tie to them, to one weekend up to
-   the last date, in use or new, that's open to them all and has room. This doesn't cover a link that
-   needs something that can't be placed, and passing a folder by `..` only gets a best effort.
+9. With `--until` or `--keep`, no symbolic link is broken that one move would keep. That move takes
+   the folders that the link needs, with all that hard links and working links tie to them, to one
+   weekend up to any last date, in use or new, that's open to them all and has room. It leaves kept
+   promises and moved folders alone. This doesn't cover a link that needs something that can't be
+   placed, and passing a folder by `..` only gets a best effort.
+10. A promise is kept unless its folder can't be placed, or its weekend is no longer open to it, or
+    has no room for it beside the promises that are kept. Folders that hard links tie count as one,
+    and share the latest of their promises. If one's leaving makes enough room, only one leaves.
+11. Every folder whose weekend differs from its row's in the kept plan is listed.
+12. Nothing that has moved is scheduled again.
+13. Each scheduled file is in exactly one weekend's list, and a list is only printed if it has just
+    the folders that the kept plan's rows give that weekend.
+14. While the drive and the options are unchanged, keeping a plan that was made without `--keep`
+    prints it again, byte for byte.
 
 ## Other rules
 - A weekend is a Saturday and its Sunday. Ruling out either day rules out both.
@@ -41,8 +55,8 @@ None.
 - If something finds no room by `--until`, branches and then symbolic ties are split to make it fit.
   If even that leaves something behind, only the pieces that found no room are split.
 - Room that's freed by keeping a link goes to folders that had none.
-- Without `--until`, nothing is moved to keep a link once it's packed, even if ruled-out dates close
-  the rest of the calendar.
+- Without `--until` or `--keep`, nothing is moved to keep a link once it's packed, even if ruled-out
+  dates close the rest of the calendar.
 - A symbolic link needs its target, any links on the way, and all of a folder that it leads to, even
   the folders in that branch that hold no file.
 - A folder that a link's path only enters and leaves by `..` just has to exist. It exists on the new
@@ -59,3 +73,17 @@ None.
 - A ruled-out folder is relative to the drive's top, or absolute. One that doesn't exist is an error.
 - A line of a ruled-out file ends with LF, CR LF or CR.
 - In the plan, a backslash is `\\`, and control characters and bytes that aren't UTF-8 are `\xNN`.
+- A kept plan is bad input if two of its rows cover one folder, even one that has gone, or if it has
+  fewer weekends or files in its rows than its summary says, as when it was cut short.
+- A row names a folder by its path. One that was renamed is new, and one that was replaced by a
+  symbolic link has gone. A folder that couldn't be placed has no promise.
+- If tied folders can't have the latest of their promises, the earlier ones count for nothing.
+- Of the folders whose leaving makes enough room, the one that leaves is one that breaks no link,
+  then one that has another weekend open to it, and then the smallest. If none is enough, the
+  largest leave first, and any that fit after all come back.
+- A folder with no promise joins the promised folders that it's linked to, or else the rest of its
+  branch, if their weekend has room.
+- Moved folders are listed as they are today. Those that have gone drop out, so a row may widen to a
+  whole branch. "Already moved" is left out if no moved folder is on the drive.
+- A moved folder stays moved even if one of its files may have a name in an unreadable folder.
+- A done row with more files is reported once, since the new plan states today's figures.
