@@ -19,6 +19,12 @@ pub fn saturday_date(weekend: Weekend) -> Date { Date.from_day_number(saturday(w
 
 pub fn sunday_date(weekend: Weekend) -> Date { Date.from_day_number(sunday(weekend)) }
 
+// Returns none for a weekday.
+pub fn weekend_of(date: Date) -> Weekend? {
+  since_saturday = date.day_number() - 2
+  if since_saturday.floor_mod(7) <= 1 { Weekend.of(since_saturday.floor_div(7)) } else { none }
+}
+
 pub fn Days.has(self, day: Int) -> Bool { @first <= day <= @last }
 
 pub spec fn Days.has_all_of(self, weekend: Weekend) -> Bool {

@@ -67,3 +67,9 @@ test "a set has the weekends that a look at each day finds" (
 
   expect set.count() == count and set.is_empty() == (count == 0)
 }
+
+test "both days of a weekend are known as that weekend, and the days around it as none" {
+  weekend: Weekend = each(-1, 0, 2975)
+  days = List.filled_by(4, at => weekend_of(Date.from_day_number(saturday(weekend) - 1 + at)))
+  expect days == [none, weekend, weekend, none]
+}
