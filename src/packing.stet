@@ -1,5 +1,5 @@
 // Packs pieces into as few weekends as it can, by first fit with the largest first.
-import ./calendar { Weekend, WeekendSet }
+import ./calendar { Weekend, WeekendSet, only_weekend }
 import ./drive { Drive, FolderId, Load, bytes_in, files_in }
 import ./reasons { leaves_no_hidden_name, may_have_hidden_names, would_overfill }
 import ./rules { Place, Terms, bytes_on, files_on, is_scheduled, keeps_rules, may_move_on }
@@ -7,6 +7,11 @@ import ./ties { parts_no_file }
 
 // Folders that are to move on the same weekend, which has to be one of `open`.
 pub data Piece { folders: List<FolderId>, load: Load, open: Frozen<WeekendSet> }
+
+// The piece, with no other weekend open to it.
+pub fn Piece.held_to(self, weekend: Weekend) -> Piece {
+  Piece { ..self, open: Frozen.of(@open.intersection(only_weekend(weekend))) }
+}
 
 // The piece would break no rule if it had one of its open weekends to itself.
 pub spec fn Piece.can_move(self, drive: Drive, terms: Terms) -> Bool {
@@ -76,10 +81,16 @@ pub spec fn Piece.had_its_turn(self, drive: Drive, terms: Terms, places: [Place]
     }
 }
 
-// Packs each of `cuts` in turn, and passes over a piece if any of it has a weekend. So a piece that
-// finds no room is tried again in parts, if a later cut divides it. `unplaced` is the plan in which
-// everything stays.
-pub fn packed(drive: Drive, terms: Terms, cuts: [List<Piece>], unplaced: [Place]) -> List<Place> {
+// Packs the promised pieces in the order given, and then each of `cuts` in turn. It passes over a
+// piece if any of it has a weekend. So a piece that finds no room is tried again in parts, if a
+// later cut divides it. `unplaced` is the plan in which everything stays.
+pub fn packed(
+  drive: Drive,
+  terms: Terms,
+  promised: [Piece],
+  cuts: [List<Piece>],
+  unplaced: [Place],
+) -> List<Place> {
   proved require unplaced.size == drive.folders.size
     and every place in unplaced { place is :stays(_) }
   proved require every pieces in cuts {
@@ -93,6 +104,7 @@ pub fn packed(drive: Drive, terms: Terms, cuts: [List<Piece>], unplaced: [Place]
   }
 
   var schedule = Schedule { limits: terms.limits }, places = copy unplaced
+  for piece in promised { schedule.place(drive, terms, piece, edit places) }
   for pieces in cuts {
     in_order = hardest_first(pieces, terms.limits)
     for at, piece in in_order {

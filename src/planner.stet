@@ -1,14 +1,15 @@
 // Decides when each folder moves.
-import ./calendar { Weekend, WeekendSet, only_weekend, weekends_within }
+import ./calendar { Weekend, WeekendSet, weekends_within }
 import ./drive { Drive, FolderId, Load, top }
 import ./joining { Joiner }
 import ./mending { mended }
 import ./packing { Piece, are_apart, packed }
+import ./promises { promised_pieces }
 import ./reasons {
   applies, is_open_to, is_unknown, leaves_no_hidden_name, may_have_hidden_names, reasons_are_true,
 }
 import ./rules { Place, Reason, Terms, keeps_rules, may_move_on }
-import ./ties { Group, Link, are_groups }
+import ./ties { Group, Link, Needs, are_groups }
 
 // Returns a place for each folder, given the drive's hard link groups and symbolic links.
 pub fn plan(drive: Drive, groups: [Group], links: [Link], terms: Terms) -> List<Place> {
@@ -32,33 +33,42 @@ fn propose(drive: Drive, groups: [Group], links: [Link], terms: Terms) -> List<P
 
   var unplaced: List<Place> = List.filled(drive.folders.size, :stays(:no_room))
   smallest = movable_pieces(drive, groups, terms, edit unplaced)
-
-  // Working links matter more than whole branches, so they're joined first.
-  var joiner = Joiner.new(drive, terms, smallest)
   all_ties = ties.symbolic_ties(links)
+
+  // Promises come first. Those that a weekend keeps are joined into one piece that's held to it, so
+  // whatever joins them later is known to have room there.
+  promised = promised_pieces(terms, smallest)
+  kept = packed(drive, terms, promised, [], unplaced)
+  pinned = pinned_to(smallest, kept)
+  var joiner = Joiner.new(drive, terms, pinned)
+  for folders in folders_by_weekend(kept) { joiner.join_needs(Needs { folders }) }
+
+  // Working links matter more than whole branches, so they're joined next.
   for tie in all_ties { joiner.join_needs(tie.needs) }
   linked = joiner.pieces()
   joiner.join_branches()
 
   // If some piece finds no room before the last date, starting from smaller ones may fit them all.
   cuts = [joiner.pieces(), linked, smallest]
-  var places = packed_plan(drive, groups, terms, cuts, unplaced)
+  joining = held_to(smallest, with_followers(kept, cuts[0]))
+  var places = packed_plan(drive, groups, terms, promised, [joining] + cuts, unplaced)
   for first in 1..cuts.size {
     flaw = worst_flaw(places, linked, terms)
     if flaw is :flawless { break }
-    tighter = packed_plan(drive, groups, terms, cuts[first..], unplaced)
+    fewer = held_to(smallest, with_followers(kept, cuts[first]))
+    tighter = packed_plan(drive, groups, terms, promised, [fewer] + cuts[first..], unplaced)
     if Int(worst_flaw(tighter, linked, terms)) < Int(flaw) { places = tighter }
   }
 
-  if not terms.has_last_date { return places }
+  if not terms.has_last_date and not terms.keeps_a_plan { return places }
 
   // Mending only proposes weekends. Packing books them, and gives any room that they free to what
   // had none, whose links may then need mending too.
   loop {
-    wanted = mended(drive, terms, smallest, all_ties, places)
+    wanted = mended(drive, terms, pinned, all_ties, places)
     if wanted == places { return places }
     held = held_to(smallest, wanted)
-    places = packed_plan(drive, groups, terms, [held] + cuts, unplaced)
+    places = packed_plan(drive, groups, terms, promised, [held] + cuts, unplaced)
     if count_staying(places) >= count_staying(wanted) { return places }
   }
 }
@@ -68,6 +78,7 @@ fn packed_plan(
   drive: Drive,
   groups: [Group],
   terms: Terms,
+  promised: [Piece],
   cuts: [List<Piece>],
   unplaced: [Place],
 ) -> List<Place> {
@@ -84,7 +95,7 @@ fn packed_plan(
   claim leaves_no_hidden_name(drive, result)
   claim reasons_are_true(drive, terms, groups, result)
 
-  packed(drive, terms, cuts, unplaced)
+  packed(drive, terms, promised, cuts, unplaced)
 }
 
 // From the least to the worst.
@@ -111,10 +122,37 @@ fn held_to(pieces: [Piece], places: [Place]) -> List<Piece> {
   var held = List<Piece>()
   for piece in pieces {
     :moves(weekend) = places[piece.folders[0]] else continue
-    held.push(Piece { ..piece, open: Frozen.of(piece.open.intersection(only_weekend(weekend))) })
+    held.push(piece.held_to(weekend))
   }
 
   held
+}
+
+// All the pieces, with no other weekend open to those that a plan moves.
+fn pinned_to(pieces: [Piece], places: [Place]) -> List<Piece> {
+  pieces.map(piece => {
+    if places[piece.folders[0]] is :moves(weekend) { piece.held_to(weekend) } else { piece }
+  })
+}
+
+fn folders_by_weekend(places: [Place]) -> List<List<FolderId>> {
+  var by_weekend = Map<Weekend, List<FolderId>>()
+  for folder, place in places {
+    if place is :moves(weekend) { by_weekend.get_or_insert(weekend, []).push(folder) }
+  }
+
+  by_weekend.values()
+}
+
+// The plan of the kept promises, with the rest of each piece that has one on the same weekend.
+fn with_followers(kept: [Place], pieces: [Piece]) -> List<Place> {
+  var wanted = copy kept
+  for piece in pieces {
+    leader = piece.folders.first_where(folder => kept[folder] is :moves(_)) else continue
+    for folder in piece.folders { wanted[folder] = kept[leader] }
+  }
+
+  wanted
 }
 
 // Each of the group's folders has a reason that applies. If that's only a want of room, the group

@@ -2,12 +2,19 @@ import random
 import ./calendar { Days, saturday }
 import ./drive { Name }
 import ./outages { outages }
-import ./rules { Ban }
+import ./rules { Ban, Promises }
 import ./samples { folder_at, links_of, surveyed }
 
 // Plans for weekends of 100 bytes, counted from 0, and says where each folder that
-// holds a file or can't move is placed. A ban is a folder and a weekend.
-fn planned(lines: [Str], weekends: Int = 50, bans: [(Str, Int)] = [], files: Int = 4) -> Text {
+// holds a file or can't move is placed. A ban is a folder and a weekend. `promised` has the same
+// form as the result.
+fn planned(
+  lines: [Str],
+  weekends: Int = 50,
+  bans: [(Str, Int)] = [],
+  files: Int = 4,
+  promised: Str = "",
+) -> Text {
   drive = surveyed(lines)
   terms = Terms {
     limits: Load { bytes: 100, files },
@@ -16,6 +23,8 @@ fn planned(lines: [Str], weekends: Int = 50, bans: [(Str, Int)] = [], files: Int
       folder: folder_at(drive, path),
       days: Days { first: saturday(weekend), last: saturday(weekend) },
     }),
+    keeps_a_plan: not promised.is_empty(),
+    promises: weekends_by_folder(drive, promised),
   }
 
   loads = drive.own_loads()
@@ -28,6 +37,13 @@ fn planned(lines: [Str], weekends: Int = 50, bans: [(Str, Int)] = [], files: Int
   }
 
   words.join(" ")
+}
+
+fn weekends_by_folder(drive: Drive, words: Str) -> Promises {
+  Map.of(words.words().list(), word => {
+    (path, some(digits)) = word.cut_last('/') else panic("no folder in {word}")
+    (folder_at(drive, "{path}/"), Weekend(digits.to_int() else panic("no weekend in {word}")))
+  })
 }
 
 test "the largest pieces go first, and smaller ones fill the gaps" {
@@ -194,6 +210,48 @@ test "the room that keeping a link frees goes to a folder that had none" {
   bans: List<(Str, Int)> = [("p/", 2), ("q/", 0), ("q/", 2), ("s/", 1), ("t/", 0), ("t/", 1)]
   expect planned(fillers + chain + pair, 3, filler_bans + bans)
     == "p/1 q/1 r/no_room s/0 t/2 x/0 y/1 z/2"
+}
+
+test "promises come before few weekends, whole branches and links" {
+  lines: List<Str> = ["a/x/f 1", "a/y/f 1", "b/l -> ../a/x/f"]
+  expect planned(lines, promised: "a/x/3 a/y/1 b/7") == "a/x/3 a/y/1 b/7"
+}
+
+test "a promise comes before room for another folder" {
+  expect planned(["a/f 20", "b/f 90"], 2, [("b/", 1)], promised: "a/0") == "a/0 b/no_room"
+}
+
+test "folders that hard links tie share the latest of their promises, or else have none" {
+  lines: List<Str> = ["a/f 1", "b/f = a/f", "c/f = a/f"]
+  expect planned(lines, promised: each("a/2 b/4", "a/4 b/2")) == "a/4 b/4 c/4"
+  expect planned(lines, bans: [("c/", 4)], promised: "a/2 b/4") == "a/0 b/0 c/0"
+}
+
+test "a promise isn't kept if its weekend is past, ruled out or after the last date" {
+  expect planned(["a/f 1"], 5, [("a/", 3)], promised: each("a/-1", "a/3", "a/5")) == "a/0"
+}
+
+test "a folder that can't be placed takes no room from other promises" {
+  expect planned(["a/f 101", "b/f 100", "c ?"], promised: "a/1 b/1 c/1")
+    == "a/too_large b/1 c/unknown_size"
+}
+
+test "a new folder joins its link's other end, or else its branch, if there's room" {
+  lines: List<Str> = ["a/f 60", "b/f 60", "c/f 60", "c/new/f 9"]
+  promised = "a/0 b/1 c/2"
+  expect planned(lines, promised: promised) == "a/0 b/1 c/2 c/new/2"
+  expect planned(lines + ["c/new/l -> /srv/drive/b/f"], promised: promised) == "a/0 b/1 c/2 c/new/1"
+  expect planned(lines + ["d/f 35"], promised: "{promised} d/2") == "a/0 b/1 c/2 c/new/0 d/2"
+}
+
+test "a new branch stays whole if there's only room for a part of it beside its parent" {
+  lines: List<Str> = ["a/f 10", "a/new/x/f 20", "a/new/y/f 20", "b/f 60"]
+  expect planned(lines, promised: "a/0 b/0") == "a/0 a/new/x/1 a/new/y/1 b/0"
+}
+
+test "a new folder leaves its branch if its room is needed to meet the last date" {
+  lines: List<Str> = ["a/f 10", "a/new/f 20", "b/f 70", "c/f 80"]
+  expect planned(lines, 2, promised: "a/0 b/1") == "a/0 a/new/1 b/1 c/0"
 }
 
 // Generated drives have these folders, so that links and bans often meet.
@@ -492,7 +550,7 @@ fn fits_in_linked_pieces(drive: Drive, links: [Link], terms: Terms) -> Bool {
 
   unplaced: List<Place> = List.filled(drive.folders.size, :stays(:no_room))
   pieces.all((_, piece) => piece.load.fits(terms.limits))
-    and count_staying(packed(drive, terms, [pieces.values()], unplaced)) == 0
+    and count_staying(packed(drive, terms, [], [pieces.values()], unplaced)) == 0
 }
 
 test "the last date costs no link if splitting branches is enough to meet it" (seed: u32) {

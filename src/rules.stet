@@ -6,8 +6,17 @@ import ./drive { Drive, File, FolderId, Load, Name }
 // Days on which nothing in a folder's branch may move.
 pub data Ban { folder: FolderId, days: Days }
 
-// If the user gave no last date, `dates` run to the end of the calendar.
-pub data Terms { limits: Load, dates: Days, bans: List<Ban> = [], has_last_date: Bool = true }
+// The weekends that an earlier plan gives some of the folders.
+pub type Promises = Map<FolderId, Weekend>
+
+pub data Terms {
+  limits: Load,
+  dates: Days,  // If the user gave no last date, these run to the end of the calendar.
+  bans: List<Ban> = [],
+  has_last_date: Bool = true,
+  keeps_a_plan: Bool = false,
+  promises: Promises = Map(),
+}
 
 // Why a folder can't be placed.
 pub type Reason =
