@@ -188,7 +188,7 @@ proof fn moving_adds_load(
 }
 
 // The larger of a load's two shares of the limits, times both limits so that it's exact.
-fn share_of_weekend(load: Load, limits: Load) -> i128 {
+pub fn share_of_weekend(load: Load, limits: Load) -> i128 {
   max(load.bytes * limits.files, limits.bytes * load.files)
 }
 

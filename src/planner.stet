@@ -37,7 +37,7 @@ fn propose(drive: Drive, groups: [Group], links: [Link], terms: Terms) -> List<P
 
   // Promises come first. Those that a weekend keeps are joined into one piece that's held to it, so
   // whatever joins them later is known to have room there.
-  promised = promised_pieces(terms, smallest)
+  promised = promised_pieces(drive, terms, smallest, all_ties)
   kept = packed(drive, terms, promised, [], unplaced)
   pinned = pinned_to(smallest, kept)
   var joiner = Joiner.new(drive, terms, pinned)

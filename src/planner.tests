@@ -254,6 +254,48 @@ test "a new folder leaves its branch if its room is needed to meet the last date
   expect planned(lines, 2, promised: "a/0 b/1") == "a/0 a/new/1 b/1 c/0"
 }
 
+const all_first = "a/0 b/0 c/0 d/0"
+
+test "if one folder's leaving makes enough room, only the smallest such leaves" {
+  lines = ["a/f 60", "b/f 30", "c/f 15", "d/f 15"]
+  expect planned(lines, promised: all_first) == "a/0 b/1 c/0 d/0"
+}
+
+test "that folder has to bring the weekend under both limits" {
+  lines = ["a/f 70", "b/1 10", "b/2 10", "b/3 10", "c/1 1", "c/2 1", "d/f 9"]
+  expect planned(lines, files: 5, promised: all_first) == "a/0 b/1 c/0 d/0"
+}
+
+test "the one that leaves breaks no link, if there's such a one" {
+  lines: List<Str> = ["a/f 20", "b/f 30", "c/f 50", "d/"]
+  link = each("a/l -> ../b/f", "b/l -> ../a", "a/l -> ../b/../a/f")
+  expect planned(lines + [link], files: 99, promised: all_first) == "a/0 b/0 c/1"
+}
+
+test "a link that's broken anyway doesn't hold a folder on its weekend" {
+  lines: List<Str> = ["a/f 20", "a/l -> ../d/f", "b/f 30", "c/f 50", "d/f 99"]
+  expect planned(lines, files: 99, promised: "a/0 b/0 c/0 d/1") == "a/2 b/0 c/0 d/1"
+}
+
+test "links by way of a new folder count too" {
+  lines: List<Str> = ["a/f 21", "b/f 30", "c/f 50", "n/1 -> ../a/f", "n/2 -> ../b/f"]
+  expect planned(lines, files: 99, promised: "a/0 b/0 c/0") == "a/0 b/0 c/1 n/0"
+}
+
+test "a folder leaves with a new one that links to it, if they can't both stay" {
+  lines: List<Str> = ["a/f 30", "b/f 25", "c/f 50", "n/f 60", "n/l -> ../a/f"]
+  expect planned(lines, files: 99, promised: "a/0 b/0 c/0") == "a/1 b/0 c/0 n/1"
+}
+
+test "a folder that has no other weekend is the last to leave" {
+  expect planned(["a/f 30", "b/f 80"], 2, [("a/", 1)], promised: "a/0 b/0") == "a/0 b/1"
+}
+
+test "if no one folder is enough, the largest leave" {
+  lines = ["a/f 90", "b/f 80", "c/f 50", "d/f 50"]
+  expect planned(lines, promised: all_first) == "a/1 b/2 c/0 d/0"
+}
+
 // Generated drives have these folders, so that links and bans often meet.
 const spots: List<Str> = ["a", "a/x", "a/x/1", "a/y", "b", "b/x", "c"]
 
@@ -433,6 +475,9 @@ test "a link breaks only if it doesn't fit beside those that are kept" (
 fn one_move_from_working(drive: Drive, links: [Link], terms: Terms, last: Weekend) -> List<Link> {
   places = plan(drive, ties.hard_link_groups(drive), links, terms)
   (kept, broken) = kept_and_broken(drive, links, places)
+  with_kept_promise = ties.hard_link_groups(drive)
+    .map(group => (group.folders[0], latest_promise(terms, group)))
+    .filter(((id, promise)) => promise is not none and places[id].weekend() == promise)
   broken.filter(link => {
     if not link.needs.passed.is_empty() { return false }
     labels = connected(drive, kept + [link])
@@ -445,6 +490,7 @@ fn one_move_from_working(drive: Drive, links: [Link], terms: Terms, last: Weeken
         moved[folder] = :moves(weekend)
       }
 
+      if with_kept_promise.any(((id, _)) => moved[id] != places[id]) { continue }
       if rules.check(drive, terms, moved) { return true }
     }
 
@@ -533,6 +579,107 @@ test "keeping links leaves nothing more behind, and changes no plan that has non
       }
 
       expect plan(drive, groups, [], terms) == plan(drive, groups, [], unmended)
+    }
+  }
+}
+
+// Promises that crowd the first weekends, with some that are past, and some folders that have none.
+fn drawn_promises(edit rng: random.Rng, drive: Drive, has_new_folders: Bool) -> Promises {
+  var promises = Promises()
+  for folder in 0..drive.folders.size {
+    weekend = rng.below(2)
+    promises[folder] = match if has_new_folders { rng.below(8) } else { 7 } {
+      0 | 1 => continue
+      2 => -1
+      else => weekend
+    }
+  }
+
+  promises
+}
+
+// The plan with these folders moved to a weekend.
+fn with_move(places: [Place], folders: [FolderId], weekend: Weekend) -> List<Place> {
+  var moved = copy places
+  for folder in folders { moved[folder] = :moves(weekend) }
+  moved
+}
+
+fn latest_promise(terms: Terms, group: Group) -> Weekend? {
+  group.folders.filter_map(id => terms.promises.get(id)).sorted().last()
+}
+
+// The groups that could have kept their promise of this weekend, if each had it to itself.
+fn hopefuls(drive: Drive, terms: Terms, weekend: Weekend) -> List<Group> {
+  ties.hard_link_groups(drive).filter(group => {
+    latest_promise(terms, group) == weekend and fit_alone(drive, terms, [group], weekend)
+  })
+}
+
+fn fit_alone(drive: Drive, terms: Terms, groups: [Group], weekend: Weekend) -> Bool {
+  nothing: List<Place> = List.filled(drive.folders.size, :stays(:no_room))
+  rules.check(drive, terms, with_move(nothing, groups.flat_map(group => group.folders), weekend))
+}
+
+// Whether `group` would break a link by leaving, if all of `groups` were on one weekend.
+fn breaks_a_link(drive: Drive, groups: [Group], group: Group) -> Bool {
+  nothing: List<Place> = List.filled(drive.folders.size, :stays(:no_room))
+  together = with_move(nothing, groups.flat_map(each => each.folders), 0)
+  links = links_of(drive)
+  working = kept_and_broken(drive, links, together).0
+  not kept_and_broken(drive, working, with_move(together, group.folders, 1)).1.is_empty()
+}
+
+fn expect_promises_kept(seed: u32, has_new_folders: Bool, has_last_date: Bool) {
+  var rng = random.new(seed)
+  drive = crowded_drive(edit rng)
+  bans = drawn_bans(edit rng, drive)
+  promises = drawn_promises(edit rng, drive, has_new_folders)
+  dates = Days { first: 0, last: if has_last_date { saturday(2) + 1 } else { 999 } }
+  for limits in tight_limits(drive, 1) + tight_limits(drive, 2) {
+    terms = Terms { limits, dates, bans, has_last_date, keeps_a_plan: true, promises }
+    places = plan(drive, ties.hard_link_groups(drive), links_of(drive), terms)
+    for weekend in 0..=1 {
+      all = hopefuls(drive, terms, weekend)
+      kept = all.filter(group => places[group.folders[0]] == :moves(weekend))
+      lost = all.filter(group => not kept.has(group))
+      expect not lost.any(group => fit_alone(drive, terms, kept + [group], weekend))
+      if lost.is_empty() { continue }
+
+      enough = all.filter(one => fit_alone(drive, terms, all.filter(each => each != one), weekend))
+      if not enough.is_empty() { expect lost.size == 1 }
+      if enough.any(group => not breaks_a_link(drive, all, group)) {
+        expect not breaks_a_link(drive, all, lost[0])
+      }
+    }
+  }
+}
+
+test "a promise is only lost for want of room, by one folder if that's enough" (
+  seed: u32,
+  has_new_folders: Bool,
+  has_last_date: Bool,
+) {
+  expect_promises_kept(seed, has_new_folders, has_last_date)
+}
+
+test "folders whose own weekend is ruled out don't hide a link between two promises" {
+  expect_promises_kept(418_986, has_new_folders: false, has_last_date: false)
+}
+
+test "no link is left broken that one move would keep without costing a promise" (
+  seed: u32,
+  has_last_date: Bool,
+) {
+  var rng = random.new(seed)
+  drive = crowded_drive(edit rng)
+  (links, promises) = (links_of(drive), drawn_promises(edit rng, drive, has_new_folders: true))
+  bans = drawn_bans(edit rng, drive)
+  for last in 1..=3 {
+    dates = Days { first: 0, last: saturday(last) + 1 }
+    for limits in tight_limits(drive, last) {
+      terms = Terms { limits, dates, bans, has_last_date, keeps_a_plan: true, promises }
+      expect one_move_from_working(drive, links, terms, last).is_empty()
     }
   }
 }

@@ -1,15 +1,141 @@
-// Works out which pieces have a promise that could be kept.
-import ./packing { Piece }
+// Works out which pieces have a promise that could be kept, and which give way if a weekend hasn't
+// room for all of its own.
+import ./calendar { Weekend }
+import ./drive { Drive, FolderId, Load }
+import ./joining { Joiner }
+import ./packing { Piece, share_of_weekend }
 import ./rules { Terms }
+import ./ties { Tie }
 
 // Returns those of `smallest` whose promised weekend is open to them, each held to that weekend.
+// Those that should give way come last, so packing still keeps any of them that it has room for.
 // `smallest` has a piece for each hard link group that can move.
-pub fn promised_pieces(terms: Terms, smallest: [Piece]) -> List<Piece> {
+pub fn promised_pieces(
+  drive: Drive,
+  terms: Terms,
+  smallest: [Piece],
+  all_ties: [Tie],
+) -> List<Piece> {
   var promised = List<Piece>()
   for piece in smallest {
-    latest = piece.folders.filter_map(folder => terms.promises.get(folder)).max() else continue
-    if piece.open.has(latest) { promised.push(piece.held_to(latest)) }
+    promised.push(piece.held_to(open_promise(piece, terms) else continue))
   }
 
-  promised
+  if promised.is_empty() { return promised }
+  var turns = Map<FolderId, Int>()
+  for _, holders in take holders_by_weekend(drive, terms, smallest, all_ties) {
+    for at, leaver in leavers(holders, terms.limits) { turns[leaver.first] = at + 1 }
+  }
+
+  promised.sorted_by(piece => turns.get(piece.folders[0]) else 0)
+}
+
+// The latest weekend that any of the piece's folders was promised, if it's open to them all.
+fn open_promise(piece: Piece, terms: Terms) -> Weekend? {
+  latest = try piece.folders.filter_map(folder => terms.promises.get(folder)).max()
+  if piece.open.has(latest) { latest } else { none }
+}
+
+// A piece that has a promise, and what its leaving would cost.
+data Holder {
+  first: FolderId,
+  weekend: Weekend,
+  load: Load,
+  has_other_weekend: Bool,
+  // Whether a link needs both it and another holder on its weekend, and no other folder.
+  is_linked: Bool = false,
+  // Whether links tie it to one at all, if only by way of folders that have no promise.
+  is_linked_loosely: Bool = false,
+  // Those folders. Of holders that are linked, only the first is charged with them.
+  followers: Load = Load {},
+}
+
+fn holders_by_weekend(
+  drive: Drive,
+  terms: Terms,
+  smallest: [Piece],
+  all_ties: [Tie],
+) -> Map<Weekend, List<Holder>> {
+  var holders = Map<FolderId, Holder>()
+  for piece in smallest {
+    weekend = open_promise(piece, terms) else continue
+    first = piece.folders[0]
+    holders[first] = Holder {
+      first,
+      weekend,
+      load: piece.load,
+      has_other_weekend: piece.open.count() > 1,
+    }
+  }
+
+  // Links are joined as if every promise were kept.
+  wished = smallest.map(piece => {
+    if open_promise(piece, terms) is some(weekend) { piece.held_to(weekend) } else { piece }
+  })
+
+  only_holders = wished.filter(piece => holders.has(piece.folders[0]))
+  for linked in linked_pieces(drive, terms, only_holders, all_ties) {
+    firsts = linked.folders.filter(folder => holders.has(folder))
+    for first in firsts { holders[first].is_linked = firsts.size > 1 }
+  }
+
+  var by_weekend = Map<Weekend, List<Holder>>()
+  for linked in linked_pieces(drive, terms, wished, all_ties) {
+    members = linked.folders.filter_map(folder => holders.get(folder))
+    var followers = copy linked.load
+    for member in members { followers = followers.minus(member.load) }
+    for member in members {
+      by_weekend.get_or_insert(member.weekend, []).push(Holder {
+        ..member,
+        is_linked_loosely: members.size > 1,
+        followers: replace(edit followers, Load {}),
+      })
+    }
+  }
+
+  by_weekend
+}
+
+fn linked_pieces(drive: Drive, terms: Terms, pieces: [Piece], all_ties: [Tie]) -> List<Piece> {
+  var joiner = Joiner.new(drive, terms, pieces)
+  for tie in all_ties { joiner.join_needs(tie.needs) }
+  joiner.pieces()
+}
+
+// Those of a weekend's holders that leave so that the rest fit, with the largest last.
+fn leavers(take holders: List<Holder>, limits: Load) -> List<Holder> {
+  var load = Load {}, followers = Load {}, leaving = List<Holder>()
+  for holder in holders {
+    load = load.plus(holder.load)
+    followers = followers.plus(holder.followers)
+  }
+
+  if load.fits(limits) { return leaving }
+  if not holders.any(holder => load.minus(holder.load).fits(limits)) {
+    holders.sort_by(holder => share_of_weekend(where_over(holder.load, load, limits), limits))
+    while holders.last() is some(largest) and not load.minus(largest.load).fits(limits) {
+      load = load.minus(largest.load)
+      followers = followers.minus(largest.followers)
+      leaving.push(largest)
+      _ = holders.pop()
+    }
+  }
+
+  enough = holders.filter(holder => load.minus(holder.load).fits(limits))
+  cheapest = enough.min_by(holder => {
+    rest = load.minus(holder.load).plus(followers.minus(holder.followers))
+    harm_to_links = (holder.is_linked, holder.is_linked_loosely, not rest.fits(limits))
+    (harm_to_links, not holder.has_other_weekend, share_of_weekend(holder.load, limits))
+  })
+
+  leaving.push(cheapest else panic("a weekend fits once all have left"))
+  leaving.reversed()
+}
+
+// A part of `total`, counting only the measures in which that is over its limit.
+fn where_over(part: Load, total: Load, limits: Load) -> Load {
+  Load {
+    bytes: if total.bytes > limits.bytes { part.bytes } else { 0 },
+    files: if total.files > limits.files { part.files } else { 0 },
+  }
 }
