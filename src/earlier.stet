@@ -2,6 +2,8 @@
 import system
 import time { Date }
 import ./calendar { Weekend, saturday_date, sunday_date, weekend_of }
+import ./drive { Drive, FolderId, top }
+import ./rules { Promises }
 
 pub table Fault | message: Str {
   not_a_plan    | "this isn't a plan that weekends printed"
@@ -19,10 +21,39 @@ data Counts { files: i128, weekends: Int }
 
 const other_headings: List<Str> = [
   "Can't place folders ",
+  "Promised ",
   "Symbolic links ",
   "Folders tied by ",
   "Files with other names ",
 ]
+
+// Gives each folder the weekend of the row that covers it. Rows for folders that have gone are
+// passed over.
+pub fn promises(drive: Drive, entries: [Entry]) -> Promises {
+  // A router would follow a link that has taken a folder's place.
+  var subfolders = Map<(FolderId, Str), FolderId>()
+  for id, folder in drive.folders {
+    if id != top { subfolders[(folder.parent, folder.name[..])] = id }
+  }
+
+  var promised = Promises()
+  for entry in entries {
+    first = find_folder(subfolders, entry.path) else continue
+    end = if entry.is_whole_branch { drive.folders[first].end } else { first + 1 }
+    for folder in first..end { promised[folder] = entry.weekend }
+  }
+
+  promised
+}
+
+fn find_folder(subfolders: Map<(FolderId, Str), FolderId>, path: Str) -> FolderId? {
+  var folder = top
+  for name in path.split('/') {
+    if not name.is_empty() { folder = try subfolders.get((folder, name)) }
+  }
+
+  folder
+}
 
 // Returns the rows in the order of their paths. No two cover the same folder.
 pub fn parse(contents: [u8]) -> List<Entry> {

@@ -1,6 +1,6 @@
 // Shortens a plan into rows, so that a branch that moves as one is listed once.
 import ./drive { Drive, FolderId }
-import ./rules { Place }
+import ./rules { Place, Promises }
 
 // The folders from `first` up to `end`. That's a whole branch, or else one folder's own files.
 pub data Row { first: FolderId, end: Size, place: Place }
@@ -18,7 +18,8 @@ spec fn covers_once(listed: [Row], end: Int) -> Bool {
     and every at in 1..listed.size { listed[at].first == listed[at - 1].end }
 }
 
-pub fn rows(drive: Drive, places: [Place]) -> List<Row> {
+// Folders only share a row if `promises` says the same of them too.
+pub fn rows(drive: Drive, places: [Place], promises: Promises = Map()) -> List<Row> {
   // Every folder is in exactly one row, and that row gives its place.
   claim covers_once(result, places.size)
   claim every row in result { is_true_row(row, drive, places) }
@@ -28,7 +29,12 @@ pub fn rows(drive: Drive, places: [Place]) -> List<Row> {
   while first < places.size {
     invariant every id in first..same_until { places[id] == places[first] }
 
-    while same_until < places.size and places[same_until] == places[first] { same_until += 1 }
+    while same_until < places.size
+        and places[same_until] == places[first]
+        and promises.get(same_until) == promises.get(first) {
+      same_until += 1
+    }
+
     branch_end = drive.folders[first].end
     end = if first < branch_end <= same_until { branch_end } else { first + 1 }
     listed.push(Row { first, end, place: places[first] })
@@ -36,6 +42,12 @@ pub fn rows(drive: Drive, places: [Place]) -> List<Row> {
   }
 
   listed
+}
+
+// The rows of the folders that haven't got the weekend that they were promised.
+pub fn changed_rows(drive: Drive, places: [Place], promises: Promises) -> List<Row> {
+  rows(drive, places, promises)
+    .filter(row => promises.get(row.first) is some(promised) and row.place.weekend() != promised)
 }
 
 pub fn Row.is_whole_branch(self, drive: Drive) -> Bool { @end == drive.folders[@first].end }

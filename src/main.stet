@@ -6,6 +6,7 @@ import system
 import time { Date }
 import ./calendar { Days, weekends_within }
 import ./drive { Load }
+import ./earlier { BadPlan, Entry }
 import ./planner
 import ./report
 import ./routes { Router }
@@ -27,6 +28,7 @@ data Options {
   until: Date?,               // the last day that can be used
   ruled_out: List<cli.File>,  // a file with lines of DATE[..DATE] [FOLDER]
   aliases: List<Alias>,       // another absolute path by which links reach the drive
+  keep: cli.File?,            // an earlier plan, whose weekends are to be kept
 }
 
 Options is cli.Cli {
@@ -36,7 +38,8 @@ Options is cli.Cli {
   from as "--from DATE",
   until as "--until DATE",
   ruled_out as "--ruled-out FILE",
-  aliases as "--alias PATH"
+  aliases as "--alias PATH",
+  keep as "--keep PLAN"
 }
 
 type Alias = Text where it.starts_with("/"), "must be an absolute path"
@@ -82,25 +85,38 @@ fn read_requests(files: [cli.File]) -> List<Request> {
   requests
 }
 
+fn read_entries(options: Options) -> List<Entry> {
+  file = options.keep else return []
+  earlier.parse(io.reader(file.path()).read_all())
+}
+
 type OutputLost { cause: io.Error }
 
 // Prints the plan, and returns whether everything has a weekend.
 fn run(options: Options) -> Bool {
   // A survey can take hours, so a mistyped date is reported first.
   requests = read_requests(options.ruled_out)
+  entries = read_entries(options)
   real_path = io.real_path(options.drive.path())
   drive = survey(options.drive.path())
   aliases = options.all_aliases()
   router = Router.new(drive, real_path, aliases)
   bans = requests.map(request => request.ban(router))
   limits = Load { bytes: options.max_bytes.bytes, files: options.max_files }
-  terms = Terms { limits, dates: options.dates(), bans, has_last_date: options.until is not none }
+  terms = Terms {
+    limits,
+    dates: options.dates(),
+    bans,
+    has_last_date: options.until is not none,
+    keeps_a_plan: options.keep is not none,
+    promises: earlier.promises(drive, entries),
+  }
 
   groups = ties.hard_link_groups(drive)
   links = ties.symbolic_links(drive, router)
   places = planner.plan(drive, groups, links, terms)
 
-  text = report.write(drive, limits, places, groups, links)
+  text = report.write(drive, terms, places, groups, links)
   io.with_stdout(print => print(text)) catch cause { fail OutputLost { cause } }
   places.all(place => place is :moves(_))
 }
@@ -117,6 +133,10 @@ fn main() -> u8 {
       BadLine(line) => {
         message = system.unquoted_line(line.problem.message)
         io.report(bad_input, "weekends: {line.source}, line {line.number}: {message}")
+      }
+      BadPlan(bad) => {
+        message = system.unquoted_line(bad.fault.message)
+        io.report(bad_input, "weekends: --keep, line {bad.line_number}: {message}")
       }
       OutputLost(lost) => io.report(output_lost, "weekends: the plan is incomplete: {lost.cause}")
     }

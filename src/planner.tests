@@ -4,6 +4,8 @@ import ./drive { Name }
 import ./outages { outages }
 import ./rules { Ban, Promises }
 import ./samples { folder_at, links_of, surveyed }
+import ./report
+import ./earlier
 
 // Plans for weekends of 100 bytes, counted from 0, and says where each folder that
 // holds a file or can't move is placed. A ban is a folder and a weekend. `promised` has the same
@@ -681,6 +683,24 @@ test "no link is left broken that one move would keep without costing a promise"
       terms = Terms { limits, dates, bans, has_last_date, keeps_a_plan: true, promises }
       expect one_move_from_working(drive, links, terms, last).is_empty()
     }
+  }
+}
+
+test "keeping the plan of an unchanged drive prints it again" (seed: u32, has_last_date: Bool) {
+  var rng = random.new(seed)
+  var drive = crowded_drive(edit rng, 2)
+  if rng.below(2) == 0 {
+    drive.mark_unknown(rng.below(drive.folders.size), "partly read")
+  }
+
+  (groups, links) = (ties.hard_link_groups(drive), links_of(drive))
+  bans = drawn_bans(edit rng, drive)
+  for limits in tight_limits(drive, 2) {
+    terms = Terms { limits, dates: Days { first: 0, last: saturday(2) + 1 }, bans, has_last_date }
+    first = report.write(drive, terms, plan(drive, groups, links, terms), groups, links)
+    promises = earlier.promises(drive, earlier.parse(first))
+    keeping = Terms { ..terms, keeps_a_plan: true, promises }
+    expect report.write(drive, keeping, plan(drive, groups, links, keeping), groups, links) == first
   }
 }
 

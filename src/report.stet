@@ -4,7 +4,7 @@ import ./calendar { Weekend, saturday_date, sunday_date }
 import ./drive { Drive, FolderId, Load, Name, describe_bytes, describe_count, top }
 import ./listing { Row }
 import ./outages { Outage, outages }
-import ./rules { Place, Reason }
+import ./rules { Place, Promises, Reason, Terms }
 import ./ties { Group, Link }
 
 table explain(reason: Reason) -> Str {
@@ -40,14 +40,15 @@ fn folder_path(drive: Drive, folder: FolderId) -> Text {
   if folder == top { "./" } else { escaped(drive.path(folder)) }
 }
 
-pub fn write(drive: Drive, limits: Load, places: [Place], groups: [Group], links: [Link]) -> Text {
+pub fn write(drive: Drive, terms: Terms, places: [Place], groups: [Group], links: [Link]) -> Text {
   loads = drive.own_loads()
   rows = listing.rows(drive, places)
   link_outages = outages(drive, places, links.map(link => link.needs))
-  summary(drive, limits, rows, loads)
+  summary(drive, terms.limits, rows, loads)
     + link_summary(link_outages)
     + weekend_lists(drive, rows, loads)
     + unplaced_lists(drive, rows, loads)
+    + changed_dates(drive, places, terms.promises, loads)
     + broken_links(drive, links, link_outages)
     + stray_links(drive, links)
     + hard_links(drive, groups)
@@ -103,6 +104,19 @@ fn unplaced_lists(drive: Drive, rows: [Row], loads: [Load]) -> Text {
   text
 }
 
+fn changed_dates(drive: Drive, places: [Place], promises: Promises, loads: [Load]) -> Text {
+  by_dates = listing.changed_rows(drive, places, promises)
+    .group_by(row => (promises[row.first], row.place.weekend()))
+  var text = ""
+  for (was, now) in by_dates.keys().sorted_by(((was, now)) => (was, now is none, now else was)) {
+    outcome = if now is some(weekend) { "{saturday_date(weekend)}" } else { "unplaced" }
+    text.add("\nPromised {saturday_date(was)}, now {outcome}: ")
+    text.add(folder_list(drive, by_dates[(was, now)], loads))
+  }
+
+  text
+}
+
 fn load_of(rows: [Row], loads: [Load]) -> Load {
   var total = Load {}
   for row in rows {
@@ -114,9 +128,10 @@ fn load_of(rows: [Row], loads: [Load]) -> Load {
 
 // The end of a heading, with the rows' total, and then a line for each row.
 fn folder_list(drive: Drive, rows: [Row], loads: [Load]) -> Text {
-  is_unknown = rows[0].place == :stays(:unknown_size)
-  var text = "{if is_unknown { "at least " } else { "" }}{load_of(rows, loads).describe()}\n"
+  is_least = rows.any(row => row.place == :stays(:unknown_size))
+  var text = "{if is_least { "at least " } else { "" }}{load_of(rows, loads).describe()}\n"
   for row in rows {
+    is_unknown = row.place == :stays(:unknown_size)
     load = load_of([row], loads)
     bytes = if is_unknown { "?" } else { describe_bytes(load.bytes) }
     files = if is_unknown { "?" } else { load.files.with_commas() }
