@@ -2,8 +2,6 @@
 import system
 import time { Date }
 import ./calendar { Weekend, saturday_date, sunday_date, weekend_of }
-import ./drive { Drive, FolderId, top }
-import ./rules { Promises }
 
 pub table Fault | message: Str {
   not_a_plan    | "this isn't a plan that weekends printed"
@@ -14,7 +12,9 @@ pub table Fault | message: Str {
 pub data BadPlan { line_number: Int, fault: Fault }
 
 // A row, whose folder hasn't been looked up yet. `path` is as `Drive.path` gives it.
-pub data Entry { line_number: Int, path: Text, is_whole_branch: Bool, files: Int, weekend: Weekend }
+pub data Entry { line_number: Int, path: Text, is_whole_branch: Bool, files: Int, section: Section }
+
+pub data Section { weekend: Weekend, is_done: Bool }
 
 // What a plan's summary says that it goes on to list.
 data Counts { files: i128, weekends: Int }
@@ -27,34 +27,6 @@ const other_headings: List<Str> = [
   "Files with other names ",
 ]
 
-// Gives each folder the weekend of the row that covers it. Rows for folders that have gone are
-// passed over.
-pub fn promises(drive: Drive, entries: [Entry]) -> Promises {
-  // A router would follow a link that has taken a folder's place.
-  var subfolders = Map<(FolderId, Str), FolderId>()
-  for id, folder in drive.folders {
-    if id != top { subfolders[(folder.parent, folder.name[..])] = id }
-  }
-
-  var promised = Promises()
-  for entry in entries {
-    first = find_folder(subfolders, entry.path) else continue
-    end = if entry.is_whole_branch { drive.folders[first].end } else { first + 1 }
-    for folder in first..end { promised[folder] = entry.weekend }
-  }
-
-  promised
-}
-
-fn find_folder(subfolders: Map<(FolderId, Str), FolderId>, path: Str) -> FolderId? {
-  var folder = top
-  for name in path.split('/') {
-    if not name.is_empty() { folder = try subfolders.get((folder, name)) }
-  }
-
-  folder
-}
-
 // Returns the rows in the order of their paths. No two cover the same folder.
 pub fn parse(contents: [u8]) -> List<Entry> {
   text = contents.utf8() else fail BadPlan { line_number: 1, fault: :not_a_plan }
@@ -62,7 +34,7 @@ pub fn parse(contents: [u8]) -> List<Entry> {
   summary = lines[..lines.find("") else lines.size]
   stated = parse_summary(summary) else fail BadPlan { line_number: 1, fault: :not_a_plan }
 
-  var entries = List<Entry>(), section: Weekend? = none
+  var entries = List<Entry>(), section: Section? = none
   for at in summary.size..lines.size {
     line = lines[at]
     unexpected = BadPlan { line_number: at + 1, fault: :not_a_plan }
@@ -74,17 +46,18 @@ pub fn parse(contents: [u8]) -> List<Entry> {
       }
     } else if not line.starts_with("  ") {
       fail unexpected
-    } else if section is some(weekend) {
-      entries.push(parse_row(at + 1, line, weekend) else fail unexpected)
+    } else if section is some(current) {
+      entries.push(parse_row(at + 1, line, current) else fail unexpected)
     }
   }
 
   entries.sort_by(entry => entry.path[..])
   refuse_overlaps(entries)
 
-  // The rows that a plan has lost would otherwise pass for new folders, and get new dates unlisted.
+  // The rows that a plan has lost would otherwise pass for new folders, and might move twice.
+  to_come = entries.filter(entry => not entry.section.is_done)
   if entries.sum(entry => i128(entry.files)) < stated.files
-      or Set.of(entries.map(entry => entry.weekend)).size < stated.weekends {
+      or Set.of(to_come.map(entry => entry.section.weekend)).size < stated.weekends {
     fail BadPlan { line_number: lines.size, fault: :cut_short }
   }
 
@@ -98,8 +71,10 @@ fn parse_summary(lines: [Str]) -> Counts? {
   }
 
   scheduled = try lines.first_where(line => line.starts_with("Scheduled "))
+  moved = lines.first_where(line => line.starts_with("Already moved "))
+  moved_files = if moved is some(line) { try count_after(line, " in ") } else { 0 }
   Counts {
-    files: try count_after(scheduled, " in "),
+    files: i128(moved_files) + try count_after(scheduled, " in "),
     weekends: try count_after(scheduled, " over "),
   }
 }
@@ -108,18 +83,19 @@ fn count_after(line: Str, word: Str) -> Int? { parse_count((try line.cut_text(wo
 
 fn parse_count(text: Str) -> Int? { Int.of(try text.replace(",", "").to_u64()) }
 
-// Returns none unless it's the heading of a weekend.
-fn parse_heading(line: Str) -> Weekend? {
+// Returns none unless it's the heading of a weekend, past or to come.
+fn parse_heading(line: Str) -> Section? {
   (title, some(rest)) = line.cut_text(", ") else return none
-  _ = try parse_count(try title.strip_prefix("Weekend "))
+  is_done = title == "Moved"
+  if not is_done { _ = try parse_count(try title.strip_prefix("Weekend ")) }
   weekend = try weekend_of(try Date.parse(rest.first_bytes(10)))
   dates = "{saturday_date(weekend)} to {sunday_date(weekend)}: "
-  if rest.starts_with(dates) { weekend } else { none }
+  if rest.starts_with(dates) { Section { weekend, is_done } } else { none }
 }
 
 // Two spaces end each figure, and any more before the path are part of a name. The path ends with
 // a slash, so no name can pass for the note.
-fn parse_row(line_number: Int, line: Str, weekend: Weekend) -> Entry? {
+fn parse_row(line_number: Int, line: Str, section: Section) -> Entry? {
   after_bytes = try line.trim_start().cut_text("  ").1
   (count, some(folder)) = after_bytes.trim_start().cut_text("  ") else return none
   alone = folder.strip_suffix(" (without subfolders)")
@@ -128,7 +104,7 @@ fn parse_row(line_number: Int, line: Str, weekend: Weekend) -> Entry? {
     path: try parse_path(alone else folder),
     is_whole_branch: alone is none,
     files: try parse_count(count),
-    weekend,
+    section,
   }
 }
 

@@ -23,11 +23,14 @@ const plan = """
 
   """
 
+const first = Section { weekend: 2975, is_done: false }
+const second = Section { weekend: 2976, is_done: false }
+
 test "the rows of a plan's weekends are read, however its lines end" {
   expect parse(plan.replace("\n", each("\n", "\r\n"))) == [
-    Entry { line_number: 7, path: "", is_whole_branch: false, files: 0, weekend: 2975 },
-    Entry { line_number: 11, path: "a/", is_whole_branch: true, files: 1, weekend: 2976 },
-    Entry { line_number: 8, path: "b/c/", is_whole_branch: true, files: 1201, weekend: 2975 },
+    Entry { line_number: 7, path: "", is_whole_branch: false, files: 0, section: first },
+    Entry { line_number: 11, path: "a/", is_whole_branch: true, files: 1, section: second },
+    Entry { line_number: 8, path: "b/c/", is_whole_branch: true, files: 1201, section: first },
   ]
 }
 
@@ -52,6 +55,17 @@ test "a damaged heading or row isn't passed over" {
 test "a plan that has lost the end of its weekends is refused" {
   last_row_end = plan.find_bytes("\n\nCan't") else panic("the sample has changed")
   expect parse(plan[..each(0..last_row_end)]) fails BadPlan { .. }
+}
+
+test "a section that has moved is done, and its files are counted too" {
+  later = plan
+    .replace("Weekend 1", "Moved")
+    .replace(
+      "Scheduled 150 B in 1,202 files over 2",
+      "Already moved 90 B in 1,201 files.\nScheduled 60 B in 1 file over 1",
+    )
+  expect parse(later).map(entry => entry.section.is_done) == [true, false, true]
+  expect parse(later.replace("1,201  b/c/", "1,200  b/c/")) fails BadPlan { fault: :cut_short, .. }
 }
 
 test "a folder can't have two weekends" {

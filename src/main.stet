@@ -4,10 +4,11 @@ import io
 import settings
 import system
 import time { Date }
-import ./calendar { Days, weekends_within }
+import ./calendar { Days, saturday_date, weekends_within }
 import ./drive { Load }
 import ./earlier { BadPlan, Entry }
 import ./planner
+import ./progress { NotOver, PartedNames }
 import ./report
 import ./routes { Router }
 import ./ruled_out { BadLine, Request }
@@ -29,7 +30,8 @@ data Options {
   ruled_out: List<cli.File>,  // a file with lines of DATE[..DATE] [FOLDER]
   aliases: List<Alias>,       // another absolute path by which links reach the drive
   keep: cli.File?,            // an earlier plan, whose weekends are to be kept
-}
+  done: Date?,                // its weekends that start by this day were carried out
+} where done is none or keep is not none, "--done needs --keep"
 
 Options is cli.Cli {
   drive as "DRIVE",
@@ -39,7 +41,8 @@ Options is cli.Cli {
   until as "--until DATE",
   ruled_out as "--ruled-out FILE",
   aliases as "--alias PATH",
-  keep as "--keep PLAN"
+  keep as "--keep PLAN",
+  done as "--done DATE"
 }
 
 type Alias = Text where it.starts_with("/"), "must be an absolute path"
@@ -87,7 +90,9 @@ fn read_requests(files: [cli.File]) -> List<Request> {
 
 fn read_entries(options: Options) -> List<Entry> {
   file = options.keep else return []
-  earlier.parse(io.reader(file.path()).read_all())
+  var entries = earlier.parse(io.reader(file.path()).read_all())
+  progress.mark_done(edit entries, options.done, options.from)
+  entries
 }
 
 type OutputLost { cause: io.Error }
@@ -103,13 +108,15 @@ fn run(options: Options) -> Bool {
   router = Router.new(drive, real_path, aliases)
   bans = requests.map(request => request.ban(router))
   limits = Load { bytes: options.max_bytes.bytes, files: options.max_files }
+  so_far = progress.of(drive, entries)
   terms = Terms {
     limits,
     dates: options.dates(),
     bans,
     has_last_date: options.until is not none,
     keeps_a_plan: options.keep is not none,
-    promises: earlier.promises(drive, entries),
+    promises: so_far.promises,
+    moved: so_far.moved,
   }
 
   groups = ties.hard_link_groups(drive)
@@ -118,7 +125,7 @@ fn run(options: Options) -> Bool {
 
   text = report.write(drive, terms, places, groups, links)
   io.with_stdout(print => print(text)) catch cause { fail OutputLost { cause } }
-  places.all(place => place is :moves(_))
+  places.all(place => place is not :stays(_))
 }
 
 fn main() -> u8 {
@@ -137,6 +144,20 @@ fn main() -> u8 {
       BadPlan(bad) => {
         message = system.unquoted_line(bad.fault.message)
         io.report(bad_input, "weekends: --keep, line {bad.line_number}: {message}")
+      }
+      NotOver(done) => {
+        date = system.unquoted_line("{saturday_date(done.weekend)}")
+        io.report(
+          bad_input,
+          "weekends: the weekend of {date} is done, but doesn't end before --from",
+        )
+      }
+      PartedNames(parted) => {
+        (moved, other) = (system.unquoted_line(parted.moved), system.unquoted_line(parted.other))
+        io.report(
+          bad_input,
+          "weekends: a hard link ties {moved}, which has moved, to {other}, which didn't move with it",
+        )
       }
       OutputLost(lost) => io.report(output_lost, "weekends: the plan is incomplete: {lost.cause}")
     }

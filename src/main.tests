@@ -562,7 +562,8 @@ test "a new hard link takes both of its folders to the later weekend" with scena
 
 test "a new symbolic link between promised folders is listed as broken" with scenarios {
   with_plan(top_and_a_first, ["f 10", "a/f 100", "b/f 600", "b/l -> ../a/f"], () => {
-    plan = run_command("{roomy} --from 2027-01-06").stdout
+    dates = each("--from 2027-01-06", "--done 2027-01-10 --from 2027-01-11")
+    plan = run_command("{roomy} {dates}").stdout
     expect plan.contains("broken from 2027-01-09 to 2027-01-17:\n  b/l -> ../a/f\n")
     expect not plan.contains("Promised")
   })
@@ -577,5 +578,111 @@ test "a new folder moves with the promised one that it links to" with scenarios 
              6 B          1  c/
       """)
     expect plan.contains("The moves break 0 of 1") and not plan.contains("Promised")
+  })
+}
+
+const grown: List<Str> = ["a/f 60", "b/f 70", "b/g 50", "n/f 20"]
+
+const first_done = """
+  Surveyed 200 B in 4 files and 4 folders.
+  A weekend takes at most 100 B in 10 files.
+  Already moved 120 B in 2 files.
+  Scheduled 80 B in 2 files over 1 weekend.
+
+  Moved, 2027-01-09 to 2027-01-10: 120 B in 2 files
+         0 B          0  ./ (without subfolders)
+       120 B          2  b/
+
+  Weekend 1, 2027-01-16 to 2027-01-17: 80 B in 2 files
+        60 B          1  a/
+        20 B          1  n/
+
+  """
+
+fn keeping_from(date: Str) -> Text { keeping.replace("2027-01-06", date) }
+
+test "a weekend that's done is listed as moved, however large it has grown" with scenarios {
+  with_plan(two_weekends, grown, () => {
+    done = each("2027-01-09", "2027-01-15")
+    expect run_command("{keeping_from("2027-01-11")} --done {done}")
+      == CommandResult { stdout: first_done }
+  })
+}
+
+test "what has moved stays moved, and a past weekend that isn't done is planned again"
+    with scenarios {
+  with_plan(first_done, grown, () => {
+    expect run_command(keeping_from("2027-01-18")) == CommandResult {
+      stdout: """
+        Surveyed 200 B in 4 files and 4 folders.
+        A weekend takes at most 100 B in 10 files.
+        Already moved 120 B in 2 files.
+        Scheduled 80 B in 2 files over 1 weekend.
+
+        Moved, 2027-01-09 to 2027-01-10: 120 B in 2 files
+               0 B          0  ./ (without subfolders)
+             120 B          2  b/
+
+        Weekend 1, 2027-01-23 to 2027-01-24: 80 B in 2 files
+              60 B          1  a/
+              20 B          1  n/
+
+        Promised 2027-01-16, now 2027-01-23: 80 B in 2 files
+              60 B          1  a/
+              20 B          1  n/
+
+        """,
+    }
+  })
+}
+
+test "nothing is done before its Saturday, and in the end everything is" with scenarios {
+  with_plan(two_weekends, ["a/f 60", "b/f 70"], () => {
+    expect run_command("{keeping} --done 2027-01-08") == CommandResult { stdout: two_weekends }
+    expect run_command("{keeping_from("2027-01-18")} --done 9999-12-31") == CommandResult {
+      stdout: two_weekends
+        .replace("Weekend 1", "Moved")
+        .replace("Weekend 2", "Moved")
+        .replace(
+          "Scheduled 130 B in 2 files over 2",
+          "Already moved 130 B in 2 files.\nScheduled 0 B in 0 files over 0",
+        ),
+    }
+  })
+}
+
+test "a folder of unknown size never counts as moved" with scenarios {
+  with_plan(two_weekends, ["a/f 60", "b/f 70", "b/locked ?"], () => {
+    result = run_command("{keeping_from("2027-01-11")} --done 2027-01-09")
+    expect result.exit_code == 1
+    expect result.stdout.contains("70 B          1  b/ (without subfolders)\n\nWeekend 1")
+    expect result.stdout.contains("Promised 2027-01-09, now unplaced: at least 0 B in 0 files\n")
+  })
+}
+
+test "a weekend can't be done before it's over, or without a plan" with scenarios {
+  with_plan(two_weekends, ["a/f 60"], () => {
+    message = "the weekend of 2027-01-09 is done, but doesn't end before --from"
+    expect is_refused("{keeping_from("2027-01-10")} --done 2027-01-09", message)
+    write_file("plan", first_done)
+    expect is_refused(keeping, message)
+    expect is_refused("{small} --done 2027-01-02", "--done needs --keep")
+  })
+}
+
+test "a hard link to a folder that didn't move on the same weekend is refused" with scenarios {
+  with_plan(top_and_a_first, ["f 10", "b/f 600", "a/f = b/f"], () => {
+    dates = each("--done 2027-01-10 --from 2027-01-11", "--done 2027-01-17 --from 2027-01-18")
+    expect run_command("{roomy} {dates}") == CommandResult {
+      exit_code: 2,
+      stderr: "weekends: a hard link ties a/, which has moved, to b/, which didn't move with it\n",
+    }
+  })
+}
+
+test "that's so whichever of them has the file's first name" with scenarios {
+  with_plan(two_weekends, ["a/f 60", "b/f = a/f"], () => {
+    arguments = "{keeping_from("2027-01-11")} --done 2027-01-09"
+    expect is_refused(arguments, "ties b/, which has moved, to a/,")
   })
 }

@@ -8,7 +8,7 @@ import ./ties { Needs }
 pub data Outage { from: Weekend, until: Weekend? }
 
 spec fn has_moved(places: [Place], folder: Int, after: Int) -> Bool {
-  places.get(folder) is some(:moves(weekend)) and weekend <= after
+  places.get(folder) is some(:moves(weekend) | :moved(weekend)) and weekend <= after
 }
 
 // Whether all of some folders have moved, if `moved` is true, or else whether none has.
@@ -111,7 +111,7 @@ spec fn spans_branch(span: Span, drive: Drive, places: [Place], head: Int) -> Bo
 }
 
 fn span_of(place: Place) -> Span {
-  turn: Turn = if place is :moves(weekend) { weekend } else { after_all }
+  turn: Turn = if place is :moves(weekend) | :moved(weekend) { weekend } else { after_all }
   Span { first: turn, last: turn }
 }
 

@@ -83,7 +83,7 @@ pub spec fn Piece.had_its_turn(self, drive: Drive, terms: Terms, places: [Place]
 
 // Packs the promised pieces in the order given, and then each of `cuts` in turn. It passes over a
 // piece if any of it has a weekend. So a piece that finds no room is tried again in parts, if a
-// later cut divides it. `unplaced` is the plan in which everything stays.
+// later cut divides it. `unplaced` is the plan in which nothing more moves.
 pub fn packed(
   drive: Drive,
   terms: Terms,

@@ -31,7 +31,7 @@ fn propose(drive: Drive, groups: [Group], links: [Link], terms: Terms) -> List<P
   claim leaves_no_hidden_name(drive, result)
   claim reasons_are_true(drive, terms, groups, result)
 
-  var unplaced: List<Place> = List.filled(drive.folders.size, :stays(:no_room))
+  var unplaced = List.filled_by(drive.folders.size, folder => first_place(terms, folder))
   smallest = movable_pieces(drive, groups, terms, edit unplaced)
   all_ties = ties.symbolic_ties(links)
 
@@ -71,6 +71,10 @@ fn propose(drive: Drive, groups: [Group], links: [Link], terms: Terms) -> List<P
     places = packed_plan(drive, groups, terms, promised, [held] + cuts, unplaced)
     if count_staying(places) >= count_staying(wanted) { return places }
   }
+}
+
+fn first_place(terms: Terms, folder: FolderId) -> Place {
+  if terms.moved.get(folder) is some(weekend) { :moved(weekend) } else { :stays(:no_room) }
 }
 
 // Whatever is packed first, the reasons come out true if each group is tried by itself at the end.
@@ -181,7 +185,8 @@ spec fn has_all_open_weekends(piece: Piece, drive: Drive, terms: Terms) -> Bool 
   }
 }
 
-// Returns a piece for each group that can move, and notes in `places` why each other one can't.
+// Returns a piece for each group that can move, and notes in `places` why each other one can't,
+// unless it has moved already.
 fn movable_pieces(
   drive: Drive,
   groups: [Group],
@@ -210,6 +215,7 @@ fn movable_pieces(
       any done in 0..at { piece.folders == groups[done].folders }
     }
 
+    if terms.moved.has(group.folders[0]) { continue }
     piece = piece_of(group, open)
     if obstacle(piece, drive, is_at_risk, terms) is some(reason) {
       hold_back(drive, group.folders, reason, edit places)

@@ -6,16 +6,18 @@ import ./rules { Ban, Promises }
 import ./samples { folder_at, links_of, surveyed }
 import ./report
 import ./earlier
+import ./progress
 
 // Plans for weekends of 100 bytes, counted from 0, and says where each folder that
 // holds a file or can't move is placed. A ban is a folder and a weekend. `promised` has the same
-// form as the result.
+// form as the result, and so has `moved`.
 fn planned(
   lines: [Str],
   weekends: Int = 50,
   bans: [(Str, Int)] = [],
   files: Int = 4,
   promised: Str = "",
+  moved: Str = "",
 ) -> Text {
   drive = surveyed(lines)
   terms = Terms {
@@ -25,8 +27,9 @@ fn planned(
       folder: folder_at(drive, path),
       days: Days { first: saturday(weekend), last: saturday(weekend) },
     }),
-    keeps_a_plan: not promised.is_empty(),
-    promises: weekends_by_folder(drive, promised),
+    keeps_a_plan: not promised.is_empty() or not moved.is_empty(),
+    promises: weekends_by_folder(drive, "{promised} {moved}"),
+    moved: weekends_by_folder(drive, moved),
   }
 
   loads = drive.own_loads()
@@ -34,6 +37,7 @@ fn planned(
   for id, place in plan(drive, ties.hard_link_groups(drive), links_of(drive), terms) {
     match place {
       :moves(weekend) => if loads[id].files > 0 { words.push("{drive.path(id)}{weekend}") }
+      :moved(_) => words.push("{drive.path(id)}moved")
       :stays(reason) => words.push("{drive.path(id)}{reason.name}")
     }
   }
@@ -254,6 +258,20 @@ test "a new branch stays whole if there's only room for a part of it beside its 
 test "a new folder leaves its branch if its room is needed to meet the last date" {
   lines: List<Str> = ["a/f 10", "a/new/f 20", "b/f 70", "c/f 80"]
   expect planned(lines, 2, promised: "a/0 b/1") == "a/0 a/new/1 b/1 c/0"
+}
+
+test "limits and dates don't apply to what has moved, and it takes no room" {
+  lines: List<Str> = ["a/f 500", "b/f = a/f", "c/f 100"]
+  expect planned(lines, 1, [("a/", 0)], moved: "a/-1 b/-1") == "a/moved b/moved c/0"
+}
+
+test "a folder that has moved isn't fetched back for a link or a branch" {
+  lines: List<Str> = ["a/f 1", "a/x/f 1", "b/l -> ../a/f"]
+  expect planned(lines, moved: "a/-1") == "a/moved a/x/0 b/0"
+}
+
+test "nor does it stay for a name that may be in an unreadable folder" {
+  expect planned(["a/f 1", "b/f = a/f", "b ?"], moved: "a/-1") == "a/moved b/unknown_size"
 }
 
 const all_first = "a/0 b/0 c/0 d/0"
@@ -698,7 +716,7 @@ test "keeping the plan of an unchanged drive prints it again" (seed: u32, has_la
   for limits in tight_limits(drive, 2) {
     terms = Terms { limits, dates: Days { first: 0, last: saturday(2) + 1 }, bans, has_last_date }
     first = report.write(drive, terms, plan(drive, groups, links, terms), groups, links)
-    promises = earlier.promises(drive, earlier.parse(first))
+    promises = progress.of(drive, earlier.parse(first)).promises
     keeping = Terms { ..terms, keeps_a_plan: true, promises }
     expect report.write(drive, keeping, plan(drive, groups, links, keeping), groups, links) == first
   }

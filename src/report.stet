@@ -1,6 +1,6 @@
 // Writes a plan for people to read.
 import system
-import ./calendar { Weekend, saturday_date, sunday_date }
+import ./calendar { saturday_date, sunday_date }
 import ./drive { Drive, FolderId, Load, Name, describe_bytes, describe_count, top }
 import ./listing { Row }
 import ./outages { Outage, outages }
@@ -36,7 +36,7 @@ fn escaped(name: Str) -> Text {
 // The system module keeps each byte that isn't UTF-8 as one of these characters.
 fn is_raw_byte(char: Char) -> Bool { 0x10_fe80 <= Int(char) <= 0x10_feff }
 
-fn folder_path(drive: Drive, folder: FolderId) -> Text {
+pub fn folder_path(drive: Drive, folder: FolderId) -> Text {
   if folder == top { "./" } else { escaped(drive.path(folder)) }
 }
 
@@ -57,11 +57,16 @@ pub fn write(drive: Drive, terms: Terms, places: [Place], groups: [Group], links
 
 fn summary(drive: Drive, limits: Load, rows: [Row], loads: [Load]) -> Text {
   moving = rows.filter(row => row.place is :moves(_))
+  moved = rows.filter(row => row.place is :moved(_))
   staying = rows.filter(row => row.place is :stays(_))
-  weekends = Set.of(rows.filter_map(row => row.place.weekend()))
+  weekends = Set.of(moving.filter_map(row => row.place.weekend()))
 
   var text = "Surveyed {drive.total().describe()} and {describe_count(loads.size, "folder")}.\n"
   text.add("A weekend takes at most {limits.describe()}.\n")
+  if not moved.is_empty() {
+    text.add("Already moved {load_of(moved, loads).describe()}.\n")
+  }
+
   text.add("Scheduled {load_of(moving, loads).describe()} ")
   text.add("over {describe_count(weekends.size, "weekend")}.\n")
   if not staying.is_empty() {
@@ -79,14 +84,14 @@ fn link_summary(link_outages: [Outage?]) -> Text {
 }
 
 fn weekend_lists(drive: Drive, rows: [Row], loads: [Load]) -> Text {
-  var by_weekend = Map<Weekend, List<Row>>(), text = ""
-  for row in rows {
-    if row.place is :moves(weekend) { by_weekend.get_or_insert(weekend, []).push(row) }
-  }
-
-  for at, weekend in by_weekend.keys().sorted() {
-    text.add("\nWeekend {at + 1}, {saturday_date(weekend)} to {sunday_date(weekend)}: ")
-    text.add(folder_list(drive, by_weekend[weekend], loads))
+  by_place = rows.group_by(row => row.place)
+  var text = "", number = 0
+  for place in by_place.keys().sorted_by(place => place.weekend() else 0) {
+    weekend = place.weekend() else continue
+    if place is :moves(_) { number += 1 }
+    title = if place is :moved(_) { "Moved" } else { "Weekend {number}" }
+    text.add("\n{title}, {saturday_date(weekend)} to {sunday_date(weekend)}: ")
+    text.add(folder_list(drive, by_place[place], loads))
   }
 
   text

@@ -16,6 +16,7 @@ pub data Terms {
   has_last_date: Bool = true,
   keeps_a_plan: Bool = false,
   promises: Promises = Map(),
+  moved: Promises = Map(),  // The promises that have been carried out.
 }
 
 // Why a folder can't be placed.
@@ -29,7 +30,7 @@ pub type Reason =
   | no_room
 
 // A plan is a list with a place for each folder. A file goes wherever its folder does.
-pub type Place = moves(Weekend) | stays(Reason)
+pub type Place = moves(Weekend) | moved(Weekend) | stays(Reason)
 
 spec fn moves_on(places: [Place], folder: Int, weekend: Int) -> Bool {
   places.get(folder) is some(:moves(chosen)) and chosen == weekend
@@ -39,12 +40,17 @@ pub spec fn is_scheduled(places: [Place], folder: Int) -> Bool {
   places.get(folder) is some(:moves(_))
 }
 
+pub spec fn moved_on(places: [Place], folder: Int) -> Weekend? {
+  if places.get(folder) is some(:moved(weekend)) { weekend } else { none }
+}
+
 pub spec fn move_together(places: [Place], a: Int, b: Int) -> Bool {
-  if places.get(a) is some(:moves(weekend)) {
-    moves_on(places, b, weekend)
-  } else {
-    not is_scheduled(places, b)
-  }
+  moved_on(places, a) == moved_on(places, b)
+    and if places.get(a) is some(:moves(weekend)) {
+      moves_on(places, b, weekend)
+    } else {
+      not is_scheduled(places, b)
+    }
 }
 
 // The numbers are those of the rules in NOTES.md.
@@ -54,6 +60,7 @@ pub spec fn keeps_rules(drive: Drive, terms: Terms, places: [Place]) -> Bool {
     and no_weekend_is_over(drive, terms.limits, places)
     and unknown_sizes_stay(drive, places)
     and dates_are_respected(drive, terms, places)
+    and nothing_moves_twice(terms, places)
 }
 
 // Rule 1.
@@ -94,7 +101,7 @@ spec fn no_weekend_is_over(drive: Drive, limits: Load, places: [Place]) -> Bool 
 // Rule 4.
 spec fn unknown_sizes_stay(drive: Drive, places: [Place]) -> Bool {
   every id in 0..drive.folders.size {
-    if drive.folders[id].problem is not none { not is_scheduled(places, id) }
+    if drive.folders[id].problem is not none { places.get(id) is some(:stays(_)) | none }
   }
 }
 
@@ -120,8 +127,17 @@ spec fn dates_are_respected(drive: Drive, terms: Terms, places: [Place]) -> Bool
   }
 }
 
+// Rule 12. Nor is anything else said to have moved.
+pub spec fn nothing_moves_twice(terms: Terms, places: [Place]) -> Bool {
+  every id in 0..places.size { moved_on(places, id) == terms.moved.get(id) }
+}
+
+// The weekend, past or to come.
 pub fn Place.weekend(self) -> Weekend? {
-  if self is :moves(weekend) { weekend } else { none }
+  match self {
+    :moves(weekend) | :moved(weekend) => weekend
+    :stays(_) => none
+  }
 }
 
 // What moves on each weekend that moves any file.
@@ -163,6 +179,7 @@ pub fn check(drive: Drive, terms: Terms, places: [Place]) -> Bool {
     and check_limits(drive, terms.limits, places)
     and check_unknown_sizes(drive, places)
     and check_dates(drive, terms, places)
+    and check_moved(terms, places)
 }
 
 fn check_places(drive: Drive, places: [Place]) -> Bool {
@@ -176,7 +193,8 @@ fn check_shared_files(drive: Drive, places: [Place]) -> Bool {
 
   for name in drive.names {
     home = drive.files[name.file].home
-    if places[name.folder].weekend() != places[home].weekend() { return false }
+    (own, other) = (places[name.folder], places[home])
+    if own != other and not (own is :stays(_) and other is :stays(_)) { return false }
   }
 
   true
@@ -199,7 +217,7 @@ fn check_unknown_sizes(drive: Drive, places: [Place]) -> Bool {
   claim result == unknown_sizes_stay(drive, places)
 
   for id, folder in drive.folders {
-    if folder.problem is not none and places[id] is :moves(_) { return false }
+    if folder.problem is not none and places[id] is not :stays(_) { return false }
   }
 
   true
@@ -212,6 +230,17 @@ fn check_dates(drive: Drive, terms: Terms, places: [Place]) -> Bool {
     :moves(weekend) = place else continue
     if not is_open(drive, terms, id, saturday(weekend)) { return false }
     if not is_open(drive, terms, id, sunday(weekend)) { return false }
+  }
+
+  true
+}
+
+fn check_moved(terms: Terms, places: [Place]) -> Bool {
+  claim result == nothing_moves_twice(terms, places)
+
+  for id, place in places {
+    moved: Weekend? = if place is :moved(weekend) { weekend } else { none }
+    if moved != terms.moved.get(id) { return false }
   }
 
   true

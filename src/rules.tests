@@ -34,6 +34,17 @@ test "a folder of unknown size can't be scheduled" {
   expect passes(["a ?"], [none]) and not passes(["a ?"], [0])
 }
 
+test "what has moved is just what the terms say, with all the names of its files" {
+  drive = surveyed(["a/f 99", "b/f = a/f"])
+  done = Terms { ..terms, moved: Map.of_pairs([(1, -1), (2, -1)]) }
+  expect check(drive, done, [:moves(0), :moved(-1), :moved(-1)])
+  expect not check(drive, terms, [:moves(0), :moved(-1), :moved(-1)])
+  expect not check(drive, done, [:moves(0), :stays(:too_large), :stays(:too_large)])
+
+  parted = Terms { ..terms, moved: Map.of_pairs([(1, -1)]) }
+  expect not check(drive, parted, [:moves(0), :moved(-1), :stays(:too_large)])
+}
+
 test "a ban covers its branch, on either day of a weekend" {
   lines = ["a/b/", "c/"]
   day = each(9, 10)
