@@ -25,6 +25,7 @@ const other_headings: List<Str> = [
   "Symbolic links ",
   "Folders tied by ",
   "Files with other names ",
+  "More files than were moved: ",
 ]
 
 // Returns the rows in the order of their paths. No two cover the same folder.

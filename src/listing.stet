@@ -3,11 +3,12 @@ import ./drive { Drive, FolderId }
 import ./rules { Place, Promises }
 
 // The folders from `first` up to `end`. That's a whole branch, or else one folder's own files.
-pub data Row { first: FolderId, end: Size, place: Place }
+pub data Row { first: FolderId, end: Size, is_whole_branch: Bool, place: Place }
 
 spec fn is_true_row(row: Row, drive: Drive, places: [Place]) -> Bool {
   row.first < row.end <= places.size
-    and (row.end == row.first + 1 or drive.folders.get(row.first)?.end == row.end)
+    and row.is_whole_branch == (drive.folders.get(row.first)?.end == row.end)
+    and (row.is_whole_branch or row.end == row.first + 1)
     and every id in row.first..row.end { places[id] == row.place }
 }
 
@@ -37,7 +38,7 @@ pub fn rows(drive: Drive, places: [Place], promises: Promises = Map()) -> List<R
 
     branch_end = drive.folders[first].end
     end = if first < branch_end <= same_until { branch_end } else { first + 1 }
-    listed.push(Row { first, end, place: places[first] })
+    listed.push(Row { first, end, is_whole_branch: end == branch_end, place: places[first] })
     first = end
   }
 
@@ -49,5 +50,3 @@ pub fn changed_rows(drive: Drive, places: [Place], promises: Promises) -> List<R
   rows(drive, places, promises)
     .filter(row => promises.get(row.first) is some(promised) and row.place.weekend() != promised)
 }
-
-pub fn Row.is_whole_branch(self, drive: Drive) -> Bool { @end == drive.folders[@first].end }

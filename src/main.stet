@@ -123,7 +123,8 @@ fn run(options: Options) -> Bool {
   links = ties.symbolic_links(drive, router)
   places = planner.plan(drive, groups, links, terms)
 
-  text = report.write(drive, terms, places, groups, links)
+  text =
+    report.write(drive, terms, places, groups, links) + report.more_files(drive, so_far.outgrown)
   io.with_stdout(print => print(text)) catch cause { fail OutputLost { cause } }
   places.all(place => place is not :stays(_))
 }

@@ -597,6 +597,9 @@ const first_done = """
         60 B          1  a/
         20 B          1  n/
 
+  More files than were moved: 120 B in 2 files
+       120 B          2  b/
+
   """
 
 fn keeping_from(date: Str) -> Text { keeping.replace("2027-01-06", date) }
@@ -648,6 +651,25 @@ test "nothing is done before its Saturday, and in the end everything is" with sc
           "Already moved 130 B in 2 files.\nScheduled 0 B in 0 files over 0",
         ),
     }
+  })
+}
+
+test "each done row is repeated as it was if it has more files, in a new subfolder or not"
+    with scenarios {
+  with_plan(two_weekends, ["f 1", "l -> gone", "a/f 99", "b/f 70", "b/new/f 0"], () => {
+    expect run_command("{keeping_from("2027-01-18")} --done 2027-01-16").stdout.ends_with("""
+        l -> gone
+
+      More files than were moved: 75 B in 4 files
+             5 B          2  ./ (without subfolders)
+            70 B          2  b/
+
+      """)
+  })
+
+  with_plan(two_weekends, ["f 1"], () => {
+    expect run_command("{keeping_from("2027-01-11")} --done 2027-01-09").stdout
+      .ends_with("moved: 1 B in 1 file\n       1 B          1  ./ (without subfolders)\n")
   })
 }
 

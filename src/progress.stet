@@ -2,12 +2,16 @@
 import time { Date }
 import ./calendar { Weekend, saturday, sunday }
 import ./drive { Drive, FolderId, top }
-import ./earlier { Entry }
+import ./earlier { Entry, Section }
+import ./listing { Row }
 import ./report { folder_path }
-import ./rules { Promises }
+import ./rules { Place, Promises }
 
-// `promises` has every folder that a row covers, and `moved` those that have been carried out.
-pub data Progress { promises: Promises, moved: Promises }
+pub data Progress {
+  promises: Promises = Map(),  // Every folder that a row covers.
+  moved: Promises = Map(),
+  outgrown: List<Row> = [],  // The done rows that cover more files than they state.
+}
 
 // A weekend that's done, though it doesn't end before the first day that can be used.
 pub data NotOver { weekend: Weekend }
@@ -29,7 +33,7 @@ pub fn mark_done(edit entries: [Entry], done: Date?, from: Date) {
 
 // Rows for folders that have gone are passed over.
 pub fn of(drive: Drive, entries: [Entry]) -> Progress {
-  var progress = Progress { promises: Map(), moved: Map() }
+  var progress = Progress {}
   if entries.is_empty() { return progress }
 
   // A router would follow a link that has taken a folder's place.
@@ -38,17 +42,23 @@ pub fn of(drive: Drive, entries: [Entry]) -> Progress {
     if id != top { subfolders[(folder.parent, folder.name[..])] = id }
   }
 
+  loads = drive.own_loads()
   for entry in entries {
     first = find_folder(subfolders, entry.path) else continue
     end = if entry.is_whole_branch { drive.folders[first].end } else { first + 1 }
+    Section { weekend, is_done } = entry.section
     for folder in first..end {
-      progress.promises[folder] = entry.section.weekend
-      if entry.section.is_done and drive.folders[folder].problem is none {
-        progress.moved[folder] = entry.section.weekend
-      }
+      progress.promises[folder] = weekend
+      if is_done and drive.folders[folder].problem is none { progress.moved[folder] = weekend }
+    }
+
+    if is_done and loads[first..end].sum(load => load.files) > entry.files {
+      place: Place = if progress.moved.has(first) { :moved(weekend) } else { :stays(:unknown_size) }
+      progress.outgrown.push(Row { first, end, is_whole_branch: entry.is_whole_branch, place })
     }
   }
 
+  progress.outgrown.sort_by(row => row.first)
   refuse_parted_names(drive, progress.moved)
   progress
 }

@@ -55,6 +55,12 @@ pub fn write(drive: Drive, terms: Terms, places: [Place], groups: [Group], links
     + symbolic_ties(drive, places, links)
 }
 
+// This goes at the very end of a plan.
+pub fn more_files(drive: Drive, outgrown: [Row]) -> Text {
+  if outgrown.is_empty() { return "" }
+  "\nMore files than were moved: {folder_list(drive, outgrown, drive.own_loads())}"
+}
+
 fn summary(drive: Drive, limits: Load, rows: [Row], loads: [Load]) -> Text {
   moving = rows.filter(row => row.place is :moves(_))
   moved = rows.filter(row => row.place is :moved(_))
@@ -141,7 +147,7 @@ fn folder_list(drive: Drive, rows: [Row], loads: [Load]) -> Text {
     bytes = if is_unknown { "?" } else { describe_bytes(load.bytes) }
     files = if is_unknown { "?" } else { load.files.with_commas() }
     text.add("  {bytes.pad_start(8)}  {files.pad_start(9)}  {folder_path(drive, row.first)}")
-    if not row.is_whole_branch(drive) { text.add(" (without subfolders)") }
+    if not row.is_whole_branch { text.add(" (without subfolders)") }
     if drive.folders[row.first].problem is some(problem) { text.add(" ({problem})") }
     text.add("\n")
   }
