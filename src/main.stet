@@ -4,7 +4,8 @@ import io
 import settings
 import system
 import time { Date }
-import ./calendar { Days, saturday_date, weekends_within }
+import ./calendar { Days, saturday_date, weekend_of, weekends_within }
+import ./copy_list { NoList }
 import ./drive { Load }
 import ./earlier { BadPlan, Entry }
 import ./planner
@@ -31,7 +32,10 @@ data Options {
   aliases: List<Alias>,       // another absolute path by which links reach the drive
   keep: cli.File?,            // an earlier plan, whose weekends are to be kept
   done: Date?,                // its weekends that start by this day were carried out
-} where done is none or keep is not none, "--done needs --keep"
+  list: Date?,                // print only the paths that move on this weekend, each ended by NUL
+}
+  where done is none or keep is not none, "--done needs --keep",
+    list is none or keep is not none, "--list needs --keep"
 
 Options is cli.Cli {
   drive as "DRIVE",
@@ -42,7 +46,8 @@ Options is cli.Cli {
   ruled_out as "--ruled-out FILE",
   aliases as "--alias PATH",
   keep as "--keep PLAN",
-  done as "--done DATE"
+  done as "--done DATE",
+  list as "--list DATE"
 }
 
 type Alias = Text where it.starts_with("/"), "must be an absolute path"
@@ -97,11 +102,16 @@ fn read_entries(options: Options) -> List<Entry> {
 
 type OutputLost { cause: io.Error }
 
-// Prints the plan, and returns whether everything has a weekend.
-fn run(options: Options) -> Bool {
+fn print(output: [u8]) {
+  io.with_stdout(add => add(output)) catch cause { fail OutputLost { cause } }
+}
+
+// Prints the plan, or one weekend's list, and returns the exit code.
+fn run(options: Options) -> u8 {
   // A survey can take hours, so a mistyped date is reported first.
   requests = read_requests(options.ruled_out)
   entries = read_entries(options)
+  listed = options.list.map(date => weekend_of(date) else fail NoList.nothing_moves)
   real_path = io.real_path(options.drive.path())
   drive = survey(options.drive.path())
   aliases = options.all_aliases()
@@ -123,10 +133,15 @@ fn run(options: Options) -> Bool {
   links = ties.symbolic_links(drive, router)
   places = planner.plan(drive, groups, links, terms)
 
+  if listed is some(weekend) {
+    print(copy_list.write(drive, places, terms.promises, weekend))
+    return 0
+  }
+
   text =
     report.write(drive, terms, places, groups, links) + report.more_files(drive, so_far.outgrown)
-  io.with_stdout(print => print(text)) catch cause { fail OutputLost { cause } }
-  places.all(place => place is not :stays(_))
+  print(text)
+  if places.any(place => place is :stays(_)) { some_unplaced } else { 0 }
 }
 
 fn main() -> u8 {
@@ -135,8 +150,8 @@ fn main() -> u8 {
     return cli.report(cli.invalid("weekends", "there's no whole weekend from --from to --until"))
   }
 
-  is_all_placed = run(options) catch e {
-    return match e {
+  run(options) catch e {
+    match e {
       io.Error(cause) => io.report(bad_input, "weekends: {cause}")
       BadLine(line) => {
         message = system.unquoted_line(line.problem.message)
@@ -160,9 +175,18 @@ fn main() -> u8 {
           "weekends: a hard link ties {moved}, which has moved, to {other}, which didn't move with it",
         )
       }
-      OutputLost(lost) => io.report(output_lost, "weekends: the plan is incomplete: {lost.cause}")
+      NoList(:nothing_moves) => io.report(bad_input, "weekends: nothing moves on the day of --list")
+      NoList(:differs(folder)) => {
+        path = system.unquoted_line(folder)
+        io.report(
+          bad_input,
+          "weekends: that weekend has changed for {path}, so list it from a new plan",
+        )
+      }
+      OutputLost(lost) => {
+        output = system.unquoted_line(if options.list is none { "plan" } else { "list" })
+        io.report(output_lost, "weekends: the {output} is incomplete: {lost.cause}")
+      }
     }
   }
-
-  if is_all_placed { 0 } else { some_unplaced }
 }

@@ -708,3 +708,59 @@ test "that's so whichever of them has the file's first name" with scenarios {
     expect is_refused(arguments, "ties b/, which has moved, to a/,")
   })
 }
+
+fn listed(paths: [Str]) -> CommandResult {
+  CommandResult { stdout: paths.map(path => "{path}\u{0}").join("") }
+}
+
+test "a weekend's list has its paths unescaped, in byte order" with scenarios {
+  plan = """
+    Surveyed 170 B in 5 files and 5 folders.
+    A weekend takes at most 100 B in 10 files.
+    Scheduled 170 B in 5 files over 2 weekends.
+
+    Weekend 1, 2027-01-09 to 2027-01-10: 100 B in 4 files
+           5 B          1  ./ (without subfolders)
+          75 B          2  a\\\\b/
+          20 B          1  a\\\\b-c/
+
+    Weekend 2, 2027-01-16 to 2027-01-17: 70 B in 1 file
+          70 B          1  z/
+
+    """
+  with_plan(plan, ["Top.txt 5", `a\b/f+x 60`, `a\b/sub/é 15`, `a\b-c/h 20`, "z/f 70"], () => {
+    expect run_command("{keeping} --list {each("2027-01-09", "2027-01-10")}")
+      == listed([".", "Top.txt", `a\b`, `a\b-c`, `a\b-c/h`, `a\b/f+x`, `a\b/sub`, `a\b/sub/é`])
+    expect run_command("{keeping} --list 2027-01-16") == listed(["z", "z/f"])
+  })
+}
+
+test "it has links and empty folders, and the top is sorted like any other path" with scenarios {
+  with_plan(one_weekend, ["-f 1", "a/g = -f", "a/l -> ../e", "e/"], () => {
+    expect run_command("{keeping} --list 2027-01-09") == listed(["-f", ".", "a", "a/g", "a/l", "e"])
+  })
+}
+
+test "it's printed whatever becomes of other weekends' folders" with scenarios {
+  with_plan(two_weekends, ["a/f 101", "b/f 70"], () => {
+    expect run_command("{keeping} --list 2027-01-09") == listed([".", "b", "b/f"])
+  })
+}
+
+test "there's no list for a weekend that has lost or gained a folder" with scenarios {
+  with_plan(one_weekend, ["a/f 60", "b/f 25", "c/f 25", "d/f 25"], () => {
+    expect is_refused("{keeping} --list {each("2027-01-09", "2027-01-16")}", "changed for a/,")
+  })
+
+  with_plan(two_weekends, ["a/f 60", "b/f 70", each("b/n ?", "n/")], () => {
+    expect is_refused("{keeping} --list 2027-01-09", "n/, so list it from a new plan")
+  })
+}
+
+test "nor for a day on which nothing is to move, or without a plan" with scenarios {
+  with_plan(first_done, grown, () => {
+    date = each("2027-01-09", "2027-01-15", "2027-01-18", "2027-01-23")
+    expect is_refused("{keeping_from("2027-01-11")} --list {date}", "nothing moves")
+    expect is_refused("{small} --list 2027-01-09", "--list needs --keep")
+  })
+}
