@@ -36,16 +36,34 @@ for _ in range(depth):
     os.close(above)
 os.close(at)
 
-try:
+
+def weekends(percent, *options):
+    """Runs with this much of the usual limits, and returns the output."""
     start = time.monotonic()
-    run = subprocess.run([os.environ["PROGRAM"], "drive", "--max-bytes", str(count * 100_000),
-                          "--max-files", str(count // 9), "--from", "2027-01-06"],
+    run = subprocess.run([os.environ["PROGRAM"], "drive", "--max-bytes", str(count * 1000 * percent),
+                          "--max-files", str(count * percent // 900), *options],
                          capture_output=True, text=True)
-    summary = run.stdout.split("\n\n")[0]
-    print(f"{summary}\n{time.monotonic() - start:.1f} s")
+    print(f"{' '.join(options)}: {time.monotonic() - start:.1f} s")
     assert run.returncode == 0, run.stderr
+    return run.stdout
+
+
+try:
+    plan = weekends(100, "--from", "2027-01-06")
+    summary = plan.split("\n\n")[0]
+    print(summary)
     assert f"in {count + depth:,} files and {len(folders) + depth:,} folders" in summary
     assert f"in {count + depth:,} files over 10 weekends" in summary
+
+    with open("plan", "w") as file:
+        file.write(plan)
+    assert weekends(100, "--from", "2027-01-06", "--keep", "plan") == plan
+    paths = weekends(100, "--from", "2027-01-06", "--keep", "plan", "--list", "2027-01-09")
+    assert paths.count("\0") > count // 20
+
+    # Lower limits overfill nearly every weekend that's still to come.
+    later = weekends(50, "--from", "2027-01-11", "--keep", "plan", "--done", "2027-01-09")
+    assert "\nMoved, 2027-01-09" in later and "\nPromised 2027-01-16, now" in later
 finally:
     if len(sys.argv) == 1:
         subprocess.run(["rm", "-rf", "drive"], check=True)

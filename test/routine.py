@@ -1,0 +1,159 @@
+#!/usr/bin/env python3
+"""Follows README.md's weekly routine on random real trees that keep changing, until all is moved."""
+import datetime
+import os
+import random
+import re
+import shutil
+import subprocess
+from collections import Counter
+
+MAX_BYTES, MAX_FILES = 900, 10
+# These test the escaping of rows and the order of lists.
+NAMES = [b"d", b" d ", b"d\\x41", b"d\n", b"d\xff", b"d\xc3\xa9", b"-d", b"d (without subfolders)"]
+seen = Counter()
+
+
+def weekends(saturday, *options):
+    run = subprocess.run([os.environ["PROGRAM"], "drive", "--max-bytes", str(MAX_BYTES),
+                          "--max-files", str(MAX_FILES), "--ruled-out", "dates",
+                          "--from", str(saturday), *options], capture_output=True)
+    assert run.returncode in (0, 1) and run.stderr == b"", run.stderr
+    return run.stdout
+
+
+def survey(top=b"drive"):
+    """Maps each folder's path, with its slash, to the paths of its own files."""
+    found = {}
+    for at, folders, files in os.walk(top):
+        prefix = (at + b"/").removeprefix(top + b"/")
+        links = [name for name in folders if os.path.islink(at + b"/" + name)]
+        found[prefix] = [prefix + name for name in files + links]
+    return found
+
+
+def sections(plan, pattern):
+    """Maps each folder that's listed under a heading like this to the pattern's group."""
+    listed, folders = {}, survey()
+    for heading, *lines in (part.rstrip(b"\n").split(b"\n") for part in plan.split(b"\n\n")):
+        if not (match := re.match(pattern, heading.decode())):
+            continue
+        for line in lines:
+            shown, note = re.fullmatch(rb"  .{8}  .{9}  (.*/)(.*)", line).groups()
+            path = re.sub(rb"\\(\\|x..)", lambda m: m[1] if m[1] == b"\\" else bytes.fromhex(
+                m[1][1:].decode()), shown.removeprefix(b"./"))
+            for folder in folders:
+                if folder == path or (not note and folder.startswith(path)):
+                    assert folder not in listed, folder
+                    listed[folder] = match[1]
+    return listed
+
+
+def dates_in(plan):
+    return sections(plan, r"(?:Weekend \d+|Moved), (\S+)")
+
+
+def change(rng, count, copied):
+    """Adds, removes and resizes things, but only in folders that haven't been copied."""
+    for _ in range(count):
+        found = survey()
+        folders = sorted(set(found) - copied)
+        if not folders:
+            return
+        folder = b"drive/" + rng.choice(folders)
+        files = sorted(b"drive/" + name for each in folders for name in found[each])
+        plain = [name for name in files if not os.path.islink(name)]
+        name, kind = folder + rng.choice(NAMES) + b"%d" % rng.randrange(10**9), rng.random()
+        if kind < 0.25:
+            os.mkdir(name + rng.choice(NAMES))
+        elif kind < 0.7 or not plain:
+            with open(name, "wb") as file:
+                file.truncate(rng.choice([0, 30, 100, 250]))
+        elif kind < 0.8:
+            os.truncate(rng.choice(plain), rng.choice([0, 200, 400]))
+        elif kind < 0.85:
+            os.remove(rng.choice(files))
+        elif kind < 0.88:
+            os.link(rng.choice(plain), name)
+        else:
+            os.symlink(os.path.relpath(rng.choice(plain), folder), name)
+
+
+def check_changes(before, after):
+    """The changes that are listed are just those that a comparison of the two plans finds."""
+    was, now = dates_in(before), dates_in(after)
+    changes = {folder: f"{date}, now {now.get(folder, 'unplaced')}"
+               for folder, date in was.items() if now.get(folder) != date}
+    assert sections(after, r"Promised (.*?):") == changes
+    seen.update(changed=len(changes), kept=len(was) - len(changes))
+
+
+def checked_list(plan, saturday, date):
+    """Returns a weekend's list, once it's found to have just what the plan gives that weekend."""
+    found = survey()
+    folders = [folder for folder, given in dates_in(plan).items() if given == date]
+    files = [name for folder in folders for name in found[folder]]
+    paths = weekends(saturday, "--keep", "plan", "--list", date)
+    expected = sorted(files + [folder[:-1] or b"." for folder in folders])
+    assert paths == b"".join(path + b"\0" for path in expected)
+    stats = [os.lstat(b"drive/" + name) for name in files]
+    names = Counter(stat.st_ino for stat in stats)
+    assert all(names[stat.st_ino] == stat.st_nlink for stat in stats), "names were parted"
+    assert sum({stat.st_ino: stat.st_size for stat in stats}.values()) <= MAX_BYTES
+    assert len(files) <= MAX_FILES
+    return paths
+
+
+def save(name, contents):
+    with open(name, "wb") as file:
+        file.write(contents)
+
+
+def carry_through(rng):
+    os.mkdir("drive")
+    os.mkdir("new")
+    change(rng, 70, set())
+    saturday, done, copied = datetime.date(2027, 1, 9), [], {}
+    closed = str(saturday + datetime.timedelta(7 * rng.randrange(1, 4)))
+    save("dates", b"")
+    plan = weekends(saturday)
+    save("plan", plan)
+    assert weekends(saturday, "--keep", "plan") == plan
+    save("dates", closed.encode())
+
+    while True:
+        before, plan = plan, weekends(saturday, "--keep", "plan", *done)
+        save("plan", plan)
+        check_changes(before, plan)
+        assert sections(plan, r"Moved, (\S+)") == copied
+        to_come = sections(plan, r"Weekend \d+, (\S+)")
+        if not to_come:
+            break
+        assert closed not in to_come.values()
+        lists = {date: checked_list(plan, saturday, date) for date in set(to_come.values())}
+
+        # Now and then a weekend is missed.
+        done = []
+        if str(saturday) in lists and rng.random() < 0.85:
+            save("list", lists[str(saturday)])
+            subprocess.run("tar -C drive --null --no-recursion -T - -cf - < list | tar -C new -xf -",
+                           shell=True, check=True)
+            copied |= {folder: date for folder, date in to_come.items() if date == str(saturday)}
+            done = ["--done", str(saturday)]
+        saturday += datetime.timedelta(7)
+        if saturday.month == 1:
+            change(rng, 8, set(copied))
+
+    arrived = {name for names in survey(b"new").values() for name in names}
+    assert arrived == {name for folder in copied for name in survey()[folder]}
+    assert set(copied) | set(sections(plan, "(Can't place)")) == set(survey())
+
+
+for seed in range(25):
+    print("seed", seed)
+    os.mkdir("round")
+    os.chdir("round")
+    carry_through(random.Random(seed))
+    os.chdir("..")
+    shutil.rmtree("round")
+assert seen["changed"] > 100 and seen["kept"] > 100, f"too little was tried: {seen}"
