@@ -39,6 +39,15 @@ fn folders_to_copy(
   promises: Promises,
   weekend: Weekend,
 ) -> List<FolderId> {
+  // Rule 13: a list has the folders that both plans give the weekend, and is refused if they
+  // differ.
+  claim succeeds
+    == (places.has(:moves(weekend))
+      and every id, place in places { (place == :moves(weekend)) == (promises.get(id) == weekend) })
+  claim if succeeds {
+    every id: FolderId { result.has(id) == (places.get(id) == :moves(weekend)) }
+  }
+
   if not places.has(:moves(weekend)) { fail NoList.nothing_moves }
   var folders = List<FolderId>()
   for folder, place in places {

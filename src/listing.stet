@@ -12,6 +12,10 @@ spec fn is_true_row(row: Row, drive: Drive, places: [Place]) -> Bool {
     and every id in row.first..row.end { places[id] == row.place }
 }
 
+spec fn shares_a_promise(row: Row, promises: Promises) -> Bool {
+  every id in row.first..row.end { promises.get(id) == promises.get(row.first) }
+}
+
 // Each row begins where the one before it ends, from folder 0 up to `end`.
 spec fn covers_once(listed: [Row], end: Int) -> Bool {
   (listed.first()?.first else 0) == 0
@@ -23,12 +27,23 @@ spec fn covers_once(listed: [Row], end: Int) -> Bool {
 pub fn rows(drive: Drive, places: [Place], promises: Promises = Map()) -> List<Row> {
   // Every folder is in exactly one row, and that row gives its place.
   claim covers_once(result, places.size)
-  claim every row in result { is_true_row(row, drive, places) }
+  claim every id in 0..places.size {
+    any row in result { row.first <= id < row.end }
+  }
 
-  // The folders from `first` up to `same_until` all have the same place.
+  claim every row in result { is_true_row(row, drive, places) }
+  claim every row in result { shares_a_promise(row, promises) }
+
+  // The folders from `first` up to `same_until` all have the same place and promise.
   var listed = List<Row>(), first: Size = 0, same_until: Size = 0
   while first < places.size {
-    invariant every id in first..same_until { places[id] == places[first] }
+    invariant every id in 0..first {
+      any row in listed { row.first <= id < row.end }
+    }
+
+    invariant every id in first..same_until {
+      places[id] == places[first] and promises.get(id) == promises.get(first)
+    }
 
     while same_until < places.size
         and places[same_until] == places[first]
@@ -47,6 +62,18 @@ pub fn rows(drive: Drive, places: [Place], promises: Promises = Map()) -> List<R
 
 // The rows of the folders that haven't got the weekend that they were promised.
 pub fn changed_rows(drive: Drive, places: [Place], promises: Promises) -> List<Row> {
+  // Rule 11: every change of date is in a row that gives both dates, and nothing else is.
+  claim every row in result {
+    is_true_row(row, drive, places) and shares_a_promise(row, promises)
+  }
+
+  claim every id, place in places {
+    (any row in result { row.first <= id < row.end })
+      == (promises.get(id) is some(promised)
+        and place != :moves(promised)
+        and place != :moved(promised))
+  }
+
   rows(drive, places, promises)
     .filter(row => promises.get(row.first) is some(promised) and row.place.weekend() != promised)
 }

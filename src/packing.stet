@@ -2,7 +2,9 @@
 import ./calendar { Weekend, WeekendSet, only_weekend }
 import ./drive { Drive, FolderId, Load, bytes_in, files_in }
 import ./reasons { leaves_no_hidden_name, may_have_hidden_names, would_overfill }
-import ./rules { Place, Terms, bytes_on, files_on, is_scheduled, keeps_rules, may_move_on }
+import ./rules {
+  Place, Terms, bytes_on, files_on, is_scheduled, keeps_rules, may_move_on, only_adds,
+}
 import ./ties { parts_no_file }
 
 // Folders that are to move on the same weekend, which has to be one of `open`.
@@ -10,7 +12,19 @@ pub data Piece { folders: List<FolderId>, load: Load, open: Frozen<WeekendSet> }
 
 // The piece, with no other weekend open to it.
 pub fn Piece.held_to(self, weekend: Weekend) -> Piece {
+  claim result.folders == @folders and result.load == @load
+  claim every other: Weekend {
+    result.open.has(other) == (other == weekend and @open.has(other))
+  }
+
   Piece { ..self, open: Frozen.of(@open.intersection(only_weekend(weekend))) }
+}
+
+// The two are the same, except that this may have fewer open weekends.
+pub spec fn Piece.narrows(self, other: Piece) -> Bool {
+  @folders == other.folders and @load == other.load and every weekend: Weekend {
+    if @open.has(weekend) { other.open.has(weekend) }
+  }
 }
 
 // The piece would break no rule if it had one of its open weekends to itself.
@@ -33,11 +47,14 @@ pub spec fn can_move_as_one(
     }
 }
 
-// The folder's size is known, and it may move on any of these weekends.
+// The folder's size is known, it hasn't moved, and it may move on any of these weekends.
 spec fn suits(open: WeekendSet, drive: Drive, terms: Terms, id: Int) -> Bool {
-  drive.folders.get(id) is some(folder) and folder.problem is none and every weekend: Weekend {
-    if open.has(weekend) { may_move_on(drive, terms, id, weekend) }
-  }
+  drive.folders.get(id) is some(folder)
+    and folder.problem is none
+    and not terms.moved.has(id)
+    and every weekend: Weekend {
+      if open.has(weekend) { may_move_on(drive, terms, id, weekend) }
+    }
 }
 
 // No folder is in two pieces.
@@ -81,30 +98,62 @@ pub spec fn Piece.had_its_turn(self, drive: Drive, terms: Terms, places: [Place]
     }
 }
 
-// Packs the promised pieces in the order given, and then each of `cuts` in turn. It passes over a
-// piece if any of it has a weekend. So a piece that finds no room is tried again in parts, if a
-// later cut divides it. `unplaced` is the plan in which nothing more moves.
-pub fn packed(
-  drive: Drive,
-  terms: Terms,
-  promised: [Piece],
-  cuts: [List<Piece>],
-  unplaced: [Place],
-) -> List<Place> {
-  proved require unplaced.size == drive.folders.size
-    and every place in unplaced { place is :stays(_) }
+// A plan to which more can be added.
+pub type Packing { schedule: Schedule, pub readonly places: List<Place> }
+
+pub spec fn Packing.is_sound(self, drive: Drive, terms: Terms) -> Bool {
+  @schedule.limits == terms.limits
+    and @schedule.matches(drive, @places)
+    and keeps_rules(drive, terms, @places)
+    and leaves_no_hidden_name(drive, @places)
+}
+
+// Packs the pieces in the order given. `unplaced` is the plan in which nothing more moves.
+pub fn Packing.new(drive: Drive, terms: Terms, pieces: [Piece], unplaced: [Place]) -> Packing {
+  proved require keeps_rules(drive, terms, unplaced)
+    and every place in unplaced { place is not :moves(_) }
+  proved require every piece in pieces { piece.can_move(drive, terms) }
+  claim result.is_sound(drive, terms)
+  claim every piece in pieces { piece.had_its_turn(drive, terms, result.places) }
+  claim every id, place in result.places {
+    place == unplaced[id] or any piece in pieces { piece.allows(id, place) }
+  }
+
+  var schedule = Schedule { limits: terms.limits }, places = copy unplaced
+  for at, piece in pieces {
+    invariant schedule.limits == terms.limits and schedule.matches(drive, places)
+    invariant keeps_rules(drive, terms, places) and leaves_no_hidden_name(drive, places)
+    invariant every done in pieces[..at] { done.had_its_turn(drive, terms, places) }
+    invariant every id, place in places {
+      place == unplaced[id] or any done in pieces { done.allows(id, place) }
+    }
+
+    schedule.place(drive, terms, piece, edit places)
+  }
+
+  Packing { schedule, places }
+}
+
+// The folder is in the piece, and the place is one of its open weekends.
+pub spec fn Piece.allows(self, id: FolderId, place: Place) -> Bool {
+  @folders.has(id) and place is :moves(weekend) and @open.has(weekend)
+}
+
+// Adds each of `cuts` in turn, and passes over a piece if any of it has a weekend. So a piece that
+// finds no room is tried again in parts, if a later cut divides it.
+pub fn packed(drive: Drive, terms: Terms, cuts: [List<Piece>], start: Packing) -> List<Place> {
+  proved require start.is_sound(drive, terms)
   proved require every pieces in cuts {
     every piece in pieces { piece.can_move(drive, terms) }
   }
 
   claim keeps_rules(drive, terms, result) and leaves_no_hidden_name(drive, result)
-  claim every id, place in result { place is :moves(_) or place == unplaced[id] }
+  claim only_adds(start.places, result)
   claim if cuts.last() is some(finest) {
     every piece in finest { piece.had_its_turn(drive, terms, result) }
   }
 
-  var schedule = Schedule { limits: terms.limits }, places = copy unplaced
-  for piece in promised { schedule.place(drive, terms, piece, edit places) }
+  var schedule = copy start.schedule, places = copy start.places
   for pieces in cuts {
     in_order = hardest_first(pieces, terms.limits)
     for at, piece in in_order {
@@ -113,6 +162,7 @@ pub fn packed(
 
       // The plan keeps the rules at every step, and not just at the end.
       invariant keeps_rules(drive, terms, places) and leaves_no_hidden_name(drive, places)
+      invariant only_adds(start.places, places)
       invariant every done in in_order[..at] { done.had_its_turn(drive, terms, places) }
 
       schedule.place(drive, terms, piece, edit places)
@@ -140,7 +190,8 @@ fn Schedule.place(edit self, drive: Drive, terms: Terms, piece: Piece, edit plac
   claim piece.had_its_turn(drive, terms, places)
 
   // It only adds to the plan, so no piece that found no room could find some now.
-  claim every id, place in places { place is :moves(_) or place == (old places)[id] }
+  claim only_adds(old places, places)
+  claim every id, place in places { place == (old places)[id] or piece.allows(id, place) }
   claim every weekend: Weekend {
     bytes_on(drive.files, places, weekend) >= bytes_on(drive.files, old places, weekend)
       and files_on(drive.names, places, weekend) >= files_on(drive.names, old places, weekend)

@@ -2,21 +2,24 @@
 import ./calendar { Weekend, WeekendSet, weekends_within }
 import ./drive { Drive, FolderId, Load, top }
 import ./joining { Joiner }
+import ./keeping { is_owed, keeps_promises, leaves_out_no_promise, moves_only_as_promised }
 import ./mending { mended }
-import ./packing { Piece, are_apart, packed }
+import ./packing { Packing, Piece, are_apart, packed }
 import ./promises { promised_pieces }
 import ./reasons {
   applies, is_open_to, is_unknown, leaves_no_hidden_name, may_have_hidden_names, reasons_are_true,
+  would_overfill,
 }
-import ./rules { Place, Reason, Terms, keeps_rules, may_move_on }
-import ./ties { Group, Link, Needs, are_groups }
+import ./rules { Place, Reason, Terms, could_have_moved, keeps_rules, may_move_on, only_adds }
+import ./ties { Group, Link, Needs, Tie, are_groups }
 
 // Returns a place for each folder, given the drive's hard link groups and symbolic links.
 pub fn plan(drive: Drive, groups: [Group], links: [Link], terms: Terms) -> List<Place> {
-  proved require are_groups(drive, groups)
+  proved require are_groups(drive, groups) and could_have_moved(drive, terms.moved)
   claim keeps_rules(drive, terms, result)
   claim leaves_no_hidden_name(drive, result)
   claim reasons_are_true(drive, terms, groups, result)
+  claim keeps_promises(drive, terms, groups, result)
 
   places = propose(drive, groups, links, terms)
 
@@ -26,22 +29,22 @@ pub fn plan(drive: Drive, groups: [Group], links: [Link], terms: Terms) -> List<
 }
 
 fn propose(drive: Drive, groups: [Group], links: [Link], terms: Terms) -> List<Place> {
-  proved require are_groups(drive, groups)
+  proved require are_groups(drive, groups) and could_have_moved(drive, terms.moved)
   claim keeps_rules(drive, terms, result)
   claim leaves_no_hidden_name(drive, result)
   claim reasons_are_true(drive, terms, groups, result)
+  claim keeps_promises(drive, terms, groups, result)
 
-  var unplaced = List.filled_by(drive.folders.size, folder => first_place(terms, folder))
+  var unplaced = nothing_scheduled(drive, terms)
   smallest = movable_pieces(drive, groups, terms, edit unplaced)
   all_ties = ties.symbolic_ties(links)
 
   // Promises come first. Those that a weekend keeps are joined into one piece that's held to it, so
   // whatever joins them later is known to have room there.
-  promised = promised_pieces(drive, terms, smallest, all_ties)
-  kept = packed(drive, terms, promised, [], unplaced)
-  pinned = pinned_to(smallest, kept)
+  kept = kept_promises(drive, groups, terms, smallest, all_ties, unplaced)
+  pinned = pinned_to(smallest, kept.places)
   var joiner = Joiner.new(drive, terms, pinned)
-  for folders in folders_by_weekend(kept) { joiner.join_needs(Needs { folders }) }
+  for folders in folders_by_weekend(kept.places) { joiner.join_needs(Needs { folders }) }
 
   // Working links matter more than whole branches, so they're joined next.
   for tie in all_ties { joiner.join_needs(tie.needs) }
@@ -50,13 +53,12 @@ fn propose(drive: Drive, groups: [Group], links: [Link], terms: Terms) -> List<P
 
   // If some piece finds no room before the last date, starting from smaller ones may fit them all.
   cuts = [joiner.pieces(), linked, smallest]
-  joining = held_to(smallest, with_followers(kept, cuts[0]))
-  var places = packed_plan(drive, groups, terms, promised, [joining] + cuts, unplaced)
+  var places = packed_plan(drive, groups, terms, with_followers(kept.places, cuts[0]), cuts, kept)
   for first in 1..cuts.size {
     flaw = worst_flaw(places, linked, terms)
     if flaw is :flawless { break }
-    fewer = held_to(smallest, with_followers(kept, cuts[first]))
-    tighter = packed_plan(drive, groups, terms, promised, [fewer] + cuts[first..], unplaced)
+    wanted = with_followers(kept.places, cuts[first])
+    tighter = packed_plan(drive, groups, terms, wanted, cuts[first..], kept)
     if Int(worst_flaw(tighter, linked, terms)) < Int(flaw) { places = tighter }
   }
 
@@ -67,39 +69,98 @@ fn propose(drive: Drive, groups: [Group], links: [Link], terms: Terms) -> List<P
   loop {
     wanted = mended(drive, terms, pinned, all_ties, places)
     if wanted == places { return places }
-    held = held_to(smallest, wanted)
-    places = packed_plan(drive, groups, terms, promised, [held] + cuts, unplaced)
+    places = packed_plan(drive, groups, terms, wanted, cuts, kept)
     if count_staying(places) >= count_staying(wanted) { return places }
   }
 }
 
-fn first_place(terms: Terms, folder: FolderId) -> Place {
-  if terms.moved.get(folder) is some(weekend) { :moved(weekend) } else { :stays(:no_room) }
+// What has moved keeps its weekend, and everything else stays.
+fn nothing_scheduled(drive: Drive, terms: Terms) -> List<Place> {
+  proved require could_have_moved(drive, terms.moved)
+  claim keeps_rules(drive, terms, result)
+  claim every place in result { place is :moved(_) | :stays(:no_room) }
+
+  List.filled_by(drive.folders.size, folder => {
+    if terms.moved.get(folder) is some(weekend) { Place.moved(weekend) } else { :stays(:no_room) }
+  })
 }
 
-// Whatever is packed first, the reasons come out true if each group is tried by itself at the end.
+fn kept_promises(
+  drive: Drive,
+  groups: [Group],
+  terms: Terms,
+  smallest: [Piece],
+  all_ties: [Tie],
+  unplaced: [Place],
+) -> Packing {
+  proved require are_groups(drive, groups)
+  proved require keeps_rules(drive, terms, unplaced)
+    and every place in unplaced { place is not :moves(_) }
+  proved require are_apart(smallest) and every piece in smallest {
+    piece.can_move(drive, terms) and any group in groups { piece.folders == group.folders }
+  }
+
+  proved require every group in groups { is_accounted_for(group, drive, terms, unplaced, smallest) }
+  claim result.is_sound(drive, terms)
+  claim every group in groups {
+    is_accounted_for(group, drive, terms, result.places, smallest)
+  }
+
+  claim moves_only_as_promised(terms, groups, result.places)
+  claim leaves_out_no_promise(drive, terms, groups, result.places)
+
+  promised = promised_pieces(drive, terms, smallest, all_ties)
+  kept = Packing.new(drive, terms, promised, unplaced)
+  prove moves_only_as_promised(terms, groups, kept.places)
+  prove every group in groups {
+    every weekend: Weekend {
+      if is_owed(drive, terms, group.folders, weekend) {
+        (every id in group.folders { kept.places.get(id) == :moves(weekend) })
+          or would_overfill(drive, terms, group.folders, kept.places, weekend)
+      }
+    }
+  } by {
+    if is_owed(drive, terms, group.folders, weekend)
+        and not would_overfill(drive, terms, group.folders, kept.places, weekend) {
+      prove unplaced[group.folders[0]] is :stays(_)
+      prove unplaced[group.folders[0]] == :stays(:no_room)
+      prove any piece in smallest { piece.folders == group.folders and piece.open.has(weekend) }
+      prove any held in promised { held.folders == group.folders and held.open.has(weekend) }
+      prove any id in group.folders { kept.places.get(id) is some(:moves(_)) }
+      prove any id in group.folders { kept.places.get(id) == :moves(weekend) }
+      prove kept.places.get(group.folders[0]) == :moves(weekend)
+    }
+  }
+
+  kept
+}
+
+// Adds what `wanted` moves to the kept promises, and then the cuts. Whatever is packed first, the
+// reasons come out true if each group is tried by itself at the end.
 fn packed_plan(
   drive: Drive,
   groups: [Group],
   terms: Terms,
-  promised: [Piece],
+  wanted: [Place],
   cuts: [List<Piece>],
-  unplaced: [Place],
+  kept: Packing,
 ) -> List<Place> {
-  proved require are_groups(drive, groups)
-  proved require unplaced.size == drive.folders.size
-    and every place in unplaced { place is :stays(_) }
+  proved require are_groups(drive, groups) and kept.is_sound(drive, terms)
+  proved require moves_only_as_promised(terms, groups, kept.places)
+    and leaves_out_no_promise(drive, terms, groups, kept.places)
   proved require every pieces in cuts {
     every piece in pieces { piece.can_move(drive, terms) }
   }
 
   proved require cuts.last() is some(smallest)
-    and every group in groups { is_accounted_for(group, drive, terms, unplaced, smallest) }
+    and every group in groups { is_accounted_for(group, drive, terms, kept.places, smallest) }
   claim keeps_rules(drive, terms, result)
   claim leaves_no_hidden_name(drive, result)
   claim reasons_are_true(drive, terms, groups, result)
+  claim keeps_promises(drive, terms, groups, result)
 
-  packed(drive, terms, promised, cuts, unplaced)
+  held = held_to(cuts[cuts.size - 1], wanted)
+  packed(drive, terms, [held] + cuts, kept)
 }
 
 // From the least to the worst.
@@ -116,11 +177,7 @@ fn count_staying(places: [Place]) -> Int { places.count(place => place is :stays
 // The pieces that a plan moves, each with no other weekend open to it.
 fn held_to(pieces: [Piece], places: [Place]) -> List<Piece> {
   claim every narrowed in result {
-    any piece in pieces {
-      narrowed.folders == piece.folders and narrowed.load == piece.load and every weekend: Weekend {
-        if narrowed.open.has(weekend) { piece.open.has(weekend) }
-      }
-    }
+    any piece in pieces { narrowed.narrows(piece) }
   }
 
   var held = List<Piece>()
@@ -134,6 +191,8 @@ fn held_to(pieces: [Piece], places: [Place]) -> List<Piece> {
 
 // All the pieces, with no other weekend open to those that a plan moves.
 fn pinned_to(pieces: [Piece], places: [Place]) -> List<Piece> {
+  claim result.size == pieces.size and every at, piece in result { piece.narrows(pieces[at]) }
+
   pieces.map(piece => {
     if places[piece.folders[0]] is :moves(weekend) { piece.held_to(weekend) } else { piece }
   })
@@ -159,8 +218,8 @@ fn with_followers(kept: [Place], pieces: [Piece]) -> List<Place> {
   wanted
 }
 
-// Each of the group's folders has a reason that applies. If that's only a want of room, the group
-// is among the pieces, with every weekend that's open to it.
+// Each of the group's folders that stays has a reason that applies. If that's only a want of room,
+// the group is among the pieces, with every weekend that's open to it.
 spec fn is_accounted_for(
   group: Group,
   drive: Drive,
@@ -169,13 +228,14 @@ spec fn is_accounted_for(
   pieces: [Piece],
 ) -> Bool {
   every id in group.folders {
-    places.get(id) is some(:stays(reason))
-      and applies(reason, drive, terms, group.folders, id)
-      and if reason is :no_room {
-        any piece in pieces {
-          piece.folders == group.folders and has_all_open_weekends(piece, drive, terms)
+    if places.get(id) is some(:stays(reason)) {
+      applies(reason, drive, terms, group.folders, id)
+        and if reason is :no_room {
+          any piece in pieces {
+            piece.folders == group.folders and has_all_open_weekends(piece, drive, terms)
+          }
         }
-      }
+    }
   }
 }
 
@@ -194,11 +254,14 @@ fn movable_pieces(
   edit places: [Place],
 ) -> List<Piece> {
   proved require are_groups(drive, groups)
-  proved require places.size == drive.folders.size
-    and every place in places { place == :stays(:no_room) }
-  claim every piece in result { piece.can_move(drive, terms) }
+  proved require keeps_rules(drive, terms, places)
+    and every place in places { place is :moved(_) | :stays(:no_room) }
+  claim every piece in result {
+    piece.can_move(drive, terms) and any group in groups { piece.folders == group.folders }
+  }
+
   claim are_apart(result)
-  claim every place in places { place is :stays(_) }
+  claim keeps_rules(drive, terms, places) and every place in places { place is not :moves(_) }
   claim every group in groups { is_accounted_for(group, drive, terms, places, result) }
 
   open = open_weekends(drive, terms)
@@ -208,7 +271,11 @@ fn movable_pieces(
     // Groups share no folder, so dealing with one leaves the others as they were.
     invariant every done in 0..at { is_accounted_for(groups[done], drive, terms, places, pieces) }
     invariant every later in at..groups.size {
-      every id in groups[later].folders { places[id] == :stays(:no_room) }
+      every id in groups[later].folders { places[id] == (old places)[id] }
+    }
+
+    invariant every id, place in places {
+      place == (old places)[id] or (place is :stays(_) and (old places)[id] is :stays(_))
     }
 
     invariant every piece in pieces {

@@ -735,7 +735,9 @@ fn fits_in_linked_pieces(drive: Drive, links: [Link], terms: Terms) -> Bool {
 
   unplaced: List<Place> = List.filled(drive.folders.size, :stays(:no_room))
   pieces.all((_, piece) => piece.load.fits(terms.limits))
-    and count_staying(packed(drive, terms, [], [pieces.values()], unplaced)) == 0
+    and count_staying(
+      packed(drive, terms, [pieces.values()], Packing.new(drive, terms, [], unplaced))
+    ) == 0
 }
 
 test "the last date costs no link if splitting branches is enough to meet it" (seed: u32) {

@@ -5,7 +5,7 @@ import ./drive { Drive, FolderId, top }
 import ./earlier { Entry, Section }
 import ./listing { Row }
 import ./report { folder_path }
-import ./rules { Place, Promises }
+import ./rules { Place, Promises, could_have_moved, parts_no_names }
 
 pub data Progress {
   promises: Promises = Map(),  // Every folder that a row covers.
@@ -33,6 +33,8 @@ pub fn mark_done(edit entries: [Entry], done: Date?, from: Date) {
 
 // Rows for folders that have gone are passed over.
 pub fn of(drive: Drive, entries: [Entry]) -> Progress {
+  claim if succeeds { could_have_moved(drive, result.moved) }
+
   var progress = Progress {}
   if entries.is_empty() { return progress }
 
@@ -73,6 +75,8 @@ fn find_folder(subfolders: Map<(FolderId, Str), FolderId>, path: Str) -> FolderI
 }
 
 fn refuse_parted_names(drive: Drive, moved: Promises) {
+  claim succeeds == parts_no_names(drive, moved)
+
   for name in drive.names {
     home = drive.files[name.file].home
     if moved.get(name.folder) == moved.get(home) { continue }

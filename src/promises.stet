@@ -3,7 +3,8 @@
 import ./calendar { Weekend }
 import ./drive { Drive, FolderId, Load }
 import ./joining { Joiner }
-import ./packing { Piece, share_of_weekend }
+import ./keeping { is_latest_promise }
+import ./packing { Piece, are_apart, share_of_weekend }
 import ./rules { Terms }
 import ./ties { Tie }
 
@@ -16,6 +17,19 @@ pub fn promised_pieces(
   smallest: [Piece],
   all_ties: [Tie],
 ) -> List<Piece> {
+  proved require are_apart(smallest) and every piece in smallest { piece.can_move(drive, terms) }
+  claim every held in result {
+    any piece in smallest { is_held_to_promise(held, piece, terms) }
+  }
+
+  claim every piece in smallest {
+    every weekend: Weekend {
+      if is_latest_promise(terms, piece.folders, weekend) and piece.open.has(weekend) {
+        any held in result { held.folders == piece.folders and held.open.has(weekend) }
+      }
+    }
+  }
+
   var promised = List<Piece>()
   for piece in smallest {
     promised.push(piece.held_to(open_promise(piece, terms) else continue))
@@ -30,8 +44,19 @@ pub fn promised_pieces(
   promised.sorted_by(piece => turns.get(piece.folders[0]) else 0)
 }
 
+pub spec fn is_held_to_promise(held: Piece, piece: Piece, terms: Terms) -> Bool {
+  held.narrows(piece) and every weekend: Weekend {
+    if held.open.has(weekend) { is_latest_promise(terms, piece.folders, weekend) }
+  }
+}
+
 // The latest weekend that any of the piece's folders was promised, if it's open to them all.
 fn open_promise(piece: Piece, terms: Terms) -> Weekend? {
+  claim every weekend: Weekend {
+    (result == weekend)
+      == (is_latest_promise(terms, piece.folders, weekend) and piece.open.has(weekend))
+  }
+
   latest = try piece.folders.filter_map(folder => terms.promises.get(folder)).max()
   if piece.open.has(latest) { latest } else { none }
 }
@@ -56,6 +81,8 @@ fn holders_by_weekend(
   smallest: [Piece],
   all_ties: [Tie],
 ) -> Map<Weekend, List<Holder>> {
+  proved require are_apart(smallest) and every piece in smallest { piece.can_move(drive, terms) }
+
   var holders = Map<FolderId, Holder>()
   for piece in smallest {
     weekend = open_promise(piece, terms) else continue
@@ -97,6 +124,8 @@ fn holders_by_weekend(
 }
 
 fn linked_pieces(drive: Drive, terms: Terms, pieces: [Piece], all_ties: [Tie]) -> List<Piece> {
+  proved require are_apart(pieces) and every piece in pieces { piece.can_move(drive, terms) }
+
   var joiner = Joiner.new(drive, terms, pieces)
   for tie in all_ties { joiner.join_needs(tie.needs) }
   joiner.pieces()

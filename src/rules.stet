@@ -132,6 +132,25 @@ pub spec fn nothing_moves_twice(terms: Terms, places: [Place]) -> Bool {
   every id in 0..places.size { moved_on(places, id) == terms.moved.get(id) }
 }
 
+// What's said to have moved is of known size, and has moved with all the names of its files.
+pub spec fn could_have_moved(drive: Drive, moved: Promises) -> Bool {
+  (every id, folder in drive.folders { folder.problem is none or not moved.has(id) })
+    and parts_no_names(drive, moved)
+}
+
+pub spec fn parts_no_names(drive: Drive, moved: Promises) -> Bool {
+  every name in drive.names {
+    moved.get(name.folder) == moved.get(drive.files[name.file].home)
+  }
+}
+
+// The two plans only differ in folders that the second schedules and the first doesn't.
+pub spec fn only_adds(before: [Place], after: [Place]) -> Bool {
+  after.size == before.size and every id, place in after {
+    place == before[id] or (place is :moves(_) and before[id] is not :moves(_))
+  }
+}
+
 // The weekend, past or to come.
 pub fn Place.weekend(self) -> Weekend? {
   match self {
