@@ -76,7 +76,7 @@ fn parse_summary(lines: [Str]) -> Counts? {
   moved_files = if moved is some(line) { try count_after(line, " in ") } else { 0 }
   Counts {
     files: i128(moved_files) + try count_after(scheduled, " in "),
-    weekends: try count_after(scheduled, " over "),
+    weekends: try count_after(try scheduled.cut_text(" in ").1, " over "),
   }
 }
 

@@ -68,6 +68,10 @@ test "a section that has moved is done, and its files are counted too" {
   expect parse(later.replace("1,201  b/c/", "1,200  b/c/")) fails BadPlan { fault: :cut_short, .. }
 }
 
+test "a total that's too large to show isn't taken for the number of weekends" {
+  expect parse(plan.replace("150 B", "over 9.2 EB").replace("    90 B", "over 9.2 EB")).size == 3
+}
+
 test "a folder can't have two weekends" {
   path = each("./", "./ (without subfolders)", "b/", "b/c/", "b/c/ (without subfolders)", "b/c/d/")
   expect parse(plan.replace("1  a/", "1  {path}")) fails BadPlan { fault: :listed_twice, .. }
