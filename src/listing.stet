@@ -37,10 +37,6 @@ pub fn rows(drive: Drive, places: [Place], promises: Promises = Map()) -> List<R
   // The folders from `first` up to `same_until` all have the same place and promise.
   var listed = List<Row>(), first: Size = 0, same_until: Size = 0
   while first < places.size {
-    invariant every id in 0..first {
-      any row in listed { row.first <= id < row.end }
-    }
-
     invariant every id in first..same_until {
       places[id] == places[first] and promises.get(id) == promises.get(first)
     }

@@ -120,16 +120,7 @@ pub fn Packing.new(drive: Drive, terms: Terms, pieces: [Piece], unplaced: [Place
   }
 
   var schedule = Schedule { limits: terms.limits }, places = copy unplaced
-  for at, piece in pieces {
-    invariant schedule.limits == terms.limits and schedule.matches(drive, places)
-    invariant keeps_rules(drive, terms, places) and leaves_no_hidden_name(drive, places)
-    invariant every done in pieces[..at] { done.had_its_turn(drive, terms, places) }
-    invariant every id, place in places {
-      place == unplaced[id] or any done in pieces { done.allows(id, place) }
-    }
-
-    schedule.place(drive, terms, piece, edit places)
-  }
+  for piece in pieces { schedule.place(drive, terms, piece, edit places) }
 
   Packing { schedule, places }
 }
@@ -162,7 +153,6 @@ pub fn packed(drive: Drive, terms: Terms, cuts: [List<Piece>], start: Packing) -
 
       // The plan keeps the rules at every step, and not just at the end.
       invariant keeps_rules(drive, terms, places) and leaves_no_hidden_name(drive, places)
-      invariant only_adds(start.places, places)
       invariant every done in in_order[..at] { done.had_its_turn(drive, terms, places) }
 
       schedule.place(drive, terms, piece, edit places)

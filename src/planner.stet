@@ -112,6 +112,9 @@ fn kept_promises(
   promised = promised_pieces(drive, terms, smallest, all_ties)
   kept = Packing.new(drive, terms, promised, unplaced)
   prove moves_only_as_promised(terms, groups, kept.places)
+
+  // A group that's owed a weekend with room has a piece, which had its turn and can't have gone
+  // anywhere else.
   prove every group in groups {
     every weekend: Weekend {
       if is_owed(drive, terms, group.folders, weekend) {
@@ -125,7 +128,6 @@ fn kept_promises(
       prove unplaced[group.folders[0]] is :stays(_)
       prove unplaced[group.folders[0]] == :stays(:no_room)
       prove any piece in smallest { piece.folders == group.folders and piece.open.has(weekend) }
-      prove any held in promised { held.folders == group.folders and held.open.has(weekend) }
       prove any id in group.folders { kept.places.get(id) is some(:moves(_)) }
       prove any id in group.folders { kept.places.get(id) == :moves(weekend) }
       prove kept.places.get(group.folders[0]) == :moves(weekend)
@@ -276,10 +278,6 @@ fn movable_pieces(
 
     invariant every id, place in places {
       place == (old places)[id] or (place is :stays(_) and (old places)[id] is :stays(_))
-    }
-
-    invariant every piece in pieces {
-      any done in 0..at { piece.folders == groups[done].folders }
     }
 
     if terms.moved.has(group.folders[0]) { continue }
