@@ -1,14 +1,15 @@
 # Notes
 
 ## Open questions
-- Should a plan remember that a folder has moved while it can't be read? A folder of unknown size
-  never counts as moved, so the new plan lists it as unplaced, and has no row for what's hidden
-  inside it. If that plan is kept once the folder is readable, the folder is scheduled again.
-  README.md says to go back to the plan before.
+- Should a folder move if hard links tie it to one that's left out? That would part a file's names,
+  which rule 2 forbids. So it's listed as unplaced, and the exit code is 1, until it's left out too
+  or the link is removed.
+- Should a symbolic link that's broken by leaving a folder out have a heading of its own? The ticket
+  gives none, so it's under "since something that they need can't be placed".
 
 ## Rules that must always hold
-1. Every surveyed file is in exactly one weekend, past or to come, or on the list of what can't be
-   placed.
+1. Every surveyed file is in exactly one weekend, past or to come, or on the list of what's left out,
+   or on the list of what can't be placed.
 2. Names that share one file move on the same weekend, or all stay.
 3. No weekend to come has more bytes or more files than its limits.
 4. A folder of unknown size is never scheduled, and never counts as moved.
@@ -19,17 +20,21 @@
 9. With `--until` or `--keep`, no symbolic link is broken that one move would keep. That move takes
    the folders that the link needs, with all that hard links and working links tie to them, to one
    weekend up to any last date, in use or new, that's open to them all and has room. It leaves kept
-   promises and moved folders alone. This doesn't cover a link that needs something that can't be
-   placed, and passing a folder by `..` only gets a best effort.
-10. A promise is kept unless its folder can't be placed, or its weekend is no longer open to it, or
-    has no room for it beside the promises that are kept. Folders that hard links tie count as one,
-    and share the latest of their promises. If one's leaving makes enough room, only one leaves.
+   promises and moved folders alone. This doesn't cover a link that needs something that's left
+   out or can't be placed, and passing a folder by `..` only gets a best effort.
+10. A promise is kept unless its folder is left out or can't be placed, or its weekend is no longer
+    open to it, or has no room for it beside the promises that are kept. Folders that hard links tie
+    count as one, and share the latest of their promises. If one's leaving makes enough room, only
+    one leaves.
 11. Every folder whose weekend differs from its row's in the kept plan is listed.
-12. Nothing that has moved is scheduled again.
+12. Nothing that has moved is scheduled again, even after a run that couldn't read it. So no plan is
+    printed while a done row covers a folder of unknown size, or its folder may be hidden in one.
 13. Each scheduled file is in exactly one weekend's list, and a list is only printed if it has just
     the folders that the kept plan's rows give that weekend.
 14. While the drive and the options are unchanged, keeping a plan that was made without `--keep`
     prints it again, byte for byte.
+15. A folder that `--leave-out` names, or that's below one, is never scheduled and is in no weekend's
+    list. It's listed as left out unless it has moved, and nothing else is.
 
 ## Other rules
 - A weekend is a Saturday and its Sunday. Ruling out either day rules out both.
@@ -71,6 +76,13 @@
   longest counts. An alias that would hide one of the drive's own names is ignored.
 - Ruled-out dates only stop a folder from moving. Its links may be broken on those dates.
 - A ruled-out folder is relative to the drive's top, or absolute. One that doesn't exist is an error.
+- `--leave-out` takes a name with any spaces around it. If that's a symbolic link, the folder that it
+  leads to is left out, and the link is planned like any other file.
+- A left-out folder splits its parent's branch, and breaks the links that need it, just as one that
+  can't be placed does. If it's unreadable, it still holds back the files that may have a name in it.
+- A folder that hard links tie to a left-out one is given that reason before any other, unless its
+  own size is unknown.
+- The summary only adds "and what couldn't be read" if a folder of unknown size is unplaced.
 - A line of a ruled-out file ends with LF, CR LF or CR.
 - In the plan, a backslash is `\\`, and control characters and bytes that aren't UTF-8 are `\xNN`.
 - A kept plan is bad input if two of its rows cover one folder, even one that has gone, or if it has
@@ -85,5 +97,7 @@
   branch, if their weekend has room.
 - Moved folders are listed as they are today. Those that have gone drop out, so a row may widen to a
   whole branch. "Already moved" is left out if no moved folder is on the drive.
+- A done row's folder may be hidden if the last folder that was found on its path is of unknown size.
+  Otherwise it has gone.
 - A moved folder stays moved even if one of its files may have a name in an unreadable folder.
 - A done row with more files is reported once, since the new plan states today's figures.
