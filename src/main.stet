@@ -9,7 +9,7 @@ import ./copy_list { NoList }
 import ./drive { Load }
 import ./earlier { BadPlan, Entry }
 import ./planner
-import ./progress { NotOver, PartedNames }
+import ./progress { NotOver, PartedNames, Unreadable }
 import ./report
 import ./routes { Router }
 import ./ruled_out { BadLine, Request }
@@ -173,6 +173,13 @@ fn main() -> u8 {
         io.report(
           bad_input,
           "weekends: a hard link ties {moved}, which has moved, to {other}, which didn't move with it",
+        )
+      }
+      Unreadable(folder) => {
+        (path, problem) = (system.unquoted_line(folder.path), system.unquoted_line(folder.problem))
+        io.report(
+          bad_input,
+          "weekends: {path} may hold what has moved, but its size is unknown ({problem}), so make it readable",
         )
       }
       NoList(:nothing_moves) => io.report(bad_input, "weekends: nothing moves on the day of --list")

@@ -673,12 +673,95 @@ test "each done row is repeated as it was if it has more files, in a new subfold
   })
 }
 
-test "a folder of unknown size never counts as moved" with scenarios {
-  with_plan(two_weekends, ["a/f 60", "b/f 70", "b/locked ?"], () => {
-    result = run_command("{keeping_from("2027-01-11")} --done 2027-01-09")
-    expect result.exit_code == 1
-    expect result.stdout.contains("70 B          1  b/ (without subfolders)\n\nWeekend 1")
-    expect result.stdout.contains("Promised 2027-01-09, now unplaced: at least 0 B in 0 files\n")
+fn unreadable(path: Str) -> CommandResult {
+  problem = "its size is unknown (access is denied), so make it readable"
+  CommandResult {
+    exit_code: 2,
+    stderr: "weekends: {path} may hold what has moved, but {problem}\n",
+  }
+}
+
+const a_first = """
+  Surveyed 130 B in 2 files and 4 folders.
+  A weekend takes at most 100 B in 10 files.
+  Scheduled 130 B in 2 files over 2 weekends.
+
+  Weekend 1, 2027-01-09 to 2027-01-10: 70 B in 1 file
+         0 B          0  ./ (without subfolders)
+        70 B          1  a/
+
+  Weekend 2, 2027-01-16 to 2027-01-17: 60 B in 1 file
+        60 B          1  b/
+
+  """
+
+// The plan, once its first weekend of 70 bytes is done.
+fn after_first(plan: Str) -> Text {
+  plan
+    .replace("Weekend 1", "Moved")
+    .replace("Weekend 2", "Weekend 1")
+    .replace(
+      "Scheduled 130 B in 2 files over 2 weekends",
+      "Already moved 70 B in 1 file.\nScheduled 60 B in 1 file over 1 weekend",
+    )
+}
+
+test "a done row can't cover a folder of unknown size" with scenarios {
+  folder = each("a", "a/x", "a/new")
+  with_plan(a_first, ["a/x/f 70", "b/f 60", "{folder} ?"], () => {
+    arguments = keeping_from("2027-01-11") + each("", " --list 2027-01-16")
+    expect run_command("{arguments} --done 2027-01-10") == unreadable("{folder}/")
+    write_file("plan", after_first(a_first))
+    expect run_command(arguments) == unreadable("{folder}/")
+  })
+}
+
+test "a row that isn't done can, and so can no row" with scenarios {
+  with_plan(a_first, ["a/x/f 70", "b/f 60", "b ?", "n ?"], () => {
+    expect run_command("{keeping_from("2027-01-11")} --done 2027-01-10") == CommandResult {
+      exit_code: 1,
+      stdout: """
+        Surveyed 70 B in 1 file and 5 folders.
+        A weekend takes at most 100 B in 10 files.
+        Already moved 70 B in 1 file.
+        Scheduled 0 B in 0 files over 0 weekends.
+        Can't place 0 B in 0 files, and what couldn't be read.
+
+        Moved, 2027-01-09 to 2027-01-10: 70 B in 1 file
+               0 B          0  ./ (without subfolders)
+              70 B          1  a/
+
+        Can't place folders of unknown size: at least 0 B in 0 files
+                 ?          ?  b/ (access is denied)
+                 ?          ?  n/ (access is denied)
+
+        Promised 2027-01-16, now unplaced: at least 0 B in 0 files
+                 ?          ?  b/ (access is denied)
+
+        """,
+    }
+  })
+}
+
+// The first weekend has `folder`, and the second has the files of a/.
+fn subfolder_first(folder: Str) -> Text {
+  a_first.replace("a/", "{folder}/").replace("b/", "a/ (without subfolders)")
+}
+
+test "a done row's folder can't be hidden in one of unknown size" with scenarios {
+  folder = each("a/x", "a/x/y")
+  with_plan(after_first(subfolder_first(folder)), ["a/f 60", "{folder}/f 70", "a ?"], () => {
+    expect run_command(keeping_from("2027-01-11")) == unreadable("a/")
+  })
+}
+
+test "it may have gone from beside one, and a row that isn't done may be hidden" with scenarios {
+  with_plan(after_first(subfolder_first("a/x")), ["a/f 60", each("a/y ?", "x ?")], () => {
+    expect run_command(keeping_from("2027-01-11")).exit_code == 1
+  })
+
+  with_plan(subfolder_first("a/x"), ["a/f 60", "a/x/f 70", "a ?"], () => {
+    expect run_command(keeping).exit_code == 1
   })
 }
 

@@ -5,7 +5,7 @@ import ./drive { Drive, FolderId, top }
 import ./earlier { Entry, Section }
 import ./listing { Row }
 import ./report { folder_path }
-import ./rules { Place, Promises, could_have_moved, parts_no_names }
+import ./rules { Promises, could_have_moved, parts_no_names }
 
 pub data Progress {
   promises: Promises = Map(),  // Every folder that a row covers.
@@ -18,6 +18,12 @@ pub data NotOver { weekend: Weekend }
 
 // The paths of two folders that share a file, of which the first has moved without the other.
 pub data PartedNames { moved: Text, other: Text }
+
+// The path of a folder of unknown size that has moved, or that may hide one that has.
+pub data Unreadable { path: Text, problem: Text }
+
+// Where a row's path leads. `missing_from` has the last folder that was found on the way.
+type Location = found(FolderId) | missing_from(FolderId)
 
 // Marks the weekends that start on or before `done`, besides those that the plan says have moved.
 pub fn mark_done(edit entries: [Entry], done: Date?, from: Date) {
@@ -46,17 +52,27 @@ pub fn of(drive: Drive, entries: [Entry]) -> Progress {
 
   loads = drive.own_loads()
   for entry in entries {
-    first = find_folder(subfolders, entry.path) else continue
-    end = if entry.is_whole_branch { drive.folders[first].end } else { first + 1 }
     Section { weekend, is_done } = entry.section
+    first = match locate(subfolders, entry.path) {
+      :found(folder) => folder
+      :missing_from(folder) => {
+        if is_done { refuse_unreadable(drive, folder) }
+        continue
+      }
+    }
+
+    end = if entry.is_whole_branch { drive.folders[first].end } else { first + 1 }
     for folder in first..end {
       progress.promises[folder] = weekend
-      if is_done and drive.folders[folder].problem is none { progress.moved[folder] = weekend }
+      if is_done {
+        refuse_unreadable(drive, folder)
+        progress.moved[folder] = weekend
+      }
     }
 
     if is_done and loads[first..end].sum(load => load.files) > entry.files {
-      place: Place = if progress.moved.has(first) { :moved(weekend) } else { :stays(:unknown_size) }
-      progress.outgrown.push(Row { first, end, is_whole_branch: entry.is_whole_branch, place })
+      row = Row { first, end, is_whole_branch: entry.is_whole_branch, place: :moved(weekend) }
+      progress.outgrown.push(row)
     }
   }
 
@@ -65,13 +81,21 @@ pub fn of(drive: Drive, entries: [Entry]) -> Progress {
   progress
 }
 
-fn find_folder(subfolders: Map<(FolderId, Str), FolderId>, path: Str) -> FolderId? {
+fn locate(subfolders: Map<(FolderId, Str), FolderId>, path: Str) -> Location {
   var folder = top
   for name in path.split('/') {
-    if not name.is_empty() { folder = try subfolders.get((folder, name)) }
+    if name.is_empty() { continue }
+    folder = subfolders.get((folder, name)) else return :missing_from(folder)
   }
 
-  folder
+  :found(folder)
+}
+
+// The new plan couldn't say what has moved there, so a later run would schedule it again.
+fn refuse_unreadable(drive: Drive, folder: FolderId) {
+  if drive.folders[folder].problem is some(problem) {
+    fail Unreadable { path: folder_path(drive, folder), problem }
+  }
 }
 
 fn refuse_parted_names(drive: Drive, moved: Promises) {
