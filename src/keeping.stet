@@ -3,7 +3,7 @@
 import ./calendar { Weekend }
 import ./drive { Drive, FolderId }
 import ./reasons { is_open_to, is_unknown, may_have_hidden_names, would_overfill }
-import ./rules { Place, Terms, only_adds }
+import ./rules { Place, Terms, is_left_out, only_adds }
 import ./ties { Group }
 
 // Rule 10, apart from how many leave. `kept` is a part of the plan that's all promises, so only
@@ -51,6 +51,7 @@ pub spec fn is_owed(drive: Drive, terms: Terms, tied: [FolderId], weekend: Weeke
   is_latest_promise(terms, tied, weekend)
     and is_open_to(drive, terms, tied, weekend)
     and every id in tied {
-      not (terms.moved.has(id) or is_unknown(drive, id) or may_have_hidden_names(drive, id))
+      not (terms.moved.has(id) or is_left_out(drive, terms, id))
+        and not (is_unknown(drive, id) or may_have_hidden_names(drive, id))
     }
 }

@@ -3,7 +3,7 @@ import ./calendar { Weekend, WeekendSet, only_weekend }
 import ./drive { Drive, FolderId, Load, bytes_in, files_in }
 import ./reasons { leaves_no_hidden_name, may_have_hidden_names, would_overfill }
 import ./rules {
-  Place, Terms, bytes_on, files_on, is_scheduled, keeps_rules, may_move_on, only_adds,
+  Place, Terms, bytes_on, files_on, is_left_out, is_scheduled, keeps_rules, may_move_on, only_adds,
 }
 import ./ties { parts_no_file }
 
@@ -47,11 +47,13 @@ pub spec fn can_move_as_one(
     }
 }
 
-// The folder's size is known, it hasn't moved, and it may move on any of these weekends.
+// The folder's size is known, it hasn't moved or been left out, and it may move on any of these
+// weekends.
 spec fn suits(open: WeekendSet, drive: Drive, terms: Terms, id: Int) -> Bool {
   drive.folders.get(id) is some(folder)
     and folder.problem is none
     and not terms.moved.has(id)
+    and not is_left_out(drive, terms, id)
     and every weekend: Weekend {
       if open.has(weekend) { may_move_on(drive, terms, id, weekend) }
     }

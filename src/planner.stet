@@ -10,7 +10,9 @@ import ./reasons {
   applies, is_open_to, is_unknown, leaves_no_hidden_name, may_have_hidden_names, reasons_are_true,
   would_overfill,
 }
-import ./rules { Place, Reason, Terms, could_have_moved, keeps_rules, may_move_on, only_adds }
+import ./rules {
+  Place, Reason, Terms, could_have_moved, is_left_out, keeps_rules, may_move_on, only_adds,
+}
 import ./ties { Group, Link, Needs, Tie, are_groups }
 
 // Returns a place for each folder, given the drive's hard link groups and symbolic links.
@@ -74,14 +76,20 @@ fn propose(drive: Drive, groups: [Group], links: [Link], terms: Terms) -> List<P
   }
 }
 
-// What has moved keeps its weekend, and everything else stays.
+// What has moved keeps its weekend, and everything else is left out or stays.
 fn nothing_scheduled(drive: Drive, terms: Terms) -> List<Place> {
   proved require could_have_moved(drive, terms.moved)
   claim keeps_rules(drive, terms, result)
-  claim every place in result { place is :moved(_) | :stays(:no_room) }
+  claim every place in result { place is :moved(_) | :left_out | :stays(:no_room) }
 
   List.filled_by(drive.folders.size, folder => {
-    if terms.moved.get(folder) is some(weekend) { Place.moved(weekend) } else { :stays(:no_room) }
+    if terms.moved.get(folder) is some(weekend) {
+      Place.moved(weekend)
+    } else if terms.left_out.any(head => drive.is_in_branch(folder, head)) {
+      :left_out
+    } else {
+      :stays(:no_room)
+    }
   })
 }
 
@@ -248,7 +256,7 @@ spec fn has_all_open_weekends(piece: Piece, drive: Drive, terms: Terms) -> Bool 
 }
 
 // Returns a piece for each group that can move, and notes in `places` why each other one can't,
-// unless it has moved already.
+// unless it has moved already or is left out.
 fn movable_pieces(
   drive: Drive,
   groups: [Group],
@@ -257,7 +265,7 @@ fn movable_pieces(
 ) -> List<Piece> {
   proved require are_groups(drive, groups)
   proved require keeps_rules(drive, terms, places)
-    and every place in places { place is :moved(_) | :stays(:no_room) }
+    and every place in places { place is :moved(_) | :left_out | :stays(:no_room) }
   claim every piece in result {
     piece.can_move(drive, terms) and any group in groups { piece.folders == group.folders }
   }
@@ -282,7 +290,7 @@ fn movable_pieces(
 
     if terms.moved.has(group.folders[0]) { continue }
     piece = piece_of(group, open)
-    if obstacle(piece, drive, is_at_risk, terms) is some(reason) {
+    if obstacle(piece, drive, is_at_risk, terms, places) is some(reason) {
       hold_back(drive, group.folders, reason, edit places)
     } else {
       pieces.push(piece)
@@ -295,7 +303,7 @@ fn movable_pieces(
 fn hold_back(drive: Drive, folders: [FolderId], reason: Reason, edit places: [Place]) {
   claim every id, place in places {
     place
-      == if folders.has(id) {
+      == if folders.has(id) and (old places)[id] is not :left_out {
         :stays(if is_unknown(drive, id) { :unknown_size } else { reason })
       } else {
         (old places)[id]
@@ -303,6 +311,7 @@ fn hold_back(drive: Drive, folders: [FolderId], reason: Reason, edit places: [Pl
   }
 
   for folder in folders {
+    if places[folder] is :left_out { continue }
     is_known = drive.folders[folder].problem is none
     places[folder] = :stays(if is_known { reason } else { :unknown_size })
   }
@@ -375,7 +384,13 @@ fn piece_of(group: Group, open: [Frozen<WeekendSet>]) -> Piece {
 }
 
 // Why a hard link group couldn't move even if it had the calendar to itself.
-fn obstacle(piece: Piece, drive: Drive, is_at_risk: [Bool], terms: Terms) -> Reason? {
+fn obstacle(
+  piece: Piece,
+  drive: Drive,
+  is_at_risk: [Bool],
+  terms: Terms,
+  places: [Place],
+) -> Reason? {
   proved require piece.load.is_of(drive, piece.folders)
     and has_all_open_weekends(piece, drive, terms)
   proved require every at in 1..piece.folders.size { piece.folders[at - 1] < piece.folders[at] }
@@ -383,8 +398,9 @@ fn obstacle(piece: Piece, drive: Drive, is_at_risk: [Bool], terms: Terms) -> Rea
     is_at_risk[id] == may_have_hidden_names(drive, id)
   }
 
+  proved require every id, place in places { (place is :left_out) == is_left_out(drive, terms, id) }
   claim every id in piece.folders {
-    if is_unknown(drive, id) {
+    if is_unknown(drive, id) or is_left_out(drive, terms, id) {
       result is not none
     } else {
       applies(result else :no_room, drive, terms, piece.folders, id)
@@ -396,6 +412,7 @@ fn obstacle(piece: Piece, drive: Drive, is_at_risk: [Bool], terms: Terms) -> Rea
     every id in piece.folders { not may_have_hidden_names(drive, id) }
   }
 
+  if piece.folders.any(id => places[id] is :left_out) { return :tied_to_left_out }
   if piece.folders.any(id => drive.folders[id].problem is not none) { return :tied_to_unknown }
   if piece.folders.any(id => is_at_risk[id]) { return :unseen_names }
   if not piece.load.fits(terms.limits) {

@@ -18,6 +18,7 @@ fn planned(
   files: Int = 4,
   promised: Str = "",
   moved: Str = "",
+  left_out: [Str] = [],
 ) -> Text {
   drive = surveyed(lines)
   terms = Terms {
@@ -30,6 +31,7 @@ fn planned(
     keeps_a_plan: not promised.is_empty() or not moved.is_empty(),
     promises: weekends_by_folder(drive, "{promised} {moved}"),
     moved: weekends_by_folder(drive, moved),
+    left_out: left_out.map(path => folder_at(drive, path)),
   }
 
   loads = drive.own_loads()
@@ -38,6 +40,7 @@ fn planned(
     match place {
       :moves(weekend) => if loads[id].files > 0 { words.push("{drive.path(id)}{weekend}") }
       :moved(_) => words.push("{drive.path(id)}moved")
+      :left_out => words.push("{drive.path(id)}left_out")
       :stays(reason) => words.push("{drive.path(id)}{reason.name}")
     }
   }
@@ -274,6 +277,33 @@ test "nor does it stay for a name that may be in an unreadable folder" {
   expect planned(["a/f 1", "b/f = a/f", "b ?"], moved: "a/-1") == "a/moved b/unknown_size"
 }
 
+test "a branch that's left out takes no room, whatever its size" {
+  lines: List<Str> = ["a/f 60", "a/x/f 101", "a/y ?", "ab/f 50", "c/f 50"]
+  expect planned(lines, 1, left_out: ["a/x/", "a/", "a/"])
+    == "a/left_out a/x/left_out a/y/left_out ab/0 c/0"
+}
+
+test "it holds back what hard links tie to it, however indirectly" {
+  lines = ["a/f 1", "b/f = a/f", "b/g 1", "c/g = b/g", "d/f 1"]
+  expect planned(lines, left_out: ["a/"]) == "a/left_out b/tied_to_left_out c/tied_to_left_out d/0"
+  expect planned(lines, left_out: ["c/"]) == "a/tied_to_left_out b/tied_to_left_out c/left_out d/0"
+}
+
+test "and a file that may have a name in it, if it's unreadable" {
+  expect planned(["a/f 1", "b/f = a/f", "b ?"], left_out: ["b/"]) == "a/unseen_names b/left_out"
+}
+
+test "a symbolic link neither takes it along nor stays for it" {
+  link = each("a/l -> ../b/f", "a/l -> ../b", "b/l -> ../a/f")
+  expect planned(["a/f 1", "b/f 1", link], left_out: ["b/"]) == "a/0 b/left_out"
+}
+
+test "its promise takes no room from others, and what has moved stays moved" {
+  lines = ["a/f 20", "b/f 90"]
+  expect planned(lines, promised: "a/1 b/1", left_out: ["b/"]) == "a/1 b/left_out"
+  expect planned(lines, moved: "a/-1", left_out: [""]) == "left_out a/moved b/left_out"
+}
+
 const all_first = "a/0 b/0 c/0 d/0"
 
 test "if one folder's leaving makes enough room, only the smallest such leaves" {
@@ -357,6 +387,7 @@ test "nothing stays that some weekend could still take" (
   unknown: Spot?,
   banned: List<(Spot, Early)>,
   last: Early,
+  spared: Spot?,
 ) {
   drive = generated(steps, unknown)
   bans = banned.first_items(4).map(((spot, weekend)) => Ban {
@@ -365,7 +396,13 @@ test "nothing stays that some weekend could still take" (
   })
 
   dates = Days { first: 0, last: saturday(last) + 1 }
-  terms = Terms { limits: Load { bytes: 100, files: 6 }, dates, bans }
+  left_out: List<FolderId> = if spared is some(spot) {
+    [folder_at(drive, "{spots[spot]}/")]
+  } else {
+    []
+  }
+
+  terms = Terms { limits: Load { bytes: 100, files: 6 }, dates, bans, left_out }
   groups = ties.hard_link_groups(drive)
   places = plan(drive, groups, links_of(drive), terms)
   for group in groups {
@@ -563,21 +600,31 @@ fn tight_limits(drive: Drive, last: Weekend) -> List<Load> {
   by_bytes + List.filled_by(4, at => Load { bytes: 9999, files: total.files / (last + 1) + at })
 }
 
-fn expect_no_move_left(seed: u32, has_detours: Bool) {
+fn drawn_left_out(edit rng: random.Rng, drive: Drive, count: Int) -> List<FolderId> {
+  List.filled_by(count, _ => rng.below(drive.folders.size))
+}
+
+fn expect_no_move_left(seed: u32, has_detours: Bool, left_out_count: Int = 0) {
   var rng = random.new(seed)
   drive = crowded_drive(edit rng, if has_detours { 5 } else { 0 })
   links = links_of(drive)
   bans = drawn_bans(edit rng, drive)
+  left_out = drawn_left_out(edit rng, drive, left_out_count)
   for last in 1..=3 {
     dates = Days { first: 0, last: saturday(last) + 1 }
     for limits in tight_limits(drive, last) {
-      expect one_move_from_working(drive, links, Terms { limits, dates, bans }, last).is_empty()
+      terms = Terms { limits, dates, bans, left_out }
+      expect one_move_from_working(drive, links, terms, last).is_empty()
     }
   }
 }
 
 test "no link is left broken that one move would keep" (seed: u32, has_detours: Bool) {
   expect_no_move_left(seed, has_detours)
+}
+
+test "that's so beside folders that are left out" (seed: u32, has_detours: Bool) {
+  expect_no_move_left(seed, has_detours, left_out_count: 2)
 }
 
 test "nor is one that's only held back by a link which mending has broken" {

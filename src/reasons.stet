@@ -2,7 +2,7 @@
 // made.
 import ./calendar { Weekend }
 import ./drive { Drive, FolderId, bytes_in, files_in }
-import ./rules { Place, Reason, Terms, bytes_on, files_on, is_scheduled, may_move_on }
+import ./rules { Place, Reason, Terms, bytes_on, files_on, is_left_out, is_scheduled, may_move_on }
 import ./ties { Group }
 
 // Rule 8, given the drive's hard link groups.
@@ -25,6 +25,7 @@ pub spec fn applies(reason: Reason, drive: Drive, terms: Terms, tied: [FolderId]
   is_ruled_out = every weekend: Weekend { not is_open_to(drive, terms, tied, weekend) }
   match reason {
     :unknown_size => is_unknown(drive, id)
+    :tied_to_left_out => any other in tied { other != id and is_left_out(drive, terms, other) }
     :tied_to_unknown => not is_unknown(drive, id) and any other in tied { is_unknown(drive, other) }
     :unseen_names => any other in tied { may_have_hidden_names(drive, other) }
     :too_large => is_too_large and is_alone

@@ -9,6 +9,7 @@ import ./ties { Group, Link }
 
 table explain(reason: Reason) -> Str {
   :unknown_size       => "of unknown size"
+  :tied_to_left_out   => "tied by hard links to a folder that's left out"
   :tied_to_unknown    => "tied by hard links to a folder of unknown size"
   :unseen_names       => "holding or tied to a file that may have a name in an unreadable folder"
   :too_large          => "too large for a weekend, even without subfolders"

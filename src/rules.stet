@@ -16,12 +16,14 @@ pub data Terms {
   has_last_date: Bool = true,
   keeps_a_plan: Bool = false,
   promises: Promises = Map(),
-  moved: Promises = Map(),  // The promises that have been carried out.
+  moved: Promises = Map(),        // The promises that have been carried out.
+  left_out: List<FolderId> = [],  // The heads of the branches that are to stay on the old drive.
 }
 
 // Why a folder can't be placed.
 pub type Reason =
   | unknown_size
+  | tied_to_left_out
   | tied_to_unknown
   | unseen_names
   | too_large
@@ -30,7 +32,7 @@ pub type Reason =
   | no_room
 
 // A plan is a list with a place for each folder. A file goes wherever its folder does.
-pub type Place = moves(Weekend) | moved(Weekend) | stays(Reason)
+pub type Place = moves(Weekend) | moved(Weekend) | left_out | stays(Reason)
 
 spec fn moves_on(places: [Place], folder: Int, weekend: Int) -> Bool {
   places.get(folder) is some(:moves(chosen)) and chosen == weekend
@@ -61,6 +63,7 @@ pub spec fn keeps_rules(drive: Drive, terms: Terms, places: [Place]) -> Bool {
     and unknown_sizes_stay(drive, places)
     and dates_are_respected(drive, terms, places)
     and nothing_moves_twice(terms, places)
+    and leaves_out_as_asked(drive, terms, places)
 }
 
 // Rule 1.
@@ -101,7 +104,9 @@ spec fn no_weekend_is_over(drive: Drive, limits: Load, places: [Place]) -> Bool 
 // Rule 4.
 spec fn unknown_sizes_stay(drive: Drive, places: [Place]) -> Bool {
   every id in 0..drive.folders.size {
-    if drive.folders[id].problem is not none { places.get(id) is some(:stays(_)) | none }
+    if drive.folders[id].problem is not none {
+      places.get(id) is some(:left_out | :stays(_)) | none
+    }
   }
 }
 
@@ -132,6 +137,16 @@ pub spec fn nothing_moves_twice(terms: Terms, places: [Place]) -> Bool {
   every id in 0..places.size { moved_on(places, id) == terms.moved.get(id) }
 }
 
+// The folder is in a branch that's to stay on the old drive, and hasn't moved already.
+pub spec fn is_left_out(drive: Drive, terms: Terms, folder: FolderId) -> Bool {
+  not terms.moved.has(folder) and any head in terms.left_out { is_in_branch(drive, folder, head) }
+}
+
+// Rule 15.
+spec fn leaves_out_as_asked(drive: Drive, terms: Terms, places: [Place]) -> Bool {
+  every id, place in places { (place is :left_out) == is_left_out(drive, terms, id) }
+}
+
 // What's said to have moved is of known size, and has moved with all the names of its files.
 pub spec fn could_have_moved(drive: Drive, moved: Promises) -> Bool {
   (every id, folder in drive.folders { folder.problem is none or not moved.has(id) })
@@ -155,7 +170,7 @@ pub spec fn only_adds(before: [Place], after: [Place]) -> Bool {
 pub fn Place.weekend(self) -> Weekend? {
   match self {
     :moves(weekend) | :moved(weekend) => weekend
-    :stays(_) => none
+    :left_out | :stays(_) => none
   }
 }
 
@@ -199,6 +214,7 @@ pub fn check(drive: Drive, terms: Terms, places: [Place]) -> Bool {
     and check_unknown_sizes(drive, places)
     and check_dates(drive, terms, places)
     and check_moved(terms, places)
+    and check_left_out(drive, terms, places)
 }
 
 fn check_places(drive: Drive, places: [Place]) -> Bool {
@@ -213,7 +229,7 @@ fn check_shared_files(drive: Drive, places: [Place]) -> Bool {
   for name in drive.names {
     home = drive.files[name.file].home
     (own, other) = (places[name.folder], places[home])
-    if own != other and not (own is :stays(_) and other is :stays(_)) { return false }
+    if own != other and not (own.weekend() is none and other.weekend() is none) { return false }
   }
 
   true
@@ -236,7 +252,7 @@ fn check_unknown_sizes(drive: Drive, places: [Place]) -> Bool {
   claim result == unknown_sizes_stay(drive, places)
 
   for id, folder in drive.folders {
-    if folder.problem is not none and places[id] is not :stays(_) { return false }
+    if folder.problem is not none and places[id].weekend() is not none { return false }
   }
 
   true
@@ -260,6 +276,17 @@ fn check_moved(terms: Terms, places: [Place]) -> Bool {
   for id, place in places {
     moved: Weekend? = if place is :moved(weekend) { weekend } else { none }
     if moved != terms.moved.get(id) { return false }
+  }
+
+  true
+}
+
+fn check_left_out(drive: Drive, terms: Terms, places: [Place]) -> Bool {
+  claim result == leaves_out_as_asked(drive, terms, places)
+
+  for id, place in places {
+    is_asked = terms.left_out.any(head => drive.is_in_branch(id, head))
+    if (place is :left_out) != (is_asked and not terms.moved.has(id)) { return false }
   }
 
   true

@@ -13,7 +13,7 @@ fn passes(lines: [Str], weekends: [Weekend?], bans: [Ban] = []) -> Bool {
   check(surveyed(lines), Terms { ..terms, bans }, places)
 }
 
-test "a folder can't be left out" {
+test "a folder can't be missing from the plan" {
   expect passes(["a/f 1", "b/f 1"], [0, none])
   expect not passes(["a/f 1", "b/f 1"], [0])
 }
@@ -43,6 +43,26 @@ test "what has moved is just what the terms say, with all the names of its files
 
   parted = Terms { ..terms, moved: Map.of_pairs([(1, -1)]) }
   expect not check(drive, parted, [:moves(0), :moved(-1), :stays(:too_large)])
+}
+
+test "what's left out is just the branches that the terms say, unless they've moved" {
+  drive = surveyed(["a/x ?", "b/"])
+  asked = Terms { ..terms, left_out: [1] }
+  expect check(drive, asked, [:moves(0), :left_out, :left_out, :moves(0)])
+  expect not check(drive, asked, [:moves(0), :moves(0), :left_out, :moves(0)])
+  expect not check(drive, asked, [:moves(0), :left_out, :stays(:unknown_size), :moves(0)])
+  expect not check(drive, asked, [:moves(0), :left_out, :left_out, :left_out])
+
+  done = Terms { ..asked, moved: Map.of_pairs([(1, -1)]) }
+  expect check(drive, done, [:moves(0), :moved(-1), :left_out, :moves(0)])
+  expect not check(drive, done, [:moves(0), :left_out, :left_out, :moves(0)])
+}
+
+test "a name can't move away from one that's left out" {
+  drive = surveyed(["a/f 1", "b/f = a/f"])
+  asked = Terms { ..terms, left_out: [1] }
+  expect check(drive, asked, [:moves(0), :left_out, :stays(:tied_to_left_out)])
+  expect not check(drive, asked, [:moves(0), :left_out, :moves(0)])
 }
 
 test "a ban covers its branch, on either day of a weekend" {
