@@ -168,6 +168,8 @@ pub fn Drive.branch_has_any(self, head: FolderId, folders: [FolderId]) -> Bool {
   folders.any(folder => @is_in_branch(folder, head))
 }
 
+pub fn Drive.has_known_size(self, folder: FolderId) -> Bool { @folders[folder].problem is none }
+
 pub fn Drive.is_complete(self) -> Bool { @folders.all(folder => folder.problem is none) }
 
 pub spec fn bytes_in(files: [File], folders: [FolderId]) -> Int {

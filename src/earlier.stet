@@ -20,6 +20,7 @@ pub data Section { weekend: Weekend, is_done: Bool }
 data Counts { files: i128, weekends: Int }
 
 const other_headings: List<Str> = [
+  "Left out: ",
   "Can't place folders ",
   "Promised ",
   "Symbolic links ",

@@ -1,5 +1,6 @@
 // Shortens a plan into rows, so that a branch that moves as one is listed once.
 import ./drive { Drive, FolderId }
+import ./reasons { is_unknown }
 import ./rules { Place, Promises }
 
 // The folders from `first` up to `end`. That's a whole branch, or else one folder's own files.
@@ -9,7 +10,9 @@ spec fn is_true_row(row: Row, drive: Drive, places: [Place]) -> Bool {
   row.first < row.end <= places.size
     and row.is_whole_branch == (drive.folders.get(row.first)?.end == row.end)
     and (row.is_whole_branch or row.end == row.first + 1)
-    and every id in row.first..row.end { places[id] == row.place }
+    and every id in row.first..row.end {
+      places[id] == row.place and is_unknown(drive, id) == is_unknown(drive, row.first)
+    }
 }
 
 spec fn shares_a_promise(row: Row, promises: Promises) -> Bool {
@@ -23,7 +26,8 @@ spec fn covers_once(listed: [Row], end: Int) -> Bool {
     and every at in 1..listed.size { listed[at].first == listed[at - 1].end }
 }
 
-// Folders only share a row if `promises` says the same of them too.
+// Folders only share a row if `promises` says the same of them too, and all or none are of unknown
+// size.
 pub fn rows(drive: Drive, places: [Place], promises: Promises = Map()) -> List<Row> {
   // Every folder is in exactly one row, and that row gives its place.
   claim covers_once(result, places.size)
@@ -34,16 +38,19 @@ pub fn rows(drive: Drive, places: [Place], promises: Promises = Map()) -> List<R
   claim every row in result { is_true_row(row, drive, places) }
   claim every row in result { shares_a_promise(row, promises) }
 
-  // The folders from `first` up to `same_until` all have the same place and promise.
+  // The folders from `first` up to `same_until` could all share a row.
   var listed = List<Row>(), first: Size = 0, same_until: Size = 0
   while first < places.size {
     invariant every id in first..same_until {
-      places[id] == places[first] and promises.get(id) == promises.get(first)
+      places[id] == places[first]
+        and promises.get(id) == promises.get(first)
+        and is_unknown(drive, id) == is_unknown(drive, first)
     }
 
     while same_until < places.size
         and places[same_until] == places[first]
-        and promises.get(same_until) == promises.get(first) {
+        and promises.get(same_until) == promises.get(first)
+        and drive.has_known_size(same_until) == drive.has_known_size(first) {
       same_until += 1
     }
 

@@ -6,7 +6,7 @@ import system
 import time { Date }
 import ./calendar { Days, saturday_date, weekend_of, weekends_within }
 import ./copy_list { NoList }
-import ./drive { Load }
+import ./drive { FolderId, Load, top }
 import ./earlier { BadPlan, Entry }
 import ./planner
 import ./progress { NotOver, PartedNames, Unreadable }
@@ -24,15 +24,16 @@ const output_lost: u8 = 3
 // Divides a shared drive into weekend-sized moves, and keeps linked folders together.
 data Options {
   drive: cli.File,
-  max_bytes: ByteLimit,       // the most that one weekend moves, such as 2TB or 500GiB
-  max_files: FileLimit,       // the most files that one weekend moves
-  from: Date,                 // the first day that can be used, such as 2027-01-09
-  until: Date?,               // the last day that can be used
-  ruled_out: List<cli.File>,  // a file with lines of DATE[..DATE] [FOLDER]
-  aliases: List<Alias>,       // another absolute path by which links reach the drive
-  keep: cli.File?,            // an earlier plan, whose weekends are to be kept
-  done: Date?,                // its weekends that start by this day were carried out
-  list: Date?,                // print only the paths that move on this weekend, each ended by NUL
+  max_bytes: ByteLimit,         // the most that one weekend moves, such as 2TB or 500GiB
+  max_files: FileLimit,         // the most files that one weekend moves
+  from: Date,                   // the first day that can be used, such as 2027-01-09
+  until: Date?,                 // the last day that can be used
+  ruled_out: List<cli.File>,    // a file with lines of DATE[..DATE] [FOLDER]
+  leave_out: List<FolderName>,  // a folder that stays on the old drive, with all that's below it
+  aliases: List<Alias>,         // another absolute path by which links reach the drive
+  keep: cli.File?,              // an earlier plan, whose weekends are to be kept
+  done: Date?,                  // its weekends that start by this day were carried out
+  list: Date?,                  // print only the paths that move on this weekend, each ended by NUL
 }
   where done is none or keep is not none, "--done needs --keep",
     list is none or keep is not none, "--list needs --keep"
@@ -44,6 +45,7 @@ Options is cli.Cli {
   from as "--from DATE",
   until as "--until DATE",
   ruled_out as "--ruled-out FILE",
+  leave_out as "--leave-out FOLDER",
   aliases as "--alias PATH",
   keep as "--keep PLAN",
   done as "--done DATE",
@@ -51,6 +53,7 @@ Options is cli.Cli {
 }
 
 type Alias = Text where it.starts_with("/"), "must be an absolute path"
+type FolderName = Text where not it.is_empty(), "can't be empty"
 type FileLimit = Int where it >= 1, "must be at least 1"
 type ByteLimit { bytes: Int }
 
@@ -100,6 +103,14 @@ fn read_entries(options: Options) -> List<Entry> {
   entries
 }
 
+type NoSuchFolder { name: Text }
+
+// Unlike a ruled-out line's, a path that goes on inside an unreadable folder isn't taken on trust.
+fn find_left_out(router: Router, name: Str) -> FolderId {
+  :folder(folder) = router.follow(top, name).destination else fail NoSuchFolder { name }
+  folder
+}
+
 type OutputLost { cause: io.Error }
 
 fn print(output: [u8]) {
@@ -117,6 +128,7 @@ fn run(options: Options) -> u8 {
   aliases = options.all_aliases()
   router = Router.new(drive, real_path, aliases)
   bans = requests.map(request => request.ban(router))
+  left_out = options.leave_out.map(name => find_left_out(router, name))
   limits = Load { bytes: options.max_bytes.bytes, files: options.max_files }
   so_far = progress.of(drive, entries)
   terms = Terms {
@@ -127,6 +139,7 @@ fn run(options: Options) -> u8 {
     keeps_a_plan: options.keep is not none,
     promises: so_far.promises,
     moved: so_far.moved,
+    left_out,
   }
 
   groups = ties.hard_link_groups(drive)
@@ -156,6 +169,10 @@ fn main() -> u8 {
       BadLine(line) => {
         message = system.unquoted_line(line.problem.message)
         io.report(bad_input, "weekends: {line.source}, line {line.number}: {message}")
+      }
+      NoSuchFolder(missing) => {
+        name = system.unquoted_line(missing.name)
+        io.report(bad_input, "weekends: --leave-out {name}: the survey found no such folder")
       }
       BadPlan(bad) => {
         message = system.unquoted_line(bad.fault.message)

@@ -847,3 +847,172 @@ test "nor for a day on which nothing is to move, or without a plan" with scenari
     expect is_refused("{small} --list 2027-01-09", "--list needs --keep")
   })
 }
+
+const with_bin: List<Str> = ["a/f 60", "bin/f 70", "bin/old/g 10"]
+
+const bin_left_out = """
+  Surveyed 140 B in 3 files and 4 folders.
+  A weekend takes at most 100 B in 10 files.
+  Scheduled 60 B in 1 file over 1 weekend.
+  Left out 80 B in 2 files.
+
+  Weekend 1, 2027-01-09 to 2027-01-10: 60 B in 1 file
+         0 B          0  ./ (without subfolders)
+        60 B          1  a/
+
+  Left out: 80 B in 2 files
+        80 B          2  bin/
+
+  """
+
+test "a folder is left out with all that's below it, however it's spelled" with scenarios {
+  with_drive(with_bin, () => {
+    folder = each("bin", "./bin//", "a/../bin", "/srv/drive/bin", "/mnt/s/bin --alias /mnt/s")
+    expect run_command("{small} --leave-out {folder}") == CommandResult { stdout: bin_left_out }
+  })
+}
+
+test "a link's name leaves out the folder that it leads to" with scenarios {
+  with_drive(["bin/f 70", "trash -> bin"], () => {
+    plan = run_command("{small} --leave-out trash").stdout
+    expect plan.contains("Scheduled 3 B in 1 file over 1 weekend.\nLeft out 70 B in 1 file.\n")
+  })
+}
+
+test "left-out folders may overlap, and aren't unplaced even if they're too large" with scenarios {
+  with_drive(["a/f 60", "a/old/f 150", "a/old/x/g 5", "a/older/f 10", "big/f 120"], () => {
+    expect run_command("{small} --leave-out a/old/x --leave-out a/old/") == CommandResult {
+      exit_code: 1,
+      stdout: """
+        Surveyed 345 B in 5 files and 6 folders.
+        A weekend takes at most 100 B in 10 files.
+        Scheduled 70 B in 2 files over 1 weekend.
+        Left out 155 B in 2 files.
+        Can't place 120 B in 1 file.
+
+        Weekend 1, 2027-01-09 to 2027-01-10: 70 B in 2 files
+               0 B          0  ./ (without subfolders)
+              60 B          1  a/ (without subfolders)
+              10 B          1  a/older/
+
+        Left out: 155 B in 2 files
+             155 B          2  a/old/
+
+        Can't place folders too large for a weekend, even without subfolders: 120 B in 1 file
+             120 B          1  big/
+
+        """,
+    }
+  })
+}
+
+test "nor if they're unreadable" with scenarios {
+  with_drive(["f 10", "lost+found ?"], () => {
+    expect run_command("{small} --leave-out lost+found") == CommandResult {
+      stdout: """
+        Surveyed 10 B in 1 file and 2 folders.
+        A weekend takes at most 100 B in 10 files.
+        Scheduled 10 B in 1 file over 1 weekend.
+        Left out at least 0 B in 0 files.
+
+        Weekend 1, 2027-01-09 to 2027-01-10: 10 B in 1 file
+              10 B          1  ./ (without subfolders)
+
+        Left out: at least 0 B in 0 files
+                 ?          ?  lost+found/ (access is denied)
+
+        """,
+    }
+  })
+}
+
+test "an unreadable folder has its own row in a left-out branch, and only counts there"
+    with scenarios {
+  with_drive(["big/f 120", "bin/f 7", "bin/x ?", "bin/y/z/f 2"], () => {
+    plan = run_command("{small} --leave-out bin").stdout
+    expect plan.contains("Left out at least 9 B in 2 files.\nCan't place 120 B in 1 file.\n")
+    expect plan.contains("""
+      Left out: at least 9 B in 2 files
+             7 B          1  bin/ (without subfolders)
+               ?          ?  bin/x/ (access is denied)
+             2 B          1  bin/y/
+
+      """)
+    expect run_command("{small} --leave-out big").stdout.contains(
+      "Left out 120 B in 1 file.\nCan't place 0 B in 0 files, and what couldn't be read.\n"
+    )
+  })
+}
+
+test "a left-out folder holds back its hard links, and breaks its symbolic ones" with scenarios {
+  with_drive(["a/f 60", "b/l -> ../bin/f", "bin/f = a/f"], () => {
+    expect run_command("{small} --leave-out bin") == CommandResult {
+      exit_code: 1,
+      stdout: """
+        Surveyed 68 B in 3 files and 4 folders.
+        A weekend takes at most 100 B in 10 files.
+        Scheduled 8 B in 1 file over 1 weekend.
+        Left out 0 B in 1 file.
+        Can't place 60 B in 1 file.
+        The moves break 1 of 1 symbolic link.
+
+        Weekend 1, 2027-01-09 to 2027-01-10: 8 B in 1 file
+               0 B          0  ./ (without subfolders)
+               8 B          1  b/
+
+        Left out: 0 B in 1 file
+               0 B          1  bin/
+
+        Can't place folders tied by hard links to a folder that's left out: 60 B in 1 file
+              60 B          1  a/
+
+        Symbolic links broken from 2027-01-09 on, since something that they need can't be placed:
+          b/l -> ../bin/f
+
+        Folders tied by hard links: 60 B in 2 files
+          a/
+          bin/
+
+        Folders tied by symbolic links, and by how many:
+          parted            1  b/ + bin/
+
+        """,
+    }
+
+    expect run_command("{small} --leave-out bin --leave-out a").exit_code == 0
+  })
+}
+
+test "only a folder that the survey found can be left out" with scenarios {
+  with_drive(with_bin + ["locked/x/", "locked ?"], () => {
+    name = each("archive", "Bin", "a/f", "..", "/srv", "locked/x")
+    expect run_command("{small} --leave-out bin --leave-out {name}") == CommandResult {
+      exit_code: 2,
+      stderr: "weekends: --leave-out {name}: the survey found no such folder\n",
+    }
+
+    expect is_refused("{small} --leave-out=", "can't be empty")
+  })
+}
+
+test "a kept plan's left-out rows promise nothing, and are in no list" with scenarios {
+  with_plan(bin_left_out, with_bin, () => {
+    expect run_command("{keeping} --leave-out bin") == CommandResult { stdout: bin_left_out }
+    expect run_command("{keeping} --leave-out bin --list 2027-01-09") == listed([".", "a", "a/f"])
+    expect run_command(keeping) == CommandResult {
+      stdout: """
+        Surveyed 140 B in 3 files and 4 folders.
+        A weekend takes at most 100 B in 10 files.
+        Scheduled 140 B in 3 files over 2 weekends.
+
+        Weekend 1, 2027-01-09 to 2027-01-10: 60 B in 1 file
+               0 B          0  ./ (without subfolders)
+              60 B          1  a/
+
+        Weekend 2, 2027-01-16 to 2027-01-17: 80 B in 2 files
+              80 B          2  bin/
+
+        """,
+    }
+  })
+}

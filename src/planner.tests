@@ -751,7 +751,11 @@ test "no link is left broken that one move would keep without costing a promise"
   }
 }
 
-test "keeping the plan of an unchanged drive prints it again" (seed: u32, has_last_date: Bool) {
+test "keeping the plan of an unchanged drive prints it again" (
+  seed: u32,
+  has_last_date: Bool,
+  leaves_out: Bool,
+) {
   var rng = random.new(seed)
   var drive = crowded_drive(edit rng, 2)
   if rng.below(2) == 0 {
@@ -760,8 +764,10 @@ test "keeping the plan of an unchanged drive prints it again" (seed: u32, has_la
 
   (groups, links) = (ties.hard_link_groups(drive), links_of(drive))
   bans = drawn_bans(edit rng, drive)
+  left_out = drawn_left_out(edit rng, drive, if leaves_out { 2 } else { 0 })
   for limits in tight_limits(drive, 2) {
-    terms = Terms { limits, dates: Days { first: 0, last: saturday(2) + 1 }, bans, has_last_date }
+    dates = Days { first: 0, last: saturday(2) + 1 }
+    terms = Terms { limits, dates, bans, has_last_date, left_out }
     first = report.write(drive, terms, plan(drive, groups, links, terms), groups, links)
     promises = progress.of(drive, earlier.parse(first)).promises
     keeping = Terms { ..terms, keeps_a_plan: true, promises }

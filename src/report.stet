@@ -48,6 +48,7 @@ pub fn write(drive: Drive, terms: Terms, places: [Place], groups: [Group], links
   summary(drive, terms.limits, rows, loads)
     + link_summary(link_outages)
     + weekend_lists(drive, rows, loads)
+    + left_out_list(drive, rows, loads)
     + unplaced_lists(drive, rows, loads)
     + changed_dates(drive, places, terms.promises, loads)
     + broken_links(drive, links, link_outages)
@@ -65,6 +66,7 @@ pub fn more_files(drive: Drive, outgrown: [Row]) -> Text {
 fn summary(drive: Drive, limits: Load, rows: [Row], loads: [Load]) -> Text {
   moving = rows.filter(row => row.place is :moves(_))
   moved = rows.filter(row => row.place is :moved(_))
+  left_out = rows.filter(row => row.place is :left_out)
   staying = rows.filter(row => row.place is :stays(_))
   weekends = Set.of(moving.filter_map(row => row.place.weekend()))
 
@@ -76,8 +78,12 @@ fn summary(drive: Drive, limits: Load, rows: [Row], loads: [Load]) -> Text {
 
   text.add("Scheduled {load_of(moving, loads).describe()} ")
   text.add("over {describe_count(weekends.size, "weekend")}.\n")
+  if not left_out.is_empty() {
+    text.add("Left out {describe_total(drive, left_out, loads)}.\n")
+  }
+
   if not staying.is_empty() {
-    unknown = if drive.is_complete() { "" } else { ", and what couldn't be read" }
+    unknown = if are_known(drive, staying) { "" } else { ", and what couldn't be read" }
     text.add("Can't place {load_of(staying, loads).describe()}{unknown}.\n")
   }
 
@@ -102,6 +108,11 @@ fn weekend_lists(drive: Drive, rows: [Row], loads: [Load]) -> Text {
   }
 
   text
+}
+
+fn left_out_list(drive: Drive, rows: [Row], loads: [Load]) -> Text {
+  left_out = rows.filter(row => row.place is :left_out)
+  if left_out.is_empty() { "" } else { "\nLeft out: {folder_list(drive, left_out, loads)}" }
 }
 
 fn unplaced_lists(drive: Drive, rows: [Row], loads: [Load]) -> Text {
@@ -138,12 +149,17 @@ fn load_of(rows: [Row], loads: [Load]) -> Load {
   total
 }
 
+fn are_known(drive: Drive, rows: [Row]) -> Bool { rows.all(row => drive.has_known_size(row.first)) }
+
+fn describe_total(drive: Drive, rows: [Row], loads: [Load]) -> Text {
+  "{if are_known(drive, rows) { "" } else { "at least " }}{load_of(rows, loads).describe()}"
+}
+
 // The end of a heading, with the rows' total, and then a line for each row.
 fn folder_list(drive: Drive, rows: [Row], loads: [Load]) -> Text {
-  is_least = rows.any(row => row.place == :stays(:unknown_size))
-  var text = "{if is_least { "at least " } else { "" }}{load_of(rows, loads).describe()}\n"
+  var text = "{describe_total(drive, rows, loads)}\n"
   for row in rows {
-    is_unknown = row.place == :stays(:unknown_size)
+    is_unknown = not drive.has_known_size(row.first)
     load = load_of([row], loads)
     bytes = if is_unknown { "?" } else { describe_bytes(load.bytes) }
     files = if is_unknown { "?" } else { load.files.with_commas() }
