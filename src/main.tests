@@ -1016,3 +1016,117 @@ test "a kept plan's left-out rows promise nothing, and are in no list" with scen
     }
   })
 }
+
+const b_and_c_first = """
+  Surveyed 155 B in 4 files and 4 folders.
+  A weekend takes at most 100 B in 10 files.
+  Scheduled 155 B in 4 files over 2 weekends.
+
+  Weekend 1, 2027-01-09 to 2027-01-10: 95 B in 3 files
+         5 B          1  ./ (without subfolders)
+        70 B          1  b/
+        20 B          1  c/
+
+  Weekend 2, 2027-01-16 to 2027-01-17: 60 B in 1 file
+        60 B          1  a/
+
+  """
+
+test "a promised folder that's left out is listed before those that are unplaced" with scenarios {
+  with_plan(b_and_c_first, ["t 5", "a/f 60", "b/f 120", "c/f 20"], () => {
+    expect run_command("{keeping} --leave-out c") == CommandResult {
+      exit_code: 1,
+      stdout: """
+        Surveyed 205 B in 4 files and 4 folders.
+        A weekend takes at most 100 B in 10 files.
+        Scheduled 65 B in 2 files over 2 weekends.
+        Left out 20 B in 1 file.
+        Can't place 120 B in 1 file.
+
+        Weekend 1, 2027-01-09 to 2027-01-10: 5 B in 1 file
+               5 B          1  ./ (without subfolders)
+
+        Weekend 2, 2027-01-16 to 2027-01-17: 60 B in 1 file
+              60 B          1  a/
+
+        Left out: 20 B in 1 file
+              20 B          1  c/
+
+        Can't place folders too large for a weekend, even without subfolders: 120 B in 1 file
+             120 B          1  b/
+
+        Promised 2027-01-09, now left out: 20 B in 1 file
+              20 B          1  c/
+
+        Promised 2027-01-09, now unplaced: 120 B in 1 file
+             120 B          1  b/
+
+        """,
+    }
+  })
+}
+
+test "and after those that have a new date" with scenarios {
+  with_plan(b_and_c_first, ["t 5", "a/f 60", "b ?", "c/f 20"], () => {
+    expect run_command("{keeping_from("2027-01-11")} --leave-out a --leave-out b").stdout
+      .ends_with("""
+
+        Promised 2027-01-09, now 2027-01-16: 25 B in 2 files
+               5 B          1  ./ (without subfolders)
+              20 B          1  c/
+
+        Promised 2027-01-09, now left out: at least 0 B in 0 files
+                 ?          ?  b/ (access is denied)
+
+        Promised 2027-01-16, now left out: 60 B in 1 file
+              60 B          1  a/
+
+        """)
+  })
+}
+
+const unchanged: List<Str> = ["t 5", "a/f 60", "b/f 70", "c/f 20"]
+
+test "its weekend has no list until there's a new plan" with scenarios {
+  with_plan(b_and_c_first, unchanged, () => {
+    expect is_refused("{keeping} --leave-out c --list 2027-01-09", "changed for c/,")
+    write_file("plan", run_command("{keeping} --leave-out c").stdout)
+    expect run_command("{keeping} --leave-out c --list 2027-01-09")
+      == listed([".", "b", "b/f", "t"])
+  })
+}
+
+test "what has moved isn't left out" with scenarios {
+  with_plan(b_and_c_first, unchanged, () => {
+    done = "{keeping_from("2027-01-11")} --done 2027-01-10"
+    expect run_command("{done} --leave-out b") == run_command(done)
+    expect run_command("{done} --leave-out .") == CommandResult {
+      stdout: """
+        Surveyed 155 B in 4 files and 4 folders.
+        A weekend takes at most 100 B in 10 files.
+        Already moved 95 B in 3 files.
+        Scheduled 0 B in 0 files over 0 weekends.
+        Left out 60 B in 1 file.
+
+        Moved, 2027-01-09 to 2027-01-10: 95 B in 3 files
+               5 B          1  ./ (without subfolders)
+              70 B          1  b/
+              20 B          1  c/
+
+        Left out: 60 B in 1 file
+              60 B          1  a/
+
+        Promised 2027-01-16, now left out: 60 B in 1 file
+              60 B          1  a/
+
+        """,
+    }
+  })
+}
+
+test "so it has to be readable, even if --leave-out names it" with scenarios {
+  with_plan(b_and_c_first, unchanged + ["b ?"], () => {
+    arguments = "{keeping_from("2027-01-11")} --done 2027-01-10 --leave-out b"
+    expect run_command(arguments) == unreadable("b/")
+  })
+}

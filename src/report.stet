@@ -129,15 +129,24 @@ fn unplaced_lists(drive: Drive, rows: [Row], loads: [Load]) -> Text {
 
 fn changed_dates(drive: Drive, places: [Place], promises: Promises, loads: [Load]) -> Text {
   by_dates = listing.changed_rows(drive, places, promises)
-    .group_by(row => (promises[row.first], row.place.weekend()))
+    .group_by(row => (promises[row.first], describe_place(row.place)))
   var text = ""
-  for (was, now) in by_dates.keys().sorted_by(((was, now)) => (was, now is none, now else was)) {
-    outcome = if now is some(weekend) { "{saturday_date(weekend)}" } else { "unplaced" }
-    text.add("\nPromised {saturday_date(was)}, now {outcome}: ")
+
+  // As text, the new dates are in order, and come before "left out" and then "unplaced".
+  for (was, now) in by_dates.keys().sorted() {
+    text.add("\nPromised {saturday_date(was)}, now {now}: ")
     text.add(folder_list(drive, by_dates[(was, now)], loads))
   }
 
   text
+}
+
+fn describe_place(place: Place) -> Text {
+  match place {
+    :moves(weekend) | :moved(weekend) => "{saturday_date(weekend)}"
+    :left_out => "left out"
+    :stays(_) => "unplaced"
+  }
 }
 
 fn load_of(rows: [Row], loads: [Load]) -> Load {
