@@ -61,6 +61,9 @@ try:
     paths = weekends(100, "--from", "2027-01-06", "--keep", "plan", "--list", "2027-01-09")
     assert paths.count("\0") > count // 20
 
+    without = weekends(100, "--from", "2027-01-06", "--keep", "plan", "--leave-out", "z")
+    assert f"\nLeft out 0 B in {depth - 1:,} files.\n" in without and ", now left out: " in without
+
     # Lower limits overfill nearly every weekend that's still to come.
     later = weekends(50, "--from", "2027-01-11", "--keep", "plan", "--done", "2027-01-09")
     assert "\nMoved, 2027-01-09" in later and "\nPromised 2027-01-16, now" in later

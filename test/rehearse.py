@@ -18,7 +18,7 @@ UNPRIVILEGED = ["setpriv", "--bounding-set=-dac_override,-dac_read_search"] * (o
 class Drive:
     """A random tree at OLD. Its folders and other names are paths below that."""
 
-    def __init__(self, rng):
+    def __init__(self, rng, leaves_out):
         self.folders, self.names = [""], []
         for side in OLD, NEW:
             os.makedirs(side)
@@ -49,6 +49,8 @@ class Drive:
         self.seen = {name: os.lstat(OLD + name)
                      for name in sorted(self.names, key=lambda name: name.split("/"))
                      if not self.is_locked(name)}
+        self.found = [f for f in self.folders if f in self.locked or not self.is_locked(f)]
+        self.left_out = rng.choices(self.found, k=2) if leaves_out else []
 
     def load(self, folders):
         """The bytes and files in these folders. A file's bytes go with its first name."""
@@ -67,6 +69,9 @@ class Drive:
 
     def is_locked(self, path):
         return path.startswith(tuple(self.locked))
+
+    def is_left_out(self, path):
+        return path.startswith(tuple(self.left_out))
 
     def add_link(self, rng, name):
         target = rng.choice(self.names + self.folders + ["missing"])
@@ -110,6 +115,10 @@ def load_text(load):
     return f"{size_text(load[0])} in {count_text(load[1], 'file')}"
 
 
+def total_text(drive, folders):
+    return "at least " * any(map(drive.is_locked, folders)) + load_text(drive.load(folders))
+
+
 def read_rows(drive, heading, lines):
     """Returns the folders that a section lists, once its bytes and counts are found true."""
     listed = []
@@ -122,21 +131,22 @@ def read_rows(drive, heading, lines):
         expected = ("?", "?") if path in drive.locked else (size_text(load[0]), str(load[1]))
         assert (size.strip(), count.strip()) == expected, f"{line} should have {expected}"
         listed += row
-    assert heading.endswith(" " + load_text(drive.load(listed))), heading
+    assert heading.endswith(": " + total_text(drive, listed)), heading
     return listed
 
 
 def read_plan(drive, text):
-    """Returns each folder's Saturday or None, the reason for each that stays, and each listed
+    """Returns each folder's Saturday or None, the reason for each that's unplaced, and each listed
     link's first and last day."""
     days, reasons, outages = {}, {}, {}
     for heading, *lines in map(str.splitlines, text.split("\n\n")):
         dates = [datetime.date.fromisoformat(d) for d in re.findall(r"\d{4}-\d\d-\d\d", heading)]
-        if heading.startswith(("Weekend", "Can't place")):
+        if heading.startswith(("Weekend", "Left out", "Can't place")):
             for folder in read_rows(drive, heading, lines):
                 assert folder not in days, f"{folder} is listed twice"
                 days[folder] = dates[0] if dates else None
-                if not dates:
+                assert heading.startswith("Left out") == drive.is_left_out(folder), folder
+                if heading.startswith("Can't place"):
                     reasons[folder] = re.match("Can't place folders (.*):", heading)[1]
         elif heading.startswith("Symbolic links broken"):
             for line in lines:
@@ -154,15 +164,18 @@ def check_warnings(drive, text):
 
 
 def check_summary(drive, text, days, outages):
-    found = [f for f in drive.folders if f in drive.locked or not drive.is_locked(f)]
+    found = drive.found
     links = [name for name in drive.seen if os.path.islink(OLD + name)]
-    staying = [f for f in days if not days[f]]
+    left_out = [f for f in days if drive.is_left_out(f)]
+    staying = [f for f in days if not days[f] and f not in left_out]
     weekends = count_text(len(set(days.values()) - {None}), "weekend")
     lines = [f"Surveyed {load_text(drive.load(found))} and {count_text(len(found), 'folder')}.",
              f"A weekend takes at most {load_text((MAX_BYTES, MAX_FILES))}.",
              f"Scheduled {load_text(drive.load([f for f in days if days[f]]))} over {weekends}."]
+    if left_out:
+        lines.append(f"Left out {total_text(drive, left_out)}.")
     if staying:
-        unread = ", and what couldn't be read" if drive.locked else ""
+        unread = ", and what couldn't be read" if any(map(drive.is_locked, staying)) else ""
         lines.append(f"Can't place {load_text(drive.load(staying))}{unread}.")
     if links:
         lines.append(f"The moves break {len(outages)} of {count_text(len(links), 'symbolic link')}.")
@@ -193,6 +206,8 @@ def true_reason(drive, folder, days, saturdays, bans):
     if drive.is_locked(folder):
         return "of unknown size"
     tied = drive.tied_to(folder)
+    if any(map(drive.is_left_out, tied)):
+        return "tied by hard links to a folder that's left out"
     names_found = Counter(stat.st_ino for stat in drive.seen.values())
     if drive.locked and any(folder_of(name) in tied and names_found[stat.st_ino] < stat.st_nlink
                             for name, stat in drive.seen.items()):
@@ -253,9 +268,9 @@ def rehearse(drive, days, outages):
     return broken
 
 
-def try_drive(rng):
+def try_drive(rng, leaves_out):
     """Returns how many times a link was found broken, and the reasons that the plan gave."""
-    drive = Drive(rng)
+    drive = Drive(rng, leaves_out)
     start = datetime.date(2027, 1, 6)
     bans = [(start + datetime.timedelta(rng.randrange(30)), rng.choice(drive.folders))
             for _ in range(8)]
@@ -265,18 +280,20 @@ def try_drive(rng):
     weekends = rng.choice([1, 2, 5, 5, None, None])
     saturdays = [start + datetime.timedelta(3 + 7 * n) for n in range(weekends or 40)]
     until = ["--until", str(saturdays[-1] + datetime.timedelta(1))] if weekends else []
+    leave_out = [f"--leave-out=./{folder}" for folder in drive.left_out]
     for folder in drive.locked:
         os.chmod(OLD + folder, 0)
     run = subprocess.run(
         UNPRIVILEGED + [os.environ["PROGRAM"], OLD, "--max-bytes", str(MAX_BYTES), "--max-files",
                         str(MAX_FILES), "--from", str(start), "--ruled-out", "dates",
-                        "--alias", os.path.abspath(ALIAS)] + until, capture_output=True, text=True)
+                        "--alias", os.path.abspath(ALIAS)] + until + leave_out,
+        capture_output=True, text=True)
     for folder in drive.locked:
         os.chmod(OLD + folder, 0o755)
     assert run.stderr == "", run.stderr
 
     days, reasons, outages = read_plan(drive, run.stdout)
-    assert run.returncode == (None in days.values())
+    assert run.returncode == any(not days[f] and not drive.is_left_out(f) for f in days)
     assert not any(days[f] for f in days if drive.is_locked(f)), "a locked folder is scheduled"
     check_summary(drive, run.stdout, days, outages)
     check_warnings(drive, run.stdout)
@@ -287,15 +304,15 @@ def try_drive(rng):
 
 
 broken, reasons = 0, Counter()
-for seed in range(300):
+for seed in range(400):
     print("seed", seed)
     os.mkdir("round")
     os.chdir("round")
-    found_broken, given = try_drive(random.Random(seed))
+    found_broken, given = try_drive(random.Random(seed), leaves_out=seed >= 300)
     broken += found_broken
     reasons.update(given)
     os.chdir("..")
     shutil.rmtree("round")
 assert broken > 100, "too few links were broken to test anything"
-# The seventh reason takes a folder that's read in part, which src/report.tests has.
-assert len(reasons) == 6 and min(reasons.values()) >= 10, f"too few reasons were given: {reasons}"
+# The eighth reason takes a folder that's read in part, which src/report.tests has.
+assert len(reasons) == 7 and min(reasons.values()) >= 10, f"too few reasons were given: {reasons}"

@@ -11,13 +11,21 @@ from collections import Counter
 MAX_BYTES, MAX_FILES = 900, 10
 # These test the escaping of rows and the order of lists.
 NAMES = [b"d", b" d ", b"d\\x41", b"d\n", b"d\xff", b"d\xc3\xa9", b"-d", b"d (without subfolders)"]
+# Root can read any folder, unless it gives that power up.
+UNPRIVILEGED = ["setpriv", "--bounding-set=-dac_override,-dac_read_search"] * (os.getuid() == 0)
 seen = Counter()
+left_out = []  # The folders that each run is told to leave out.
+
+
+def attempt(saturday, *options):
+    return subprocess.run(
+        UNPRIVILEGED + [os.environ["PROGRAM"], "drive", "--max-bytes", str(MAX_BYTES), "--max-files",
+                        str(MAX_FILES), "--ruled-out", "dates", "--from", str(saturday), *options]
+        + [b"--leave-out=" + folder[:-1] for folder in left_out], capture_output=True)
 
 
 def weekends(saturday, *options):
-    run = subprocess.run([os.environ["PROGRAM"], "drive", "--max-bytes", str(MAX_BYTES),
-                          "--max-files", str(MAX_FILES), "--ruled-out", "dates",
-                          "--from", str(saturday), *options], capture_output=True)
+    run = attempt(saturday, *options)
     assert run.returncode in (0, 1) and run.stderr == b"", run.stderr
     return run.stdout
 
@@ -81,11 +89,26 @@ def change(rng, count, copied):
 
 def check_changes(before, after):
     """The changes that are listed are just those that a comparison of the two plans finds."""
-    was, now = dates_in(before), dates_in(after)
+    was = dates_in(before)
+    now = dates_in(after) | dict.fromkeys(sections(after, "(Left out)"), "left out")
     changes = {folder: f"{date}, now {now.get(folder, 'unplaced')}"
                for folder, date in was.items() if now.get(folder) != date}
     assert sections(after, r"Promised (.*?):") == changes
-    seen.update(changed=len(changes), kept=len(was) - len(changes))
+    seen.update(changed=len(changes), kept=len(was) - len(changes),
+                dropped=sum(text.endswith("left out") for text in changes.values()))
+
+
+def check_unreadable(locked, saturday, done, copied):
+    """While a folder can't be read, there's a plan just if nothing in its branch has been copied."""
+    os.chmod(b"drive/" + locked, 0)
+    run = attempt(saturday, "--keep", "plan", *done)
+    os.chmod(b"drive/" + locked, 0o755)
+    if any(folder.startswith(locked) for folder in copied):
+        assert (run.returncode, run.stdout) == (2, b"") and b"make it readable" in run.stderr
+        seen.update(refused=1)
+    else:
+        assert run.returncode in (0, 1) and sections(run.stdout, r"Moved, (\S+)") == copied
+        seen.update(allowed=1)
 
 
 def checked_list(plan, saturday, date):
@@ -109,9 +132,10 @@ def save(name, contents):
         file.write(contents)
 
 
-def carry_through(rng):
+def carry_through(rng, leaves_out):
     os.mkdir("drive")
     os.mkdir("new")
+    left_out.clear()
     change(rng, 70, set())
     saturday, done, copied = datetime.date(2027, 1, 9), [], {}
     closed = str(saturday + datetime.timedelta(7 * rng.randrange(1, 4)))
@@ -122,11 +146,23 @@ def carry_through(rng):
     save("dates", closed.encode())
 
     while True:
+        if leaves_out:
+            folders = sorted(survey())[1:]
+            if len(left_out) < 2:
+                left_out.append(rng.choice(folders))
+            # A left-out folder has to be found, so none is hidden.
+            for locked in folders:
+                if not any(each != locked and each.startswith(locked) for each in left_out):
+                    check_unreadable(locked, saturday, done, copied)
+
         before, plan = plan, weekends(saturday, "--keep", "plan", *done)
         save("plan", plan)
         check_changes(before, plan)
         assert sections(plan, r"Moved, (\S+)") == copied
+        spared = {folder for folder in survey() if folder.startswith(tuple(left_out))} - set(copied)
+        assert set(sections(plan, "(Left out)")) == spared
         to_come = sections(plan, r"Weekend \d+, (\S+)")
+        assert not spared & set(to_come)
         if not to_come:
             break
         assert closed not in to_come.values()
@@ -146,14 +182,15 @@ def carry_through(rng):
 
     arrived = {name for names in survey(b"new").values() for name in names}
     assert arrived == {name for folder in copied for name in survey()[folder]}
-    assert set(copied) | set(sections(plan, "(Can't place)")) == set(survey())
+    assert set(copied) | spared | set(sections(plan, "(Can't place)")) == set(survey())
 
 
-for seed in range(25):
+for seed in range(35):
     print("seed", seed)
     os.mkdir("round")
     os.chdir("round")
-    carry_through(random.Random(seed))
+    carry_through(random.Random(seed), leaves_out=seed >= 25)
     os.chdir("..")
     shutil.rmtree("round")
 assert seen["changed"] > 100 and seen["kept"] > 100, f"too little was tried: {seen}"
+assert min(seen["dropped"], seen["refused"], seen["allowed"]) > 10, f"too little was tried: {seen}"
