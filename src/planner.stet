@@ -11,7 +11,8 @@ import ./reasons {
   would_overfill,
 }
 import ./rules {
-  Place, Reason, Terms, could_have_moved, is_left_out, keeps_rules, may_move_on, only_adds,
+  Place, Reason, Terms, copies_nothing_left_out, could_have_moved, is_left_out, keeps_rules,
+  may_move_on, only_adds,
 }
 import ./ties { Group, Link, Needs, Tie, are_groups }
 
@@ -22,6 +23,7 @@ pub fn plan(drive: Drive, groups: [Group], links: [Link], terms: Terms) -> List<
   claim leaves_no_hidden_name(drive, result)
   claim reasons_are_true(drive, terms, groups, result)
   claim keeps_promises(drive, terms, groups, result)
+  claim copies_nothing_left_out(drive, terms, result)
 
   places = propose(drive, groups, links, terms)
 

@@ -4,6 +4,7 @@ import ./calendar { Weekend, saturday, sunday }
 import ./drive { Drive, FolderId, top }
 import ./earlier { Entry, Section }
 import ./listing { Row }
+import ./reasons { is_unknown }
 import ./report { folder_path }
 import ./rules { Promises, could_have_moved, parts_no_names }
 
@@ -40,16 +41,16 @@ pub fn mark_done(edit entries: [Entry], done: Date?, from: Date) {
 // Rows for folders that have gone are passed over.
 pub fn of(drive: Drive, entries: [Entry]) -> Progress {
   claim if succeeds { could_have_moved(drive, result.moved) }
+  claim if succeeds {
+    every entry in entries {
+      if entry.section.is_done { is_remembered(entry, drive, result.moved) }
+    }
+  }
 
   var progress = Progress {}
   if entries.is_empty() { return progress }
 
-  // A router would follow a link that has taken a folder's place.
-  var subfolders = Map<(FolderId, Str), FolderId>()
-  for id, folder in drive.folders {
-    if id != top { subfolders[(folder.parent, folder.name[..])] = id }
-  }
-
+  subfolders = subfolders_by_name(drive)
   loads = drive.own_loads()
   for entry in entries {
     Section { weekend, is_done } = entry.section
@@ -79,6 +80,28 @@ pub fn of(drive: Drive, entries: [Entry]) -> Progress {
   progress.outgrown.sort_by(row => row.first)
   refuse_parted_names(drive, progress.moved)
   progress
+}
+
+// Rule 12. All that the row covers counts as moved, or else its folder is known to have gone.
+spec fn is_remembered(entry: Entry, drive: Drive, moved: Promises) -> Bool {
+  match locate(subfolders_by_name(drive), entry.path) {
+    :found(first) => every id in 0..drive.folders.size {
+      if id == first or (entry.is_whole_branch and first < id < drive.folders[first].end) {
+        moved.has(id)
+      }
+    }
+    :missing_from(folder) => not is_unknown(drive, folder)
+  }
+}
+
+// A router would follow a link that has taken a folder's place.
+fn subfolders_by_name(drive: Drive) -> Map<(FolderId, Str), FolderId> {
+  var subfolders = Map<(FolderId, Str), FolderId>()
+  for id, folder in drive.folders {
+    if id != top { subfolders[(folder.parent, folder.name[..])] = id }
+  }
+
+  subfolders
 }
 
 fn locate(subfolders: Map<(FolderId, Str), FolderId>, path: Str) -> Location {

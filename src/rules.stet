@@ -147,6 +147,23 @@ spec fn leaves_out_as_asked(drive: Drive, terms: Terms, places: [Place]) -> Bool
   every id, place in places { (place is :left_out) == is_left_out(drive, terms, id) }
 }
 
+// The harm that rule 15 is against. Nothing in a branch that's to stay on the old drive is
+// scheduled, and none of its files is scheduled by another name.
+pub spec fn copies_nothing_left_out(drive: Drive, terms: Terms, places: [Place]) -> Bool {
+  every head in terms.left_out {
+    (every id in 0..places.size {
+      not (is_in_branch(drive, id, head) and is_scheduled(places, id))
+    })
+      and every a in drive.names {
+        every b in drive.names {
+          if a.file == b.file and is_in_branch(drive, a.folder, head) {
+            not is_scheduled(places, b.folder)
+          }
+        }
+      }
+  }
+}
+
 // What's said to have moved is of known size, and has moved with all the names of its files.
 pub spec fn could_have_moved(drive: Drive, moved: Promises) -> Bool {
   (every id, folder in drive.folders { folder.problem is none or not moved.has(id) })
