@@ -73,3 +73,78 @@ I saw each of these. They follow from the tickets, NOTES.md or README.md, but co
 7. **A file that's added to a done row while another is removed** counts as moved, with no warning.
 8. **A ruled-out path through a link in an unreadable folder protects nothing.** With lock/e leading
    to exams/, and lock of mode 111, `2027-01-09 lock/e` is accepted and exams/ moves on that day.
+
+## 2027-01-07, a second review, of 139717a
+
+I looked where the first review didn't, and found one more bug, which is about speed. The program is
+unchanged, so the two above are still open.
+
+These showed no fault:
+- About 31,000 random trees, with folders of mode 0, 111 or 444, roundabout links, ruled-out dates and
+  left-out folders, followed through their weekly lists and `--done`. A separate checker tried the
+  limits, dates, hard links, lists, moved totals and rule 14. The trees didn't change on the way.
+- About 16,000 plans, each then kept, while three processes made, renamed, linked, locked and removed
+  things on the drive. None panicked, was refused, or lost the branch that was left alone.
+- Every Unicode character and every byte in folder names, through `--keep`, `--list` and `--done`.
+- /dev, which has other mounts inside it, and a tree 100 deep with only 20 open files allowed.
+- Ruled-out files with a byte order mark, in UTF-16, from a pipe or with mistyped ranges, and empty
+  or repeated options.
+- A folder of 500,000 files, with 90,000 folders hard-linked to it, which took 2 seconds.
+
+I made no mounts of my own, and didn't run `tar` as an ordinary user.
+
+### Bugs
+
+**1. Planning takes minutes if many folders reach a large branch through one shortcut.** Here, each
+of 10,000 home folders links to `papers`, which is a link in the top to exams/.
+
+    python3 - <<'END'
+    import os
+    for n in range(200_000): os.makedirs(f'drive/exams/{n // 100}/{n % 100}')
+    for n in range(10_000):
+        os.makedirs(f'drive/home/{n}')
+        os.symlink('../../papers', f'drive/home/{n}/papers')
+    os.symlink('exams', 'drive/papers')
+    END
+    truncate -s 950GB drive/exams/scans; truncate -s 60GB drive/backup
+    weekends drive --max-bytes 1TB --max-files 200000 --from 2027-01-06
+
+- Right answer: a plan in a few seconds. README.md gives 8 seconds for a million files. With a warm
+  cache, this drive takes 2 seconds if backup has 40 GB, or if the links lead straight to `../../exams`.
+- What it did: it took 103 and 105 seconds in two runs, and printed nothing meanwhile.
+- Dates can do it too. Leave out the two large files, rule out `2027-01-01..2027-02-28 exams` and
+  `2027-03-01..2027-06-30 home`, and add `--until 2027-06-30`. That took 113 seconds, and 1.4 without
+  `--until`. With half as many folders and links it took 32, so the time grows about as their product.
+- With those dates, links to `../../exams/../office/f`, which only pass the branch, took 33 seconds.
+
+### For the owner to decide
+
+I saw each of these. `plan` is as in the first review.
+
+1. **With `--until`, the last weekend can't be recorded.** Make a plan with `--until 2027-01-10`, and
+   keep it with the same option and `--done 2027-01-10 --from 2027-01-11`. It's refused, as "there's no
+   whole weekend from --from to --until", and an earlier `--from` is refused too. Dropping `--until`
+   works, but neither the message nor README.md says so. That run is the only one that would report
+   the last weekend's "More files than were moved".
+2. **README.md's `tar` drops access control lists, which can open a private file.** Take a file of
+   mode 600, with an ACL that lets one other user read and write it. Its copy has no ACL and mode 660,
+   so that user loses access and the file's whole group gains it, with no warning.
+3. **A file that can't be read is scheduled, and the routine's copy succeeds without it.** With a
+   file of mode 0, the first `tar` complains, but the pipeline exits with 0. `--done` then counts the
+   file as moved. README.md only asks for a user who can read every folder.
+4. **A plan that's cut inside its last weekend row can be accepted, and cover more than it did.** Let
+   a/ have 60 bytes and a/x/ 160, which is too large. Cut the plan just before " (without subfolders)"
+   in a/'s row, and keep it with `--done`. All 220 bytes are "Moved", and the exit code is 0. "More
+   files than were moved" does list a/. Should a plan with no final newline be refused?
+5. **A team's links can be broken for all of the dates that it ruled out.** exams/ has 60 bytes and a
+   link to a file of 70 in store/. With `2027-01-01..2027-06-30 exams`, store/ moves on 9 January, and
+   the link is broken until 4 July. The plan lists the link, but doesn't say that this falls in the
+   ruled-out dates. Moving store/ in July would have broken it for just a week.
+6. **Removing a moved folder from the old drive hides the links that the move broke.** b/l leads to
+   a/f, and is listed as broken from 2027-01-09 to 2027-01-17. Once a/ has moved and been removed, the
+   next plan says "The moves break 0 of 1" and calls the link "already broken", with no date for its
+   mending. Its owners could take it for a dead link.
+7. **A link that's left in a moved folder's place is scheduled over that folder.** After a/ has moved,
+   replace it by a link to its new home. If the top's own files are still to move, their list has
+   `a`, so the copier is told to put the link where the moved folder is. `tar` refuses with "File
+   exists". A copier that replaces folders would delete the only copy, though I didn't try one.
