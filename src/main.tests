@@ -1130,3 +1130,58 @@ test "so it has to be readable, even if --leave-out names it" with scenarios {
     expect run_command(arguments) == unreadable("b/")
   })
 }
+
+const with_papers = """
+  Surveyed 165 B in 3 files and 3 folders.
+  A weekend takes at most 100 B in 10 files.
+  Scheduled 165 B in 3 files over 2 weekends.
+
+  Weekend 1, 2027-01-09 to 2027-01-10: 95 B in 2 files
+         5 B          1  ./ (without subfolders)
+        90 B          1  papers/
+
+  Weekend 2, 2027-01-16 to 2027-01-17: 70 B in 1 file
+        70 B          1  b/
+
+  """
+
+fn not_found(path: Str) -> CommandResult {
+  advice = "so bring it back, or list that weekend from a new plan"
+  CommandResult { exit_code: 2, stderr: "weekends: the survey didn't find {path}, {advice}\n" }
+}
+
+test "a weekend has no list if one of its folders has gone, but the others do" with scenarios {
+  with_plan(with_papers, ["t 5", "b/f 70"] + each(List<Str>(), ["papers -> b"]), () => {
+    expect run_command("{keeping} --list 2027-01-09") == not_found("papers/")
+    expect run_command("{keeping} --list 2027-01-16") == listed(["b", "b/f"])
+  })
+}
+
+test "the folder is named even if it was all that the weekend had" with scenarios {
+  with_plan(with_papers, ["t 5", "papers/f 90"], () => {
+    expect run_command("{keeping} --list 2027-01-16") == not_found("b/")
+  })
+}
+
+const x_before_a = """
+  Surveyed 160 B in 3 files and 4 folders.
+  A weekend takes at most 100 B in 10 files.
+  Scheduled 160 B in 3 files over 2 weekends.
+
+  Weekend 1, 2027-01-09 to 2027-01-10: 100 B in 2 files
+         0 B          0  ./ (without subfolders)
+        70 B          1  a/x/
+        30 B          1  b/
+
+  Weekend 2, 2027-01-16 to 2027-01-17: 60 B in 1 file
+        60 B          1  a/ (without subfolders)
+
+  """
+
+const x_hidden: List<Str> = ["a/own 60", "a/x/paper 70", "b/note 30", "a ?"]
+
+test "a weekend has no list if one of its folders is hidden" with scenarios {
+  with_plan(x_before_a, x_hidden, () => {
+    expect run_command("{keeping} --list 2027-01-09") == not_found("a/x/")
+  })
+}
