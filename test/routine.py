@@ -1,18 +1,20 @@
 #!/usr/bin/env python3
 """Follows README.md's weekly routine on random real trees that keep changing, until all is moved."""
+import contextlib
 import datetime
 import os
 import random
 import re
 import shutil
 import subprocess
-from collections import Counter
+from collections import Counter, namedtuple
 
 MAX_BYTES, MAX_FILES = 900, 10
 # These test the escaping of rows and the order of lists.
 NAMES = [b"d", b" d ", b"d\\x41", b"d\n", b"d\xff", b"d\xc3\xa9", b"-d", b"d (without subfolders)"]
 # Root can read any folder, unless it gives that power up.
 UNPRIVILEGED = ["setpriv", "--bounding-set=-dac_override,-dac_read_search"] * (os.getuid() == 0)
+Row = namedtuple("Row", "title path note shown size count")
 seen = Counter()
 left_out = []  # The folders that each run is told to leave out.
 
@@ -40,20 +42,32 @@ def survey(top=b"drive"):
     return found
 
 
-def sections(plan, pattern):
-    """Maps each folder that's listed under a heading like this to the pattern's group."""
-    listed, folders = {}, survey()
+def rows(plan, pattern):
+    """The rows under each heading like this, in order. A row's title is the pattern's group."""
+    listed = []
     for heading, *lines in (part.rstrip(b"\n").split(b"\n") for part in plan.split(b"\n\n")):
         if not (match := re.match(pattern, heading.decode())):
             continue
         for line in lines:
-            shown, note = re.fullmatch(rb"  .{8}  .{9}  (.*/)(.*)", line).groups()
+            size, count, shown, note = re.fullmatch(rb"  (.{8})  (.{9})  (.*/)(.*)", line).groups()
             path = re.sub(rb"\\(\\|x..)", lambda m: m[1] if m[1] == b"\\" else bytes.fromhex(
                 m[1][1:].decode()), shown.removeprefix(b"./"))
-            for folder in folders:
-                if folder == path or (not note and folder.startswith(path)):
-                    assert folder not in listed, folder
-                    listed[folder] = match[1]
+            listed.append(Row(match[1], path, note, shown, size.strip(), count.strip()))
+    return listed
+
+
+def covers(row, folder):
+    return folder == row.path or (not row.note and folder.startswith(row.path))
+
+
+def sections(plan, pattern):
+    """Maps each folder that's listed under a heading like this to the pattern's group."""
+    listed, folders = {}, survey()
+    for row in rows(plan, pattern):
+        for folder in folders:
+            if covers(row, folder):
+                assert folder not in listed, folder
+                listed[folder] = row.title
     return listed
 
 
@@ -127,12 +141,66 @@ def checked_list(plan, saturday, date):
     return paths
 
 
+class Mishap(namedtuple("Mishap", "folder mode")):
+    """A folder has this mode for a while, or with none it's away, as if it weren't mounted."""
+
+    def hides(self, path):
+        """Whether a survey fails to find the folder at this path."""
+        levels_found = {None: 0, 0: 1, 0o111: 1, 0o444: 2}[self.mode]
+        below = path.removeprefix(self.folder).count(b"/")
+        return path != b"" and path.startswith(self.folder) and below >= levels_found
+
+    @contextlib.contextmanager
+    def happening(self):
+        at = (b"drive/" + self.folder)[:-1]
+        usual = os.stat(at).st_mode
+        if self.mode is None:
+            os.rename(at, b"away")
+            os.makedirs("drive", exist_ok=True)
+            yield
+            os.rename(b"away", at)
+        else:
+            os.chmod(at, self.mode)
+            yield
+            os.chmod(at, usual)
+
+
+def some_mishaps(rng, copied):
+    """Draws from all but those that are refused for hiding a left-out or a copied folder."""
+    folders = sorted(survey())
+    mishaps = [Mishap(folder, None) for folder in folders] + [
+        Mishap(folder, rng.choice([0, 0o111, 0o444])) for folder in folders[1:]
+        if not any(each.startswith(folder) for each in copied)]
+    mishaps = [mishap for mishap in mishaps if not any(map(mishap.hides, left_out))]
+    return rng.sample(mishaps, min(len(mishaps), 6))
+
+
+def check_lists_during(mishap, plan, saturday, lists):
+    """Whatever is out of sight, no list lacks the folder of one of its rows."""
+    for date, usual in lists.items():
+        given = rows(plan, rf"Weekend \d+, ({date})")
+        with mishap.happening():
+            run = attempt(saturday, "--keep", "plan", "--list", date)
+        if missing := [row.shown for row in given if mishap.hides(row.path)]:
+            assert (run.returncode, run.stdout) == (2, b""), (mishap, date)
+            assert any(b" %s," % shown in run.stderr for shown in missing), run.stderr
+            seen.update(unlisted=1)
+        elif run.returncode == 0:
+            assert {row.path[:-1] or b"." for row in given} <= set(run.stdout.split(b"\0"))
+
+        # Less of the drive can only change another weekend by letting an unplaced folder in.
+        is_elsewhere = not missing and not any(covers(row, mishap.folder) for row in given)
+        if mishap.mode is None and is_elsewhere and b"\nCan't place" not in plan:
+            assert (run.returncode, run.stdout) == (0, usual), (mishap, date)
+            seen.update(unaffected=1)
+
+
 def save(name, contents):
     with open(name, "wb") as file:
         file.write(contents)
 
 
-def carry_through(rng, leaves_out):
+def carry_through(rng, mishap_rng, leaves_out):
     os.mkdir("drive")
     os.mkdir("new")
     left_out.clear()
@@ -167,6 +235,8 @@ def carry_through(rng, leaves_out):
             break
         assert closed not in to_come.values()
         lists = {date: checked_list(plan, saturday, date) for date in set(to_come.values())}
+        for mishap in some_mishaps(mishap_rng, copied):
+            check_lists_during(mishap, plan, saturday, lists)
 
         # Now and then a weekend is missed.
         done = []
@@ -189,8 +259,9 @@ for seed in range(35):
     print("seed", seed)
     os.mkdir("round")
     os.chdir("round")
-    carry_through(random.Random(seed), leaves_out=seed >= 25)
+    carry_through(random.Random(seed), random.Random(1000 + seed), leaves_out=seed >= 25)
     os.chdir("..")
     shutil.rmtree("round")
 assert seen["changed"] > 100 and seen["kept"] > 100, f"too little was tried: {seen}"
 assert min(seen["dropped"], seen["refused"], seen["allowed"]) > 10, f"too little was tried: {seen}"
+assert min(seen["unlisted"], seen["unaffected"]) > 100, f"too little was tried: {seen}"
