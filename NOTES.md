@@ -30,7 +30,8 @@
 12. Nothing that has moved is scheduled again, even after a run that couldn't read it. So no plan is
     printed while a done row covers a folder of unknown size, or its folder may be hidden in one.
 13. Each scheduled file is in exactly one weekend's list, and a list is only printed if it has just
-    the folders that the kept plan's rows give that weekend.
+    the folders that the kept plan's rows give that weekend. So there's none while the folder of one
+    of those rows is hidden or has gone.
 14. While the drive and the options are unchanged, keeping a plan that was made without `--keep`
     prints it again, byte for byte.
 15. A folder that `--leave-out` names, or that's below one, is never scheduled and is in no weekend's

@@ -2,16 +2,18 @@
 import system
 import ./calendar { Weekend }
 import ./drive { Drive, FolderId, top }
-import ./report { folder_path }
-import ./rules { Place, Promises }
+import ./progress { Progress }
+import ./report { folder_path, shown_path }
+import ./rules { Place }
 
-// `differs` has the path of a folder that only one of the two plans gives the weekend.
-pub type NoList = nothing_moves | differs(Text)
+// `differs` has the path of a folder that only one of the two plans gives the weekend, and
+// `not_found` that of a row whose folder is hidden or has gone.
+pub type NoList = nothing_moves | differs(Text) | not_found(Text)
 
 // The paths of the weekend's folders and files, in byte order, each ended by a NUL.
-pub fn write(drive: Drive, places: [Place], promises: Promises, weekend: Weekend) -> List<u8> {
+pub fn write(drive: Drive, places: [Place], so_far: Progress, weekend: Weekend) -> List<u8> {
   var paths = List<List<u8>>(), prefixes = Map<FolderId, List<u8>>()
-  for folder in folders_to_copy(drive, places, promises, weekend) {
+  for folder in folders_to_copy(drive, places, so_far, weekend) {
     prefix = system.raw_name_bytes(drive.path(folder))
     paths.push(if folder == top { ['.'] } else { prefix[..prefix.size - 1] })
     prefixes[folder] = prefix
@@ -36,23 +38,31 @@ pub fn write(drive: Drive, places: [Place], promises: Promises, weekend: Weekend
 fn folders_to_copy(
   drive: Drive,
   places: [Place],
-  promises: Promises,
+  so_far: Progress,
   weekend: Weekend,
 ) -> List<FolderId> {
   // Rule 13: a list has the folders that both plans give the weekend, and is refused if they
-  // differ.
+  // differ, or if the folder of one of the weekend's rows wasn't found.
   claim succeeds
     == (places.has(:moves(weekend))
-      and every id, place in places { (place == :moves(weekend)) == (promises.get(id) == weekend) })
+      and (every row in so_far.missing { row.entry.section.weekend != weekend })
+      and every id, place in places {
+        (place == :moves(weekend)) == (so_far.promises.get(id) == weekend)
+      })
+
   claim if succeeds {
     every id: FolderId { result.has(id) == (places.get(id) == :moves(weekend)) }
+  }
+
+  if so_far.missing.first_where(row => row.entry.section.weekend == weekend) is some(row) {
+    fail NoList.not_found(shown_path(row.entry.path))
   }
 
   if not places.has(:moves(weekend)) { fail NoList.nothing_moves }
   var folders = List<FolderId>()
   for folder, place in places {
     moves = place == :moves(weekend)
-    if moves != (promises.get(folder) == weekend) {
+    if moves != (so_far.promises.get(folder) == weekend) {
       fail NoList.differs(folder_path(drive, folder))
     }
 

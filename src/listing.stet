@@ -1,10 +1,14 @@
 // Shortens a plan into rows, so that a branch that moves as one is listed once.
 import ./drive { Drive, FolderId }
+import ./earlier { Entry }
 import ./reasons { is_unknown }
 import ./rules { Place, Promises }
 
 // The folders from `first` up to `end`. That's a whole branch, or else one folder's own files.
 pub data Row { first: FolderId, end: Size, is_whole_branch: Bool, place: Place }
+
+// A row of the kept plan whose folder wasn't found, with the last folder on its path that was.
+pub data Missing { entry: Entry, last_found: FolderId }
 
 spec fn is_true_row(row: Row, drive: Drive, places: [Place]) -> Bool {
   row.first < row.end <= places.size

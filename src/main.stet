@@ -147,7 +147,7 @@ fn run(options: Options) -> u8 {
   places = planner.plan(drive, groups, links, terms)
 
   if listed is some(weekend) {
-    print(copy_list.write(drive, places, terms.promises, weekend))
+    print(copy_list.write(drive, places, so_far, weekend))
     return 0
   }
 
@@ -205,6 +205,13 @@ fn main() -> u8 {
         io.report(
           bad_input,
           "weekends: that weekend has changed for {path}, so list it from a new plan",
+        )
+      }
+      NoList(:not_found(folder)) => {
+        path = system.unquoted_line(folder)
+        io.report(
+          bad_input,
+          "weekends: the survey didn't find {path}, so bring it back, or list that weekend from a new plan",
         )
       }
       OutputLost(lost) => {

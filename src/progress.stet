@@ -3,7 +3,7 @@ import time { Date }
 import ./calendar { Weekend, saturday, sunday }
 import ./drive { Drive, FolderId, top }
 import ./earlier { Entry, Section }
-import ./listing { Row }
+import ./listing { Missing, Row }
 import ./reasons { is_unknown }
 import ./report { folder_path }
 import ./rules { Promises, could_have_moved, parts_no_names }
@@ -12,6 +12,7 @@ pub data Progress {
   promises: Promises = Map(),  // Every folder that a row covers.
   moved: Promises = Map(),
   outgrown: List<Row> = [],  // The done rows that cover more files than they state.
+  missing: List<Missing> = [],
 }
 
 // A weekend that's done, though it doesn't end before the first day that can be used.
@@ -38,7 +39,6 @@ pub fn mark_done(edit entries: [Entry], done: Date?, from: Date) {
   }
 }
 
-// Rows for folders that have gone are passed over.
 pub fn of(drive: Drive, entries: [Entry]) -> Progress {
   claim if succeeds { could_have_moved(drive, result.moved) }
   claim if succeeds {
@@ -58,6 +58,7 @@ pub fn of(drive: Drive, entries: [Entry]) -> Progress {
       :found(folder) => folder
       :missing_from(folder) => {
         if is_done { refuse_unreadable(drive, folder) }
+        progress.missing.push(Missing { entry, last_found: folder })
         continue
       }
     }

@@ -1,7 +1,7 @@
 // Writes a plan for people to read.
 import system
 import ./calendar { saturday_date, sunday_date }
-import ./drive { Drive, FolderId, Load, Name, describe_bytes, describe_count, top }
+import ./drive { Drive, FolderId, Load, Name, describe_bytes, describe_count }
 import ./listing { Row }
 import ./outages { Outage, outages }
 import ./rules { Place, Promises, Reason, Terms }
@@ -37,9 +37,12 @@ fn escaped(name: Str) -> Text {
 // The system module keeps each byte that isn't UTF-8 as one of these characters.
 fn is_raw_byte(char: Char) -> Bool { 0x10_fe80 <= Int(char) <= 0x10_feff }
 
-pub fn folder_path(drive: Drive, folder: FolderId) -> Text {
-  if folder == top { "./" } else { escaped(drive.path(folder)) }
+// `path` is as `Drive.path` gives it.
+pub fn shown_path(path: Str) -> Text {
+  if path.is_empty() { "./" } else { escaped(path) }
 }
+
+pub fn folder_path(drive: Drive, folder: FolderId) -> Text { shown_path(drive.path(folder)) }
 
 pub fn write(drive: Drive, terms: Terms, places: [Place], groups: [Group], links: [Link]) -> Text {
   loads = drive.own_loads()
