@@ -1185,3 +1185,153 @@ test "a weekend has no list if one of its folders is hidden" with scenarios {
     expect run_command("{keeping} --list 2027-01-09") == not_found("a/x/")
   })
 }
+
+const one_each = """
+  Surveyed 240 B in 3 files and 3 folders.
+  A weekend takes at most 100 B in 10 files.
+  Scheduled 240 B in 3 files over 3 weekends.
+
+  Weekend 1, 2027-01-09 to 2027-01-10: 90 B in 1 file
+        90 B          1  ./ (without subfolders)
+
+  Weekend 2, 2027-01-16 to 2027-01-17: 80 B in 1 file
+        80 B          1  a/
+
+  Weekend 3, 2027-01-23 to 2027-01-24: 70 B in 1 file
+        70 B          1  b/
+
+  """
+
+fn recording_first() -> Text { "{keeping_from("2027-01-11")} --done 2027-01-10" }
+
+test "a done row doesn't widen when the folders below it have gone" with scenarios {
+  with_plan(one_each, ["t 90"], () => {
+    expect run_command(recording_first()) == CommandResult {
+      stdout: """
+        Surveyed 90 B in 1 file and 1 folder.
+        A weekend takes at most 100 B in 10 files.
+        Already moved 90 B in 1 file.
+        Scheduled 0 B in 0 files over 0 weekends.
+
+        Moved, 2027-01-09 to 2027-01-10: 90 B in 1 file
+              90 B          1  ./ (without subfolders)
+
+        """,
+    }
+  })
+}
+
+test "a run on an empty mount point marks no more of the drive as moved" with scenarios {
+  with_plan(one_each, ["t 90", "a/f 80", "b/f 70", "../empty/"], () => {
+    plan = run_command(recording_first().replace("/srv/drive", "/srv/empty")).stdout
+    expect plan.ends_with(": 0 B in 0 files\n       0 B          0  ./ (without subfolders)\n")
+    write_file("plan", plan)
+    expect run_command(keeping_from("2027-01-11")).stdout
+      .contains("Already moved 90 B in 1 file.\nScheduled 150 B in 2 files over 2 weekends.\n")
+  })
+}
+
+const a_before_the_top = """
+  Surveyed 140 B in 3 files and 3 folders.
+  A weekend takes at most 100 B in 10 files.
+  Scheduled 140 B in 3 files over 2 weekends.
+
+  Weekend 1, 2027-01-09 to 2027-01-10: 70 B in 1 file
+        70 B          1  a/
+
+  Weekend 2, 2027-01-16 to 2027-01-17: 70 B in 2 files
+        60 B          1  ./ (without subfolders)
+        10 B          1  b/
+
+  """
+
+const a_moved_and_gone = """
+  Surveyed 70 B in 2 files and 2 folders.
+  A weekend takes at most 100 B in 10 files.
+  Already moved 0 B in 0 files.
+  Scheduled 70 B in 2 files over 1 weekend.
+
+  Moved, 2027-01-09 to 2027-01-10: 0 B in 0 files
+         0 B          0  a/
+
+  Weekend 1, 2027-01-16 to 2027-01-17: 70 B in 2 files
+        60 B          1  ./ (without subfolders)
+        10 B          1  b/
+
+  """
+
+test "a done row stays when its folder has gone" with scenarios {
+  with_plan(a_before_the_top, ["t 60", "b/f 10"], () => {
+    expect run_command(recording_first()) == CommandResult { stdout: a_moved_and_gone }
+  })
+}
+
+test "no other row covers it, wherever the folders above it are listed" with scenarios {
+  with_plan(
+    a_moved_and_gone.replace("a/", "b/x/y/").replace("b/\n", "c/\n"),
+    ["t 60", "b/"],
+    () => {
+      plan = run_command("{keeping_from("2027-01-11")} --leave-out .").stdout
+      expect plan.ends_with("""
+        Left out: 60 B in 1 file
+              60 B          1  ./ (without subfolders)
+               0 B          0  b/ (without subfolders)
+
+        Promised 2027-01-16, now left out: 60 B in 1 file
+              60 B          1  ./ (without subfolders)
+
+        """)
+    },
+  )
+
+  with_plan(a_moved_and_gone, ["t 60", "b/f 10"], () => {
+    expect run_command(keeping_from("2027-01-18")).stdout.ends_with("""
+      Promised 2027-01-16, now 2027-01-23: 70 B in 2 files
+            60 B          1  ./ (without subfolders)
+            10 B          1  b/
+
+      """)
+  })
+}
+
+test "if it comes back it's still moved, and its files are reported" with scenarios {
+  with_plan(a_moved_and_gone, ["t 60", "b/f 10", "a/f 70"], () => {
+    expect run_command(keeping_from("2027-01-11")) == CommandResult {
+      stdout: """
+        Surveyed 140 B in 3 files and 3 folders.
+        A weekend takes at most 100 B in 10 files.
+        Already moved 70 B in 1 file.
+        Scheduled 70 B in 2 files over 1 weekend.
+
+        Moved, 2027-01-09 to 2027-01-10: 70 B in 1 file
+              70 B          1  a/
+
+        Weekend 1, 2027-01-16 to 2027-01-17: 70 B in 2 files
+              60 B          1  ./ (without subfolders)
+              10 B          1  b/
+
+        More files than were moved: 70 B in 1 file
+              70 B          1  a/
+
+        """,
+    }
+  })
+}
+
+// As text, a-b/ would come before a/, and é/ before the byte 0x80.
+test "done rows aren't merged, and are in the order of a walk, found or not" with scenarios {
+  moved = """
+    Moved, 2027-01-09 to 2027-01-10: 0 B in 0 files
+           0 B          0  ./ (without subfolders)
+           0 B          0  a/ (without subfolders)
+           0 B          0  a/x/
+           0 B          0  a-b/
+           0 B          0  \\x80/
+           0 B          0  é/
+
+    """
+  plan = a_moved_and_gone.cut_text("Scheduled").0 + "Scheduled 0 B in 0 files over 0 weekends.\n\n"
+  with_plan(plan + moved, each(List<Str>(), ["a/", "é/"], ["a/x/", "a-b/"]), () => {
+    expect run_command(keeping_from("2027-01-11")).stdout.ends_with(moved)
+  })
+}
