@@ -195,6 +195,27 @@ def check_lists_during(mishap, plan, saturday, lists):
             seen.update(unaffected=1)
 
 
+def check_moved_during(mishap, plan, saturday, done, copied):
+    """Whatever is out of sight for one run, the paths that count as moved are those copied."""
+    with mishap.happening():
+        during = weekends(saturday, "--keep", "plan", *done)
+        found = survey()
+    was = [row for row in rows(plan, r"(?:Weekend \d+|Moved), (\S+)") if row.title in copied.values()]
+    now = rows(during, r"Moved, (\S+)")
+    assert [row[:3] for row in now] == [row[:3] for row in was], mishap
+    assert (b"\nAlready moved " in during) == bool(was)
+    others = rows(during, r"(Weekend|Left out|Can't place|Promised)")
+    for row in now:
+        assert int(row.count) == sum(len(found[each]) for each in found if covers(row, each))
+        assert not any(covers(other, row.path) for other in others), (mishap, row)
+        if mishap.hides(row.path):
+            assert row.size == b"0 B"
+            seen.update(gone=1)
+
+    save("during", during)
+    assert sections(weekends(saturday, "--keep", "during"), r"Moved, (\S+)") == copied
+
+
 def save(name, contents):
     with open(name, "wb") as file:
         file.write(contents)
@@ -222,6 +243,9 @@ def carry_through(rng, mishap_rng, leaves_out):
             for locked in folders:
                 if not any(each != locked and each.startswith(locked) for each in left_out):
                     check_unreadable(locked, saturday, done, copied)
+
+        for mishap in some_mishaps(mishap_rng, copied):
+            check_moved_during(mishap, plan, saturday, done, copied)
 
         before, plan = plan, weekends(saturday, "--keep", "plan", *done)
         save("plan", plan)
@@ -264,4 +288,4 @@ for seed in range(35):
     shutil.rmtree("round")
 assert seen["changed"] > 100 and seen["kept"] > 100, f"too little was tried: {seen}"
 assert min(seen["dropped"], seen["refused"], seen["allowed"]) > 10, f"too little was tried: {seen}"
-assert min(seen["unlisted"], seen["unaffected"]) > 100, f"too little was tried: {seen}"
+assert min(seen["unlisted"], seen["unaffected"], seen["gone"]) > 100, f"too little was tried: {seen}"
