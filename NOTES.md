@@ -36,6 +36,8 @@
     prints it again, byte for byte.
 15. A folder that `--leave-out` names, or that's below one, is never scheduled and is in no weekend's
     list. It's listed as left out unless it has moved, and nothing else is.
+16. Only `--done` changes which paths count as moved, whatever is missing on a run. Every done row is
+    in the new plan with the same path and reach, and no other row covers its folder.
 
 ## Other rules
 - A weekend is a Saturday and its Sunday. Ruling out either day rules out both.
@@ -96,8 +98,9 @@
   largest leave first, and any that fit after all come back.
 - A folder with no promise joins the promised folders that it's linked to, or else the rest of its
   branch, if their weekend has room.
-- Moved folders are listed as they are today. Those that have gone drop out, so a row may widen to a
-  whole branch. "Already moved" is left out if no moved folder is on the drive.
+- Done rows are in the order of a walk, whether or not their folders are found. "Already moved" is
+  printed whenever there's a done row.
+- The folders above a done row's that has gone are listed without subfolders under every heading.
 - A done row's folder may be hidden if the last folder that was found on its path is of unknown size.
   Otherwise it has gone.
 - A moved folder stays moved even if one of its files may have a name in an unreadable folder.

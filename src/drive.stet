@@ -72,6 +72,12 @@ pub fn Load.minus(self, other: Load) -> Load {
   Load { bytes: @bytes - other.bytes, files: @files - other.files }
 }
 
+pub fn sum_of(loads: [Load]) -> Load {
+  var total = Load {}
+  for load in loads { total = total.plus(load) }
+  total
+}
+
 pub fn Load.fits(self, limits: Load) -> Bool { @bytes <= limits.bytes and @files <= limits.files }
 
 pub fn Load.describe(self) -> Text {

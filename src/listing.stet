@@ -1,5 +1,6 @@
 // Shortens a plan into rows, so that a branch that moves as one is listed once.
-import ./drive { Drive, FolderId }
+import system
+import ./drive { Drive, FolderId, Load, sum_of }
 import ./earlier { Entry }
 import ./reasons { is_unknown }
 import ./rules { Place, Promises }
@@ -10,9 +11,21 @@ pub data Row { first: FolderId, end: Size, is_whole_branch: Bool, place: Place }
 // A row of the kept plan whose folder wasn't found, with the last folder on its path that was.
 pub data Missing { entry: Entry, last_found: FolderId }
 
-spec fn is_true_row(row: Row, drive: Drive, places: [Place]) -> Bool {
+// A row as it's printed. It goes by its path, so its folder needn't be on the drive.
+pub data Line {
+  path: Text,
+  is_whole_branch: Bool,
+  place: Place,
+  load: Load,  // If the size isn't known, this is what was found.
+  is_known: Bool = true,
+  problem: Text? = none,
+}
+
+spec fn is_true_row(row: Row, drive: Drive, places: [Place], split: Set<FolderId>) -> Bool {
   row.first < row.end <= places.size
-    and row.is_whole_branch == (drive.folders.get(row.first)?.end == row.end)
+    and row.is_whole_branch
+      == (drive.folders.get(row.first)?.end == row.end and not split.has(row.first))
+    and (not row.is_whole_branch or every id in row.first..row.end { not split.has(id) })
     and (row.is_whole_branch or row.end == row.first + 1)
     and every id in row.first..row.end {
       places[id] == row.place and is_unknown(drive, id) == is_unknown(drive, row.first)
@@ -31,15 +44,20 @@ spec fn covers_once(listed: [Row], end: Int) -> Bool {
 }
 
 // Folders only share a row if `promises` says the same of them too, and all or none are of unknown
-// size.
-pub fn rows(drive: Drive, places: [Place], promises: Promises = Map()) -> List<Row> {
+// size. A branch isn't listed whole if it has a folder in `split`.
+pub fn rows(
+  drive: Drive,
+  places: [Place],
+  promises: Promises = Map(),
+  split: Set<FolderId> = Set(),
+) -> List<Row> {
   // Every folder is in exactly one row, and that row gives its place.
   claim covers_once(result, places.size)
   claim every id in 0..places.size {
     any row in result { row.first <= id < row.end }
   }
 
-  claim every row in result { is_true_row(row, drive, places) }
+  claim every row in result { is_true_row(row, drive, places, split) }
   claim every row in result { shares_a_promise(row, promises) }
 
   // The folders from `first` up to `same_until` could all share a row.
@@ -49,9 +67,12 @@ pub fn rows(drive: Drive, places: [Place], promises: Promises = Map()) -> List<R
       places[id] == places[first]
         and promises.get(id) == promises.get(first)
         and is_unknown(drive, id) == is_unknown(drive, first)
+        and not split.has(id)
     }
 
+    same_until = max(same_until, first)
     while same_until < places.size
+        and not split.has(same_until)
         and places[same_until] == places[first]
         and promises.get(same_until) == promises.get(first)
         and drive.has_known_size(same_until) == drive.has_known_size(first) {
@@ -59,8 +80,9 @@ pub fn rows(drive: Drive, places: [Place], promises: Promises = Map()) -> List<R
     }
 
     branch_end = drive.folders[first].end
-    end = if first < branch_end <= same_until { branch_end } else { first + 1 }
-    listed.push(Row { first, end, is_whole_branch: end == branch_end, place: places[first] })
+    is_whole_branch = first < branch_end <= same_until
+    end = if is_whole_branch { branch_end } else { first + 1 }
+    listed.push(Row { first, end, is_whole_branch, place: places[first] })
     first = end
   }
 
@@ -68,10 +90,15 @@ pub fn rows(drive: Drive, places: [Place], promises: Promises = Map()) -> List<R
 }
 
 // The rows of the folders that haven't got the weekend that they were promised.
-pub fn changed_rows(drive: Drive, places: [Place], promises: Promises) -> List<Row> {
+pub fn changed_rows(
+  drive: Drive,
+  places: [Place],
+  promises: Promises,
+  split: Set<FolderId>,
+) -> List<Row> {
   // Rule 11: every change of date is in a row that gives both dates, and nothing else is.
   claim every row in result {
-    is_true_row(row, drive, places) and shares_a_promise(row, promises)
+    is_true_row(row, drive, places, split) and shares_a_promise(row, promises)
   }
 
   claim every id, place in places {
@@ -81,6 +108,36 @@ pub fn changed_rows(drive: Drive, places: [Place], promises: Promises) -> List<R
         and place != :moved(promised))
   }
 
-  rows(drive, places, promises)
+  rows(drive, places, promises, split)
     .filter(row => promises.get(row.first) is some(promised) and row.place.weekend() != promised)
+}
+
+// The lines of a plan. What has moved isn't shortened again, but keeps the kept plan's rows, since
+// today's folders may be only some of those that it would then cover.
+pub fn lines(drive: Drive, places: [Place], done: [Line], missing: [Missing]) -> List<Line> {
+  loads = drive.own_loads()
+  to_come =
+    rows(drive, places, split: above_gone(missing)).filter(row => row.place is not :moved(_))
+  in_walk_order(done) + to_come.map(row => row.line(drive, loads))
+}
+
+// The folders that a done row's folder has gone from. A row that covered all of one would cover it.
+pub fn above_gone(missing: [Missing]) -> Set<FolderId> {
+  Set.of(missing.filter(row => row.entry.section.is_done).map(row => row.last_found))
+}
+
+pub fn Row.line(self, drive: Drive, loads: [Load]) -> Line {
+  Line {
+    path: drive.path(@first),
+    is_whole_branch: @is_whole_branch,
+    place: @place,
+    load: sum_of(loads[@first..@end]),
+    is_known: drive.has_known_size(@first),
+    problem: drive.folders[@first].problem,
+  }
+}
+
+// A walk compares paths name by name, and names byte by byte, as if a slash were the least byte.
+pub fn in_walk_order(listed: [Line]) -> List<Line> {
+  listed.sorted_by(line => system.raw_name_bytes(line.path).replace("/", [0]))
 }

@@ -151,9 +151,8 @@ fn run(options: Options) -> u8 {
     return 0
   }
 
-  text =
-    report.write(drive, terms, places, groups, links) + report.more_files(drive, so_far.outgrown)
-  print(text)
+  text = report.write(drive, terms, places, groups, links, so_far.done, so_far.missing)
+  print(text + report.more_files(so_far.outgrown))
   if places.any(place => place is :stays(_)) { some_unplaced } else { 0 }
 }
 

@@ -768,10 +768,11 @@ test "keeping the plan of an unchanged drive prints it again" (
   for limits in tight_limits(drive, 2) {
     dates = Days { first: 0, last: saturday(2) + 1 }
     terms = Terms { limits, dates, bans, has_last_date, left_out }
-    first = report.write(drive, terms, plan(drive, groups, links, terms), groups, links)
+    first = report.write(drive, terms, plan(drive, groups, links, terms), groups, links, [], [])
     promises = progress.of(drive, earlier.parse(first)).promises
     keeping = Terms { ..terms, keeps_a_plan: true, promises }
-    expect report.write(drive, keeping, plan(drive, groups, links, keeping), groups, links) == first
+    again = plan(drive, groups, links, keeping)
+    expect report.write(drive, keeping, again, groups, links, [], []) == first
   }
 }
 

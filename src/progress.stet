@@ -1,17 +1,18 @@
 // Works out what an earlier plan means for the drive as it is today.
 import time { Date }
 import ./calendar { Weekend, saturday, sunday }
-import ./drive { Drive, FolderId, top }
+import ./drive { Drive, FolderId, Load, sum_of, top }
 import ./earlier { Entry, Section }
-import ./listing { Missing, Row }
+import ./listing { Line, Missing }
 import ./reasons { is_unknown }
 import ./report { folder_path }
-import ./rules { Promises, could_have_moved, parts_no_names }
+import ./rules { Place, Promises, could_have_moved, parts_no_names }
 
 pub data Progress {
   promises: Promises = Map(),  // Every folder that a row covers.
   moved: Promises = Map(),
-  outgrown: List<Row> = [],  // The done rows that cover more files than they state.
+  done: List<Line> = [],      // Every done row, with today's figures.
+  outgrown: List<Line> = [],  // Those that cover more files than they stated.
   missing: List<Missing> = [],
 }
 
@@ -57,7 +58,11 @@ pub fn of(drive: Drive, entries: [Entry]) -> Progress {
     first = match locate(subfolders, entry.path) {
       :found(folder) => folder
       :missing_from(folder) => {
-        if is_done { refuse_unreadable(drive, folder) }
+        if is_done {
+          refuse_unreadable(drive, folder)
+          progress.done.push(done_line(entry, Load {}))
+        }
+
         progress.missing.push(Missing { entry, last_found: folder })
         continue
       }
@@ -72,15 +77,20 @@ pub fn of(drive: Drive, entries: [Entry]) -> Progress {
       }
     }
 
-    if is_done and loads[first..end].sum(load => load.files) > entry.files {
-      row = Row { first, end, is_whole_branch: entry.is_whole_branch, place: :moved(weekend) }
-      progress.outgrown.push(row)
+    if is_done {
+      line = done_line(entry, sum_of(loads[first..end]))
+      if line.load.files > entry.files { progress.outgrown.push(line) }
+      progress.done.push(line)
     }
   }
 
-  progress.outgrown.sort_by(row => row.first)
   refuse_parted_names(drive, progress.moved)
   progress
+}
+
+fn done_line(entry: Entry, load: Load) -> Line {
+  place = Place.moved(entry.section.weekend)
+  Line { path: entry.path, is_whole_branch: entry.is_whole_branch, place, load }
 }
 
 // Rule 12. All that the row covers counts as moved, or else its folder is known to have gone.

@@ -1,8 +1,8 @@
 // Writes a plan for people to read.
 import system
 import ./calendar { saturday_date, sunday_date }
-import ./drive { Drive, FolderId, Load, Name, describe_bytes, describe_count }
-import ./listing { Row }
+import ./drive { Drive, FolderId, Load, Name, describe_bytes, describe_count, sum_of }
+import ./listing { Line, Missing, above_gone, in_walk_order }
 import ./outages { Outage, outages }
 import ./rules { Place, Promises, Reason, Terms }
 import ./ties { Group, Link }
@@ -44,16 +44,23 @@ pub fn shown_path(path: Str) -> Text {
 
 pub fn folder_path(drive: Drive, folder: FolderId) -> Text { shown_path(drive.path(folder)) }
 
-pub fn write(drive: Drive, terms: Terms, places: [Place], groups: [Group], links: [Link]) -> Text {
-  loads = drive.own_loads()
-  rows = listing.rows(drive, places)
+pub fn write(
+  drive: Drive,
+  terms: Terms,
+  places: [Place],
+  groups: [Group],
+  links: [Link],
+  done: [Line],
+  missing: [Missing],
+) -> Text {
+  rows = listing.lines(drive, places, done, missing)
   link_outages = outages(drive, places, links.map(link => link.needs))
-  summary(drive, terms.limits, rows, loads)
+  summary(drive, terms.limits, rows)
     + link_summary(link_outages)
-    + weekend_lists(drive, rows, loads)
-    + left_out_list(drive, rows, loads)
-    + unplaced_lists(drive, rows, loads)
-    + changed_dates(drive, places, terms.promises, loads)
+    + weekend_lists(rows)
+    + left_out_list(rows)
+    + unplaced_lists(rows)
+    + changed_dates(drive, places, terms.promises, missing)
     + broken_links(drive, links, link_outages)
     + stray_links(drive, links)
     + hard_links(drive, groups)
@@ -61,33 +68,30 @@ pub fn write(drive: Drive, terms: Terms, places: [Place], groups: [Group], links
 }
 
 // This goes at the very end of a plan.
-pub fn more_files(drive: Drive, outgrown: [Row]) -> Text {
+pub fn more_files(outgrown: [Line]) -> Text {
   if outgrown.is_empty() { return "" }
-  "\nMore files than were moved: {folder_list(drive, outgrown, drive.own_loads())}"
+  "\nMore files than were moved: {folder_list(in_walk_order(outgrown))}"
 }
 
-fn summary(drive: Drive, limits: Load, rows: [Row], loads: [Load]) -> Text {
+fn summary(drive: Drive, limits: Load, rows: [Line]) -> Text {
   moving = rows.filter(row => row.place is :moves(_))
   moved = rows.filter(row => row.place is :moved(_))
   left_out = rows.filter(row => row.place is :left_out)
   staying = rows.filter(row => row.place is :stays(_))
   weekends = Set.of(moving.filter_map(row => row.place.weekend()))
 
-  var text = "Surveyed {drive.total().describe()} and {describe_count(loads.size, "folder")}.\n"
+  var text =
+    "Surveyed {drive.total().describe()} and {describe_count(drive.folders.size, "folder")}.\n"
   text.add("A weekend takes at most {limits.describe()}.\n")
-  if not moved.is_empty() {
-    text.add("Already moved {load_of(moved, loads).describe()}.\n")
-  }
+  if not moved.is_empty() { text.add("Already moved {load_of(moved).describe()}.\n") }
 
-  text.add("Scheduled {load_of(moving, loads).describe()} ")
+  text.add("Scheduled {load_of(moving).describe()} ")
   text.add("over {describe_count(weekends.size, "weekend")}.\n")
-  if not left_out.is_empty() {
-    text.add("Left out {describe_total(drive, left_out, loads)}.\n")
-  }
+  if not left_out.is_empty() { text.add("Left out {describe_total(left_out)}.\n") }
 
   if not staying.is_empty() {
-    unknown = if are_known(drive, staying) { "" } else { ", and what couldn't be read" }
-    text.add("Can't place {load_of(staying, loads).describe()}{unknown}.\n")
+    unknown = if are_known(staying) { "" } else { ", and what couldn't be read" }
+    text.add("Can't place {load_of(staying).describe()}{unknown}.\n")
   }
 
   text
@@ -99,7 +103,7 @@ fn link_summary(link_outages: [Outage?]) -> Text {
   "The moves break {broken.with_commas()} of {describe_count(link_outages.size, "symbolic link")}.\n"
 }
 
-fn weekend_lists(drive: Drive, rows: [Row], loads: [Load]) -> Text {
+fn weekend_lists(rows: [Line]) -> Text {
   by_place = rows.group_by(row => row.place)
   var text = "", number = 0
   for place in by_place.keys().sorted_by(place => place.weekend() else 0) {
@@ -107,38 +111,39 @@ fn weekend_lists(drive: Drive, rows: [Row], loads: [Load]) -> Text {
     if place is :moves(_) { number += 1 }
     title = if place is :moved(_) { "Moved" } else { "Weekend {number}" }
     text.add("\n{title}, {saturday_date(weekend)} to {sunday_date(weekend)}: ")
-    text.add(folder_list(drive, by_place[place], loads))
+    text.add(folder_list(by_place[place]))
   }
 
   text
 }
 
-fn left_out_list(drive: Drive, rows: [Row], loads: [Load]) -> Text {
+fn left_out_list(rows: [Line]) -> Text {
   left_out = rows.filter(row => row.place is :left_out)
-  if left_out.is_empty() { "" } else { "\nLeft out: {folder_list(drive, left_out, loads)}" }
+  if left_out.is_empty() { "" } else { "\nLeft out: {folder_list(left_out)}" }
 }
 
-fn unplaced_lists(drive: Drive, rows: [Row], loads: [Load]) -> Text {
+fn unplaced_lists(rows: [Line]) -> Text {
   var text = ""
   for reason in Reason.all {
     with_reason = rows.filter(row => row.place == :stays(reason))
     if with_reason.is_empty() { continue }
     text.add("\nCan't place folders {explain(reason)}: ")
-    text.add(folder_list(drive, with_reason, loads))
+    text.add(folder_list(with_reason))
   }
 
   text
 }
 
-fn changed_dates(drive: Drive, places: [Place], promises: Promises, loads: [Load]) -> Text {
-  by_dates = listing.changed_rows(drive, places, promises)
+fn changed_dates(drive: Drive, places: [Place], promises: Promises, missing: [Missing]) -> Text {
+  loads = drive.own_loads()
+  by_dates = listing.changed_rows(drive, places, promises, above_gone(missing))
     .group_by(row => (promises[row.first], describe_place(row.place)))
   var text = ""
 
   // As text, the new dates are in order, and come before "left out" and then "unplaced".
   for (was, now) in by_dates.keys().sorted() {
     text.add("\nPromised {saturday_date(was)}, now {now}: ")
-    text.add(folder_list(drive, by_dates[(was, now)], loads))
+    text.add(folder_list(by_dates[(was, now)].map(row => row.line(drive, loads))))
   }
 
   text
@@ -152,32 +157,23 @@ fn describe_place(place: Place) -> Text {
   }
 }
 
-fn load_of(rows: [Row], loads: [Load]) -> Load {
-  var total = Load {}
-  for row in rows {
-    for load in loads[row.first..row.end] { total = total.plus(load) }
-  }
+fn load_of(rows: [Line]) -> Load { sum_of(rows.map(row => row.load)) }
 
-  total
-}
+fn are_known(rows: [Line]) -> Bool { rows.all(row => row.is_known) }
 
-fn are_known(drive: Drive, rows: [Row]) -> Bool { rows.all(row => drive.has_known_size(row.first)) }
-
-fn describe_total(drive: Drive, rows: [Row], loads: [Load]) -> Text {
-  "{if are_known(drive, rows) { "" } else { "at least " }}{load_of(rows, loads).describe()}"
+fn describe_total(rows: [Line]) -> Text {
+  "{if are_known(rows) { "" } else { "at least " }}{load_of(rows).describe()}"
 }
 
 // The end of a heading, with the rows' total, and then a line for each row.
-fn folder_list(drive: Drive, rows: [Row], loads: [Load]) -> Text {
-  var text = "{describe_total(drive, rows, loads)}\n"
+fn folder_list(rows: [Line]) -> Text {
+  var text = "{describe_total(rows)}\n"
   for row in rows {
-    is_unknown = not drive.has_known_size(row.first)
-    load = load_of([row], loads)
-    bytes = if is_unknown { "?" } else { describe_bytes(load.bytes) }
-    files = if is_unknown { "?" } else { load.files.with_commas() }
-    text.add("  {bytes.pad_start(8)}  {files.pad_start(9)}  {folder_path(drive, row.first)}")
+    bytes = if row.is_known { describe_bytes(row.load.bytes) } else { "?" }
+    files = if row.is_known { row.load.files.with_commas() } else { "?" }
+    text.add("  {bytes.pad_start(8)}  {files.pad_start(9)}  {shown_path(row.path)}")
     if not row.is_whole_branch { text.add(" (without subfolders)") }
-    if drive.folders[row.first].problem is some(problem) { text.add(" ({problem})") }
+    if row.problem is some(problem) { text.add(" ({problem})") }
     text.add("\n")
   }
 
