@@ -1335,3 +1335,68 @@ test "done rows aren't merged, and are in the order of a walk, found or not" wit
     expect run_command(keeping_from("2027-01-11")).stdout.ends_with(moved)
   })
 }
+
+const exams_unplaced = """
+  Surveyed 310 B in 4 files and 4 folders.
+  A weekend takes at most 100 B in 10 files.
+  Scheduled 150 B in 3 files over 2 weekends.
+  Can't place 160 B in 1 file.
+
+  Weekend 1, 2027-01-09 to 2027-01-10: 90 B in 2 files
+        20 B          1  exams/art/
+        70 B          1  exams/maths/
+
+  Weekend 2, 2027-01-16 to 2027-01-17: 60 B in 1 file
+        60 B          1  ./ (without subfolders)
+
+  Can't place folders too large for a weekend, even without subfolders: 160 B in 1 file
+       160 B          1  exams/ (without subfolders)
+
+  """
+
+test "a list has the folders above its own, once each and without their files" with scenarios {
+  lines: List<Str> = ["t 60", "exams/own 160", "exams/art/paper 20", "exams/maths/paper 70"]
+  with_plan(exams_unplaced, lines, () => {
+    expect run_command("{keeping} --list 2027-01-09")
+      == listed([".", "exams", "exams/art", "exams/art/paper", "exams/maths", "exams/maths/paper"])
+    expect run_command("{keeping} --list 2027-01-16") == listed([".", "t"])
+  })
+}
+
+const from_the_middle = """
+  Surveyed 240 B in 3 files and 3 folders.
+  A weekend takes at most 100 B in 10 files.
+  Scheduled 240 B in 3 files over 3 weekends.
+
+  Weekend 1, 2027-01-09 to 2027-01-10: 90 B in 1 file
+        90 B          1  a/ (without subfolders)
+
+  Weekend 2, 2027-01-16 to 2027-01-17: 80 B in 1 file
+        80 B          1  a/x/
+
+  Weekend 3, 2027-01-23 to 2027-01-24: 70 B in 1 file
+        70 B          1  ./ (without subfolders)
+
+  """
+
+const three_levels: List<Str> = ["t 70", "a/f 90", "a/x/f 80"]
+
+test "but not one that has moved or has an earlier weekend" with scenarios {
+  with_plan(from_the_middle, three_levels, () => {
+    expect run_command("{each("{keeping}", recording_first())} --list 2027-01-16")
+      == listed([".", "a/x", "a/x/f"])
+  })
+}
+
+test "an earlier weekend only counts if the kept plan and the new one both give one"
+    with scenarios {
+  with_plan(from_the_middle, three_levels, () => {
+    with_a = listed([".", "a", "a/x", "a/x/f"])
+    expect run_command("{keeping_from("2027-01-11")} --list 2027-01-16") == with_a
+
+    // This takes a/ from 30 January, which is ruled out, to 9 January, which has no list.
+    write_file("plan", from_the_middle.replace("01-09 to 2027-01-10", "01-30 to 2027-01-31"))
+    write_file("dates", "2027-01-30")
+    expect run_command("{keeping} --ruled-out dates --list 2027-01-16") == with_a
+  })
+}
