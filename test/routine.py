@@ -12,6 +12,8 @@ from collections import Counter, namedtuple
 MAX_BYTES, MAX_FILES = 900, 10
 # These test the escaping of rows and the order of lists.
 NAMES = [b"d", b" d ", b"d\\x41", b"d\n", b"d\xff", b"d\xc3\xa9", b"-d", b"d (without subfolders)"]
+# A copier that has to guess a folder's mode chooses none of these.
+MODES = [0o700, 0o710, 0o750, 0o770]
 # Root can read any folder, unless it gives that power up.
 UNPRIVILEGED = ["setpriv", "--bounding-set=-dac_override,-dac_read_search"] * (os.getuid() == 0)
 Row = namedtuple("Row", "title path note shown size count")
@@ -87,7 +89,9 @@ def change(rng, count, copied):
         plain = [name for name in files if not os.path.islink(name)]
         name, kind = folder + rng.choice(NAMES) + b"%d" % rng.randrange(10**9), rng.random()
         if kind < 0.25:
-            os.mkdir(name + rng.choice(NAMES))
+            name += rng.choice(NAMES)
+            os.mkdir(name)
+            os.chmod(name, random.Random(name).choice(MODES))
         elif kind < 0.7 or not plain:
             with open(name, "wb") as file:
                 file.truncate(rng.choice([0, 30, 100, 250]))
@@ -114,9 +118,8 @@ def check_changes(before, after):
 
 def check_unreadable(locked, saturday, done, copied):
     """While a folder can't be read, there's a plan just if nothing in its branch has been copied."""
-    os.chmod(b"drive/" + locked, 0)
-    run = attempt(saturday, "--keep", "plan", *done)
-    os.chmod(b"drive/" + locked, 0o755)
+    with Mishap(locked, 0).happening():
+        run = attempt(saturday, "--keep", "plan", *done)
     if any(folder.startswith(locked) for folder in copied):
         assert (run.returncode, run.stdout) == (2, b"") and b"make it readable" in run.stderr
         seen.update(refused=1)
@@ -126,12 +129,15 @@ def check_unreadable(locked, saturday, done, copied):
 
 
 def checked_list(plan, saturday, date):
-    """Returns a weekend's list, once it's found to have just what the plan gives that weekend."""
-    found = survey()
-    folders = [folder for folder, given in dates_in(plan).items() if given == date]
+    """Returns a weekend's list, once it's found to have just what the plan gives that weekend,
+    and the folders above that which no earlier weekend copies."""
+    found, dates = survey(), dates_in(plan)
+    folders = [folder for folder, given in dates.items() if given == date]
+    above = [head for head in found if any(folder.startswith(head) for folder in folders)
+             and (head not in dates or dates[head] > date)]
     files = [name for folder in folders for name in found[folder]]
     paths = weekends(saturday, "--keep", "plan", "--list", date)
-    expected = sorted(files + [folder[:-1] or b"." for folder in folders])
+    expected = sorted(files + [folder[:-1] or b"." for folder in folders + above])
     assert paths == b"".join(path + b"\0" for path in expected)
     stats = [os.lstat(b"drive/" + name) for name in files]
     names = Counter(stat.st_ino for stat in stats)
@@ -216,13 +222,19 @@ def check_moved_during(mishap, plan, saturday, done, copied):
     assert sections(weekends(saturday, "--keep", "during"), r"Moved, (\S+)") == copied
 
 
+def check_modes():
+    """Each folder that's on the new drive so far has the mode that it has on the old one."""
+    for folder in survey(b"new"):
+        assert os.stat(b"new/" + folder).st_mode == os.stat(b"drive/" + folder).st_mode, folder
+
+
 def save(name, contents):
     with open(name, "wb") as file:
         file.write(contents)
 
 
 def carry_through(rng, mishap_rng, leaves_out):
-    os.mkdir("drive")
+    os.mkdir("drive", 0o750)
     os.mkdir("new")
     left_out.clear()
     change(rng, 70, set())
@@ -266,8 +278,9 @@ def carry_through(rng, mishap_rng, leaves_out):
         done = []
         if str(saturday) in lists and rng.random() < 0.85:
             save("list", lists[str(saturday)])
-            subprocess.run("tar -C drive --null --no-recursion -T - -cf - < list | tar -C new -xf -",
+            subprocess.run("tar -C drive --null --no-recursion -T - -cf - < list | tar -C new -xpf -",
                            shell=True, check=True)
+            check_modes()
             copied |= {folder: date for folder, date in to_come.items() if date == str(saturday)}
             done = ["--done", str(saturday)]
         saturday += datetime.timedelta(7)
