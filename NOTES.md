@@ -29,7 +29,7 @@
 11. Every folder whose weekend differs from its row's in the kept plan is listed.
 12. Nothing that has moved is scheduled again, even after a run that couldn't read it. So no plan is
     printed while a done row covers a folder of unknown size, or its folder may be hidden in one.
-13. Each scheduled file is in exactly one weekend's list, and a list is only printed if it has just
+13. Each scheduled file is in exactly one weekend's list, and a list is only printed if it moves just
     the folders that the kept plan's rows give that weekend. So there's none while the folder of one
     of those rows is hidden or has gone.
 14. While the drive and the options are unchanged, keeping a plan that was made without `--keep`
@@ -38,6 +38,8 @@
     list. It's listed as left out unless it has moved, and nothing else is.
 16. Only `--done` changes which paths count as moved, whatever is missing on a run. Every done row is
     in the new plan with the same path and reach, and no other row covers its folder.
+17. No list leaves the copier to guess a folder's permissions. It has each folder above the weekend's
+    own, once and without its files, unless that folder has moved or has an earlier weekend.
 
 ## Other rules
 - A weekend is a Saturday and its Sunday. Ruling out either day rules out both.
@@ -104,4 +106,6 @@
 - A done row's folder may be hidden if the last folder that was found on its path is of unknown size.
   Otherwise it has gone.
 - A moved folder stays moved even if one of its files may have a name in an unreadable folder.
+- A folder above a list's own only counts as having an earlier weekend if the kept plan and the new
+  one both give it one.
 - A done row with more files is reported once, since the new plan states today's figures.

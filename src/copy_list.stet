@@ -4,19 +4,21 @@ import ./calendar { Weekend }
 import ./drive { Drive, FolderId, top }
 import ./progress { Progress }
 import ./report { folder_path, shown_path }
-import ./rules { Place }
+import ./rules { Place, Promises }
 
 // `differs` has the path of a folder that only one of the two plans gives the weekend, and
 // `not_found` that of a row whose folder is hidden or has gone.
 pub type NoList = nothing_moves | differs(Text) | not_found(Text)
 
-// The paths of the weekend's folders and files, in byte order, each ended by a NUL.
+// The paths of the weekend's folders and files, and of the folders above them that the copier would
+// otherwise have to make up. They're in byte order, each ended by a NUL.
 pub fn write(drive: Drive, places: [Place], so_far: Progress, weekend: Weekend) -> List<u8> {
+  moving = folders_to_copy(drive, places, so_far, weekend)
   var paths = List<List<u8>>(), prefixes = Map<FolderId, List<u8>>()
-  for folder in folders_to_copy(drive, places, so_far, weekend) {
+  for folder in moving + folders_above(drive, places, so_far.promises, weekend) {
     prefix = system.raw_name_bytes(drive.path(folder))
     paths.push(if folder == top { ['.'] } else { prefix[..prefix.size - 1] })
-    prefixes[folder] = prefix
+    if places[folder] == :moves(weekend) { prefixes[folder] = prefix }
   }
 
   for name in drive.names {
@@ -70,4 +72,33 @@ fn folders_to_copy(
   }
 
   folders
+}
+
+// The folders above the weekend's own that won't be on the new drive unless this list has them.
+fn folders_above(
+  drive: Drive,
+  places: [Place],
+  promises: Promises,
+  weekend: Weekend,
+) -> List<FolderId> {
+  var folders = List<FolderId>(), next_to_move = places.size
+  for folder, place in reverse places {
+    if place == :moves(weekend) {
+      next_to_move = folder
+    } else if next_to_move < drive.folders[folder].end
+        and not is_copied_before(place, promises.get(folder), weekend) {
+      folders.push(folder)
+    }
+  }
+
+  folders
+}
+
+// An earlier weekend that only the new plan gives may never be carried out.
+fn is_copied_before(place: Place, promise: Weekend?, weekend: Weekend) -> Bool {
+  match place {
+    :moved(_) => true
+    :moves(planned) => planned < weekend and promise is some(promised) and promised < weekend
+    :left_out | :stays(_) => false
+  }
 }
