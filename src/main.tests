@@ -1400,3 +1400,67 @@ test "an earlier weekend only counts if the kept plan and the new one both give 
     expect run_command("{keeping} --ruled-out dates --list 2027-01-16") == with_a
   })
 }
+
+test "a promised folder that may be hidden is listed as unplaced" with scenarios {
+  with_plan(x_before_a, x_hidden, () => {
+    expect run_command(keeping) == CommandResult {
+      exit_code: 1,
+      stdout: """
+        Surveyed 30 B in 1 file and 3 folders.
+        A weekend takes at most 100 B in 10 files.
+        Scheduled 30 B in 1 file over 1 weekend.
+        Can't place 0 B in 0 files, and what couldn't be read.
+
+        Weekend 1, 2027-01-09 to 2027-01-10: 30 B in 1 file
+               0 B          0  ./ (without subfolders)
+              30 B          1  b/
+
+        Can't place folders of unknown size: at least 0 B in 0 files
+                 ?          ?  a/ (access is denied)
+
+        Promised 2027-01-09, now unplaced: at least 0 B in 0 files
+                 ?          ?  a/x/
+
+        Promised 2027-01-16, now unplaced: at least 0 B in 0 files
+                 ?          ?  a/ (access is denied)
+
+        """,
+    }
+  })
+}
+
+test "or as left out, if --leave-out covers it" with scenarios {
+  with_plan(x_before_a, x_hidden, () => {
+    result = run_command("{keeping} --leave-out a")
+    expect result.exit_code == 0
+    expect result.stdout.ends_with("""
+
+      Promised 2027-01-09, now left out: at least 0 B in 0 files
+               ?          ?  a/x/
+
+      Promised 2027-01-16, now left out: at least 0 B in 0 files
+               ?          ?  a/ (access is denied)
+
+      """)
+  })
+}
+
+test "it keeps its reach, and is in order among the other changes" with scenarios {
+  plan = x_before_a.replace("a/x/", "a/x/y/ (without subfolders)").replace("b/", "a-b/")
+  with_plan(plan, ["t 101", "a ?", "a-b/f 102"], () => {
+    expect run_command(keeping).stdout.contains("""
+      Promised 2027-01-09, now unplaced: at least 203 B in 2 files
+           101 B          1  ./ (without subfolders)
+               ?          ?  a/x/y/ (without subfolders)
+           102 B          1  a-b/
+
+      """)
+  })
+}
+
+test "one that has simply gone is ignored, even beside an unreadable folder" with scenarios {
+  with_plan(x_before_a, ["a/own 60", "a/y ?", "b/note 30"], () => {
+    result = run_command(keeping)
+    expect result.exit_code == 1 and not result.stdout.contains("Promised")
+  })
+}
