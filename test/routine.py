@@ -12,6 +12,7 @@ from collections import Counter, namedtuple
 MAX_BYTES, MAX_FILES = 900, 10
 # These test the escaping of rows and the order of lists.
 NAMES = [b"d", b" d ", b"d\\x41", b"d\n", b"d\xff", b"d\xc3\xa9", b"-d", b"d (without subfolders)"]
+ALONE = b" (without subfolders)"
 # A copier that has to guess a folder's mode chooses none of these.
 MODES = [0o700, 0o710, 0o750, 0o770]
 # Root can read any folder, unless it gives that power up.
@@ -59,7 +60,7 @@ def rows(plan, pattern):
 
 
 def covers(row, folder):
-    return folder == row.path or (not row.note and folder.startswith(row.path))
+    return folder == row.path or (ALONE not in row.note and folder.startswith(row.path))
 
 
 def sections(plan, pattern):
@@ -201,10 +202,9 @@ def check_lists_during(mishap, plan, saturday, lists):
             seen.update(unaffected=1)
 
 
-def check_moved_during(mishap, plan, saturday, done, copied):
+def check_moved_during(mishap, plan, during, saturday, copied):
     """Whatever is out of sight for one run, the paths that count as moved are those copied."""
     with mishap.happening():
-        during = weekends(saturday, "--keep", "plan", *done)
         found = survey()
     was = [row for row in rows(plan, r"(?:Weekend \d+|Moved), (\S+)") if row.title in copied.values()]
     now = rows(during, r"Moved, (\S+)")
@@ -220,6 +220,24 @@ def check_moved_during(mishap, plan, saturday, done, copied):
 
     save("during", during)
     assert sections(weekends(saturday, "--keep", "during"), r"Moved, (\S+)") == copied
+
+
+def check_promises_during(mishap, plan, during):
+    """No promise is dropped unlisted because a folder can't be read."""
+    changes, now = rows(during, r"Promised (.*?):"), dates_in(during)
+    for folder, date in dates_in(plan).items():
+        if mishap.mode is not None and now.get(folder) != date:
+            assert any(row.title.startswith(date) and covers(row, folder) for row in changes), mishap
+
+    hidden = [row for row in rows(plan, r"Weekend \d+, (\S+)")
+              if mishap.mode is not None and mishap.hides(row.path)]
+    expected = [row._replace(size=b"?", count=b"?", title=row.title + (
+        ", now left out" if row.path.startswith(tuple(left_out)) else ", now unplaced"))
+        for row in hidden]
+    assert sorted(row for row in changes if mishap.hides(row.path)) == sorted(expected), mishap
+    assert all(f"\nPromised {row.title}: at least ".encode() in during for row in expected)
+    assert changes == sorted(changes, key=lambda row: (row.title, row.path.split(b"/")))
+    seen.update(hidden=len(hidden))
 
 
 def check_modes():
@@ -257,7 +275,10 @@ def carry_through(rng, mishap_rng, leaves_out):
                     check_unreadable(locked, saturday, done, copied)
 
         for mishap in some_mishaps(mishap_rng, copied):
-            check_moved_during(mishap, plan, saturday, done, copied)
+            with mishap.happening():
+                during = weekends(saturday, "--keep", "plan", *done)
+            check_moved_during(mishap, plan, during, saturday, copied)
+            check_promises_during(mishap, plan, during)
 
         before, plan = plan, weekends(saturday, "--keep", "plan", *done)
         save("plan", plan)
@@ -302,3 +323,4 @@ for seed in range(35):
 assert seen["changed"] > 100 and seen["kept"] > 100, f"too little was tried: {seen}"
 assert min(seen["dropped"], seen["refused"], seen["allowed"]) > 10, f"too little was tried: {seen}"
 assert min(seen["unlisted"], seen["unaffected"], seen["gone"]) > 100, f"too little was tried: {seen}"
+assert seen["hidden"] > 50, f"too little was tried: {seen}"
