@@ -26,7 +26,8 @@
     open to it, or has no room for it beside the promises that are kept. Folders that hard links tie
     count as one, and share the latest of their promises. If one's leaving makes enough room, only
     one leaves.
-11. Every folder whose weekend differs from its row's in the kept plan is listed.
+11. Every folder whose weekend differs from its row's in the kept plan is listed. So is a promised
+    row whose folder may be hidden, so no promise is dropped unlisted because a folder can't be read.
 12. Nothing that has moved is scheduled again, even after a run that couldn't read it. So no plan is
     printed while a done row covers a folder of unknown size, or its folder may be hidden in one.
 13. Each scheduled file is in exactly one weekend's list, and a list is only printed if it moves just
@@ -103,8 +104,10 @@
 - Done rows are in the order of a walk, whether or not their folders are found. "Already moved" is
   printed whenever there's a done row.
 - The folders above a done row's that has gone are listed without subfolders under every heading.
-- A done row's folder may be hidden if the last folder that was found on its path is of unknown size.
+- A row's folder may be hidden if the last folder that was found on its path is of unknown size.
   Otherwise it has gone.
+- A hidden folder's lost promise is listed once, and only under "Promised". The new plan doesn't
+  carry it along, so the folder is planned like a new one when it's back.
 - A moved folder stays moved even if one of its files may have a name in an unreadable folder.
 - A folder above a list's own only counts as having an earlier weekend if the kept plan and the new
   one both give it one.

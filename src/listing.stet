@@ -1,5 +1,6 @@
 // Shortens a plan into rows, so that a branch that moves as one is listed once.
 import system
+import ./calendar { Weekend }
 import ./drive { Drive, FolderId, Load, sum_of }
 import ./earlier { Entry }
 import ./reasons { is_unknown }
@@ -90,7 +91,7 @@ pub fn rows(
 }
 
 // The rows of the folders that haven't got the weekend that they were promised.
-pub fn changed_rows(
+fn changed_rows(
   drive: Drive,
   places: [Place],
   promises: Promises,
@@ -121,12 +122,26 @@ pub fn lines(drive: Drive, places: [Place], done: [Line], missing: [Missing]) ->
   in_walk_order(done) + to_come.map(row => row.line(drive, loads))
 }
 
+// The lines that haven't got the weekend that they were promised, each with that weekend.
+pub fn changes(
+  drive: Drive,
+  places: [Place],
+  promises: Promises,
+  missing: [Missing],
+) -> List<(Weekend, Line)> {
+  loads = drive.own_loads()
+  found = changed_rows(drive, places, promises, above_gone(missing))
+  hidden = missing.filter(row => not drive.has_known_size(row.last_found))
+  found.map(row => (promises[row.first], row.line(drive, loads)))
+    + hidden.map(row => (row.entry.section.weekend, row.hidden_line(places)))
+}
+
 // The folders that a done row's folder has gone from. A row that covered all of one would cover it.
-pub fn above_gone(missing: [Missing]) -> Set<FolderId> {
+fn above_gone(missing: [Missing]) -> Set<FolderId> {
   Set.of(missing.filter(row => row.entry.section.is_done).map(row => row.last_found))
 }
 
-pub fn Row.line(self, drive: Drive, loads: [Load]) -> Line {
+fn Row.line(self, drive: Drive, loads: [Load]) -> Line {
   Line {
     path: drive.path(@first),
     is_whole_branch: @is_whole_branch,
@@ -134,6 +149,17 @@ pub fn Row.line(self, drive: Drive, loads: [Load]) -> Line {
     load: sum_of(loads[@first..@end]),
     is_known: drive.has_known_size(@first),
     problem: drive.folders[@first].problem,
+  }
+}
+
+// It's left out or unplaced along with the folder that may hide it.
+fn Missing.hidden_line(self, places: [Place]) -> Line {
+  Line {
+    path: @entry.path,
+    is_whole_branch: @entry.is_whole_branch,
+    place: places[@last_found],
+    load: Load {},
+    is_known: false,
   }
 }
 

@@ -2,7 +2,7 @@
 import system
 import ./calendar { saturday_date, sunday_date }
 import ./drive { Drive, FolderId, Load, Name, describe_bytes, describe_count, sum_of }
-import ./listing { Line, Missing, above_gone, in_walk_order }
+import ./listing { Line, Missing, in_walk_order }
 import ./outages { Outage, outages }
 import ./rules { Place, Promises, Reason, Terms }
 import ./ties { Group, Link }
@@ -135,15 +135,14 @@ fn unplaced_lists(rows: [Line]) -> Text {
 }
 
 fn changed_dates(drive: Drive, places: [Place], promises: Promises, missing: [Missing]) -> Text {
-  loads = drive.own_loads()
-  by_dates = listing.changed_rows(drive, places, promises, above_gone(missing))
-    .group_by(row => (promises[row.first], describe_place(row.place)))
+  by_dates = listing.changes(drive, places, promises, missing)
+    .group_by(((was, row)) => (was, describe_place(row.place)))
   var text = ""
 
   // As text, the new dates are in order, and come before "left out" and then "unplaced".
   for (was, now) in by_dates.keys().sorted() {
     text.add("\nPromised {saturday_date(was)}, now {now}: ")
-    text.add(folder_list(by_dates[(was, now)].map(row => row.line(drive, loads))))
+    text.add(folder_list(in_walk_order(by_dates[(was, now)].map(((_, row)) => row))))
   }
 
   text
