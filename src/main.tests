@@ -1464,3 +1464,61 @@ test "one that has simply gone is ignored, even beside an unreadable folder" wit
     expect result.exit_code == 1 and not result.stdout.contains("Promised")
   })
 }
+
+test "the last weekend can be recorded, with --until before --from" with scenarios {
+  plan = """
+    Surveyed 60 B in 1 file and 2 folders.
+    A weekend takes at most 100 B in 10 files.
+    Scheduled 60 B in 1 file over 1 weekend.
+
+    Weekend 1, 2027-01-09 to 2027-01-10: 60 B in 1 file
+          60 B          1  ./
+
+    """
+  with_plan(plan, ["a/f 60", "a/g 5"], () => {
+    expect run_command("{recording_first()} --until 2027-01-10") == CommandResult {
+      stdout: """
+        Surveyed 65 B in 2 files and 2 folders.
+        A weekend takes at most 100 B in 10 files.
+        Already moved 65 B in 2 files.
+        Scheduled 0 B in 0 files over 0 weekends.
+
+        Moved, 2027-01-09 to 2027-01-10: 65 B in 2 files
+              65 B          2  ./
+
+        More files than were moved: 65 B in 2 files
+              65 B          2  ./
+
+        """,
+    }
+  })
+}
+
+test "what hasn't moved is unplaced once no weekend is left" with scenarios {
+  with_plan(one_each, ["t 90", "a/f 80", "b/f 70"], () => {
+    arguments = "{keeping_from("2027-01-18")} --until 2027-01-23 --done 2027-01-17"
+    expect run_command(arguments) == CommandResult {
+      exit_code: 1,
+      stdout: """
+        Surveyed 240 B in 3 files and 3 folders.
+        A weekend takes at most 100 B in 10 files.
+        Already moved 170 B in 2 files.
+        Scheduled 0 B in 0 files over 0 weekends.
+        Can't place 70 B in 1 file.
+
+        Moved, 2027-01-09 to 2027-01-10: 90 B in 1 file
+              90 B          1  ./ (without subfolders)
+
+        Moved, 2027-01-16 to 2027-01-17: 80 B in 1 file
+              80 B          1  a/
+
+        Can't place folders ruled out on every weekend, alone or through hard links: 70 B in 1 file
+              70 B          1  b/
+
+        Promised 2027-01-23, now unplaced: 70 B in 1 file
+              70 B          1  b/
+
+        """,
+    }
+  })
+}
