@@ -1,7 +1,8 @@
 // These tests run the real main on a simulated machine.
 import io
+import time { Date }
 import server/scenarios { CommandResult, run_command, write_file }
-import ./calendar { saturday_date }
+import ./calendar { saturday, saturday_date }
 import ./samples { make_drive }
 
 // A program on that machine, which makes the drive.
@@ -1520,5 +1521,27 @@ test "what hasn't moved is unplaced once no weekend is left" with scenarios {
 
         """,
     }
+  })
+}
+
+// --from is any day in the week of 2027-01-11, and --until is before it, in it or after it.
+test "--done gives a plan whatever the dates, as if all outside them were ruled out"
+    with scenarios {
+  monday = saturday(first_open) + 2
+  from = Date.from_day_number(monday + each(0..7))
+  last = monday + each(-8, -1, 0, 4, 5, 6, 12, 13)
+  until = Date.from_day_number(last)
+  lines: List<Str> = ["t 90", "a/f 80", "a/l -> ../b/f", "b/f 70", "big/f 101", "bin/f 1"]
+  with_plan(one_each, lines, () => {
+    arguments = "{keeping_from("{from}")} --leave-out bin"
+    write_file("dates", "{Date.from_day_number(last + 1)}..9999-12-31")
+    recorded = run_command("{arguments} --until {until} --done 2027-01-10")
+    expect recorded.exit_code == 1
+    expect recorded == run_command("{arguments} --ruled-out dates --done 2027-01-10")
+
+    // Without --done, the dates have to leave a weekend, even if the kept plan has moved rows.
+    write_file("plan", recorded.stdout)
+    expect is_refused("{arguments} --until {until}", "no whole weekend")
+      == recorded.stdout.contains("over 0 weekends")
   })
 }
