@@ -158,7 +158,9 @@ fn run(options: Options) -> u8 {
 
 fn main() -> u8 {
   options = cli.read<Options>("weekends") catch e { return cli.report(e) }
-  if weekends_within(options.dates()).is_empty() {
+
+  // The last weekend is recorded when none is left.
+  if options.done is none and weekends_within(options.dates()).is_empty() {
     return cli.report(cli.invalid("weekends", "there's no whole weekend from --from to --until"))
   }
 
