@@ -1,11 +1,7 @@
 # Notes
 
 ## Open questions
-- Should a folder move if hard links tie it to one that's left out? That would part a file's names,
-  which rule 2 forbids. So it's listed as unplaced, and the exit code is 1, until it's left out too
-  or the link is removed.
-- Should a symbolic link that's broken by leaving a folder out have a heading of its own? The ticket
-  gives none, so it's under "since something that they need can't be placed".
+None.
 
 ## Rules that must always hold
 1. Every surveyed file is in exactly one weekend, past or to come, or on the list of what's left out,
@@ -88,6 +84,8 @@
   can't be placed does. If it's unreadable, it still holds back the files that may have a name in it.
 - A folder that hard links tie to a left-out one is given that reason before any other, unless its
   own size is unknown.
+- A symbolic link that's broken by leaving a folder out is under "since something that they need
+  can't be placed".
 - The summary only adds "and what couldn't be read" if a folder of unknown size is unplaced.
 - A line of a ruled-out file ends with LF, CR LF or CR.
 - In the plan, a backslash is `\\`, and control characters and bytes that aren't UTF-8 are `\xNN`.
