@@ -81,8 +81,33 @@ fn folders_above(
   promises: Promises,
   weekend: Weekend,
 ) -> List<FolderId> {
+  require places.size == drive.folders.size
+
+  // Rule 17.
+  claim every id: FolderId {
+    result.has(id) == is_needed(drive, places, promises, weekend, id)
+  }
+
+  // The harm that it's against: the copier never has to make up a folder above one that it copies.
+  claim every below, place in places {
+    every id in 0..below {
+      if place == :moves(weekend) and below < drive.folders[id].end {
+        result.has(id)
+          or places[id] is :moved(_)
+          or (places[id] is :moves(planned) and planned <= weekend)
+      }
+    }
+  }
+
   var folders = List<FolderId>(), next_to_move = places.size
   for folder, place in reverse places {
+    invariant folder <= next_to_move <= places.size
+    invariant next_to_move == places.size or places[next_to_move] == :moves(weekend)
+    invariant every id in folder..next_to_move { places[id] != :moves(weekend) }
+    invariant every id: FolderId {
+      folders.has(id) == (id >= folder and is_needed(drive, places, promises, weekend, id))
+    }
+
     if place == :moves(weekend) {
       next_to_move = folder
     } else if next_to_move < drive.folders[folder].end
@@ -92,6 +117,20 @@ fn folders_above(
   }
 
   folders
+}
+
+spec fn is_needed(
+  drive: Drive,
+  places: [Place],
+  promises: Promises,
+  weekend: Weekend,
+  id: FolderId,
+) -> Bool {
+  places.get(id) is some(place)
+    and place != :moves(weekend)
+    and not is_copied_before(place, promises.get(id), weekend)
+    and drive.folders.get(id) is some(folder)
+    and any below in id + 1..folder.end { places.get(below) == :moves(weekend) }
 }
 
 // An earlier weekend that only the new plan gives may never be carried out.

@@ -116,6 +116,12 @@ fn changed_rows(
 // The lines of a plan. What has moved isn't shortened again, but keeps the kept plan's rows, since
 // today's folders may be only some of those that it would then cover.
 pub fn lines(drive: Drive, places: [Place], done: [Line], missing: [Missing]) -> List<Line> {
+  // Rule 16.
+  claim every line in done { result.has(line) }
+  claim every line in result {
+    if line.place is :moved(_) { done.has(line) }
+  }
+
   loads = drive.own_loads()
   to_come =
     rows(drive, places, split: above_gone(missing)).filter(row => row.place is not :moved(_))
@@ -129,6 +135,17 @@ pub fn changes(
   promises: Promises,
   missing: [Missing],
 ) -> List<(Weekend, Line)> {
+  // The rest of rule 11: no promise is dropped unlisted because a folder can't be read.
+  claim every row in missing {
+    if is_unknown(drive, row.last_found) {
+      any change in result {
+        change.0 == row.entry.section.weekend
+          and change.1.path == row.entry.path
+          and change.1.is_whole_branch == row.entry.is_whole_branch
+      }
+    }
+  }
+
   loads = drive.own_loads()
   found = changed_rows(drive, places, promises, above_gone(missing))
   hidden = missing.filter(row => not drive.has_known_size(row.last_found))

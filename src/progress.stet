@@ -48,6 +48,29 @@ pub fn of(drive: Drive, entries: [Entry]) -> Progress {
     }
   }
 
+  // Rule 16: nothing else counts as moved, and the done rows are carried along one for one.
+  claim if succeeds {
+    every id, _ in result.moved {
+      any entry in entries { entry.section.is_done and covers(entry, drive, id) }
+    }
+  }
+
+  claim if succeeds {
+    result.done.map(line => (line.path, line.is_whole_branch, line.place))
+      == entries
+        .filter(entry => entry.section.is_done)
+        .map(entry => (entry.path, entry.is_whole_branch, Place.moved(entry.section.weekend)))
+  }
+
+  // No row is passed over because its folder wasn't found.
+  claim if succeeds {
+    every entry in entries {
+      if locate(subfolders_by_name(drive), entry.path) is :missing_from(last_found) {
+        result.missing.has(Missing { entry, last_found })
+      }
+    }
+  }
+
   var progress = Progress {}
   if entries.is_empty() { return progress }
 
@@ -103,6 +126,12 @@ spec fn is_remembered(entry: Entry, drive: Drive, moved: Promises) -> Bool {
     }
     :missing_from(folder) => not is_unknown(drive, folder)
   }
+}
+
+spec fn covers(entry: Entry, drive: Drive, id: Int) -> Bool {
+  locate(subfolders_by_name(drive), entry.path) is :found(first)
+    and drive.folders.get(first) is some(head)
+    and (id == first or (entry.is_whole_branch and first < id < head.end))
 }
 
 // A router would follow a link that has taken a folder's place.
