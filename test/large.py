@@ -48,6 +48,12 @@ def weekends(percent, *options):
     return run.stdout
 
 
+def rows_under(title, plan):
+    """Each such section's rows, without their figures."""
+    return [[line[23:] for line in part.splitlines()[1:]]
+            for part in plan.split("\n\n") if part.startswith(title)]
+
+
 try:
     plan = weekends(100, "--from", "2027-01-06")
     summary = plan.split("\n\n")[0]
@@ -67,6 +73,14 @@ try:
     # Lower limits overfill nearly every weekend that's still to come.
     later = weekends(50, "--from", "2027-01-11", "--keep", "plan", "--done", "2027-01-09")
     assert "\nMoved, 2027-01-09" in later and "\nPromised 2027-01-16, now" in later
+
+    # Every row is carried along, though the drive has lost all of its folders.
+    os.rename("drive", "away")
+    os.mkdir("drive")
+    last = weekends(100, "--from", "2028-01-03", "--until", "2027-12-31", "--keep", "plan",
+                    "--done", "2027-12-31")
+    os.rename("away", "drive")
+    assert rows_under("Moved, ", last) == rows_under("Weekend ", plan)
 finally:
     if len(sys.argv) == 1:
         subprocess.run(["rm", "-rf", "drive"], check=True)
