@@ -128,7 +128,10 @@ spec fn is_needed(
 ) -> Bool {
   places.get(id) is some(place)
     and place != :moves(weekend)
-    and not is_copied_before(place, promises.get(id), weekend)
+    and place is not :moved(_)
+    and not (place is :moves(planned)
+      and promises.get(id) is some(promised)
+      and max(planned, promised) < weekend)
     and drive.folders.get(id) is some(folder)
     and any below in id + 1..folder.end { places.get(below) == :moves(weekend) }
 }
