@@ -148,3 +148,8 @@ I saw each of these. `plan` is as in the first review.
    replace it by a link to its new home. If the top's own files are still to move, their list has
    `a`, so the copier is told to put the link where the moved folder is. `tar` refuses with "File
    exists". A copier that replaces folders would delete the only copy, though I didn't try one.
+
+## Since those reviews
+
+The ticket "Don't lose track of folders that are out of sight" fixed both of the first review's bugs,
+its points 1 to 4, and the second review's point 1. The second review's bug is still open.
