@@ -83,7 +83,7 @@ fn folders_above(
 ) -> List<FolderId> {
   require places.size == drive.folders.size
 
-  // Rule 17.
+  // Rule 16.
   claim every id: FolderId {
     result.has(id) == is_needed(drive, places, promises, weekend, id)
   }

@@ -116,7 +116,7 @@ fn changed_rows(
 // The lines of a plan. What has moved isn't shortened again, but keeps the kept plan's rows, since
 // today's folders may be only some of those that it would then cover.
 pub fn lines(drive: Drive, places: [Place], done: [Line], missing: [Missing]) -> List<Line> {
-  // Rule 16.
+  // Rule 12.
   claim every line in done { result.has(line) }
   claim every line in result {
     if line.place is :moved(_) { done.has(line) }

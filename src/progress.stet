@@ -48,7 +48,7 @@ pub fn of(drive: Drive, entries: [Entry]) -> Progress {
     }
   }
 
-  // Rule 16: nothing else counts as moved, and the done rows are carried along one for one.
+  // Rule 12: nothing else counts as moved, and the done rows are carried along one for one.
   claim if succeeds {
     every id, _ in result.moved {
       any entry in entries { entry.section.is_done and covers(entry, drive, id) }
