@@ -36,6 +36,50 @@ test "a drive that fits moves in one weekend" with scenarios {
   })
 }
 
+test "the number of files alone can call for a second weekend" with scenarios {
+  with_drive(["a/1 1", "a/2 1", "a/3 1", "b/1 1", "b/2 1", "c/1 1"], () => {
+    expect run_command(usual.replace("1kB", "100")) == CommandResult {
+      stdout: """
+        Surveyed 6 B in 6 files and 4 folders.
+        A weekend takes at most 100 B in 4 files.
+        Scheduled 6 B in 6 files over 2 weekends.
+
+        Weekend 1, 2027-01-09 to 2027-01-10: 4 B in 4 files
+               0 B          0  ./ (without subfolders)
+               3 B          3  a/
+               1 B          1  c/
+
+        Weekend 2, 2027-01-16 to 2027-01-17: 2 B in 2 files
+               2 B          2  b/
+
+        """,
+    }
+  })
+}
+
+test "a limit is exact though its size is shown rounded, and odd names are escaped" with scenarios {
+  with_drive(["a\tb/f 1024", `c\d/f 1025`], () => {
+    arguments = "/srv/drive --max-bytes 1KiB --max-files 1000 --from 2027-01-06"
+    expect run_command(arguments) == CommandResult {
+      exit_code: 1,
+      stdout: """
+        Surveyed 2.0 kB in 2 files and 3 folders.
+        A weekend takes at most 1.0 kB in 1,000 files.
+        Scheduled 1.0 kB in 1 file over 1 weekend.
+        Can't place 1.0 kB in 1 file.
+
+        Weekend 1, 2027-01-09 to 2027-01-10: 1.0 kB in 1 file
+               0 B          0  ./ (without subfolders)
+            1.0 kB          1  a\\x09b/
+
+        Can't place folders too large for a weekend, even without subfolders: 1.0 kB in 1 file
+            1.0 kB          1  c\\\\d/
+
+        """,
+    }
+  })
+}
+
 test "a plan lists weekends, what can't be placed and hard links" with scenarios {
   lines = ["a/f 700", "b/f = a/f", "c/f 600", "d/f 1001", "e/f 5", "locked/f = e/f", "locked ?"]
   with_drive(lines, () => {
@@ -214,6 +258,28 @@ test "every team's dates are respected" with scenarios {
 }
 
 const small = "/srv/drive --max-bytes 100 --max-files 10 --from 2027-01-06"
+
+test "a ruled-out folder's name can have a space" with scenarios {
+  with_drive(["Year·12/p 90", "office/q 80"], () => {
+    write_file("all", "# Results day\r2027-01-10\r")
+    write_file("team", "2027-01-01..2027-02-26 Year 12\r\n")
+    expect run_command("{small} --ruled-out all --ruled-out team") == CommandResult {
+      stdout: """
+        Surveyed 170 B in 2 files and 3 folders.
+        A weekend takes at most 100 B in 10 files.
+        Scheduled 170 B in 2 files over 2 weekends.
+
+        Weekend 1, 2027-01-16 to 2027-01-17: 80 B in 1 file
+               0 B          0  ./ (without subfolders)
+              80 B          1  office/
+
+        Weekend 2, 2027-02-27 to 2027-02-28: 90 B in 1 file
+              90 B          1  Year 12/
+
+        """,
+    }
+  })
+}
 
 test "a folder waits for a neighbour's dates, however long they last" with scenarios {
   with_drive(["exams/p 10", "office/q 90"], () => {
@@ -1125,6 +1191,46 @@ test "what has moved isn't left out" with scenarios {
   })
 }
 
+test "a done row that has gone stays moved below a left-out folder" with scenarios {
+  plan = """
+    Surveyed 160 B in 3 files and 3 folders.
+    A weekend takes at most 100 B in 10 files.
+    Scheduled 160 B in 3 files over 2 weekends.
+
+    Weekend 1, 2027-01-09 to 2027-01-10: 90 B in 1 file
+          90 B          1  a/x/
+
+    Weekend 2, 2027-01-16 to 2027-01-17: 70 B in 2 files
+          30 B          1  ./ (without subfolders)
+          40 B          1  a/ (without subfolders)
+
+    """
+  with_plan(plan, ["t 30", "a/f 40"], () => {
+    expect run_command("{recording_first()} --leave-out a") == CommandResult {
+      stdout: """
+        Surveyed 70 B in 2 files and 2 folders.
+        A weekend takes at most 100 B in 10 files.
+        Already moved 0 B in 0 files.
+        Scheduled 30 B in 1 file over 1 weekend.
+        Left out 40 B in 1 file.
+
+        Moved, 2027-01-09 to 2027-01-10: 0 B in 0 files
+               0 B          0  a/x/
+
+        Weekend 1, 2027-01-16 to 2027-01-17: 30 B in 1 file
+              30 B          1  ./ (without subfolders)
+
+        Left out: 40 B in 1 file
+              40 B          1  a/ (without subfolders)
+
+        Promised 2027-01-16, now left out: 40 B in 1 file
+              40 B          1  a/ (without subfolders)
+
+        """,
+    }
+  })
+}
+
 test "so it has to be readable, even if --leave-out names it" with scenarios {
   with_plan(b_and_c_first, unchanged + ["b ?"], () => {
     arguments = "{keeping_from("2027-01-11")} --done 2027-01-10 --leave-out b"
@@ -1386,6 +1492,14 @@ test "but not one that has moved or has an earlier weekend" with scenarios {
   with_plan(from_the_middle, three_levels, () => {
     expect run_command("{each("{keeping}", recording_first())} --list 2027-01-16")
       == listed([".", "a/x", "a/x/f"])
+  })
+}
+
+test "a kept plan that has lost its last weekend is refused" with scenarios {
+  with_plan(from_the_middle.cut_text("\nWeekend 3").0, three_levels, () => {
+    problem = "the plan ends without all the weekends and files that its summary counts"
+    expect run_command(keeping)
+      == CommandResult { exit_code: 2, stderr: "weekends: --keep, line 9: {problem}\n" }
   })
 }
 

@@ -7,7 +7,7 @@ import ./routes { Router }
 import ./survey { survey }
 import ./ties { Link }
 
-fn path_of(name: Str) -> Path { system.any_path("/srv/drive/{name}") }
+fn path_of(name: Str) -> Path { system.any_path("/srv/drive/{name.replace("·", " ")}") }
 
 // Makes /srv/drive, from lines of these kinds:
 //
@@ -16,6 +16,8 @@ fn path_of(name: Str) -> Path { system.any_path("/srv/drive/{name}") }
 //     a/g = a/f    a hard link
 //     a/l -> ../b  a symbolic link
 //     a/b ?        a folder that can't be read, once the lines before have filled it
+//
+// A · stands for a space in a name.
 pub fn make_drive(lines: [Str]) {
   io.make_folders(path_of(""))
   for line in lines {
