@@ -92,6 +92,7 @@ pub fn describe_count(count: Int, noun: Str) -> Text {
   "{count.with_commas()} {noun}{if count == 1 { "" } else { "s" }}"
 }
 
+// Such a name may be outside the drive. It's only called hidden if it's in an unreadable folder.
 pub fn File.has_unseen_names(self) -> Bool { @name_count < @link_count }
 
 pub fn Drive.new() -> Drive {

@@ -12,7 +12,7 @@ pub spec fn keeps_promises(drive: Drive, terms: Terms, groups: [Group], places: 
   any kept: List<Place> {
     only_adds(kept, places)
       and moves_only_as_promised(terms, groups, kept)
-      and leaves_out_no_promise(drive, terms, groups, kept)
+      and keeps_promises_that_fit(drive, terms, groups, kept)
   }
 }
 
@@ -30,7 +30,8 @@ pub spec fn moves_only_as_promised(terms: Terms, groups: [Group], kept: [Place])
   }
 }
 
-pub spec fn leaves_out_no_promise(
+// A group that's owed a weekend has it, unless the other kept promises leave no room there.
+pub spec fn keeps_promises_that_fit(
   drive: Drive,
   terms: Terms,
   groups: [Group],

@@ -2,7 +2,7 @@
 import ./calendar { Weekend, WeekendSet, weekends_within }
 import ./drive { Drive, FolderId, Load, top }
 import ./joining { Joiner }
-import ./keeping { is_owed, keeps_promises, leaves_out_no_promise, moves_only_as_promised }
+import ./keeping { is_owed, keeps_promises, keeps_promises_that_fit, moves_only_as_promised }
 import ./mending { mended }
 import ./packing { Packing, Piece, are_apart, packed }
 import ./promises { promised_pieces }
@@ -117,7 +117,7 @@ fn kept_promises(
   }
 
   claim moves_only_as_promised(terms, groups, result.places)
-  claim leaves_out_no_promise(drive, terms, groups, result.places)
+  claim keeps_promises_that_fit(drive, terms, groups, result.places)
 
   promised = promised_pieces(drive, terms, smallest, all_ties)
   kept = Packing.new(drive, terms, promised, unplaced)
@@ -159,7 +159,7 @@ fn packed_plan(
 ) -> List<Place> {
   proved require are_groups(drive, groups) and kept.is_sound(drive, terms)
   proved require moves_only_as_promised(terms, groups, kept.places)
-    and leaves_out_no_promise(drive, terms, groups, kept.places)
+    and keeps_promises_that_fit(drive, terms, groups, kept.places)
   proved require every pieces in cuts {
     every piece in pieces { piece.can_move(drive, terms) }
   }
@@ -277,7 +277,7 @@ fn movable_pieces(
   claim every group in groups { is_accounted_for(group, drive, terms, places, result) }
 
   open = open_weekends(drive, terms)
-  is_at_risk = folders_with_names_at_risk(drive)
+  may_have_hidden = folders_with_hidden_names(drive)
   var pieces = List<Piece>()
   for at, group in groups {
     // Groups share no folder, so dealing with one leaves the others as they were.
@@ -292,7 +292,7 @@ fn movable_pieces(
 
     if terms.moved.has(group.folders[0]) { continue }
     piece = piece_of(group, open)
-    if obstacle(piece, drive, is_at_risk, terms, places) is some(reason) {
+    if obstacle(piece, drive, may_have_hidden, terms, places) is some(reason) {
       hold_back(drive, group.folders, reason, edit places)
     } else {
       pieces.push(piece)
@@ -314,8 +314,7 @@ fn hold_back(drive: Drive, folders: [FolderId], reason: Reason, edit places: [Pl
 
   for folder in folders {
     if places[folder] is :left_out { continue }
-    is_known = drive.folders[folder].problem is none
-    places[folder] = :stays(if is_known { reason } else { :unknown_size })
+    places[folder] = :stays(if drive.has_known_size(folder) { reason } else { :unknown_size })
   }
 }
 
@@ -357,17 +356,17 @@ fn open_weekends(drive: Drive, terms: Terms) -> List<Frozen<WeekendSet>> {
 }
 
 // Says of each folder whether one of its files may have another name in a folder that wasn't read.
-fn folders_with_names_at_risk(drive: Drive) -> List<Bool> {
+fn folders_with_hidden_names(drive: Drive) -> List<Bool> {
   claim result.size == drive.folders.size
   claim every id in 0..result.size { result[id] == may_have_hidden_names(drive, id) }
 
-  var is_at_risk = List.filled(drive.folders.size, false)
-  if drive.is_complete() { return is_at_risk }
+  var may_have_hidden = List.filled(drive.folders.size, false)
+  if drive.is_complete() { return may_have_hidden }
   for file in drive.files {
-    if file.has_unseen_names() { is_at_risk[file.home] = true }
+    if file.has_unseen_names() { may_have_hidden[file.home] = true }
   }
 
-  is_at_risk
+  may_have_hidden
 }
 
 fn piece_of(group: Group, open: [Frozen<WeekendSet>]) -> Piece {
@@ -389,15 +388,15 @@ fn piece_of(group: Group, open: [Frozen<WeekendSet>]) -> Piece {
 fn obstacle(
   piece: Piece,
   drive: Drive,
-  is_at_risk: [Bool],
+  may_have_hidden: [Bool],
   terms: Terms,
   places: [Place],
 ) -> Reason? {
   proved require piece.load.is_of(drive, piece.folders)
     and has_all_open_weekends(piece, drive, terms)
   proved require every at in 1..piece.folders.size { piece.folders[at - 1] < piece.folders[at] }
-  proved require every id in 0..is_at_risk.size {
-    is_at_risk[id] == may_have_hidden_names(drive, id)
+  proved require every id in 0..may_have_hidden.size {
+    may_have_hidden[id] == may_have_hidden_names(drive, id)
   }
 
   proved require every id, place in places { (place is :left_out) == is_left_out(drive, terms, id) }
@@ -415,8 +414,8 @@ fn obstacle(
   }
 
   if piece.folders.any(id => places[id] is :left_out) { return :tied_to_left_out }
-  if piece.folders.any(id => drive.folders[id].problem is not none) { return :tied_to_unknown }
-  if piece.folders.any(id => is_at_risk[id]) { return :unseen_names }
+  if piece.folders.any(id => not drive.has_known_size(id)) { return :tied_to_unknown }
+  if piece.folders.any(id => may_have_hidden[id]) { return :hidden_names }
   if not piece.load.fits(terms.limits) {
     return if piece.folders.size == 1 { :too_large } else { :too_large_together }
   }

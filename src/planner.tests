@@ -89,7 +89,7 @@ test "a folder that's tied to one of unknown size stays" {
 }
 
 test "a file isn't parted from a name that's hidden in an unreadable folder" {
-  expect planned(["a/f 1", "b/f = a/f", "b ?", "c/f 1"]) == "a/unseen_names b/unknown_size c/0"
+  expect planned(["a/f 1", "b/f = a/f", "b ?", "c/f 1"]) == "a/hidden_names b/unknown_size c/0"
 }
 
 test "a name that can only be outside the drive holds nothing back" {
@@ -290,7 +290,7 @@ test "it holds back what hard links tie to it, however indirectly" {
 }
 
 test "and a file that may have a name in it, if it's unreadable" {
-  expect planned(["a/f 1", "b/f = a/f", "b ?"], left_out: ["b/"]) == "a/unseen_names b/left_out"
+  expect planned(["a/f 1", "b/f = a/f", "b ?"], left_out: ["b/"]) == "a/hidden_names b/left_out"
 }
 
 test "a symbolic link neither takes it along nor stays for it" {

@@ -167,7 +167,7 @@ fn refuse_parted_names(drive: Drive, moved: Promises) {
   for name in drive.names {
     home = drive.files[name.file].home
     if moved.get(name.folder) == moved.get(home) { continue }
-    (gone, other) = if moved.has(home) { (home, name.folder) } else { (name.folder, home) }
-    fail PartedNames { moved: folder_path(drive, gone), other: folder_path(drive, other) }
+    (moved_folder, other) = if moved.has(home) { (home, name.folder) } else { (name.folder, home) }
+    fail PartedNames { moved: folder_path(drive, moved_folder), other: folder_path(drive, other) }
   }
 }

@@ -27,7 +27,7 @@ pub spec fn applies(reason: Reason, drive: Drive, terms: Terms, tied: [FolderId]
     :unknown_size => is_unknown(drive, id)
     :tied_to_left_out => any other in tied { other != id and is_left_out(drive, terms, other) }
     :tied_to_unknown => not is_unknown(drive, id) and any other in tied { is_unknown(drive, other) }
-    :unseen_names => any other in tied { may_have_hidden_names(drive, other) }
+    :hidden_names => any other in tied { may_have_hidden_names(drive, other) }
     :too_large => is_too_large and is_alone
     :too_large_together => is_too_large and not is_alone
     :no_open_weekend => is_ruled_out

@@ -11,7 +11,7 @@ table explain(reason: Reason) -> Str {
   :unknown_size       => "of unknown size"
   :tied_to_left_out   => "tied by hard links to a folder that's left out"
   :tied_to_unknown    => "tied by hard links to a folder of unknown size"
-  :unseen_names       => "holding or tied to a file that may have a name in an unreadable folder"
+  :hidden_names       => "holding or tied to a file that may have a name in an unreadable folder"
   :too_large          => "too large for a weekend, even without subfolders"
   :too_large_together => "tied by hard links into a group that's too large for a weekend"
   :no_open_weekend    => "ruled out on every weekend, alone or through hard links"

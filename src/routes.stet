@@ -109,11 +109,10 @@ pub fn Router.follow(self, start: FolderId, path: Str) -> Route {
         position = @start_of(target, folder, steps)
       }
       none => {
-        is_known = @drive.folders[folder].problem is none
         return Route {
           through,
           passed,
-          destination: if is_known { :nowhere } else { :unread(folder) },
+          destination: if @drive.has_known_size(folder) { :nowhere } else { :unread(folder) },
         }
       }
     }

@@ -25,7 +25,7 @@ pub type Reason =
   | unknown_size
   | tied_to_left_out
   | tied_to_unknown
-  | unseen_names
+  | hidden_names
   | too_large
   | too_large_together
   | no_open_weekend
