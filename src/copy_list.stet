@@ -2,8 +2,8 @@
 import system
 import ./calendar { Weekend }
 import ./drive { Drive, FolderId, top }
-import ./progress { Progress }
-import ./report { folder_path, shown_path }
+import ./kept_plan { KeptPlan }
+import ./plan_writer { folder_path, shown_path }
 import ./rules { Place, Promises }
 
 // `differs` has the path of a folder that only one of the two plans gives the weekend, and
@@ -12,10 +12,10 @@ pub type NoList = nothing_moves | differs(Text) | not_found(Text)
 
 // The paths of the weekend's folders and files, and of the folders above them that the copier would
 // otherwise have to make up. They're in byte order, each ended by a NUL.
-pub fn write(drive: Drive, places: [Place], so_far: Progress, weekend: Weekend) -> List<u8> {
-  moving = folders_to_copy(drive, places, so_far, weekend)
+pub fn write(drive: Drive, places: [Place], kept: KeptPlan, weekend: Weekend) -> List<u8> {
+  moving = folders_to_copy(drive, places, kept, weekend)
   var paths = List<List<u8>>(), prefixes = Map<FolderId, List<u8>>()
-  for folder in moving + folders_above(drive, places, so_far.promises, weekend) {
+  for folder in moving + folders_above(drive, places, kept.promises, weekend) {
     prefix = system.raw_name_bytes(drive.path(folder))
     paths.push(if folder == top { ['.'] } else { prefix[..prefix.size - 1] })
     if places[folder] == :moves(weekend) { prefixes[folder] = prefix }
@@ -40,23 +40,23 @@ pub fn write(drive: Drive, places: [Place], so_far: Progress, weekend: Weekend) 
 fn folders_to_copy(
   drive: Drive,
   places: [Place],
-  so_far: Progress,
+  kept: KeptPlan,
   weekend: Weekend,
 ) -> List<FolderId> {
   // Rule 13: a list has the folders that both plans give the weekend, and is refused if they
   // differ, or if the folder of one of the weekend's rows wasn't found.
   claim succeeds
     == (places.has(:moves(weekend))
-      and (every row in so_far.missing { row.entry.section.weekend != weekend })
+      and (every row in kept.missing { row.entry.section.weekend != weekend })
       and every id, place in places {
-        (place == :moves(weekend)) == (so_far.promises.get(id) == weekend)
+        (place == :moves(weekend)) == (kept.promises.get(id) == weekend)
       })
 
   claim if succeeds {
     every id: FolderId { result.has(id) == (places.get(id) == :moves(weekend)) }
   }
 
-  if so_far.missing.first_where(row => row.entry.section.weekend == weekend) is some(row) {
+  if kept.missing.first_where(row => row.entry.section.weekend == weekend) is some(row) {
     fail NoList.not_found(shown_path(row.entry.path))
   }
 
@@ -64,7 +64,7 @@ fn folders_to_copy(
   var folders = List<FolderId>()
   for folder, place in places {
     moves = place == :moves(weekend)
-    if moves != (so_far.promises.get(folder) == weekend) {
+    if moves != (kept.promises.get(folder) == weekend) {
       fail NoList.differs(folder_path(drive, folder))
     }
 

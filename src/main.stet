@@ -7,10 +7,10 @@ import time { Date }
 import ./calendar { Days, saturday_date, weekend_of, weekends_within }
 import ./copy_list { NoList }
 import ./drive { FolderId, Load, top }
-import ./earlier { BadPlan, Entry }
+import ./kept_plan { NotOver, PartedNames, Unreadable }
+import ./plan_reader { BadPlan, Entry }
+import ./plan_writer
 import ./planner
-import ./progress { NotOver, PartedNames, Unreadable }
-import ./report
 import ./routes { Router }
 import ./ruled_out { BadLine, Request }
 import ./rules { Terms }
@@ -98,8 +98,8 @@ fn read_requests(files: [cli.File]) -> List<Request> {
 
 fn read_entries(options: Options) -> List<Entry> {
   file = options.keep else return []
-  var entries = earlier.parse(io.reader(file.path()).read_all())
-  progress.mark_done(edit entries, options.done, options.from)
+  var entries = plan_reader.parse(io.reader(file.path()).read_all())
+  kept_plan.mark_done(edit entries, options.done, options.from)
   entries
 }
 
@@ -130,15 +130,15 @@ fn run(options: Options) -> u8 {
   bans = requests.map(request => request.ban(router))
   left_out = options.leave_out.map(name => find_left_out(router, name))
   limits = Load { bytes: options.max_bytes.bytes, files: options.max_files }
-  so_far = progress.of(drive, entries)
+  kept = kept_plan.look_up(drive, entries)
   terms = Terms {
     limits,
     dates: options.dates(),
     bans,
     has_last_date: options.until is not none,
     keeps_a_plan: options.keep is not none,
-    promises: so_far.promises,
-    moved: so_far.moved,
+    promises: kept.promises,
+    moved: kept.moved,
     left_out,
   }
 
@@ -147,12 +147,12 @@ fn run(options: Options) -> u8 {
   places = planner.plan(drive, groups, links, terms)
 
   if listed is some(weekend) {
-    print(copy_list.write(drive, places, so_far, weekend))
+    print(copy_list.write(drive, places, kept, weekend))
     return 0
   }
 
-  text = report.write(drive, terms, places, groups, links, so_far.done, so_far.missing)
-  print(text + report.more_files(so_far.outgrown))
+  text = plan_writer.write(drive, terms, places, groups, links, kept.done, kept.missing)
+  print(text + plan_writer.more_files(kept.outgrown))
   if places.any(place => place is :stays(_)) { some_unplaced } else { 0 }
 }
 

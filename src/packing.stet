@@ -1,7 +1,7 @@
 // Packs pieces into as few weekends as it can, by first fit with the largest first.
 import ./calendar { Weekend, WeekendSet, only_weekend }
 import ./drive { Drive, FolderId, Load, bytes_in, files_in }
-import ./reasons { leaves_no_hidden_name, may_have_hidden_names, would_overfill }
+import ./reason_spec { leaves_no_hidden_name, may_have_hidden_names, would_overfill }
 import ./rules {
   Place, Terms, bytes_on, files_on, is_left_out, is_scheduled, keeps_rules, may_move_on, only_adds,
 }

@@ -2,11 +2,11 @@
 import ./calendar { Weekend, WeekendSet, weekends_within }
 import ./drive { Drive, FolderId, Load, top }
 import ./joining { Joiner }
-import ./keeping { is_owed, keeps_promises, keeps_promises_that_fit, moves_only_as_promised }
 import ./mending { mended }
 import ./packing { Packing, Piece, are_apart, packed }
-import ./promises { promised_pieces }
-import ./reasons {
+import ./promise_keeping { promised_pieces }
+import ./promise_spec { is_owed, keeps_promises, keeps_promises_that_fit, moves_only_as_promised }
+import ./reason_spec {
   applies, is_open_to, is_unknown, leaves_no_hidden_name, may_have_hidden_names, reasons_are_true,
   would_overfill,
 }

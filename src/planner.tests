@@ -1,12 +1,12 @@
 import random
 import ./calendar { Days, saturday }
 import ./drive { Name }
+import ./kept_plan
 import ./outages { outages }
+import ./plan_reader
+import ./plan_writer
 import ./rules { Ban, Promises }
 import ./samples { folder_at, links_of, surveyed }
-import ./report
-import ./earlier
-import ./progress
 
 // Plans for weekends of 100 bytes, counted from 0, and says where each folder that
 // holds a file or can't move is placed. A ban is a folder and a weekend. `promised` has the same
@@ -768,11 +768,12 @@ test "keeping the plan of an unchanged drive prints it again" (
   for limits in tight_limits(drive, 2) {
     dates = Days { first: 0, last: saturday(2) + 1 }
     terms = Terms { limits, dates, bans, has_last_date, left_out }
-    first = report.write(drive, terms, plan(drive, groups, links, terms), groups, links, [], [])
-    promises = progress.of(drive, earlier.parse(first)).promises
+    first =
+      plan_writer.write(drive, terms, plan(drive, groups, links, terms), groups, links, [], [])
+    promises = kept_plan.look_up(drive, plan_reader.parse(first)).promises
     keeping = Terms { ..terms, keeps_a_plan: true, promises }
     again = plan(drive, groups, links, keeping)
-    expect report.write(drive, keeping, again, groups, links, [], []) == first
+    expect plan_writer.write(drive, keeping, again, groups, links, [], []) == first
   }
 }
 

@@ -314,5 +314,5 @@ for seed in range(400):
     os.chdir("..")
     shutil.rmtree("round")
 assert broken > 100, "too few links were broken to test anything"
-# The eighth reason takes a folder that's read in part, which src/report.tests has.
+# The eighth reason takes a folder that's read in part, which src/plan_writer.tests has.
 assert len(reasons) == 7 and min(reasons.values()) >= 10, f"too few reasons were given: {reasons}"

@@ -3,8 +3,8 @@
 import ./calendar { Weekend }
 import ./drive { Drive, FolderId, Load }
 import ./joining { Joiner }
-import ./keeping { is_latest_promise }
 import ./packing { Piece, are_apart, share_of_weekend }
+import ./promise_spec { is_latest_promise }
 import ./rules { Terms }
 import ./ties { Tie }
 

@@ -1,7 +1,7 @@
 import ./calendar { Days }
 import ./drive { Drive, Load, Name, top }
+import ./plan_writer
 import ./planner
-import ./report
 import ./rules { Terms }
 import ./ties
 
@@ -91,7 +91,7 @@ fn expect_read_back(name: Str) {
 
   terms = Terms { limits: Load { bytes: 1, files: 1 }, dates: Days { first: 0, last: 99 } }
   groups = ties.hard_link_groups(drive)
-  text = report.write(drive, terms, planner.plan(drive, groups, [], terms), groups, [], [], [])
+  text = plan_writer.write(drive, terms, planner.plan(drive, groups, [], terms), groups, [], [], [])
   expect parse(text).map(entry => (entry.path, entry.is_whole_branch))
     == [("", false), ("{name}/", false), ("{name}/{name}/", true)]
 }

@@ -117,7 +117,7 @@ fn parse_path(shown: Str) -> Text? {
   if names.split('/').any(name => name is "" | "." | "..") { none } else { path }
 }
 
-// Undoes `report.escaped`.
+// Undoes `plan_writer.escaped`.
 fn unescaped(shown: Str) -> Text? {
   var bytes = List<u8>(), rest = shown.bytes
   while rest.find('\\') is some(at) {

@@ -2,7 +2,7 @@
 // how plans are made.
 import ./calendar { Weekend }
 import ./drive { Drive, FolderId }
-import ./reasons { is_open_to, is_unknown, may_have_hidden_names, would_overfill }
+import ./reason_spec { is_open_to, is_unknown, may_have_hidden_names, would_overfill }
 import ./rules { Place, Terms, is_left_out, only_adds }
 import ./ties { Group }
 

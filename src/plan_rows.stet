@@ -2,8 +2,8 @@
 import system
 import ./calendar { Weekend }
 import ./drive { Drive, FolderId, Load, sum_of }
-import ./earlier { Entry }
-import ./reasons { is_unknown }
+import ./plan_reader { Entry }
+import ./reason_spec { is_unknown }
 import ./rules { Place, Promises }
 
 // The folders from `first` up to `end`. That's a whole branch, or else one folder's own files.

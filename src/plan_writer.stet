@@ -2,8 +2,8 @@
 import system
 import ./calendar { saturday_date, sunday_date }
 import ./drive { Drive, FolderId, Load, Name, describe_bytes, describe_count, sum_of }
-import ./listing { Line, Missing, in_walk_order }
 import ./outages { Outage, outages }
+import ./plan_rows { Line, Missing, in_walk_order }
 import ./rules { Place, Promises, Reason, Terms }
 import ./ties { Group, Link }
 
@@ -53,7 +53,7 @@ pub fn write(
   done: [Line],
   missing: [Missing],
 ) -> Text {
-  rows = listing.lines(drive, places, done, missing)
+  rows = plan_rows.lines(drive, places, done, missing)
   link_outages = outages(drive, places, links.map(link => link.needs))
   summary(drive, terms.limits, rows)
     + link_summary(link_outages)
@@ -135,7 +135,7 @@ fn unplaced_lists(rows: [Line]) -> Text {
 }
 
 fn changed_dates(drive: Drive, places: [Place], promises: Promises, missing: [Missing]) -> Text {
-  by_dates = listing.changes(drive, places, promises, missing)
+  by_dates = plan_rows.changes(drive, places, promises, missing)
     .group_by(((was, row)) => (was, describe_place(row.place)))
   var text = ""
 

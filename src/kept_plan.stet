@@ -2,13 +2,13 @@
 import time { Date }
 import ./calendar { Weekend, saturday, sunday }
 import ./drive { Drive, FolderId, Load, sum_of, top }
-import ./earlier { Entry, Section }
-import ./listing { Line, Missing }
-import ./reasons { is_unknown }
-import ./report { folder_path }
+import ./plan_reader { Entry, Section }
+import ./plan_rows { Line, Missing }
+import ./plan_writer { folder_path }
+import ./reason_spec { is_unknown }
 import ./rules { Place, Promises, could_have_moved, parts_no_names }
 
-pub data Progress {
+pub data KeptPlan {
   promises: Promises = Map(),  // Every folder that a row covers.
   moved: Promises = Map(),
   done: List<Line> = [],      // Every done row, with today's figures.
@@ -40,7 +40,7 @@ pub fn mark_done(edit entries: [Entry], done: Date?, from: Date) {
   }
 }
 
-pub fn of(drive: Drive, entries: [Entry]) -> Progress {
+pub fn look_up(drive: Drive, entries: [Entry]) -> KeptPlan {
   claim if succeeds { could_have_moved(drive, result.moved) }
   claim if succeeds {
     every entry in entries {
@@ -71,8 +71,8 @@ pub fn of(drive: Drive, entries: [Entry]) -> Progress {
     }
   }
 
-  var progress = Progress {}
-  if entries.is_empty() { return progress }
+  var kept = KeptPlan {}
+  if entries.is_empty() { return kept }
 
   subfolders = subfolders_by_name(drive)
   loads = drive.own_loads()
@@ -83,32 +83,32 @@ pub fn of(drive: Drive, entries: [Entry]) -> Progress {
       :missing_from(folder) => {
         if is_done {
           refuse_unreadable(drive, folder)
-          progress.done.push(done_line(entry, Load {}))
+          kept.done.push(done_line(entry, Load {}))
         }
 
-        progress.missing.push(Missing { entry, last_found: folder })
+        kept.missing.push(Missing { entry, last_found: folder })
         continue
       }
     }
 
     end = if entry.is_whole_branch { drive.folders[first].end } else { first + 1 }
     for folder in first..end {
-      progress.promises[folder] = weekend
+      kept.promises[folder] = weekend
       if is_done {
         refuse_unreadable(drive, folder)
-        progress.moved[folder] = weekend
+        kept.moved[folder] = weekend
       }
     }
 
     if is_done {
       line = done_line(entry, sum_of(loads[first..end]))
-      if line.load.files > entry.files { progress.outgrown.push(line) }
-      progress.done.push(line)
+      if line.load.files > entry.files { kept.outgrown.push(line) }
+      kept.done.push(line)
     }
   }
 
-  refuse_parted_names(drive, progress.moved)
-  progress
+  refuse_parted_names(drive, kept.moved)
+  kept
 }
 
 fn done_line(entry: Entry, load: Load) -> Line {
