@@ -47,7 +47,7 @@ fn folders_to_copy(
   // differ, or if the folder of one of the weekend's rows wasn't found.
   claim succeeds
     == (places.has(:moves(weekend))
-      and (every row in kept.missing { row.entry.section.weekend != weekend })
+      and (every missing in kept.missing { missing.row.place.weekend() != weekend })
       and every id, place in places {
         (place == :moves(weekend)) == (kept.promises.get(id) == weekend)
       })
@@ -56,8 +56,8 @@ fn folders_to_copy(
     every id: FolderId { result.has(id) == (places.get(id) == :moves(weekend)) }
   }
 
-  if kept.missing.first_where(row => row.entry.section.weekend == weekend) is some(row) {
-    fail NoList.not_found(shown_path(row.entry.path))
+  if kept.missing.first_where(missing => missing.row.promise() == weekend) is some(missing) {
+    fail NoList.not_found(shown_path(missing.row.path))
   }
 
   if not places.has(:moves(weekend)) { fail NoList.nothing_moves }

@@ -2,19 +2,21 @@
 import time { Date }
 import ./calendar { Weekend, saturday, sunday }
 import ./drive { Drive, FolderId, Load, sum_of, top }
-import ./plan_reader { Entry, Section }
-import ./plan_rows { Line, Missing }
+import ./plan_format { Row }
 import ./plan_writer { folder_path }
 import ./reason_spec { is_unknown }
-import ./rules { Place, Promises, could_have_moved, parts_no_names }
+import ./rules { Promises, could_have_moved, parts_no_names }
 
 pub data KeptPlan {
   promises: Promises = Map(),  // Every folder that a row covers.
   moved: Promises = Map(),
-  done: List<Line> = [],      // Every done row, with today's figures.
-  outgrown: List<Line> = [],  // Those that cover more files than they stated.
-  missing: List<Missing> = [],
+  done: List<Row> = [],      // Every done row, with today's figures.
+  outgrown: List<Row> = [],  // Those that cover more files than they stated.
+  missing: List<MissingFolder> = [],
 }
+
+// The folder of this row wasn't found. `last_found` is the last one on its path that was.
+pub data MissingFolder { row: Row, last_found: FolderId }
 
 // A weekend that's done, though it doesn't end before the first day that can be used.
 pub data NotOver { weekend: Weekend }
@@ -29,69 +31,68 @@ pub data Unreadable { path: Text, problem: Text }
 type Location = found(FolderId) | missing_from(FolderId)
 
 // Marks the weekends that start on or before `done`, besides those that the plan says have moved.
-pub fn mark_done(edit entries: [Entry], done: Date?, from: Date) {
-  for edit entry in entries {
-    weekend = entry.section.weekend
-    if done is some(date) and saturday(weekend) <= date.day_number() {
-      entry.section.is_done = true
-    }
-
-    if entry.section.is_done and sunday(weekend) >= from.day_number() { fail NotOver { weekend } }
+pub fn mark_done(edit rows: [Row], done: Date?, from: Date) {
+  for edit row in rows {
+    weekend = row.promise()
+    if done is some(date) and saturday(weekend) <= date.day_number() { row.place = :moved(weekend) }
+    if row.place is :moved(_) and sunday(weekend) >= from.day_number() { fail NotOver { weekend } }
   }
 }
 
-pub fn look_up(drive: Drive, entries: [Entry]) -> KeptPlan {
+// Finds the folders that each of a kept plan's rows covers.
+pub fn look_up(drive: Drive, rows: [Row]) -> KeptPlan {
   claim if succeeds { could_have_moved(drive, result.moved) }
   claim if succeeds {
-    every entry in entries {
-      if entry.section.is_done { is_remembered(entry, drive, result.moved) }
+    every row in rows {
+      if row.place is :moved(_) { is_remembered(row, drive, result.moved) }
     }
   }
 
   // Rule 12: nothing else counts as moved, and the done rows are carried along one for one.
   claim if succeeds {
     every id, _ in result.moved {
-      any entry in entries { entry.section.is_done and covers(entry, drive, id) }
+      any row in rows { row.place is :moved(_) and covers(row, drive, id) }
     }
   }
 
   claim if succeeds {
-    result.done.map(line => (line.path, line.is_whole_branch, line.place))
-      == entries
-        .filter(entry => entry.section.is_done)
-        .map(entry => (entry.path, entry.is_whole_branch, Place.moved(entry.section.weekend)))
+    result.done.map(row => (row.path, row.is_whole_branch, row.place))
+      == rows
+        .filter(row => row.place is :moved(_))
+        .map(row => (row.path, row.is_whole_branch, row.place))
   }
 
   // No row is passed over because its folder wasn't found.
   claim if succeeds {
-    every entry in entries {
-      if locate(subfolders_by_name(drive), entry.path) is :missing_from(last_found) {
-        result.missing.has(Missing { entry, last_found })
+    every row in rows {
+      if locate(subfolders_by_name(drive), row.path) is :missing_from(last_found) {
+        result.missing.has(MissingFolder { row, last_found })
       }
     }
   }
 
   var kept = KeptPlan {}
-  if entries.is_empty() { return kept }
+  if rows.is_empty() { return kept }
 
   subfolders = subfolders_by_name(drive)
   loads = drive.own_loads()
-  for entry in entries {
-    Section { weekend, is_done } = entry.section
-    first = match locate(subfolders, entry.path) {
+  for row in rows {
+    weekend = row.promise()
+    is_done = row.place is :moved(_)
+    first = match locate(subfolders, row.path) {
       :found(folder) => folder
       :missing_from(folder) => {
         if is_done {
           refuse_unreadable(drive, folder)
-          kept.done.push(done_line(entry, Load {}))
+          kept.done.push(Row { ..row, load: Load {} })
         }
 
-        kept.missing.push(Missing { entry, last_found: folder })
+        kept.missing.push(MissingFolder { row, last_found: folder })
         continue
       }
     }
 
-    end = if entry.is_whole_branch { drive.folders[first].end } else { first + 1 }
+    end = if row.is_whole_branch { drive.folders[first].end } else { first + 1 }
     for folder in first..end {
       kept.promises[folder] = weekend
       if is_done {
@@ -101,9 +102,9 @@ pub fn look_up(drive: Drive, entries: [Entry]) -> KeptPlan {
     }
 
     if is_done {
-      line = done_line(entry, sum_of(loads[first..end]))
-      if line.load.files > entry.files { kept.outgrown.push(line) }
-      kept.done.push(line)
+      today = Row { ..row, load: sum_of(loads[first..end]) }
+      if today.load.files > row.load.files { kept.outgrown.push(today) }
+      kept.done.push(today)
     }
   }
 
@@ -111,16 +112,11 @@ pub fn look_up(drive: Drive, entries: [Entry]) -> KeptPlan {
   kept
 }
 
-fn done_line(entry: Entry, load: Load) -> Line {
-  place = Place.moved(entry.section.weekend)
-  Line { path: entry.path, is_whole_branch: entry.is_whole_branch, place, load }
-}
-
 // Rule 12. All that the row covers counts as moved, or else its folder is known to have gone.
-spec fn is_remembered(entry: Entry, drive: Drive, moved: Promises) -> Bool {
-  match locate(subfolders_by_name(drive), entry.path) {
+spec fn is_remembered(row: Row, drive: Drive, moved: Promises) -> Bool {
+  match locate(subfolders_by_name(drive), row.path) {
     :found(first) => every id in 0..drive.folders.size {
-      if id == first or (entry.is_whole_branch and first < id < drive.folders[first].end) {
+      if id == first or (row.is_whole_branch and first < id < drive.folders[first].end) {
         moved.has(id)
       }
     }
@@ -128,10 +124,10 @@ spec fn is_remembered(entry: Entry, drive: Drive, moved: Promises) -> Bool {
   }
 }
 
-spec fn covers(entry: Entry, drive: Drive, id: Int) -> Bool {
-  locate(subfolders_by_name(drive), entry.path) is :found(first)
+spec fn covers(row: Row, drive: Drive, id: Int) -> Bool {
+  locate(subfolders_by_name(drive), row.path) is :found(first)
     and drive.folders.get(first) is some(head)
-    and (id == first or (entry.is_whole_branch and first < id < head.end))
+    and (id == first or (row.is_whole_branch and first < id < head.end))
 }
 
 // A router would follow a link that has taken a folder's place.

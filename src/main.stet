@@ -8,7 +8,8 @@ import ./calendar { Days, saturday_date, weekend_of, weekends_within }
 import ./copy_list { NoList }
 import ./drive { FolderId, Load, top }
 import ./kept_plan { NotOver, PartedNames, Unreadable }
-import ./plan_reader { BadPlan, Entry }
+import ./plan_format { Row }
+import ./plan_reader { BadPlan }
 import ./plan_writer
 import ./planner
 import ./routes { Router }
@@ -96,11 +97,11 @@ fn read_requests(files: [cli.File]) -> List<Request> {
   requests
 }
 
-fn read_entries(options: Options) -> List<Entry> {
+fn read_kept_rows(options: Options) -> List<Row> {
   file = options.keep else return []
-  var entries = plan_reader.parse(io.reader(file.path()).read_all())
-  kept_plan.mark_done(edit entries, options.done, options.from)
-  entries
+  var rows = plan_reader.parse(io.reader(file.path()).read_all())
+  kept_plan.mark_done(edit rows, options.done, options.from)
+  rows
 }
 
 type NoSuchFolder { name: Text }
@@ -121,7 +122,7 @@ fn print(output: [u8]) {
 fn run(options: Options) -> u8 {
   // A survey can take hours, so a mistyped date is reported first.
   requests = read_requests(options.ruled_out)
-  entries = read_entries(options)
+  kept_rows = read_kept_rows(options)
   listed = options.list.map(date => weekend_of(date) else fail NoList.nothing_moves)
   real_path = io.real_path(options.drive.path())
   drive = survey(options.drive.path())
@@ -130,7 +131,7 @@ fn run(options: Options) -> u8 {
   bans = requests.map(request => request.ban(router))
   left_out = options.leave_out.map(name => find_left_out(router, name))
   limits = Load { bytes: options.max_bytes.bytes, files: options.max_files }
-  kept = kept_plan.look_up(drive, entries)
+  kept = kept_plan.look_up(drive, kept_rows)
   terms = Terms {
     limits,
     dates: options.dates(),
@@ -151,8 +152,7 @@ fn run(options: Options) -> u8 {
     return 0
   }
 
-  text = plan_writer.write(drive, terms, places, groups, links, kept.done, kept.missing)
-  print(text + plan_writer.more_files(kept.outgrown))
+  print(plan_writer.write(drive, limits, places, groups, links, kept))
   if places.any(place => place is :stays(_)) { some_unplaced } else { 0 }
 }
 

@@ -1,7 +1,10 @@
 // Reads a plan that this program printed. Only the rows of its weekends are taken from it.
 import system
 import time { Date }
-import ./calendar { Weekend, saturday_date, sunday_date, weekend_of }
+import ./calendar { saturday_date, sunday_date, weekend_of }
+import ./drive { Load }
+import ./plan_format { Row }
+import ./rules { Place }
 
 pub table Fault | message: Str {
   not_a_plan    | "this isn't a plan that weekends printed"
@@ -11,10 +14,7 @@ pub table Fault | message: Str {
 
 pub data BadPlan { line_number: Int, fault: Fault }
 
-// A row, whose folder hasn't been looked up yet. `path` is as `Drive.path` gives it.
-pub data Entry { line_number: Int, path: Text, is_whole_branch: Bool, files: Int, section: Section }
-
-pub data Section { weekend: Weekend, is_done: Bool }
+data NumberedRow { line_number: Int, row: Row }
 
 // What a plan's summary says that it goes on to list.
 data Counts { files: i128, weekends: Int }
@@ -30,40 +30,43 @@ const other_headings: List<Str> = [
 ]
 
 // Returns the rows in the order of their paths. No two cover the same folder.
-pub fn parse(contents: [u8]) -> List<Entry> {
+pub fn parse(contents: [u8]) -> List<Row> {
   text = contents.utf8() else fail BadPlan { line_number: 1, fault: :not_a_plan }
   lines = text.lines()
   summary = lines[..lines.find("") else lines.size]
   stated = parse_summary(summary) else fail BadPlan { line_number: 1, fault: :not_a_plan }
 
-  var entries = List<Entry>(), section: Section? = none
+  var found = List<NumberedRow>(), place: Place? = none
   for at in summary.size..lines.size {
     line = lines[at]
     unexpected = BadPlan { line_number: at + 1, fault: :not_a_plan }
     if line.is_empty() { continue }
     if lines[at - 1].is_empty() {
-      section = parse_heading(line)
-      if section is none and not other_headings.any(start => line.starts_with(start)) {
+      place = parse_heading(line)
+      if place is none and not other_headings.any(start => line.starts_with(start)) {
         fail unexpected
       }
     } else if not line.starts_with("  ") {
       fail unexpected
-    } else if section is some(current) {
-      entries.push(parse_row(at + 1, line, current) else fail unexpected)
+    } else if place is some(current) {
+      row = parse_row(line, current) else fail unexpected
+      found.push(NumberedRow { line_number: at + 1, row })
     }
   }
 
-  entries.sort_by(entry => entry.path[..])
-  refuse_overlaps(entries)
+  found.sort_by(numbered => numbered.row.path[..])
+  refuse_overlaps(found)
+
+  var rows = List<Row>()
+  for numbered in take found { rows.push(take numbered.row) }
 
   // The rows that a plan has lost would otherwise pass for new folders, and might move twice.
-  to_come = entries.filter(entry => not entry.section.is_done)
-  if entries.sum(entry => i128(entry.files)) < stated.files
-      or Set.of(to_come.map(entry => entry.section.weekend)).size < stated.weekends {
+  to_come = Set.of(rows.map(row => row.place).filter(given => given is :moves(_)))
+  if rows.sum(row => i128(row.load.files)) < stated.files or to_come.size < stated.weekends {
     fail BadPlan { line_number: lines.size, fault: :cut_short }
   }
 
-  entries
+  rows
 }
 
 fn parse_summary(lines: [Str]) -> Counts? {
@@ -86,27 +89,27 @@ fn count_after(line: Str, word: Str) -> Int? { parse_count((try line.cut_text(wo
 fn parse_count(text: Str) -> Int? { Int.of(try text.replace(",", "").to_u64()) }
 
 // Returns none unless it's the heading of a weekend, past or to come.
-fn parse_heading(line: Str) -> Section? {
+fn parse_heading(line: Str) -> Place? {
   (title, some(rest)) = line.cut_text(", ") else return none
   is_done = title == "Moved"
   if not is_done { _ = try parse_count(try title.strip_prefix("Weekend ")) }
   weekend = try weekend_of(try Date.parse(rest.first_bytes(10)))
   dates = "{saturday_date(weekend)} to {sunday_date(weekend)}: "
-  if rest.starts_with(dates) { Section { weekend, is_done } } else { none }
+  if not rest.starts_with(dates) { return none }
+  if is_done { :moved(weekend) } else { :moves(weekend) }
 }
 
 // Two spaces end each figure, and any more before the path are part of a name. The path ends with
 // a slash, so no name can pass for the note.
-fn parse_row(line_number: Int, line: Str, section: Section) -> Entry? {
+fn parse_row(line: Str, place: Place) -> Row? {
   after_bytes = try line.trim_start().cut_text("  ").1
   (count, some(folder)) = after_bytes.trim_start().cut_text("  ") else return none
   alone = folder.strip_suffix(" (without subfolders)")
-  Entry {
-    line_number,
+  Row {
     path: try parse_path(alone else folder),
     is_whole_branch: alone is none,
-    files: try parse_count(count),
-    section,
+    place,
+    load: Load { files: try parse_count(count) },
   }
 }
 
@@ -137,13 +140,13 @@ fn unescaped(shown: Str) -> Text? {
 }
 
 // In the order of their paths, a branch's head comes just before whatever else is in it.
-fn refuse_overlaps(entries: [Entry]) {
-  for at in 1..entries.size {
-    before = entries[at - 1]
-    entry = entries[at]
-    if entry.path == before.path
-        or (before.is_whole_branch and entry.path.starts_with(before.path)) {
-      fail BadPlan { line_number: max(before.line_number, entry.line_number), fault: :listed_twice }
+fn refuse_overlaps(found: [NumberedRow]) {
+  for at in 1..found.size {
+    before = found[at - 1].row
+    path = found[at].row.path
+    if path == before.path or (before.is_whole_branch and path.starts_with(before.path)) {
+      line_number = max(found[at - 1].line_number, found[at].line_number)
+      fail BadPlan { line_number, fault: :listed_twice }
     }
   }
 }

@@ -1,5 +1,5 @@
 import ./calendar { Days }
-import ./drive { Drive, Load, Name, top }
+import ./drive { Drive, Name, top }
 import ./plan_writer
 import ./planner
 import ./rules { Terms }
@@ -23,14 +23,11 @@ const plan = """
 
   """
 
-const first = Section { weekend: 2975, is_done: false }
-const second = Section { weekend: 2976, is_done: false }
-
 test "the rows of a plan's weekends are read, however its lines end" {
   expect parse(plan.replace("\n", each("\n", "\r\n"))) == [
-    Entry { line_number: 7, path: "", is_whole_branch: false, files: 0, section: first },
-    Entry { line_number: 11, path: "a/", is_whole_branch: true, files: 1, section: second },
-    Entry { line_number: 8, path: "b/c/", is_whole_branch: true, files: 1201, section: first },
+    Row { path: "", is_whole_branch: false, place: :moves(2975), load: Load { files: 0 } },
+    Row { path: "a/", is_whole_branch: true, place: :moves(2976), load: Load { files: 1 } },
+    Row { path: "b/c/", is_whole_branch: true, place: :moves(2975), load: Load { files: 1201 } },
   ]
 }
 
@@ -64,7 +61,7 @@ test "a section that has moved is done, and its files are counted too" {
       "Scheduled 150 B in 1,202 files over 2",
       "Already moved 90 B in 1,201 files.\nScheduled 60 B in 1 file over 1",
     )
-  expect parse(later).map(entry => entry.section.is_done) == [true, false, true]
+  expect parse(later).map(row => row.place is :moved(_)) == [true, false, true]
   expect parse(later.replace("1,201  b/c/", "1,200  b/c/")) fails BadPlan { fault: :cut_short, .. }
 }
 
@@ -74,7 +71,14 @@ test "a total that's too large to show isn't taken for the number of weekends" {
 
 test "a folder can't have two weekends" {
   path = each("./", "./ (without subfolders)", "b/", "b/c/", "b/c/ (without subfolders)", "b/c/d/")
-  expect parse(plan.replace("1  a/", "1  {path}")) fails BadPlan { fault: :listed_twice, .. }
+  expect parse(plan.replace("1  a/", "1  {path}")) fails BadPlan {
+    line_number: 11,
+    fault: :listed_twice,
+  }
+}
+
+test "of two rows that overlap, the later line is named" {
+  expect parse(plan.replace("b/c/", "./")) fails BadPlan { line_number: 8, fault: :listed_twice }
 }
 
 test "rows whose paths only begin alike don't overlap" {
@@ -91,8 +95,8 @@ fn expect_read_back(name: Str) {
 
   terms = Terms { limits: Load { bytes: 1, files: 1 }, dates: Days { first: 0, last: 99 } }
   groups = ties.hard_link_groups(drive)
-  text = plan_writer.write(drive, terms, planner.plan(drive, groups, [], terms), groups, [], [], [])
-  expect parse(text).map(entry => (entry.path, entry.is_whole_branch))
+  text = plan_writer.write(drive, terms.limits, planner.plan(drive, groups, [], terms), groups, [])
+  expect parse(text).map(row => (row.path, row.is_whole_branch))
     == [("", false), ("{name}/", false), ("{name}/{name}/", true)]
 }
 

@@ -2,8 +2,8 @@ import ./samples { surveyed }
 
 fn ranges(weekends: [Int]) -> List<(Int, Int)> {
   drive = surveyed(["a/x/", "a/y/", "b/z/"])
-  rows(drive, weekends.map(weekend => Place.moves(weekend)))
-    .map(row => (Int(row.first), Int(row.end)))
+  stretches(drive, weekends.map(weekend => Place.moves(weekend)))
+    .map(stretch => (Int(stretch.first), Int(stretch.end)))
 }
 
 test "a drive that moves at once is one row" { expect ranges([1, 1, 1, 1, 1, 1]) == [(0, 6)] }

@@ -2,9 +2,11 @@
 import system
 import ./calendar { saturday_date, sunday_date }
 import ./drive { Drive, FolderId, Load, Name, describe_bytes, describe_count, sum_of }
+import ./kept_plan { KeptPlan }
 import ./outages { Outage, outages }
-import ./plan_rows { Line, Missing, in_walk_order }
-import ./rules { Place, Promises, Reason, Terms }
+import ./plan_format { Row }
+import ./plan_rows { in_walk_order }
+import ./rules { Place, Reason }
 import ./ties { Group, Link }
 
 table explain(reason: Reason) -> Str {
@@ -46,34 +48,28 @@ pub fn folder_path(drive: Drive, folder: FolderId) -> Text { shown_path(drive.pa
 
 pub fn write(
   drive: Drive,
-  terms: Terms,
+  limits: Load,
   places: [Place],
   groups: [Group],
   links: [Link],
-  done: [Line],
-  missing: [Missing],
+  kept: KeptPlan = KeptPlan {},
 ) -> Text {
-  rows = plan_rows.lines(drive, places, done, missing)
+  rows = plan_rows.rows(drive, places, kept)
   link_outages = outages(drive, places, links.map(link => link.needs))
-  summary(drive, terms.limits, rows)
+  summary(drive, limits, rows)
     + link_summary(link_outages)
     + weekend_lists(rows)
     + left_out_list(rows)
     + unplaced_lists(rows)
-    + changed_dates(drive, places, terms.promises, missing)
+    + changed_dates(drive, places, kept)
     + broken_links(drive, links, link_outages)
     + stray_links(drive, links)
     + hard_links(drive, groups)
     + symbolic_ties(drive, places, links)
+    + more_files(kept.outgrown)
 }
 
-// This goes at the very end of a plan.
-pub fn more_files(outgrown: [Line]) -> Text {
-  if outgrown.is_empty() { return "" }
-  "\nMore files than were moved: {folder_list(in_walk_order(outgrown))}"
-}
-
-fn summary(drive: Drive, limits: Load, rows: [Line]) -> Text {
+fn summary(drive: Drive, limits: Load, rows: [Row]) -> Text {
   moving = rows.filter(row => row.place is :moves(_))
   moved = rows.filter(row => row.place is :moved(_))
   left_out = rows.filter(row => row.place is :left_out)
@@ -103,7 +99,7 @@ fn link_summary(link_outages: [Outage?]) -> Text {
   "The moves break {broken.with_commas()} of {describe_count(link_outages.size, "symbolic link")}.\n"
 }
 
-fn weekend_lists(rows: [Line]) -> Text {
+fn weekend_lists(rows: [Row]) -> Text {
   by_place = rows.group_by(row => row.place)
   var text = "", number = 0
   for place in by_place.keys().sorted_by(place => place.weekend() else 0) {
@@ -117,12 +113,12 @@ fn weekend_lists(rows: [Line]) -> Text {
   text
 }
 
-fn left_out_list(rows: [Line]) -> Text {
+fn left_out_list(rows: [Row]) -> Text {
   left_out = rows.filter(row => row.place is :left_out)
   if left_out.is_empty() { "" } else { "\nLeft out: {folder_list(left_out)}" }
 }
 
-fn unplaced_lists(rows: [Line]) -> Text {
+fn unplaced_lists(rows: [Row]) -> Text {
   var text = ""
   for reason in Reason.all {
     with_reason = rows.filter(row => row.place == :stays(reason))
@@ -134,8 +130,8 @@ fn unplaced_lists(rows: [Line]) -> Text {
   text
 }
 
-fn changed_dates(drive: Drive, places: [Place], promises: Promises, missing: [Missing]) -> Text {
-  by_dates = plan_rows.changes(drive, places, promises, missing)
+fn changed_dates(drive: Drive, places: [Place], kept: KeptPlan) -> Text {
+  by_dates = plan_rows.changes(drive, places, kept)
     .group_by(((was, row)) => (was, describe_place(row.place)))
   var text = ""
 
@@ -148,6 +144,11 @@ fn changed_dates(drive: Drive, places: [Place], promises: Promises, missing: [Mi
   text
 }
 
+fn more_files(outgrown: [Row]) -> Text {
+  if outgrown.is_empty() { return "" }
+  "\nMore files than were moved: {folder_list(in_walk_order(outgrown))}"
+}
+
 fn describe_place(place: Place) -> Text {
   match place {
     :moves(weekend) | :moved(weekend) => "{saturday_date(weekend)}"
@@ -156,16 +157,16 @@ fn describe_place(place: Place) -> Text {
   }
 }
 
-fn load_of(rows: [Line]) -> Load { sum_of(rows.map(row => row.load)) }
+fn load_of(rows: [Row]) -> Load { sum_of(rows.map(row => row.load)) }
 
-fn are_known(rows: [Line]) -> Bool { rows.all(row => row.is_known) }
+fn are_known(rows: [Row]) -> Bool { rows.all(row => row.is_known) }
 
-fn describe_total(rows: [Line]) -> Text {
+fn describe_total(rows: [Row]) -> Text {
   "{if are_known(rows) { "" } else { "at least " }}{load_of(rows).describe()}"
 }
 
 // The end of a heading, with the rows' total, and then a line for each row.
-fn folder_list(rows: [Line]) -> Text {
+fn folder_list(rows: [Row]) -> Text {
   var text = "{describe_total(rows)}\n"
   for row in rows {
     bytes = if row.is_known { describe_bytes(row.load.bytes) } else { "?" }

@@ -8,7 +8,7 @@ test "a folder that was read in part has a least size, and holds back those tied
   drive.mark_unknown(2, "partly read")
   terms = Terms { limits: Load { bytes: 9, files: 9 }, dates: Days { first: 0, last: 9 } }
   places = planner.plan(drive, ties.hard_link_groups(drive), [], terms)
-  expect unplaced_lists(plan_rows.lines(drive, places, [], [])) == """
+  expect unplaced_lists(plan_rows.rows(drive, places, KeptPlan {})) == """
 
     Can't place folders of unknown size: at least 2 B in 2 files
              ?          ?  b/ (partly read)

@@ -768,12 +768,11 @@ test "keeping the plan of an unchanged drive prints it again" (
   for limits in tight_limits(drive, 2) {
     dates = Days { first: 0, last: saturday(2) + 1 }
     terms = Terms { limits, dates, bans, has_last_date, left_out }
-    first =
-      plan_writer.write(drive, terms, plan(drive, groups, links, terms), groups, links, [], [])
-    promises = kept_plan.look_up(drive, plan_reader.parse(first)).promises
-    keeping = Terms { ..terms, keeps_a_plan: true, promises }
+    first = plan_writer.write(drive, limits, plan(drive, groups, links, terms), groups, links)
+    kept = kept_plan.look_up(drive, plan_reader.parse(first))
+    keeping = Terms { ..terms, keeps_a_plan: true, promises: kept.promises }
     again = plan(drive, groups, links, keeping)
-    expect plan_writer.write(drive, keeping, again, groups, links, [], []) == first
+    expect plan_writer.write(drive, limits, again, groups, links, kept) == first
   }
 }
 
