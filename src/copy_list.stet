@@ -3,7 +3,7 @@ import system
 import ./calendar { Weekend }
 import ./drive { Drive, FolderId, top }
 import ./kept_plan { KeptPlan }
-import ./plan_writer { folder_path, shown_path }
+import ./plan_format { folder_path, shown_path }
 import ./rules { Place, Promises }
 
 // `differs` has the path of a folder that only one of the two plans gives the weekend, and

@@ -2,8 +2,7 @@
 import time { Date }
 import ./calendar { Weekend, saturday, sunday }
 import ./drive { Drive, FolderId, Load, sum_of, top }
-import ./plan_format { Row }
-import ./plan_writer { folder_path }
+import ./plan_format { Row, folder_path }
 import ./reason_spec { is_unknown }
 import ./rules { Promises, could_have_moved, parts_no_names }
 

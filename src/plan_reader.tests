@@ -1,5 +1,6 @@
+import system
 import ./calendar { Days }
-import ./drive { Drive, Name, top }
+import ./drive { Drive, Load, Name, top }
 import ./plan_writer
 import ./planner
 import ./rules { Terms }
