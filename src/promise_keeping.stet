@@ -1,22 +1,73 @@
-// Works out which pieces have a promise that could be kept, and which give way if a weekend hasn't
-// room for all of its own.
+// Decides which promises are kept, and which give way if a weekend hasn't room for all of its own.
 import ./calendar { Weekend }
 import ./drive { Drive, FolderId, Load }
 import ./joining { Joiner }
-import ./packing { Piece, are_apart, share_of_weekend }
-import ./promise_spec { is_latest_promise }
-import ./rules { Terms }
-import ./ties { Tie }
+import ./obstacles { is_accounted_for }
+import ./packing { Packing, Piece, are_apart, share_of_weekend }
+import ./promise_spec {
+  is_latest_promise, is_owed, keeps_promises_that_fit, moves_only_as_promised,
+}
+import ./reason_spec { would_overfill }
+import ./rules { Place, Terms, keeps_rules }
+import ./ties { Group, Tie, are_groups }
 
-// Returns those of `smallest` whose promised weekend is open to them, each held to that weekend.
-// Those that should give way come last, so packing still keeps any of them that it has room for.
-// `smallest` has a piece for each hard link group that can move.
-pub fn promised_pieces(
+// Returns `unplaced`, with just the promises that are kept added to it. `smallest` has a piece for
+// each hard link group that can move.
+pub fn kept_promises(
   drive: Drive,
+  groups: [Group],
   terms: Terms,
   smallest: [Piece],
   all_ties: [Tie],
-) -> List<Piece> {
+  unplaced: [Place],
+) -> Packing {
+  proved require are_groups(drive, groups)
+  proved require keeps_rules(drive, terms, unplaced)
+    and every place in unplaced { place is not :moves(_) }
+  proved require are_apart(smallest) and every piece in smallest {
+    piece.can_move(drive, terms) and any group in groups { piece.folders == group.folders }
+  }
+
+  proved require every group in groups { is_accounted_for(group, drive, terms, unplaced, smallest) }
+  claim result.is_sound(drive, terms)
+  claim every group in groups {
+    is_accounted_for(group, drive, terms, result.places, smallest)
+  }
+
+  claim moves_only_as_promised(terms, groups, result.places)
+  claim keeps_promises_that_fit(drive, terms, groups, result.places)
+
+  promised = promised_pieces(drive, terms, smallest, all_ties)
+  kept = Packing.new(drive, terms, promised, unplaced)
+  prove moves_only_as_promised(terms, groups, kept.places)
+
+  // A group that's owed a weekend with room has a piece, which had its turn and can't have gone
+  // anywhere else.
+  prove every group in groups {
+    every weekend: Weekend {
+      if is_owed(drive, terms, group.folders, weekend) {
+        (every id in group.folders { kept.places.get(id) == :moves(weekend) })
+          or would_overfill(drive, terms, group.folders, kept.places, weekend)
+      }
+    }
+  } by {
+    if is_owed(drive, terms, group.folders, weekend)
+        and not would_overfill(drive, terms, group.folders, kept.places, weekend) {
+      prove unplaced[group.folders[0]] is :stays(_)
+      prove unplaced[group.folders[0]] == :stays(:no_room)
+      prove any piece in smallest { piece.folders == group.folders and piece.open.has(weekend) }
+      prove any id in group.folders { kept.places.get(id) is some(:moves(_)) }
+      prove any id in group.folders { kept.places.get(id) == :moves(weekend) }
+      prove kept.places.get(group.folders[0]) == :moves(weekend)
+    }
+  }
+
+  kept
+}
+
+// Returns those of `smallest` whose promised weekend is open to them, each held to that weekend.
+// Those that should give way come last, so packing still keeps any of them that it has room for.
+fn promised_pieces(drive: Drive, terms: Terms, smallest: [Piece], all_ties: [Tie]) -> List<Piece> {
   proved require are_apart(smallest) and every piece in smallest { piece.can_move(drive, terms) }
   claim every held in result {
     any piece in smallest { is_held_to_promise(held, piece, terms) }
@@ -44,7 +95,7 @@ pub fn promised_pieces(
   promised.sorted_by(piece => turns.get(piece.folders[0]) else 0)
 }
 
-pub spec fn is_held_to_promise(held: Piece, piece: Piece, terms: Terms) -> Bool {
+spec fn is_held_to_promise(held: Piece, piece: Piece, terms: Terms) -> Bool {
   held.narrows(piece) and every weekend: Weekend {
     if held.open.has(weekend) { is_latest_promise(terms, piece.folders, weekend) }
   }
