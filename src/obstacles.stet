@@ -6,11 +6,12 @@ import ./reason_spec { applies, is_open_to, is_unknown, may_have_hidden_names }
 import ./rules { Place, Reason, Terms, could_have_moved, is_left_out, keeps_rules, may_move_on }
 import ./ties { Group, are_groups }
 
-// What has moved keeps its weekend, and everything else is left out or stays.
+// The plan before anything is scheduled. A folder that has moved, is left out or is of unknown size
+// gets its final place here. Each of the others has "no room", until it's held back or packed.
 pub fn nothing_scheduled(drive: Drive, terms: Terms) -> List<Place> {
   proved require could_have_moved(drive, terms.moved)
   claim keeps_rules(drive, terms, result)
-  claim every place in result { place is :moved(_) | :left_out | :stays(:no_room) }
+  claim has_only_own_reasons(drive, result)
 
   List.filled_by(drive.folders.size, folder => {
     if terms.moved.get(folder) is some(weekend) {
@@ -18,9 +19,16 @@ pub fn nothing_scheduled(drive: Drive, terms: Terms) -> List<Place> {
     } else if terms.left_out.any(head => drive.is_in_branch(folder, head)) {
       :left_out
     } else {
-      :stays(:no_room)
+      :stays(if drive.has_known_size(folder) { :no_room } else { :unknown_size })
     }
   })
+}
+
+pub spec fn has_only_own_reasons(drive: Drive, places: [Place]) -> Bool {
+  every id, place in places {
+    place is :moved(_) | :left_out
+      or place == :stays(if is_unknown(drive, id) { :unknown_size } else { :no_room })
+  }
 }
 
 // Each of the group's folders that stays has a reason that applies. If that's only a want of room,
@@ -50,8 +58,7 @@ spec fn has_all_open_weekends(piece: Piece, drive: Drive, terms: Terms) -> Bool 
   }
 }
 
-// Returns a piece for each group that can move, and notes in `places` why each other one can't,
-// unless it has moved already or is left out.
+// Returns a piece for each group that can move, and notes in `places` why each other one can't.
 pub fn movable_pieces(
   drive: Drive,
   groups: [Group],
@@ -59,8 +66,7 @@ pub fn movable_pieces(
   edit places: [Place],
 ) -> List<Piece> {
   proved require are_groups(drive, groups)
-  proved require keeps_rules(drive, terms, places)
-    and every place in places { place is :moved(_) | :left_out | :stays(:no_room) }
+  proved require keeps_rules(drive, terms, places) and has_only_own_reasons(drive, places)
   claim every piece in result {
     piece.can_move(drive, terms) and any group in groups { piece.folders == group.folders }
   }
@@ -85,8 +91,8 @@ pub fn movable_pieces(
 
     if terms.moved.has(group.folders[0]) { continue }
     piece = piece_of(group, open)
-    if obstacle(piece, drive, may_have_hidden, terms, places) is some(reason) {
-      hold_back(drive, group.folders, reason, edit places)
+    if shared_obstacle(piece, drive, may_have_hidden, terms, places) is some(reason) {
+      hold_back(group.folders, reason, edit places)
     } else {
       pieces.push(piece)
     }
@@ -95,19 +101,20 @@ pub fn movable_pieces(
   pieces
 }
 
-fn hold_back(drive: Drive, folders: [FolderId], reason: Reason, edit places: [Place]) {
+// Gives a group's reason to those of its folders that have no final place yet. So one that's left
+// out or of unknown size is still listed as that.
+fn hold_back(folders: [FolderId], reason: Reason, edit places: [Place]) {
   claim every id, place in places {
     place
-      == if folders.has(id) and (old places)[id] is not :left_out {
-        :stays(if is_unknown(drive, id) { :unknown_size } else { reason })
+      == if folders.has(id) and (old places)[id] == :stays(:no_room) {
+        :stays(reason)
       } else {
         (old places)[id]
       }
   }
 
   for folder in folders {
-    if places[folder] is :left_out { continue }
-    places[folder] = :stays(if drive.has_known_size(folder) { reason } else { :unknown_size })
+    if places[folder] == :stays(:no_room) { places[folder] = :stays(reason) }
   }
 }
 
@@ -177,8 +184,9 @@ fn piece_of(group: Group, open: [Frozen<WeekendSet>]) -> Piece {
   Piece { folders: group.folders, load: group.load, open: shared_open }
 }
 
-// Why a hard link group couldn't move even if it had the calendar to itself.
-fn obstacle(
+// Why a hard link group couldn't move even if it had the calendar to itself. If one of its folders
+// is left out or of unknown size, this is the reason for the others, which are tied to that one.
+fn shared_obstacle(
   piece: Piece,
   drive: Drive,
   may_have_hidden: [Bool],
