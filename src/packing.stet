@@ -20,6 +20,22 @@ pub fn Piece.held_to(self, weekend: Weekend) -> Piece {
   Piece { ..self, open: Frozen.of(@open.intersection(only_weekend(weekend))) }
 }
 
+// All the pieces, with no other weekend open to those that `weekend_for` gives one.
+pub fn each_held_to(pieces: [Piece], weekend_for: fn(Piece) -> Weekend?) -> List<Piece> {
+  claim result.size == pieces.size and every at, piece in result { piece.narrows(pieces[at]) }
+
+  pieces.map(piece => if weekend_for(piece) is some(weekend) {
+    piece.held_to(weekend)
+  } else {
+    piece
+  })
+}
+
+// The weekend to come, if any, in a plan that doesn't divide the piece.
+pub fn Piece.weekend_in(self, places: [Place]) -> Weekend? {
+  if places[@folders[0]] is :moves(weekend) { weekend } else { none }
+}
+
 // The two are the same, except that this may have fewer open weekends.
 pub spec fn Piece.narrows(self, other: Piece) -> Bool {
   @folders == other.folders and @load == other.load and every weekend: Weekend {

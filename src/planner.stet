@@ -4,7 +4,7 @@ import ./drive { Drive, FolderId }
 import ./joining { Joiner }
 import ./mending { mended }
 import ./obstacles { is_accounted_for, movable_pieces, nothing_scheduled }
-import ./packing { Packing, Piece, packed }
+import ./packing { Packing, Piece, each_held_to, packed }
 import ./promise_keeping { kept_promises }
 import ./promise_spec { keeps_promises, keeps_promises_that_fit, moves_only_as_promised }
 import ./reason_spec { leaves_no_hidden_name, reasons_are_true }
@@ -41,7 +41,7 @@ fn propose(drive: Drive, groups: [Group], links: [Link], terms: Terms) -> List<P
   // Promises come first. Those that a weekend keeps are joined into one piece that's held to it, so
   // whatever joins them later is known to have room there.
   kept = kept_promises(drive, groups, terms, smallest, all_ties, unplaced)
-  pinned = pinned_to(smallest, kept.places)
+  pinned = each_held_to(smallest, piece => piece.weekend_in(kept.places))
   var joiner = Joiner.new(drive, terms, pinned)
   for folders in folders_by_weekend(kept.places) { joiner.join_needs(Needs { folders }) }
 
@@ -97,7 +97,8 @@ fn packed_plan(
   claim reasons_are_true(drive, terms, groups, result)
   claim keeps_promises(drive, terms, groups, result)
 
-  held = held_to(cuts[cuts.size - 1], wanted)
+  moving = cuts[cuts.size - 1].filter(piece => piece.weekend_in(wanted) is not none)
+  held = each_held_to(moving, piece => piece.weekend_in(wanted))
   packed(drive, terms, [held] + cuts, kept)
 }
 
@@ -111,30 +112,6 @@ fn worst_flaw(places: [Place], linked: [Piece], terms: Terms) -> Flaw {
 }
 
 fn count_staying(places: [Place]) -> Int { places.count(place => place is :stays(_)) }
-
-// The pieces that a plan moves, each with no other weekend open to it.
-fn held_to(pieces: [Piece], places: [Place]) -> List<Piece> {
-  claim every narrowed in result {
-    any piece in pieces { narrowed.narrows(piece) }
-  }
-
-  var held = List<Piece>()
-  for piece in pieces {
-    :moves(weekend) = places[piece.folders[0]] else continue
-    held.push(piece.held_to(weekend))
-  }
-
-  held
-}
-
-// All the pieces, with no other weekend open to those that a plan moves.
-fn pinned_to(pieces: [Piece], places: [Place]) -> List<Piece> {
-  claim result.size == pieces.size and every at, piece in result { piece.narrows(pieces[at]) }
-
-  pieces.map(piece => {
-    if places[piece.folders[0]] is :moves(weekend) { piece.held_to(weekend) } else { piece }
-  })
-}
 
 fn folders_by_weekend(places: [Place]) -> List<List<FolderId>> {
   var by_weekend = Map<Weekend, List<FolderId>>()

@@ -3,7 +3,7 @@ import ./calendar { Weekend }
 import ./drive { Drive, FolderId, Load }
 import ./joining { Joiner }
 import ./obstacles { is_accounted_for }
-import ./packing { Packing, Piece, are_apart, share_of_weekend }
+import ./packing { Packing, Piece, are_apart, each_held_to, share_of_weekend }
 import ./promise_spec {
   is_latest_promise, is_owed, keeps_promises_that_fit, moves_only_as_promised,
 }
@@ -147,10 +147,7 @@ fn holders_by_weekend(
   }
 
   // Links are joined as if every promise were kept.
-  wished = smallest.map(piece => {
-    if open_promise(piece, terms) is some(weekend) { piece.held_to(weekend) } else { piece }
-  })
-
+  wished = each_held_to(smallest, piece => open_promise(piece, terms))
   only_holders = wished.filter(piece => holders.has(piece.folders[0]))
   for linked in linked_pieces(drive, terms, only_holders, all_ties) {
     firsts = linked.folders.filter(folder => holders.has(folder))
