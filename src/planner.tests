@@ -1,6 +1,6 @@
 import random
-import ./calendar { Days, saturday, weekends_within }
-import ./drive { Load, Name, top }
+import ./calendar { Days, Weekend, saturday, weekends_within }
+import ./drive { FolderId, Load, Name, top }
 import ./kept_plan
 import ./outages { outages }
 import ./plan_reader
