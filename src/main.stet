@@ -13,7 +13,7 @@ import ./plan_reader { BadPlan }
 import ./plan_writer
 import ./planner
 import ./routes { Router }
-import ./ruled_out { BadLine, Request }
+import ./ruled_out { BadLine }
 import ./rules { Terms }
 import ./survey { survey }
 import ./ties
@@ -81,22 +81,6 @@ fn Options.all_aliases(self) -> List<Text> {
   aliases
 }
 
-fn read_requests(files: [cli.File]) -> List<Request> {
-  var requests = List<Request>()
-  for file in files {
-    var number = 0
-    io.reader(file.path()).each_line(bytes => {
-      // A CR alone ends a line too, or else a comment would hide the dates after it.
-      for line in bytes.split('\r') {
-        number += 1
-        requests.push(ruled_out.parse_line(file.text(), number, line) else continue)
-      }
-    })
-  }
-
-  requests
-}
-
 fn read_kept_rows(options: Options) -> List<Row> {
   file = options.keep else return []
   var rows = plan_reader.parse(io.reader(file.path()).read_all())
@@ -121,7 +105,7 @@ fn print(output: [u8]) {
 // Prints the plan, or one weekend's list, and returns the exit code.
 fn run(options: Options) -> u8 {
   // A survey can take hours, so a mistyped date is reported first.
-  requests = read_requests(options.ruled_out)
+  requests = options.ruled_out.flat_map(file => ruled_out.read_requests(file))
   kept_rows = read_kept_rows(options)
   listed = options.list.map(date => weekend_of(date) else fail NoList.nothing_moves)
   real_path = io.real_path(options.drive.path())

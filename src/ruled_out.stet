@@ -4,6 +4,8 @@
 //     # Results day
 //     2027-08-14
 //     2027-05-01..2027-06-30 exams/maths
+import cli
+import io
 import system
 import time { Date }
 import ./calendar { Days }
@@ -24,8 +26,21 @@ pub data Request { source: Text, line_number: Int, days: Days, folder: Text }
 
 const blank = ascii_set(" \t")
 
+pub fn read_requests(file: cli.File) -> List<Request> {
+  var requests = List<Request>(), number = 0
+  io.reader(file.path()).each_line(bytes => {
+    // A CR alone ends a line too, or else a comment would hide the dates after it.
+    for line in bytes.split('\r') {
+      number += 1
+      requests.push(parse_line(file.text(), number, line) else continue)
+    }
+  })
+
+  requests
+}
+
 // Returns none for a blank line or a comment.
-pub fn parse_line(source: Str, number: Int, line: [u8]) -> Request? {
+fn parse_line(source: Str, number: Int, line: [u8]) -> Request? {
   words = line.trim()
   if words.is_empty() or words.starts_with("#") { return none }
   gap = words.find_in(blank) else words.size
