@@ -1,5 +1,5 @@
 // Lists what one weekend moves, for the program that does the copying.
-import system
+import system { unquoted_line }
 import ./calendar { Weekend }
 import ./drive { Drive, FolderId, top }
 import ./kept_plan { KeptPlan }
@@ -9,6 +9,17 @@ import ./rules { Place, Promises }
 // `differs` has the path of a folder that only one of the two plans gives the weekend, and
 // `not_found` that of a row whose folder is hidden or has gone.
 pub type NoList = nothing_moves | differs(Text) | not_found(Text)
+
+pub NoList is Shown {
+  fn text(self) -> LogLine {
+    match self {
+      :nothing_moves => "nothing moves on the day of --list"
+      :differs(path) =>
+        "that weekend has changed for {unquoted_line(path)}, so list it from a new plan"
+      :not_found(path) => "the survey didn't find {unquoted_line(path)}, so bring it back, or list that weekend from a new plan"
+    }
+  }
+}
 
 // The paths of the weekend's folders and files, and of the folders above them that the copier would
 // otherwise have to make up. They're in byte order, each ended by a NUL.

@@ -1,6 +1,7 @@
 // Works out what an earlier plan means for the drive as it is today.
+import system { unquoted_line }
 import time { Date }
-import ./calendar { Weekend, saturday, sunday }
+import ./calendar { Weekend, saturday, saturday_date, sunday }
 import ./drive { Drive, FolderId, Load, sum_of, top }
 import ./plan_format { Row, folder_path }
 import ./reason_spec { is_unknown }
@@ -17,14 +18,30 @@ pub data KeptPlan {
 // The folder of this row wasn't found. `last_found` is the last one on its path that was.
 pub data MissingFolder { row: Row, last_found: FolderId }
 
-// A weekend that's done, though it doesn't end before the first day that can be used.
-pub data NotOver { weekend: Weekend }
+// Why a kept plan's done rows can't be taken as they are. The paths are as a plan shows them.
+pub type BadDone =
+  | not_over(Weekend)
+  | parted_names(moved: Text, other: Text)
+  | unreadable(path: Text, problem: Text)
 
-// The paths of two folders that share a file, of which the first has moved without the other.
-pub data PartedNames { moved: Text, other: Text }
-
-// The path of a folder of unknown size that has moved, or that may hide one that has.
-pub data Unreadable { path: Text, problem: Text }
+pub BadDone is Shown {
+  fn text(self) -> LogLine {
+    match self {
+      :not_over(weekend) => {
+        date = unquoted_line("{saturday_date(weekend)}")
+        "the weekend of {date} is done, but doesn't end before --from"
+      }
+      :parted_names(moved, other) => {
+        (first, second) = (unquoted_line(moved), unquoted_line(other))
+        "a hard link ties {first}, which has moved, to {second}, which didn't move with it"
+      }
+      :unreadable(path, problem) => {
+        (folder, why) = (unquoted_line(path), unquoted_line(problem))
+        "{folder} may hold what has moved, but its size is unknown ({why}), so make it readable"
+      }
+    }
+  }
+}
 
 // Where a row's path leads. `missing_from` has the last folder that was found on the way.
 type Location = found(FolderId) | missing_from(FolderId)
@@ -34,7 +51,9 @@ pub fn mark_done(edit rows: [Row], done: Date?, from: Date) {
   for edit row in rows {
     weekend = row.promise()
     if done is some(date) and saturday(weekend) <= date.day_number() { row.place = :moved(weekend) }
-    if row.place is :moved(_) and sunday(weekend) >= from.day_number() { fail NotOver { weekend } }
+    if row.place is :moved(_) and sunday(weekend) >= from.day_number() {
+      fail BadDone.not_over(weekend)
+    }
   }
 }
 
@@ -152,7 +171,7 @@ fn locate(subfolders: Map<(FolderId, Str), FolderId>, path: Str) -> Location {
 // The new plan couldn't say what has moved there, so a later run would schedule it again.
 fn refuse_unreadable(drive: Drive, folder: FolderId) {
   if drive.folders[folder].problem is some(problem) {
-    fail Unreadable { path: folder_path(drive, folder), problem }
+    fail BadDone.unreadable(folder_path(drive, folder), problem)
   }
 }
 
@@ -163,6 +182,6 @@ fn refuse_parted_names(drive: Drive, moved: Promises) {
     home = drive.files[name.file].home
     if moved.get(name.folder) == moved.get(home) { continue }
     (moved_folder, other) = if moved.has(home) { (home, name.folder) } else { (name.folder, home) }
-    fail PartedNames { moved: folder_path(drive, moved_folder), other: folder_path(drive, other) }
+    fail BadDone.parted_names(folder_path(drive, moved_folder), folder_path(drive, other))
   }
 }

@@ -2,14 +2,14 @@
 import cli
 import io
 import settings
-import system
+import system { unquoted_line }
 import time { Date }
-import ./calendar { Days, saturday_date, weekend_of, weekends_within }
+import ./calendar { Days, weekend_of, weekends_within }
 import ./copy_list { NoList }
 import ./drive { FolderId, Load, top }
-import ./kept_plan { NotOver, PartedNames, Unreadable }
+import ./kept_plan
 import ./plan_format { Row }
-import ./plan_reader { BadPlan }
+import ./plan_reader
 import ./plan_writer
 import ./planner
 import ./routes { Router }
@@ -37,7 +37,10 @@ data Options {
   list: Date?,                  // print only the paths that move on this weekend, each ended by NUL
 }
   where done is none or keep is not none, "--done needs --keep",
-    list is none or keep is not none, "--list needs --keep"
+    list is none or keep is not none, "--list needs --keep",
+    // --done needs no weekend, since the last one is recorded when none is left.
+    done is not none or not weekends_within(usable_days(from, until)).is_empty(),
+    "there's no whole weekend from --from to --until"
 
 Options is cli.Cli {
   drive as "DRIVE",
@@ -69,9 +72,9 @@ ByteLimit is Shown, FromText {
   }
 }
 
-fn Options.dates(self) -> Days {
-  last = @until else Date { year: 9999, month: 12, day: 31 }
-  Days { first: @from.day_number(), last: last.day_number() }
+fn usable_days(first: Date, until: Date?) -> Days {
+  last = until else Date { year: 9999, month: 12, day: 31 }
+  Days { first: first.day_number(), last: last.day_number() }
 }
 
 // The drive may have been named through a link, which its own links are then likely to use too.
@@ -90,16 +93,27 @@ fn read_kept_rows(options: Options) -> List<Row> {
 
 type NoSuchFolder { name: Text }
 
+NoSuchFolder is Shown {
+  fn text(self) -> LogLine {
+    "--leave-out {unquoted_line(@name)}: the survey found no such folder"
+  }
+}
+
 // Unlike a ruled-out line's, a path that goes on inside an unreadable folder isn't taken on trust.
 fn find_left_out(router: Router, name: Str) -> FolderId {
   :folder(folder) = router.follow(top, name).destination else fail NoSuchFolder { name }
   folder
 }
 
-type OutputLost { cause: io.Error }
+type Output = plan | list
+type OutputLost { kind: Output, cause: io.Error }
 
-fn print(output: [u8]) {
-  io.with_stdout(add => add(output)) catch cause { fail OutputLost { cause } }
+OutputLost is Shown {
+  fn text(self) -> LogLine { "the {@kind.name} is incomplete: {@cause}" }
+}
+
+fn print(kind: Output, contents: [u8]) {
+  io.with_stdout(add => add(contents)) catch cause { fail OutputLost { kind, cause } }
 }
 
 // Prints the plan, or one weekend's list, and returns the exit code.
@@ -118,7 +132,7 @@ fn run(options: Options) -> u8 {
   kept = kept_plan.look_up(drive, kept_rows)
   terms = Terms {
     limits,
-    dates: options.dates(),
+    dates: usable_days(options.from, options.until),
     bans,
     has_last_date: options.until is not none,
     keeps_a_plan: options.keep is not none,
@@ -132,77 +146,21 @@ fn run(options: Options) -> u8 {
   places = planner.plan(drive, groups, links, terms)
 
   if listed is some(weekend) {
-    print(copy_list.write(drive, places, kept, weekend))
+    print(:list, copy_list.write(drive, places, kept, weekend))
     return 0
   }
 
-  print(plan_writer.write(drive, limits, places, groups, links, kept))
+  print(:plan, plan_writer.write(drive, limits, places, groups, links, kept))
   if places.any(place => place is :stays(_)) { some_unplaced } else { 0 }
 }
 
 fn main() -> u8 {
   options = cli.read<Options>("weekends") catch e { return cli.report(e) }
-
-  // The last weekend is recorded when none is left.
-  if options.done is none and weekends_within(options.dates()).is_empty() {
-    return cli.report(cli.invalid("weekends", "there's no whole weekend from --from to --until"))
-  }
-
   run(options) catch e {
     match e {
-      io.Error(cause) => io.report(bad_input, "weekends: {cause}")
-      BadLine(line) => {
-        message = system.unquoted_line(line.problem.message)
-        io.report(bad_input, "weekends: {line.source}, line {line.number}: {message}")
-      }
-      NoSuchFolder(missing) => {
-        name = system.unquoted_line(missing.name)
-        io.report(bad_input, "weekends: --leave-out {name}: the survey found no such folder")
-      }
-      BadPlan(bad) => {
-        message = system.unquoted_line(bad.fault.message)
-        io.report(bad_input, "weekends: --keep, line {bad.line_number}: {message}")
-      }
-      NotOver(done) => {
-        date = system.unquoted_line("{saturday_date(done.weekend)}")
-        io.report(
-          bad_input,
-          "weekends: the weekend of {date} is done, but doesn't end before --from",
-        )
-      }
-      PartedNames(parted) => {
-        (moved, other) = (system.unquoted_line(parted.moved), system.unquoted_line(parted.other))
-        io.report(
-          bad_input,
-          "weekends: a hard link ties {moved}, which has moved, to {other}, which didn't move with it",
-        )
-      }
-      Unreadable(folder) => {
-        (path, problem) = (system.unquoted_line(folder.path), system.unquoted_line(folder.problem))
-        io.report(
-          bad_input,
-          "weekends: {path} may hold what has moved, but its size is unknown ({problem}), so make it readable",
-        )
-      }
-      NoList(:nothing_moves) => io.report(bad_input, "weekends: nothing moves on the day of --list")
-      NoList(:differs(folder)) => {
-        path = system.unquoted_line(folder)
-        io.report(
-          bad_input,
-          "weekends: that weekend has changed for {path}, so list it from a new plan",
-        )
-      }
-      NoList(:not_found(folder)) => {
-        path = system.unquoted_line(folder)
-        io.report(
-          bad_input,
-          "weekends: the survey didn't find {path}, so bring it back, or list that weekend from a new plan",
-        )
-      }
-      OutputLost(lost) => {
-        output = system.unquoted_line(if options.list is none { "plan" } else { "list" })
-        io.report(output_lost, "weekends: the {output} is incomplete: {lost.cause}")
-      }
+      OutputLost(lost) => io.report(output_lost, "weekends: {lost}")
+      BadLine(line) => io.report(bad_input, "weekends: {line.source}, {line}")
+      else => io.report(bad_input, "weekends: {e}")
     }
   }
 }

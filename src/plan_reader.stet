@@ -1,4 +1,5 @@
 // Reads a plan that this program printed. Only the rows of its weekends are taken from it.
+import system { unquoted_line }
 import ./plan_format { Row, is_other_heading, parse_row, parse_summary, parse_weekend_heading }
 import ./rules { Place }
 
@@ -9,6 +10,12 @@ pub table Fault | message: Str {
 }
 
 pub data BadPlan { line_number: Int, fault: Fault }
+
+pub BadPlan is Shown {
+  fn text(self) -> LogLine {
+    "--keep, line {@line_number}: {unquoted_line(@fault.message)}"
+  }
+}
 
 data NumberedRow { line_number: Int, row: Row }
 

@@ -6,7 +6,7 @@
 //     2027-05-01..2027-06-30 exams/maths
 import cli
 import io
-import system
+import system { unquoted_line }
 import time { Date }
 import ./calendar { Days }
 import ./drive { top }
@@ -20,6 +20,11 @@ pub table Problem | message: Str {
 }
 
 pub data BadLine { source: Text, number: Int, problem: Problem }
+
+// This follows the file's name, which a LogLine would put in quotes if it came first.
+pub BadLine is Shown {
+  fn text(self) -> LogLine { "line {@number}: {unquoted_line(@problem.message)}" }
+}
 
 // A line whose folder hasn't been looked up yet. `source` is the name of its file.
 pub data Request { source: Text, line_number: Int, days: Days, folder: Text }
