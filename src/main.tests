@@ -298,7 +298,7 @@ test "a folder waits for a neighbour's dates, however long they last" with scena
   })
 }
 
-test "the last date limits that wait" with scenarios {
+test "a folder doesn't wait past the last date for a neighbour" with scenarios {
   with_drive(["exams/p 10", "office/q 90"], () => {
     write_file("dates", "2027-01-01..2029-12-31 exams\n")
     expect run_command("{small} --until 2027-01-31 --ruled-out dates") == CommandResult {
@@ -561,7 +561,7 @@ test "a folder that loses its weekend doesn't take another's" with scenarios {
   })
 }
 
-test "changes are in the order of their old dates and then their new ones" with scenarios {
+test "changes of date are in the order of their old dates and then their new ones" with scenarios {
   with_plan(two_weekends, ["a/f 5", "b/big/f 101", "b/locked ?", "b/x/f 80", "b/y/f 90"], () => {
     expect run_command(keeping.replace("01-06", "01-18")).stdout.ends_with("""
 
@@ -783,7 +783,7 @@ test "a done row can't cover a folder of unknown size" with scenarios {
   })
 }
 
-test "a row that isn't done can, and so can no row" with scenarios {
+test "a folder of unknown size that no done row covers doesn't stop --done" with scenarios {
   with_plan(a_first, ["a/x/f 70", "b/f 60", "b ?", "n ?"], () => {
     expect run_command("{keeping_from("2027-01-11")} --done 2027-01-10") == CommandResult {
       exit_code: 1,
@@ -822,7 +822,8 @@ test "a done row's folder can't be hidden in one of unknown size" with scenarios
   })
 }
 
-test "it may have gone from beside one, and a row that isn't done may be hidden" with scenarios {
+test "a done row may have gone from beside an unreadable folder, and other rows may be hidden"
+    with scenarios {
   with_plan(after_first(subfolder_first("a/x")), ["a/f 60", each("a/y ?", "x ?")], () => {
     expect run_command(keeping_from("2027-01-11")).exit_code == 1
   })
@@ -842,7 +843,7 @@ test "a weekend can't be done before it's over, or without a plan" with scenario
   })
 }
 
-test "a hard link to a folder that didn't move on the same weekend is refused" with scenarios {
+test "a hard link from a moved folder to one that didn't move with it is refused" with scenarios {
   with_plan(top_and_a_first, ["f 10", "b/f 600", "a/f = b/f"], () => {
     dates = each("--done 2027-01-10 --from 2027-01-11", "--done 2027-01-17 --from 2027-01-18")
     expect run_command("{roomy} {dates}") == CommandResult {
@@ -852,7 +853,8 @@ test "a hard link to a folder that didn't move on the same weekend is refused" w
   })
 }
 
-test "that's so whichever of them has the file's first name" with scenarios {
+test "a moved folder's hard link is refused even if the other has the file's first name"
+    with scenarios {
   with_plan(two_weekends, ["a/f 60", "b/f = a/f"], () => {
     arguments = "{keeping_from("2027-01-11")} --done 2027-01-09"
     expect is_refused(arguments, "ties b/, which has moved, to a/,")
@@ -885,13 +887,14 @@ test "a weekend's list has its paths unescaped, in byte order" with scenarios {
   })
 }
 
-test "it has links and empty folders, and the top is sorted like any other path" with scenarios {
+test "a list has links and empty folders, and the top is sorted like any other path"
+    with scenarios {
   with_plan(one_weekend, ["-f 1", "a/g = -f", "a/l -> ../e", "e/"], () => {
     expect run_command("{keeping} --list 2027-01-09") == listed(["-f", ".", "a", "a/g", "a/l", "e"])
   })
 }
 
-test "it's printed whatever becomes of other weekends' folders" with scenarios {
+test "a list is printed whatever becomes of other weekends' folders" with scenarios {
   with_plan(two_weekends, ["a/f 101", "b/f 70"], () => {
     expect run_command("{keeping} --list 2027-01-09") == listed([".", "b", "b/f"])
   })
@@ -907,7 +910,7 @@ test "there's no list for a weekend that has lost or gained a folder" with scena
   })
 }
 
-test "nor for a day on which nothing is to move, or without a plan" with scenarios {
+test "there's no list for a day on which nothing is to move, or without a plan" with scenarios {
   with_plan(first_done, grown, () => {
     date = each("2027-01-09", "2027-01-15", "2027-01-18", "2027-01-23")
     expect is_refused("{keeping_from("2027-01-11")} --list {date}", "nothing moves")
@@ -973,7 +976,7 @@ test "left-out folders may overlap, and aren't unplaced even if they're too larg
   })
 }
 
-test "nor if they're unreadable" with scenarios {
+test "a left-out folder isn't unplaced even if it's unreadable" with scenarios {
   with_drive(["f 10", "lost+found ?"], () => {
     expect run_command("{small} --leave-out lost+found") == CommandResult {
       stdout: """
@@ -1133,7 +1136,7 @@ test "a promised folder that's left out is listed before those that are unplaced
   })
 }
 
-test "and after those that have a new date" with scenarios {
+test "a promised folder that's left out is listed after those that have a new date" with scenarios {
   with_plan(b_and_c_first, ["t 5", "a/f 60", "b ?", "c/f 20"], () => {
     expect run_command("{keeping_from("2027-01-11")} --leave-out a --leave-out b").stdout
       .ends_with("""
@@ -1154,7 +1157,8 @@ test "and after those that have a new date" with scenarios {
 
 const unchanged: List<Str> = ["t 5", "a/f 60", "b/f 70", "c/f 20"]
 
-test "its weekend has no list until there's a new plan" with scenarios {
+test "leaving out a promised folder stops its weekend's list until there's a new plan"
+    with scenarios {
   with_plan(b_and_c_first, unchanged, () => {
     expect is_refused("{keeping} --leave-out c --list 2027-01-09", "changed for c/,")
     write_file("plan", run_command("{keeping} --leave-out c").stdout)
@@ -1231,7 +1235,7 @@ test "a done row that has gone stays moved below a left-out folder" with scenari
   })
 }
 
-test "so it has to be readable, even if --leave-out names it" with scenarios {
+test "a moved folder has to be readable, even if --leave-out names it" with scenarios {
   with_plan(b_and_c_first, unchanged + ["b ?"], () => {
     arguments = "{keeping_from("2027-01-11")} --done 2027-01-10 --leave-out b"
     expect run_command(arguments) == unreadable("b/")
@@ -1264,7 +1268,8 @@ test "a weekend has no list if one of its folders has gone, but the others do" w
   })
 }
 
-test "the folder is named even if it was all that the weekend had" with scenarios {
+test "a refused list names the folder that has gone, even if it was all that the weekend had"
+    with scenarios {
   with_plan(with_papers, ["t 5", "papers/f 90"], () => {
     expect run_command("{keeping} --list 2027-01-16") == not_found("b/")
   })
@@ -1373,7 +1378,8 @@ test "a done row stays when its folder has gone" with scenarios {
   })
 }
 
-test "no other row covers it, wherever the folders above it are listed" with scenarios {
+test "no row covers a moved folder that has gone, wherever the folders above it are listed"
+    with scenarios {
   with_plan(
     a_moved_and_gone.replace("a/", "b/x/y/").replace("b/\n", "c/\n"),
     ["t 60", "b/"],
@@ -1401,7 +1407,7 @@ test "no other row covers it, wherever the folders above it are listed" with sce
   })
 }
 
-test "if it comes back it's still moved, and its files are reported" with scenarios {
+test "a moved folder that comes back is still moved, and its files are reported" with scenarios {
   with_plan(a_moved_and_gone, ["t 60", "b/f 10", "a/f 70"], () => {
     expect run_command(keeping_from("2027-01-11")) == CommandResult {
       stdout: """
@@ -1488,7 +1494,7 @@ const from_the_middle = """
 
 const three_levels: List<Str> = ["t 70", "a/f 90", "a/x/f 80"]
 
-test "but not one that has moved or has an earlier weekend" with scenarios {
+test "a list lacks a folder above its own that has moved or has an earlier weekend" with scenarios {
   with_plan(from_the_middle, three_levels, () => {
     expect run_command("{each("{keeping}", recording_first())} --list 2027-01-16")
       == listed([".", "a/x", "a/x/f"])
@@ -1503,7 +1509,7 @@ test "a kept plan that has lost its last weekend is refused" with scenarios {
   })
 }
 
-test "an earlier weekend only counts if the kept plan and the new one both give one"
+test "a list has a folder above its own unless both plans give that an earlier weekend"
     with scenarios {
   with_plan(from_the_middle, three_levels, () => {
     with_a = listed([".", "a", "a/x", "a/x/f"])
@@ -1544,7 +1550,8 @@ test "a promised folder that may be hidden is listed as unplaced" with scenarios
   })
 }
 
-test "or as left out, if --leave-out covers it" with scenarios {
+test "a promised folder that may be hidden is listed as left out, if --leave-out covers it"
+    with scenarios {
   with_plan(x_before_a, x_hidden, () => {
     result = run_command("{keeping} --leave-out a")
     expect result.exit_code == 0
@@ -1560,7 +1567,8 @@ test "or as left out, if --leave-out covers it" with scenarios {
   })
 }
 
-test "it keeps its reach, and is in order among the other changes" with scenarios {
+test "a hidden folder's row keeps its reach, and is in order among the other changes"
+    with scenarios {
   plan = x_before_a.replace("a/x/", "a/x/y/ (without subfolders)").replace("b/", "a-b/")
   with_plan(plan, ["t 101", "a ?", "a-b/f 102"], () => {
     expect run_command(keeping).stdout.contains("""
@@ -1573,7 +1581,8 @@ test "it keeps its reach, and is in order among the other changes" with scenario
   })
 }
 
-test "one that has simply gone is ignored, even beside an unreadable folder" with scenarios {
+test "a promised folder that has simply gone is ignored, even beside an unreadable one"
+    with scenarios {
   with_plan(x_before_a, ["a/own 60", "a/y ?", "b/note 30"], () => {
     result = run_command(keeping)
     expect result.exit_code == 1 and not result.stdout.contains("Promised")

@@ -33,7 +33,7 @@ test "either end of a link moves to the other, if there's just room" {
   expect after_mending(pair + ["x 81", "y 81"], "0101") == "0101"
 }
 
-test "both ends move to a weekend in use, or else to a new one up to the last date" {
+test "both ends of a link move to a weekend in use, or else to a new one up to the last date" {
   expect after_mending(pair + ["x 90", "y 90", "z 80"], "01013", 4) == "33013"
   expect after_mending(pair + ["x 90", "y 90", "z 81"], "01013", 4) == "22013"
   expect after_mending(pair + ["x 90", "y 90", "z 81"], "01012", 3) == "01012"
@@ -70,7 +70,7 @@ test "a link that passes a folder is brought to it, and isn't parted from it" {
   expect after_mending(lines, "1100") == "1110"
 }
 
-test "it leaves one part of that branch behind only if it still works beside another" {
+test "a link leaves part of a branch that it passes only if it still works beside another" {
   lines: List<Str> = ["a 8", "a/l -> ../b/0", "a/m -> ../c/../a/0", "b 10", "c 85", "c/d 1"]
   expect after_mending(lines, "0101") == "1101"
   expect after_mending(lines, "0100") == "0100"

@@ -49,7 +49,7 @@ test "a link that only passes a folder works while any of that branch is on its 
   expect first_outage(detour, [none, 1, none]) is none
 }
 
-test "and is broken while none of it is" {
+test "a link that only passes a folder is broken while none of that branch is on its side" {
   expect first_outage(detour, [1, 3, 2]) == Outage { from: 1, until: 2 }
   expect first_outage(detour, [3, 1, 2]) == Outage { from: 2, until: 3 }
   expect first_outage(detour, [1, none, none]) == Outage { from: 1, until: none }

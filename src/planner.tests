@@ -59,7 +59,7 @@ test "the largest pieces go first, and smaller ones fill the gaps" {
   expect planned(["a/f 30", "b/f 40", "c/f 60", "d/f 70"]) == "a/0 b/1 c/1 d/0"
 }
 
-test "the number of files is a limit too" {
+test "a weekend is limited in files as well as in bytes" {
   expect planned(["a/1 0", "a/2 0", "a/3 0", "b/1 0", "b/2 0", "c/1 0"]) == "a/0 b/1 c/0"
 }
 
@@ -167,7 +167,7 @@ test "a link to a folder that can't be kept doesn't cost another link" {
   expect planned(lines) == "a/1 b/x/0 b/y/2 c/0"
 }
 
-test "nor does one that can't be kept with a folder that it passes" {
+test "a link that can't be kept with a folder that it passes doesn't cost another link" {
   lines: List<Str> = ["a/f 30", "a/l -> ../b/../c/f", "b/f 99", "c/f 40", "d/f 50", "d/l -> ../c/f"]
   expect planned(lines) == "a/2 b/0 c/1 d/1"
 }
@@ -196,7 +196,7 @@ test "a branch is split to meet the last date before a link is parted" {
   expect planned(tight + ["p/f 45", "q/f 4"], 2, files: 99) == "b/0 p/1 q/1 x/1/1 x/2/0 z/0"
 }
 
-test "and that's so even if parting the link would make everything fit" {
+test "a branch is split before a link is parted, even if parting it would make everything fit" {
   expect planned(tight + ["p/f 40", "q/f 9"], 2, files: 99) == "b/0 p/1 q/1 x/1/1 x/2/0 z/0"
 }
 
@@ -273,7 +273,7 @@ test "a folder that has moved isn't fetched back for a link or a branch" {
   expect planned(lines, moved: "a/-1") == "a/moved a/x/0 b/0"
 }
 
-test "nor does it stay for a name that may be in an unreadable folder" {
+test "a moved folder isn't held back for a name that may be in an unreadable folder" {
   expect planned(["a/f 1", "b/f = a/f", "b ?"], moved: "a/-1") == "a/moved b/unknown_size"
 }
 
@@ -283,22 +283,22 @@ test "a branch that's left out takes no room, whatever its size" {
     == "a/left_out a/x/left_out a/y/left_out ab/0 c/0"
 }
 
-test "it holds back what hard links tie to it, however indirectly" {
+test "a left-out folder holds back what hard links tie to it, however indirectly" {
   lines = ["a/f 1", "b/f = a/f", "b/g 1", "c/g = b/g", "d/f 1"]
   expect planned(lines, left_out: ["a/"]) == "a/left_out b/tied_to_left_out c/tied_to_left_out d/0"
   expect planned(lines, left_out: ["c/"]) == "a/tied_to_left_out b/tied_to_left_out c/left_out d/0"
 }
 
-test "and a file that may have a name in it, if it's unreadable" {
+test "an unreadable left-out folder holds back a file that may have a name in it" {
   expect planned(["a/f 1", "b/f = a/f", "b ?"], left_out: ["b/"]) == "a/hidden_names b/left_out"
 }
 
-test "a symbolic link neither takes it along nor stays for it" {
+test "a symbolic link neither takes a left-out folder along nor stays for it" {
   link = each("a/l -> ../b/f", "a/l -> ../b", "b/l -> ../a/f")
   expect planned(["a/f 1", "b/f 1", link], left_out: ["b/"]) == "a/0 b/left_out"
 }
 
-test "its promise takes no room from others, and what has moved stays moved" {
+test "a left-out folder's promise takes no room from others, and what has moved stays moved" {
   lines = ["a/f 20", "b/f 90"]
   expect planned(lines, promised: "a/1 b/1", left_out: ["b/"]) == "a/1 b/left_out"
   expect planned(lines, moved: "a/-1", left_out: [""]) == "left_out a/moved b/left_out"
@@ -306,17 +306,17 @@ test "its promise takes no room from others, and what has moved stays moved" {
 
 const all_first = "a/0 b/0 c/0 d/0"
 
-test "if one folder's leaving makes enough room, only the smallest such leaves" {
+test "if one folder's leaving an overfull weekend is enough, only the smallest such leaves" {
   lines = ["a/f 60", "b/f 30", "c/f 15", "d/f 15"]
   expect planned(lines, promised: all_first) == "a/0 b/1 c/0 d/0"
 }
 
-test "that folder has to bring the weekend under both limits" {
+test "the folder that leaves an overfull weekend has to bring it under both limits" {
   lines = ["a/f 70", "b/1 10", "b/2 10", "b/3 10", "c/1 1", "c/2 1", "d/f 9"]
   expect planned(lines, files: 5, promised: all_first) == "a/0 b/1 c/0 d/0"
 }
 
-test "the one that leaves breaks no link, if there's such a one" {
+test "the folder that leaves an overfull weekend breaks no link, if there's such a one" {
   lines: List<Str> = ["a/f 20", "b/f 30", "c/f 50", "d/"]
   link = each("a/l -> ../b/f", "b/l -> ../a", "a/l -> ../b/../a/f")
   expect planned(lines + [link], files: 99, promised: all_first) == "a/0 b/0 c/1"
@@ -327,7 +327,7 @@ test "a link that's broken anyway doesn't hold a folder on its weekend" {
   expect planned(lines, files: 99, promised: "a/0 b/0 c/0 d/1") == "a/2 b/0 c/0 d/1"
 }
 
-test "links by way of a new folder count too" {
+test "links by way of a new folder count in choosing what leaves an overfull weekend" {
   lines: List<Str> = ["a/f 21", "b/f 30", "c/f 50", "n/1 -> ../a/f", "n/2 -> ../b/f"]
   expect planned(lines, files: 99, promised: "a/0 b/0 c/0") == "a/0 b/0 c/1 n/0"
 }
@@ -341,7 +341,7 @@ test "a folder that has no other weekend is the last to leave" {
   expect planned(["a/f 30", "b/f 80"], 2, [("a/", 1)], promised: "a/0 b/0") == "a/0 b/1"
 }
 
-test "if no one folder is enough, the largest leave" {
+test "if no one folder's leaving an overfull weekend is enough, the largest leave" {
   lines = ["a/f 90", "b/f 80", "c/f 50", "d/f 50"]
   expect planned(lines, promised: all_first) == "a/1 b/2 c/0 d/0"
 }
@@ -623,11 +623,14 @@ test "no link is left broken that one move would keep" (seed: u32, has_detours: 
   expect_no_move_left(seed, has_detours)
 }
 
-test "that's so beside folders that are left out" (seed: u32, has_detours: Bool) {
+test "no link is left broken that one move would keep, beside folders that are left out" (
+  seed: u32,
+  has_detours: Bool,
+) {
   expect_no_move_left(seed, has_detours, left_out_count: 2)
 }
 
-test "nor is one that's only held back by a link which mending has broken" {
+test "no link is left broken that's only held back by one which mending has broken" {
   expect_no_move_left(0, has_detours: true)
 }
 

@@ -133,7 +133,7 @@ test "a folder that can't be read has an unknown size, and the survey goes on" {
   expect drive.total().files == 2
 }
 
-test "so has one whose entries can be listed but not examined"
+test "a folder whose entries can be listed but not examined has an unknown size"
     with Fs, Disk, FileInfo, FileControl = FakeDisk.new() {
   make_drive(["a/f 1", "b/sub/f 1", "c/f 1"])
   file_details.chmod("/srv/drive/a", 0o444)
