@@ -710,13 +710,20 @@ test "nothing is done before its Saturday, and in the end everything is" with sc
   with_plan(two_weekends, ["a/f 60", "b/f 70"], () => {
     expect run_command("{keeping} --done 2027-01-08") == CommandResult { stdout: two_weekends }
     expect run_command("{keeping_from("2027-01-18")} --done 9999-12-31") == CommandResult {
-      stdout: two_weekends
-        .replace("Weekend 1", "Moved")
-        .replace("Weekend 2", "Moved")
-        .replace(
-          "Scheduled 130 B in 2 files over 2",
-          "Already moved 130 B in 2 files.\nScheduled 0 B in 0 files over 0",
-        ),
+      stdout: """
+        Surveyed 130 B in 2 files and 3 folders.
+        A weekend takes at most 100 B in 10 files.
+        Already moved 130 B in 2 files.
+        Scheduled 0 B in 0 files over 0 weekends.
+
+        Moved, 2027-01-09 to 2027-01-10: 70 B in 1 file
+               0 B          0  ./ (without subfolders)
+              70 B          1  b/
+
+        Moved, 2027-01-16 to 2027-01-17: 60 B in 1 file
+              60 B          1  a/
+
+        """,
     }
   })
 }
@@ -762,23 +769,27 @@ const a_first = """
 
   """
 
-// The plan, once its first weekend of 70 bytes is done.
-fn after_first(plan: Str) -> Text {
-  plan
-    .replace("Weekend 1", "Moved")
-    .replace("Weekend 2", "Weekend 1")
-    .replace(
-      "Scheduled 130 B in 2 files over 2 weekends",
-      "Already moved 70 B in 1 file.\nScheduled 60 B in 1 file over 1 weekend",
-    )
-}
+const a_moved = """
+  Surveyed 130 B in 2 files and 4 folders.
+  A weekend takes at most 100 B in 10 files.
+  Already moved 70 B in 1 file.
+  Scheduled 60 B in 1 file over 1 weekend.
+
+  Moved, 2027-01-09 to 2027-01-10: 70 B in 1 file
+         0 B          0  ./ (without subfolders)
+        70 B          1  a/
+
+  Weekend 1, 2027-01-16 to 2027-01-17: 60 B in 1 file
+        60 B          1  b/
+
+  """
 
 test "a done row can't cover a folder of unknown size" with scenarios {
   folder = each("a", "a/x", "a/new")
   with_plan(a_first, ["a/x/f 70", "b/f 60", "{folder} ?"], () => {
     arguments = keeping_from("2027-01-11") + each("", " --list 2027-01-16")
     expect run_command("{arguments} --done 2027-01-10") == unreadable("{folder}/")
-    write_file("plan", after_first(a_first))
+    write_file("plan", a_moved)
     expect run_command(arguments) == unreadable("{folder}/")
   })
 }
@@ -810,25 +821,52 @@ test "a folder of unknown size that no done row covers doesn't stop --done" with
   })
 }
 
-// The first weekend has `folder`, and the second has the files of a/.
-fn subfolder_first(folder: Str) -> Text {
-  a_first.replace("a/", "{folder}/").replace("b/", "a/ (without subfolders)")
+// `folder` is below a/, and has moved before the files of a/ itself.
+fn subfolder_moved(folder: Str) -> Text {
+  """
+    Surveyed 130 B in 2 files and 4 folders.
+    A weekend takes at most 100 B in 10 files.
+    Already moved 70 B in 1 file.
+    Scheduled 60 B in 1 file over 1 weekend.
+
+    Moved, 2027-01-09 to 2027-01-10: 70 B in 1 file
+           0 B          0  ./ (without subfolders)
+          70 B          1  {folder}/
+
+    Weekend 1, 2027-01-16 to 2027-01-17: 60 B in 1 file
+          60 B          1  a/ (without subfolders)
+
+    """
 }
+
+const x_first = """
+  Surveyed 130 B in 2 files and 4 folders.
+  A weekend takes at most 100 B in 10 files.
+  Scheduled 130 B in 2 files over 2 weekends.
+
+  Weekend 1, 2027-01-09 to 2027-01-10: 70 B in 1 file
+         0 B          0  ./ (without subfolders)
+        70 B          1  a/x/
+
+  Weekend 2, 2027-01-16 to 2027-01-17: 60 B in 1 file
+        60 B          1  a/ (without subfolders)
+
+  """
 
 test "a done row's folder can't be hidden in one of unknown size" with scenarios {
   folder = each("a/x", "a/x/y")
-  with_plan(after_first(subfolder_first(folder)), ["a/f 60", "{folder}/f 70", "a ?"], () => {
+  with_plan(subfolder_moved(folder), ["a/f 60", "{folder}/f 70", "a ?"], () => {
     expect run_command(keeping_from("2027-01-11")) == unreadable("a/")
   })
 }
 
 test "a done row may have gone from beside an unreadable folder, and other rows may be hidden"
     with scenarios {
-  with_plan(after_first(subfolder_first("a/x")), ["a/f 60", each("a/y ?", "x ?")], () => {
+  with_plan(subfolder_moved("a/x"), ["a/f 60", each("a/y ?", "x ?")], () => {
     expect run_command(keeping_from("2027-01-11")).exit_code == 1
   })
 
-  with_plan(subfolder_first("a/x"), ["a/f 60", "a/x/f 70", "a ?"], () => {
+  with_plan(x_first, ["a/f 60", "a/x/f 70", "a ?"], () => {
     expect run_command(keeping).exit_code == 1
   })
 }
@@ -1380,22 +1418,31 @@ test "a done row stays when its folder has gone" with scenarios {
 
 test "no row covers a moved folder that has gone, wherever the folders above it are listed"
     with scenarios {
-  with_plan(
-    a_moved_and_gone.replace("a/", "b/x/y/").replace("b/\n", "c/\n"),
-    ["t 60", "b/"],
-    () => {
-      plan = run_command("{keeping_from("2027-01-11")} --leave-out .").stdout
-      expect plan.ends_with("""
-        Left out: 60 B in 1 file
-              60 B          1  ./ (without subfolders)
-               0 B          0  b/ (without subfolders)
+  plan = """
+    Surveyed 70 B in 2 files and 2 folders.
+    A weekend takes at most 100 B in 10 files.
+    Already moved 0 B in 0 files.
+    Scheduled 70 B in 2 files over 1 weekend.
 
-        Promised 2027-01-16, now left out: 60 B in 1 file
-              60 B          1  ./ (without subfolders)
+    Moved, 2027-01-09 to 2027-01-10: 0 B in 0 files
+           0 B          0  b/x/y/
 
-        """)
-    },
-  )
+    Weekend 1, 2027-01-16 to 2027-01-17: 70 B in 2 files
+          60 B          1  ./ (without subfolders)
+          10 B          1  c/
+
+    """
+  with_plan(plan, ["t 60", "b/"], () => {
+    expect run_command("{keeping_from("2027-01-11")} --leave-out .").stdout.ends_with("""
+      Left out: 60 B in 1 file
+            60 B          1  ./ (without subfolders)
+             0 B          0  b/ (without subfolders)
+
+      Promised 2027-01-16, now left out: 60 B in 1 file
+            60 B          1  ./ (without subfolders)
+
+      """)
+  })
 
   with_plan(a_moved_and_gone, ["t 60", "b/f 10"], () => {
     expect run_command(keeping_from("2027-01-18")).stdout.ends_with("""
@@ -1443,8 +1490,14 @@ test "done rows aren't merged, and are in the order of a walk, found or not" wit
            0 B          0  é/
 
     """
-  plan = a_moved_and_gone.cut_text("Scheduled").0 + "Scheduled 0 B in 0 files over 0 weekends.\n\n"
-  with_plan(plan + moved, each(List<Str>(), ["a/", "é/"], ["a/x/", "a-b/"]), () => {
+  summary = """
+    Surveyed 70 B in 2 files and 2 folders.
+    A weekend takes at most 100 B in 10 files.
+    Already moved 0 B in 0 files.
+    Scheduled 0 B in 0 files over 0 weekends.
+
+    """
+  with_plan("{summary}\n{moved}", each(List<Str>(), ["a/", "é/"], ["a/x/", "a-b/"]), () => {
     expect run_command(keeping_from("2027-01-11")).stdout.ends_with(moved)
   })
 }
@@ -1516,7 +1569,7 @@ test "a list has a folder above its own unless both plans give that an earlier w
     expect run_command("{keeping_from("2027-01-11")} --list 2027-01-16") == with_a
 
     // This takes a/ from 30 January, which is ruled out, to 9 January, which has no list.
-    write_file("plan", from_the_middle.replace("01-09 to 2027-01-10", "01-30 to 2027-01-31"))
+    write_file("plan", a_on_30_january)
     write_file("dates", "2027-01-30")
     expect run_command("{keeping} --ruled-out dates --list 2027-01-16") == with_a
   })
@@ -1569,7 +1622,20 @@ test "a promised folder that may be hidden is listed as left out, if --leave-out
 
 test "a hidden folder's row keeps its reach, and is in order among the other changes"
     with scenarios {
-  plan = x_before_a.replace("a/x/", "a/x/y/ (without subfolders)").replace("b/", "a-b/")
+  plan = """
+    Surveyed 160 B in 3 files and 4 folders.
+    A weekend takes at most 100 B in 10 files.
+    Scheduled 160 B in 3 files over 2 weekends.
+
+    Weekend 1, 2027-01-09 to 2027-01-10: 100 B in 2 files
+           0 B          0  ./ (without subfolders)
+          70 B          1  a/x/y/ (without subfolders)
+          30 B          1  a-b/
+
+    Weekend 2, 2027-01-16 to 2027-01-17: 60 B in 1 file
+          60 B          1  a/ (without subfolders)
+
+    """
   with_plan(plan, ["t 101", "a ?", "a-b/f 102"], () => {
     expect run_command(keeping).stdout.contains("""
       Promised 2027-01-09, now unplaced: at least 203 B in 2 files
@@ -1668,3 +1734,19 @@ test "--done gives a plan whatever the dates, as if all outside them were ruled 
       == recorded.stdout.contains("over 0 weekends")
   })
 }
+
+const a_on_30_january = """
+  Surveyed 240 B in 3 files and 3 folders.
+  A weekend takes at most 100 B in 10 files.
+  Scheduled 240 B in 3 files over 3 weekends.
+
+  Weekend 1, 2027-01-30 to 2027-01-31: 90 B in 1 file
+        90 B          1  a/ (without subfolders)
+
+  Weekend 2, 2027-01-16 to 2027-01-17: 80 B in 1 file
+        80 B          1  a/x/
+
+  Weekend 3, 2027-01-23 to 2027-01-24: 70 B in 1 file
+        70 B          1  ./ (without subfolders)
+
+  """

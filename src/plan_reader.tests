@@ -56,12 +56,24 @@ test "a plan that has lost the end of its weekends is refused" {
 }
 
 test "a section that has moved is done, and its files are counted too" {
-  later = plan
-    .replace("Weekend 1", "Moved")
-    .replace(
-      "Scheduled 150 B in 1,202 files over 2",
-      "Already moved 90 B in 1,201 files.\nScheduled 60 B in 1 file over 1",
-    )
+  later = """
+    Surveyed 2.1 kB in 1,203 files and 5 folders.
+    A weekend takes at most 1.0 kB in 2,000 files.
+    Already moved 90 B in 1,201 files.
+    Scheduled 60 B in 1 file over 1 weekend.
+    Can't place 2.0 kB in 1 file.
+
+    Moved, 2027-01-09 to 2027-01-10: 90 B in 1,201 files
+           0 B          0  ./ (without subfolders)
+          90 B      1,201  b/c/
+
+    Weekend 1, 2027-01-16 to 2027-01-17: 60 B in 1 file
+          60 B          1  a/
+
+    Can't place folders too large for a weekend, even without subfolders: 2.0 kB in 1 file
+        2.0 kB          1  b/ (without subfolders)
+
+    """
   expect parse(later).map(row => row.place is :moved(_)) == [true, false, true]
   expect parse(later.replace("1,201  b/c/", "1,200  b/c/")) fails BadPlan { fault: :cut_short, .. }
 }
