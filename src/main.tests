@@ -1,8 +1,14 @@
-// These tests run the real main on a simulated machine.
+// Runs the real main on a simulated machine. The tests in end_to_end/ share these helpers.
 import io
 import time { Date }
 import server/scenarios { CommandResult, run_command, write_file }
 import ./calendar { saturday, saturday_date }
+import ./end_to_end/sample_plans {
+  a_before_the_top, a_first, a_moved, a_moved_and_gone, a_on_30_january, b_and_c_drive,
+  b_and_c_first, bin_drive, bin_left_out, exams_unplaced, first_done, from_the_middle, grown_drive,
+  one_each, one_weekend, subfolder_moved, three_level_drive, top_and_a_first, two_weekends,
+  with_papers, x_before_a, x_first, x_hidden_drive,
+}
 import ./samples { make_drive }
 
 // A program on that machine, which makes the drive.
@@ -11,14 +17,52 @@ fn make_sample(lines: [Str]) -> u8 {
   0
 }
 
-fn with_drive(lines: [Str], scene: fn()) {
+pub fn with_drive(lines: [Str], scene: fn()) {
   scenarios.run(main, autostart: false, other_programs: _ => make_sample(lines), () => {
     expect run_command("", program: "make_sample") == CommandResult {}
     scene()
   })
 }
 
-const usual = "/srv/drive --max-bytes 1kB --max-files 4 --from 2027-01-06"
+// Makes the drive, and saves an earlier plan of it as `plan`.
+pub fn with_plan(plan: Str, lines: [Str], scene: fn()) {
+  with_drive(lines, () => {
+    write_file("plan", plan)
+    scene()
+  })
+}
+
+pub const usual = "/srv/drive --max-bytes 1kB --max-files 4 --from 2027-01-06"
+
+pub const small = "/srv/drive --max-bytes 100 --max-files 10 --from 2027-01-06"
+
+pub const keeping = "{small} --keep plan"
+
+pub const roomy = "/srv/drive --max-bytes 1000 --max-files 10 --keep plan"
+
+pub fn keeping_from(date: Str) -> Text { keeping.replace("2027-01-06", date) }
+
+pub fn recording_first() -> Text { "{keeping_from("2027-01-11")} --done 2027-01-10" }
+
+// The weekend of 2027-01-09, which is the first that `usual` allows.
+pub const first_open = 2975
+
+pub fn is_refused(arguments: Str, message: Str) -> Bool {
+  result = run_command(arguments)
+  result.exit_code == 2 and result.stdout == "" and result.stderr.contains(message)
+}
+
+pub fn listed(paths: [Str]) -> CommandResult {
+  CommandResult { stdout: paths.map(path => "{path}\u{0}").join("") }
+}
+
+pub fn unreadable(path: Str) -> CommandResult {
+  problem = "its size is unknown (access is denied), so make it readable"
+  CommandResult {
+    exit_code: 2,
+    stderr: "weekends: {path} may hold what has moved, but {problem}\n",
+  }
+}
 
 test "a drive that fits moves in one weekend" with scenarios {
   with_drive(["a/f 600", "b/g 400"], () => {
@@ -224,11 +268,6 @@ test "the name that the drive was given may have .. in it" with scenarios {
   })
 }
 
-fn is_refused(arguments: Str, message: Str) -> Bool {
-  result = run_command(arguments)
-  result.exit_code == 2 and result.stdout == "" and result.stderr.contains(message)
-}
-
 test "a bad command line gives no plan" with scenarios {
   with_drive(["f 1"], () => {
     expect is_refused(usual.replace("/srv/drive", "x"), "no such file or folder")
@@ -256,8 +295,6 @@ test "every team's dates are respected" with scenarios {
     )
   })
 }
-
-const small = "/srv/drive --max-bytes 100 --max-files 10 --from 2027-01-06"
 
 test "a ruled-out folder's name can have a space" with scenarios {
   with_drive(["Year·12/p 90", "office/q 80"], () => {
@@ -394,9 +431,6 @@ table Ending | text: Str {
   cr         | "\r"
 }
 
-// The weekend of 2027-01-09, which is the first that `usual` allows.
-const first_open = 2975
-
 // Each date is the first weekend that's still open, so the plan shows if any is dropped.
 test "every line of a ruled-out file counts, however it ends" (drawn: List<(LineKind, Ending)>)
     with scenarios {
@@ -433,40 +467,6 @@ test "a mistake in the ruled-out dates gives no plan" with scenarios {
     }
 
     expect is_refused("{usual} --ruled-out missing", "no such file or folder")
-  })
-}
-
-const keeping = "{small} --keep plan"
-
-const two_weekends = """
-  Surveyed 130 B in 2 files and 3 folders.
-  A weekend takes at most 100 B in 10 files.
-  Scheduled 130 B in 2 files over 2 weekends.
-
-  Weekend 1, 2027-01-09 to 2027-01-10: 70 B in 1 file
-         0 B          0  ./ (without subfolders)
-        70 B          1  b/
-
-  Weekend 2, 2027-01-16 to 2027-01-17: 60 B in 1 file
-        60 B          1  a/
-
-  """
-
-const one_weekend = """
-  Surveyed 100 B in 4 files and 5 folders.
-  A weekend takes at most 100 B in 10 files.
-  Scheduled 100 B in 4 files over 1 weekend.
-
-  Weekend 1, 2027-01-09 to 2027-01-10: 100 B in 4 files
-       100 B          4  ./
-
-  """
-
-// Makes the drive, and saves an earlier plan of it as `plan`.
-fn with_plan(plan: Str, lines: [Str], scene: fn()) {
-  with_drive(lines, () => {
-    write_file("plan", plan)
-    scene()
   })
 }
 
@@ -593,22 +593,6 @@ test "a plan that can't be kept to is refused" with scenarios {
   })
 }
 
-const roomy = "/srv/drive --max-bytes 1000 --max-files 10 --keep plan"
-
-const top_and_a_first = """
-  Surveyed 1.2 kB in 3 files and 3 folders.
-  A weekend takes at most 1.0 kB in 10 files.
-  Scheduled 1.2 kB in 3 files over 2 weekends.
-
-  Weekend 1, 2027-01-09 to 2027-01-10: 610 B in 2 files
-        10 B          1  ./ (without subfolders)
-       600 B          1  a/
-
-  Weekend 2, 2027-01-16 to 2027-01-17: 600 B in 1 file
-       600 B          1  b/
-
-  """
-
 test "a new hard link takes both of its folders to the later weekend" with scenarios {
   with_plan(top_and_a_first, ["f 10", "b/f 600", "a/f = b/f"], () => {
     expect run_command("{roomy} --from 2027-01-06").stdout.contains("""
@@ -648,31 +632,8 @@ test "a new folder moves with the promised one that it links to" with scenarios 
   })
 }
 
-const grown: List<Str> = ["a/f 60", "b/f 70", "b/g 50", "n/f 20"]
-
-const first_done = """
-  Surveyed 200 B in 4 files and 4 folders.
-  A weekend takes at most 100 B in 10 files.
-  Already moved 120 B in 2 files.
-  Scheduled 80 B in 2 files over 1 weekend.
-
-  Moved, 2027-01-09 to 2027-01-10: 120 B in 2 files
-         0 B          0  ./ (without subfolders)
-       120 B          2  b/
-
-  Weekend 1, 2027-01-16 to 2027-01-17: 80 B in 2 files
-        60 B          1  a/
-        20 B          1  n/
-
-  More files than were moved: 120 B in 2 files
-       120 B          2  b/
-
-  """
-
-fn keeping_from(date: Str) -> Text { keeping.replace("2027-01-06", date) }
-
 test "a weekend that's done is listed as moved, however large it has grown" with scenarios {
-  with_plan(two_weekends, grown, () => {
+  with_plan(two_weekends, grown_drive, () => {
     done = each("2027-01-09", "2027-01-15")
     expect run_command("{keeping_from("2027-01-11")} --done {done}")
       == CommandResult { stdout: first_done }
@@ -681,7 +642,7 @@ test "a weekend that's done is listed as moved, however large it has grown" with
 
 test "what has moved stays moved, and a past weekend that isn't done is planned again"
     with scenarios {
-  with_plan(first_done, grown, () => {
+  with_plan(first_done, grown_drive, () => {
     expect run_command(keeping_from("2027-01-18")) == CommandResult {
       stdout: """
         Surveyed 200 B in 4 files and 4 folders.
@@ -747,43 +708,6 @@ test "each done row is repeated as it was if it has more files, in a new subfold
   })
 }
 
-fn unreadable(path: Str) -> CommandResult {
-  problem = "its size is unknown (access is denied), so make it readable"
-  CommandResult {
-    exit_code: 2,
-    stderr: "weekends: {path} may hold what has moved, but {problem}\n",
-  }
-}
-
-const a_first = """
-  Surveyed 130 B in 2 files and 4 folders.
-  A weekend takes at most 100 B in 10 files.
-  Scheduled 130 B in 2 files over 2 weekends.
-
-  Weekend 1, 2027-01-09 to 2027-01-10: 70 B in 1 file
-         0 B          0  ./ (without subfolders)
-        70 B          1  a/
-
-  Weekend 2, 2027-01-16 to 2027-01-17: 60 B in 1 file
-        60 B          1  b/
-
-  """
-
-const a_moved = """
-  Surveyed 130 B in 2 files and 4 folders.
-  A weekend takes at most 100 B in 10 files.
-  Already moved 70 B in 1 file.
-  Scheduled 60 B in 1 file over 1 weekend.
-
-  Moved, 2027-01-09 to 2027-01-10: 70 B in 1 file
-         0 B          0  ./ (without subfolders)
-        70 B          1  a/
-
-  Weekend 1, 2027-01-16 to 2027-01-17: 60 B in 1 file
-        60 B          1  b/
-
-  """
-
 test "a done row can't cover a folder of unknown size" with scenarios {
   folder = each("a", "a/x", "a/new")
   with_plan(a_first, ["a/x/f 70", "b/f 60", "{folder} ?"], () => {
@@ -820,38 +744,6 @@ test "a folder of unknown size that no done row covers doesn't stop --done" with
     }
   })
 }
-
-// `folder` is below a/, and has moved before the files of a/ itself.
-fn subfolder_moved(folder: Str) -> Text {
-  """
-    Surveyed 130 B in 2 files and 4 folders.
-    A weekend takes at most 100 B in 10 files.
-    Already moved 70 B in 1 file.
-    Scheduled 60 B in 1 file over 1 weekend.
-
-    Moved, 2027-01-09 to 2027-01-10: 70 B in 1 file
-           0 B          0  ./ (without subfolders)
-          70 B          1  {folder}/
-
-    Weekend 1, 2027-01-16 to 2027-01-17: 60 B in 1 file
-          60 B          1  a/ (without subfolders)
-
-    """
-}
-
-const x_first = """
-  Surveyed 130 B in 2 files and 4 folders.
-  A weekend takes at most 100 B in 10 files.
-  Scheduled 130 B in 2 files over 2 weekends.
-
-  Weekend 1, 2027-01-09 to 2027-01-10: 70 B in 1 file
-         0 B          0  ./ (without subfolders)
-        70 B          1  a/x/
-
-  Weekend 2, 2027-01-16 to 2027-01-17: 60 B in 1 file
-        60 B          1  a/ (without subfolders)
-
-  """
 
 test "a done row's folder can't be hidden in one of unknown size" with scenarios {
   folder = each("a/x", "a/x/y")
@@ -897,10 +789,6 @@ test "a moved folder's hard link is refused even if the other has the file's fir
     arguments = "{keeping_from("2027-01-11")} --done 2027-01-09"
     expect is_refused(arguments, "ties b/, which has moved, to a/,")
   })
-}
-
-fn listed(paths: [Str]) -> CommandResult {
-  CommandResult { stdout: paths.map(path => "{path}\u{0}").join("") }
 }
 
 test "a weekend's list has its paths unescaped, in byte order" with scenarios {
@@ -949,32 +837,15 @@ test "there's no list for a weekend that has lost or gained a folder" with scena
 }
 
 test "there's no list for a day on which nothing is to move, or without a plan" with scenarios {
-  with_plan(first_done, grown, () => {
+  with_plan(first_done, grown_drive, () => {
     date = each("2027-01-09", "2027-01-15", "2027-01-18", "2027-01-23")
     expect is_refused("{keeping_from("2027-01-11")} --list {date}", "nothing moves")
     expect is_refused("{small} --list 2027-01-09", "--list needs --keep")
   })
 }
 
-const with_bin: List<Str> = ["a/f 60", "bin/f 70", "bin/old/g 10"]
-
-const bin_left_out = """
-  Surveyed 140 B in 3 files and 4 folders.
-  A weekend takes at most 100 B in 10 files.
-  Scheduled 60 B in 1 file over 1 weekend.
-  Left out 80 B in 2 files.
-
-  Weekend 1, 2027-01-09 to 2027-01-10: 60 B in 1 file
-         0 B          0  ./ (without subfolders)
-        60 B          1  a/
-
-  Left out: 80 B in 2 files
-        80 B          2  bin/
-
-  """
-
 test "a folder is left out with all that's below it, however it's spelled" with scenarios {
-  with_drive(with_bin, () => {
+  with_drive(bin_drive, () => {
     folder = each("bin", "./bin//", "a/../bin", "/srv/drive/bin", "/mnt/s/bin --alias /mnt/s")
     expect run_command("{small} --leave-out {folder}") == CommandResult { stdout: bin_left_out }
   })
@@ -1092,7 +963,7 @@ test "a left-out folder holds back its hard links, and breaks its symbolic ones"
 }
 
 test "only a folder that the survey found can be left out" with scenarios {
-  with_drive(with_bin + ["locked/x/", "locked ?"], () => {
+  with_drive(bin_drive + ["locked/x/", "locked ?"], () => {
     name = each("archive", "Bin", "a/f", "..", "/srv", "locked/x")
     expect run_command("{small} --leave-out bin --leave-out {name}") == CommandResult {
       exit_code: 2,
@@ -1104,7 +975,7 @@ test "only a folder that the survey found can be left out" with scenarios {
 }
 
 test "a kept plan's left-out rows promise nothing, and are in no list" with scenarios {
-  with_plan(bin_left_out, with_bin, () => {
+  with_plan(bin_left_out, bin_drive, () => {
     expect run_command("{keeping} --leave-out bin") == CommandResult { stdout: bin_left_out }
     expect run_command("{keeping} --leave-out bin --list 2027-01-09") == listed([".", "a", "a/f"])
     expect run_command(keeping) == CommandResult {
@@ -1124,21 +995,6 @@ test "a kept plan's left-out rows promise nothing, and are in no list" with scen
     }
   })
 }
-
-const b_and_c_first = """
-  Surveyed 155 B in 4 files and 4 folders.
-  A weekend takes at most 100 B in 10 files.
-  Scheduled 155 B in 4 files over 2 weekends.
-
-  Weekend 1, 2027-01-09 to 2027-01-10: 95 B in 3 files
-         5 B          1  ./ (without subfolders)
-        70 B          1  b/
-        20 B          1  c/
-
-  Weekend 2, 2027-01-16 to 2027-01-17: 60 B in 1 file
-        60 B          1  a/
-
-  """
 
 test "a promised folder that's left out is listed before those that are unplaced" with scenarios {
   with_plan(b_and_c_first, ["t 5", "a/f 60", "b/f 120", "c/f 20"], () => {
@@ -1193,11 +1049,9 @@ test "a promised folder that's left out is listed after those that have a new da
   })
 }
 
-const unchanged: List<Str> = ["t 5", "a/f 60", "b/f 70", "c/f 20"]
-
 test "leaving out a promised folder stops its weekend's list until there's a new plan"
     with scenarios {
-  with_plan(b_and_c_first, unchanged, () => {
+  with_plan(b_and_c_first, b_and_c_drive, () => {
     expect is_refused("{keeping} --leave-out c --list 2027-01-09", "changed for c/,")
     write_file("plan", run_command("{keeping} --leave-out c").stdout)
     expect run_command("{keeping} --leave-out c --list 2027-01-09")
@@ -1206,7 +1060,7 @@ test "leaving out a promised folder stops its weekend's list until there's a new
 }
 
 test "what has moved isn't left out" with scenarios {
-  with_plan(b_and_c_first, unchanged, () => {
+  with_plan(b_and_c_first, b_and_c_drive, () => {
     done = "{keeping_from("2027-01-11")} --done 2027-01-10"
     expect run_command("{done} --leave-out b") == run_command(done)
     expect run_command("{done} --leave-out .") == CommandResult {
@@ -1274,25 +1128,11 @@ test "a done row that has gone stays moved below a left-out folder" with scenari
 }
 
 test "a moved folder has to be readable, even if --leave-out names it" with scenarios {
-  with_plan(b_and_c_first, unchanged + ["b ?"], () => {
+  with_plan(b_and_c_first, b_and_c_drive + ["b ?"], () => {
     arguments = "{keeping_from("2027-01-11")} --done 2027-01-10 --leave-out b"
     expect run_command(arguments) == unreadable("b/")
   })
 }
-
-const with_papers = """
-  Surveyed 165 B in 3 files and 3 folders.
-  A weekend takes at most 100 B in 10 files.
-  Scheduled 165 B in 3 files over 2 weekends.
-
-  Weekend 1, 2027-01-09 to 2027-01-10: 95 B in 2 files
-         5 B          1  ./ (without subfolders)
-        90 B          1  papers/
-
-  Weekend 2, 2027-01-16 to 2027-01-17: 70 B in 1 file
-        70 B          1  b/
-
-  """
 
 fn not_found(path: Str) -> CommandResult {
   advice = "so bring it back, or list that weekend from a new plan"
@@ -1313,46 +1153,11 @@ test "a refused list names the folder that has gone, even if it was all that the
   })
 }
 
-const x_before_a = """
-  Surveyed 160 B in 3 files and 4 folders.
-  A weekend takes at most 100 B in 10 files.
-  Scheduled 160 B in 3 files over 2 weekends.
-
-  Weekend 1, 2027-01-09 to 2027-01-10: 100 B in 2 files
-         0 B          0  ./ (without subfolders)
-        70 B          1  a/x/
-        30 B          1  b/
-
-  Weekend 2, 2027-01-16 to 2027-01-17: 60 B in 1 file
-        60 B          1  a/ (without subfolders)
-
-  """
-
-const x_hidden: List<Str> = ["a/own 60", "a/x/paper 70", "b/note 30", "a ?"]
-
 test "a weekend has no list if one of its folders is hidden" with scenarios {
-  with_plan(x_before_a, x_hidden, () => {
+  with_plan(x_before_a, x_hidden_drive, () => {
     expect run_command("{keeping} --list 2027-01-09") == not_found("a/x/")
   })
 }
-
-const one_each = """
-  Surveyed 240 B in 3 files and 3 folders.
-  A weekend takes at most 100 B in 10 files.
-  Scheduled 240 B in 3 files over 3 weekends.
-
-  Weekend 1, 2027-01-09 to 2027-01-10: 90 B in 1 file
-        90 B          1  ./ (without subfolders)
-
-  Weekend 2, 2027-01-16 to 2027-01-17: 80 B in 1 file
-        80 B          1  a/
-
-  Weekend 3, 2027-01-23 to 2027-01-24: 70 B in 1 file
-        70 B          1  b/
-
-  """
-
-fn recording_first() -> Text { "{keeping_from("2027-01-11")} --done 2027-01-10" }
 
 test "a done row doesn't widen when the folders below it have gone" with scenarios {
   with_plan(one_each, ["t 90"], () => {
@@ -1380,35 +1185,6 @@ test "a run on an empty mount point marks no more of the drive as moved" with sc
       .contains("Already moved 90 B in 1 file.\nScheduled 150 B in 2 files over 2 weekends.\n")
   })
 }
-
-const a_before_the_top = """
-  Surveyed 140 B in 3 files and 3 folders.
-  A weekend takes at most 100 B in 10 files.
-  Scheduled 140 B in 3 files over 2 weekends.
-
-  Weekend 1, 2027-01-09 to 2027-01-10: 70 B in 1 file
-        70 B          1  a/
-
-  Weekend 2, 2027-01-16 to 2027-01-17: 70 B in 2 files
-        60 B          1  ./ (without subfolders)
-        10 B          1  b/
-
-  """
-
-const a_moved_and_gone = """
-  Surveyed 70 B in 2 files and 2 folders.
-  A weekend takes at most 100 B in 10 files.
-  Already moved 0 B in 0 files.
-  Scheduled 70 B in 2 files over 1 weekend.
-
-  Moved, 2027-01-09 to 2027-01-10: 0 B in 0 files
-         0 B          0  a/
-
-  Weekend 1, 2027-01-16 to 2027-01-17: 70 B in 2 files
-        60 B          1  ./ (without subfolders)
-        10 B          1  b/
-
-  """
 
 test "a done row stays when its folder has gone" with scenarios {
   with_plan(a_before_the_top, ["t 60", "b/f 10"], () => {
@@ -1502,24 +1278,6 @@ test "done rows aren't merged, and are in the order of a walk, found or not" wit
   })
 }
 
-const exams_unplaced = """
-  Surveyed 310 B in 4 files and 4 folders.
-  A weekend takes at most 100 B in 10 files.
-  Scheduled 150 B in 3 files over 2 weekends.
-  Can't place 160 B in 1 file.
-
-  Weekend 1, 2027-01-09 to 2027-01-10: 90 B in 2 files
-        20 B          1  exams/art/
-        70 B          1  exams/maths/
-
-  Weekend 2, 2027-01-16 to 2027-01-17: 60 B in 1 file
-        60 B          1  ./ (without subfolders)
-
-  Can't place folders too large for a weekend, even without subfolders: 160 B in 1 file
-       160 B          1  exams/ (without subfolders)
-
-  """
-
 test "a list has the folders above its own, once each and without their files" with scenarios {
   lines: List<Str> = ["t 60", "exams/own 160", "exams/art/paper 20", "exams/maths/paper 70"]
   with_plan(exams_unplaced, lines, () => {
@@ -1529,33 +1287,15 @@ test "a list has the folders above its own, once each and without their files" w
   })
 }
 
-const from_the_middle = """
-  Surveyed 240 B in 3 files and 3 folders.
-  A weekend takes at most 100 B in 10 files.
-  Scheduled 240 B in 3 files over 3 weekends.
-
-  Weekend 1, 2027-01-09 to 2027-01-10: 90 B in 1 file
-        90 B          1  a/ (without subfolders)
-
-  Weekend 2, 2027-01-16 to 2027-01-17: 80 B in 1 file
-        80 B          1  a/x/
-
-  Weekend 3, 2027-01-23 to 2027-01-24: 70 B in 1 file
-        70 B          1  ./ (without subfolders)
-
-  """
-
-const three_levels: List<Str> = ["t 70", "a/f 90", "a/x/f 80"]
-
 test "a list lacks a folder above its own that has moved or has an earlier weekend" with scenarios {
-  with_plan(from_the_middle, three_levels, () => {
+  with_plan(from_the_middle, three_level_drive, () => {
     expect run_command("{each("{keeping}", recording_first())} --list 2027-01-16")
       == listed([".", "a/x", "a/x/f"])
   })
 }
 
 test "a kept plan that has lost its last weekend is refused" with scenarios {
-  with_plan(from_the_middle.cut_text("\nWeekend 3").0, three_levels, () => {
+  with_plan(from_the_middle.cut_text("\nWeekend 3").0, three_level_drive, () => {
     problem = "the plan ends without all the weekends and files that its summary counts"
     expect run_command(keeping)
       == CommandResult { exit_code: 2, stderr: "weekends: --keep, line 9: {problem}\n" }
@@ -1564,7 +1304,7 @@ test "a kept plan that has lost its last weekend is refused" with scenarios {
 
 test "a list has a folder above its own unless both plans give that an earlier weekend"
     with scenarios {
-  with_plan(from_the_middle, three_levels, () => {
+  with_plan(from_the_middle, three_level_drive, () => {
     with_a = listed([".", "a", "a/x", "a/x/f"])
     expect run_command("{keeping_from("2027-01-11")} --list 2027-01-16") == with_a
 
@@ -1576,7 +1316,7 @@ test "a list has a folder above its own unless both plans give that an earlier w
 }
 
 test "a promised folder that may be hidden is listed as unplaced" with scenarios {
-  with_plan(x_before_a, x_hidden, () => {
+  with_plan(x_before_a, x_hidden_drive, () => {
     expect run_command(keeping) == CommandResult {
       exit_code: 1,
       stdout: """
@@ -1605,7 +1345,7 @@ test "a promised folder that may be hidden is listed as unplaced" with scenarios
 
 test "a promised folder that may be hidden is listed as left out, if --leave-out covers it"
     with scenarios {
-  with_plan(x_before_a, x_hidden, () => {
+  with_plan(x_before_a, x_hidden_drive, () => {
     result = run_command("{keeping} --leave-out a")
     expect result.exit_code == 0
     expect result.stdout.ends_with("""
@@ -1734,19 +1474,3 @@ test "--done gives a plan whatever the dates, as if all outside them were ruled 
       == recorded.stdout.contains("over 0 weekends")
   })
 }
-
-const a_on_30_january = """
-  Surveyed 240 B in 3 files and 3 folders.
-  A weekend takes at most 100 B in 10 files.
-  Scheduled 240 B in 3 files over 3 weekends.
-
-  Weekend 1, 2027-01-30 to 2027-01-31: 90 B in 1 file
-        90 B          1  a/ (without subfolders)
-
-  Weekend 2, 2027-01-16 to 2027-01-17: 80 B in 1 file
-        80 B          1  a/x/
-
-  Weekend 3, 2027-01-23 to 2027-01-24: 70 B in 1 file
-        70 B          1  ./ (without subfolders)
-
-  """
