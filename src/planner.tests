@@ -1,12 +1,20 @@
 import random
-import ./calendar { Days, Weekend, saturday, weekends_within }
+import ./calendar { Days, Weekend, saturday }
 import ./drive { FolderId, Load, Name, top }
 import ./kept_plan
-import ./outages { outages }
 import ./plan_reader
 import ./plan_writer
+import ./random_plans/drives {
+  Detour, Early, Spot, Step, crowded_drive, drawn_bans, drawn_left_out, drawn_promises, generated,
+  spots, tight_limits,
+}
+import ./random_plans/models {
+  breaks_a_link, connected, fit_alone, fits_in_linked_pieces, hopefuls, kept_and_broken,
+  needlessly_broken, one_move_from_working,
+}
 import ./rules { Ban, Promises }
 import ./samples { folder_at, links_of, surveyed }
+import ./ties
 
 // Plans for weekends of 100 bytes, counted from 0, and says where each folder that
 // holds a file or can't move is placed. A ban is a folder and a weekend. `promised` has the same
@@ -346,41 +354,6 @@ test "if no one folder's leaving an overfull weekend is enough, the largest leav
   expect planned(lines, promised: all_first) == "a/1 b/2 c/0 d/0"
 }
 
-// Generated drives have these folders, so that links and bans often meet.
-const spots: List<Str> = ["a", "a/x", "a/x/1", "a/y", "b", "b/x", "c"]
-
-type Spot = Int where 0 <= it < 7
-type Bytes = Int where 0 <= it <= 105
-type Early = Int where 0 <= it <= 3
-type Step = file(Spot, Bytes) | hard(Spot, Spot) | to_file(Spot, Spot) | to_folder(Spot, Spot)
-
-// A link in the first folder, whose path enters and leaves the second, to a file in the third.
-type Detour = (Spot, Spot, Spot)
-
-fn generated(steps: [Step], unknown: Spot?, detours: [Detour] = []) -> Drive {
-  var lines = spots.map(spot => "{spot}/f 0")
-  for at, (spot, passed, other) in detours.first_items(2) {
-    back = "../".repeat(spots[passed].count("/") + 1)
-    lines.push("{spots[spot]}/{at}d -> /srv/drive/{spots[passed]}/{back}{spots[other]}/f")
-  }
-
-  for at, step in steps.first_items(12) {
-    lines.push(match step {
-      :file(spot, bytes) => "{spots[spot]}/{at}f {bytes}"
-      :hard(spot, other) => "{spots[spot]}/{at}h = {spots[other]}/f"
-      :to_file(spot, other) => "{spots[spot]}/{at}l -> /srv/drive/{spots[other]}/f"
-      :to_folder(spot, other) => "{spots[spot]}/{at}l -> /srv/drive/{spots[other]}"
-    })
-  }
-
-  var drive = surveyed(lines.map(line => line[..]))
-  if unknown is some(spot) {
-    drive.mark_unknown(folder_at(drive, "{spots[spot]}/"), "partly read")
-  }
-
-  drive
-}
-
 // `plan` checks the rules itself, but a plan that moved nothing would keep them all.
 test "nothing stays that some weekend could still take" (
   steps: List<Step>,
@@ -415,27 +388,6 @@ test "nothing stays that some weekend could still take" (
   }
 }
 
-// Labels each folder, so that those which hard links and `links` connect, however indirectly, have
-// the same label.
-fn connected(drive: Drive, links: [Link]) -> List<Int> {
-  var pairs: List<(Int, Int)> =
-    drive.names.map(name => (Int(name.folder), Int(drive.files[name.file].home)))
-  for link in links {
-    own = drive.names[link.name].folder
-    for folder in link.needs.folders { pairs.push((own, folder)) }
-    head = link.needs.branch else continue
-    for folder in head..drive.folders[head].end { pairs.push((own, folder)) }
-  }
-
-  var labels = List.filled_by(drive.folders.size, id => Int(id))
-  for (a, b) in pairs {
-    (kept, dropped) = (labels[a], labels[b])
-    labels = labels.map(label => if label == dropped { kept } else { label })
-  }
-
-  labels
-}
-
 test "with time enough, linked folders that fit in one weekend move in one" (steps: List<Step>) {
   drive = generated(steps, none)
   terms = Terms { limits: Load { bytes: 150, files: 8 }, dates: Days { first: 0, last: 999 } }
@@ -455,63 +407,6 @@ test "with time enough, linked folders that fit in one weekend move in one" (ste
   }
 }
 
-// The link, as if it needed all of `folders` too.
-fn with_folders(link: Link, folders: [FolderId]) -> Link {
-  var wider = link
-  wider.needs.folders.extend(folders)
-  wider
-}
-
-// Whether all that `links` connect to the last of them fits in one weekend.
-fn last_fits(drive: Drive, links: [Link], limits: Load) -> Bool {
-  labels = connected(drive, links)
-  label = labels[drive.names[links[links.size - 1].name].folder]
-  var together = Load {}
-  for folder, load in drive.own_loads() {
-    if labels[folder] == label { together = together.plus(load) }
-  }
-
-  together.fits(limits)
-}
-
-fn passed_folders(drive: Drive, link: Link) -> List<FolderId> {
-  link.needs.passed.flat_map(
-    head => List.filled_by(drive.folders[head].end - head, at => head + at)
-  )
-}
-
-// Returns the links that a plan keeps, and those that it breaks. A kept one is taken to need all
-// that moves with it in a branch that it passes.
-fn kept_and_broken(drive: Drive, links: [Link], places: [Place]) -> (List<Link>, List<Link>) {
-  var kept = List<Link>(), broken = List<Link>()
-  for at, outage in outages(drive, places, links.map(link => link.needs)) {
-    link = links[at]
-    place = places[drive.names[link.name].folder]
-    if outage is none {
-      kept.push(with_folders(link, passed_folders(drive, link).filter(id => places[id] == place)))
-    } else {
-      broken.push(link)
-    }
-  }
-
-  (kept, broken)
-}
-
-// The links that a plan with time enough breaks, though they'd fit beside all those that it keeps.
-// With a last date, a link that passes a folder only gets a best effort.
-fn needlessly_broken(drive: Drive, limits: Load, has_last_date: Bool) -> List<Link> {
-  terms = Terms { limits, dates: Days { first: 0, last: 999 }, has_last_date }
-  links = links_of(drive)
-  places = plan(drive, ties.hard_link_groups(drive), links, terms)
-  (kept, broken) = kept_and_broken(drive, links, places)
-  broken.filter(link => {
-    passed = passed_folders(drive, link)
-    if has_last_date and not passed.is_empty() { return false }
-    ways = if passed.is_empty() { [link] } else { passed.map(id => with_folders(link, [id])) }
-    ways.any(way => last_fits(drive, kept + [way], limits))
-  })
-}
-
 test "a link breaks only if it doesn't fit beside those that are kept" (
   steps: [Step; 6],
   detours: List<Detour>,
@@ -526,82 +421,6 @@ test "a link breaks only if it doesn't fit beside those that are kept" (
       expect needlessly_broken(drive, Load { bytes, files: 99 }, has_last_date).is_empty()
     }
   }
-}
-
-// The broken links that one move would keep, found by trying it on each weekend up to `last`.
-fn one_move_from_working(drive: Drive, links: [Link], terms: Terms, last: Weekend) -> List<Link> {
-  places = plan(drive, ties.hard_link_groups(drive), links, terms)
-  (kept, broken) = kept_and_broken(drive, links, places)
-  with_kept_promise = ties.hard_link_groups(drive)
-    .map(group => (group.folders[0], latest_promise(terms, group)))
-    .filter(((id, promise)) => promise is not none and places[id].weekend() == promise)
-  broken.filter(link => {
-    if not link.needs.passed.is_empty() { return false }
-    labels = connected(drive, kept + [link])
-    own = labels[drive.names[link.name].folder]
-    for weekend in 0..=last {
-      var moved = copy places
-      for folder, label in labels {
-        if label != own { continue }
-        if places[folder] is :stays(_) { return false }
-        moved[folder] = :moves(weekend)
-      }
-
-      if with_kept_promise.any(((id, _)) => moved[id] != places[id]) { continue }
-      if rules.check(drive, terms, moved) { return true }
-    }
-
-    false
-  })
-}
-
-// A drive with a few large files and many small ones, so that packing it scatters the small ones.
-fn crowded_drive(edit rng: random.Rng, detour_count: Int = 0) -> Drive {
-  var folders = List<Text>(), lines = List<Text>()
-  for at in 0..14 {
-    parent = if at > 0 and rng.below(3) == 0 { folders[rng.below(at)] } else { "" }
-    folders.push("{parent}{at}/")
-    lines.push("{folders[at]}f {rng.below(if rng.below(3) == 0 { 900 } else { 90 })}")
-  }
-
-  for at in 0..10 {
-    (own, other) = (folders[rng.below(14)], folders[rng.below(14)])
-    lines.push(match rng.below(10) {
-      0 => "{own}{at}h = {other}f"
-      1 | 2 => "{own}{at}l -> /srv/drive/{other}"
-      3 => "{own}{at}l -> /srv/drive/{other}{rng.below(10)}l"
-      else => "{own}{at}l -> /srv/drive/{other}f"
-    })
-  }
-
-  for at in 0..detour_count {
-    (own, passed, other) = (folders[rng.below(14)], folders[rng.below(14)], folders[rng.below(14)])
-    lines.push("{own}{at}d -> /srv/drive/{passed}{"../".repeat(passed.count("/"))}{other}f")
-  }
-
-  surveyed(lines.map(line => line[..]))
-}
-
-fn drawn_bans(edit rng: random.Rng, drive: Drive) -> List<Ban> {
-  List.filled_by(rng.below(5), _ => {
-    day = saturday(rng.below(4))
-    Ban { folder: rng.below(drive.folders.size), days: Days { first: day, last: day } }
-  })
-}
-
-// Limits from a little less than the drive needs, if it's to move by `last`, to a little more.
-fn tight_limits(drive: Drive, last: Weekend) -> List<Load> {
-  total = drive.total()
-  by_bytes = List.filled_by(12, at => Load {
-    bytes: total.bytes / (last + 1) * (90 + 4 * at) / 100,
-    files: 99,
-  })
-
-  by_bytes + List.filled_by(4, at => Load { bytes: 9999, files: total.files / (last + 1) + at })
-}
-
-fn drawn_left_out(edit rng: random.Rng, drive: Drive, count: Int) -> List<FolderId> {
-  List.filled_by(count, _ => rng.below(drive.folders.size))
 }
 
 fn expect_no_move_left(seed: u32, has_detours: Bool, left_out_count: Int = 0) {
@@ -651,53 +470,6 @@ test "keeping links leaves nothing more behind, and changes no plan that has non
       expect plan(drive, groups, [], terms) == plan(drive, groups, [], unmended)
     }
   }
-}
-
-// Promises that crowd the first weekends, with some that are past, and some folders that have none.
-fn drawn_promises(edit rng: random.Rng, drive: Drive, has_new_folders: Bool) -> Promises {
-  var promises = Promises()
-  for folder in 0..drive.folders.size {
-    weekend = rng.below(2)
-    promises[folder] = match if has_new_folders { rng.below(8) } else { 7 } {
-      0 | 1 => continue
-      2 => -1
-      else => weekend
-    }
-  }
-
-  promises
-}
-
-// The plan with these folders moved to a weekend.
-fn with_move(places: [Place], folders: [FolderId], weekend: Weekend) -> List<Place> {
-  var moved = copy places
-  for folder in folders { moved[folder] = :moves(weekend) }
-  moved
-}
-
-fn latest_promise(terms: Terms, group: Group) -> Weekend? {
-  group.folders.filter_map(id => terms.promises.get(id)).sorted().last()
-}
-
-// The groups that could have kept their promise of this weekend, if each had it to itself.
-fn hopefuls(drive: Drive, terms: Terms, weekend: Weekend) -> List<Group> {
-  ties.hard_link_groups(drive).filter(group => {
-    latest_promise(terms, group) == weekend and fit_alone(drive, terms, [group], weekend)
-  })
-}
-
-fn fit_alone(drive: Drive, terms: Terms, groups: [Group], weekend: Weekend) -> Bool {
-  nothing: List<Place> = List.filled(drive.folders.size, :stays(:no_room))
-  rules.check(drive, terms, with_move(nothing, groups.flat_map(group => group.folders), weekend))
-}
-
-// Whether `group` would break a link by leaving, if all of `groups` were on one weekend.
-fn breaks_a_link(drive: Drive, groups: [Group], group: Group) -> Bool {
-  nothing: List<Place> = List.filled(drive.folders.size, :stays(:no_room))
-  together = with_move(nothing, groups.flat_map(each => each.folders), 0)
-  links = links_of(drive)
-  working = kept_and_broken(drive, links, together).0
-  not kept_and_broken(drive, working, with_move(together, group.folders, 1)).1.is_empty()
 }
 
 fn expect_promises_kept(seed: u32, has_new_folders: Bool, has_last_date: Bool) {
@@ -777,24 +549,6 @@ test "keeping the plan of an unchanged drive prints it again" (
     again = plan(drive, groups, links, keeping)
     expect plan_writer.write(drive, limits, again, groups, links, kept) == first
   }
-}
-
-// Whether everything is packed if branches count for nothing, and none of `links` is parted.
-fn fits_in_linked_pieces(drive: Drive, links: [Link], terms: Terms) -> Bool {
-  open = Frozen.of(weekends_within(terms.dates))
-  labels = connected(drive, links)
-  var pieces = Map<Int, Piece>()
-  for folder, load in drive.own_loads() {
-    edit piece = pieces.get_or_insert(labels[folder], Piece { folders: [], load: Load {}, open })
-    piece.folders.push(folder)
-    piece.load = piece.load.plus(load)
-  }
-
-  unplaced: List<Place> = List.filled(drive.folders.size, :stays(:no_room))
-  pieces.all((_, piece) => piece.load.fits(terms.limits))
-    and count_staying(
-      packed(drive, terms, [pieces.values()], Packing.new(drive, terms, [], unplaced))
-    ) == 0
 }
 
 test "the last date costs no link if splitting branches is enough to meet it" (seed: u32) {
