@@ -1,17 +1,6 @@
-import random
+// Examples of what the planner decides. random_plans/ tries it on made-up drives.
 import ./calendar { Days, Weekend, saturday }
-import ./drive { FolderId, Load, Name, top }
-import ./kept_plan
-import ./plan_reader
-import ./plan_writer
-import ./random_plans/drives {
-  Detour, Early, Spot, Step, crowded_drive, drawn_bans, drawn_left_out, drawn_promises, generated,
-  spots, tight_limits,
-}
-import ./random_plans/models {
-  breaks_a_link, connected, fit_alone, fits_in_linked_pieces, hopefuls, kept_and_broken,
-  needlessly_broken, one_move_from_working,
-}
+import ./drive { Load, Name, top }
 import ./rules { Ban, Promises }
 import ./samples { folder_at, links_of, surveyed }
 import ./ties
@@ -63,6 +52,8 @@ fn weekends_by_folder(drive: Drive, words: Str) -> Promises {
   })
 }
 
+// Limits and hard links.
+
 test "the largest pieces go first, and smaller ones fill the gaps" {
   expect planned(["a/f 30", "b/f 40", "c/f 60", "d/f 70"]) == "a/0 b/1 c/1 d/0"
 }
@@ -74,6 +65,22 @@ test "a weekend is limited in files as well as in bytes" {
 test "a chain of hard links keeps its folders together" {
   expect planned(["a/f 10", "b/f = a/f", "b/g 10", "c/g = b/g", "d/f 90"]) == "a/0 b/0 c/0 d/1"
 }
+
+test "files as large as Linux allows don't overflow a total" {
+  var drive = Drive.new()
+  for file, name in ["a", "b", "b2"] {
+    folder = if name == "b2" { 2 } else { drive.add_folder(top, name) }
+    drive.add_name(Name { folder, text: name, file }, bytes: Int.max_value(), link_count: 1)
+  }
+
+  limits = Load { bytes: Int.max_value(), files: Int.max_value() }
+  terms = Terms { limits, dates: Days { first: 0, last: 99 } }
+  expect plan(drive, ties.hard_link_groups(drive), [], terms)
+    == [:moves(0), :moves(0), :stays(:too_large)]
+  expect drive.total().describe() == "over 9.2 EB in 3 files"
+}
+
+// What can't move.
 
 test "a folder that's too large stays, but its subfolders can move" {
   expect planned(["a/f 101", "a/b/f 100"]) == "a/too_large a/b/0"
@@ -104,6 +111,8 @@ test "a name that can only be outside the drive holds nothing back" {
   expect planned(["a/f 1", "../f = a/f"]) == "a/0"
 }
 
+// Dates.
+
 test "a ban on the top closes a weekend, and one on a folder covers its branch" {
   expect planned(["a/f 60", "b/f 60"], bans: [("", 1)]) == "a/0 b/2"
   expect planned(["a/x/f 70", "b/f 60"], bans: [("a/", 0)]) == "a/x/1 b/0"
@@ -123,6 +132,8 @@ test "a folder with few open weekends chooses before a larger one" {
 test "what doesn't fit before the last date stays" {
   expect planned(["a/f 90", "b/f 80", "c/f 10"], 1) == "a/0 b/no_room c/0"
 }
+
+// Branches.
 
 test "a branch that fits stays whole, even where its parts would fill gaps" {
   expect planned(["a/x/f 30", "a/y/f 30", "b/f 70", "c/f 70"]) == "a/x/2 a/y/2 b/0 c/1"
@@ -147,6 +158,8 @@ test "a branch is split if no weekend suits all of it" {
 test "a branch that finds no room before the last date is split to fill the gaps" {
   expect planned(["a/x/f 30", "a/y/f 30", "b/f 70", "c/f 70"], 2) == "a/x/0 a/y/1 b/0 c/1"
 }
+
+// Symbolic links.
 
 test "a symbolic link keeps its folder with its target's" {
   expect planned(["a/f 30", "a/l -> ../b/f", "b/f 30", "c/f 60"]) == "a/0 b/0 c/1"
@@ -229,6 +242,8 @@ test "the room that keeping a link frees goes to a folder that had none" {
     == "p/1 q/1 r/no_room s/0 t/2 x/0 y/1 z/2"
 }
 
+// Promises, and new folders beside them.
+
 test "promises come before few weekends, whole branches and links" {
   lines: List<Str> = ["a/x/f 1", "a/y/f 1", "b/l -> ../a/x/f"]
   expect planned(lines, promised: "a/x/3 a/y/1 b/7") == "a/x/3 a/y/1 b/7"
@@ -271,6 +286,8 @@ test "a new folder leaves its branch if its room is needed to meet the last date
   expect planned(lines, 2, promised: "a/0 b/1") == "a/0 a/new/1 b/1 c/0"
 }
 
+// What has moved.
+
 test "limits and dates don't apply to what has moved, and it takes no room" {
   lines: List<Str> = ["a/f 500", "b/f = a/f", "c/f 100"]
   expect planned(lines, 1, [("a/", 0)], moved: "a/-1 b/-1") == "a/moved b/moved c/0"
@@ -284,6 +301,8 @@ test "a folder that has moved isn't fetched back for a link or a branch" {
 test "a moved folder isn't held back for a name that may be in an unreadable folder" {
   expect planned(["a/f 1", "b/f = a/f", "b ?"], moved: "a/-1") == "a/moved b/unknown_size"
 }
+
+// What's left out.
 
 test "a branch that's left out takes no room, whatever its size" {
   lines: List<Str> = ["a/f 60", "a/x/f 101", "a/y ?", "ab/f 50", "c/f 50"]
@@ -311,6 +330,8 @@ test "a left-out folder's promise takes no room from others, and what has moved 
   expect planned(lines, promised: "a/1 b/1", left_out: ["b/"]) == "a/1 b/left_out"
   expect planned(lines, moved: "a/-1", left_out: [""]) == "left_out a/moved b/left_out"
 }
+
+// What leaves a weekend that its promises overfill.
 
 const all_first = "a/0 b/0 c/0 d/0"
 
@@ -352,231 +373,4 @@ test "a folder that has no other weekend is the last to leave" {
 test "if no one folder's leaving an overfull weekend is enough, the largest leave" {
   lines = ["a/f 90", "b/f 80", "c/f 50", "d/f 50"]
   expect planned(lines, promised: all_first) == "a/1 b/2 c/0 d/0"
-}
-
-// `plan` checks the rules itself, but a plan that moved nothing would keep them all.
-test "nothing stays that some weekend could still take" (
-  steps: List<Step>,
-  unknown: Spot?,
-  banned: List<(Spot, Early)>,
-  last: Early,
-  spared: Spot?,
-) {
-  drive = generated(steps, unknown)
-  bans = banned.first_items(4).map(((spot, weekend)) => Ban {
-    folder: folder_at(drive, "{spots[spot]}/"),
-    days: Days { first: saturday(weekend), last: saturday(weekend) },
-  })
-
-  dates = Days { first: 0, last: saturday(last) + 1 }
-  left_out: List<FolderId> = if spared is some(spot) {
-    [folder_at(drive, "{spots[spot]}/")]
-  } else {
-    []
-  }
-
-  terms = Terms { limits: Load { bytes: 100, files: 6 }, dates, bans, left_out }
-  groups = ties.hard_link_groups(drive)
-  places = plan(drive, groups, links_of(drive), terms)
-  for group in groups {
-    if places[group.folders[0]] is :moves(_) { continue }
-    for weekend in 0..=last {
-      var fuller = copy places
-      for folder in group.folders { fuller[folder] = :moves(weekend) }
-      expect not rules.check(drive, terms, fuller)
-    }
-  }
-}
-
-test "with time enough, linked folders that fit in one weekend move in one" (steps: List<Step>) {
-  drive = generated(steps, none)
-  terms = Terms { limits: Load { bytes: 150, files: 8 }, dates: Days { first: 0, last: 999 } }
-  places = plan(drive, ties.hard_link_groups(drive), links_of(drive), terms)
-  labels = connected(drive, links_of(drive))
-  for label in labels {
-    var together = Load {}, used = Set<Place>()
-    for folder, load in drive.own_loads() {
-      if labels[folder] != label { continue }
-      together = together.plus(load)
-      used.add(places[folder])
-    }
-
-    if together.fits(terms.limits) {
-      expect used.size == 1 and used.all(place => place is :moves(_))
-    }
-  }
-}
-
-test "a link breaks only if it doesn't fit beside those that are kept" (
-  steps: [Step; 6],
-  detours: List<Detour>,
-) {
-  drive = generated(steps, none, detours)
-  for has_last_date in [false, true] {
-    for files in 2..16 {
-      expect needlessly_broken(drive, Load { bytes: 999, files }, has_last_date).is_empty()
-    }
-
-    for bytes in 20..300 by 20 {
-      expect needlessly_broken(drive, Load { bytes, files: 99 }, has_last_date).is_empty()
-    }
-  }
-}
-
-fn expect_no_move_left(seed: u32, has_detours: Bool, left_out_count: Int = 0) {
-  var rng = random.new(seed)
-  drive = crowded_drive(edit rng, if has_detours { 5 } else { 0 })
-  links = links_of(drive)
-  bans = drawn_bans(edit rng, drive)
-  left_out = drawn_left_out(edit rng, drive, left_out_count)
-  for last in 1..=3 {
-    dates = Days { first: 0, last: saturday(last) + 1 }
-    for limits in tight_limits(drive, last) {
-      terms = Terms { limits, dates, bans, left_out }
-      expect one_move_from_working(drive, links, terms, last).is_empty()
-    }
-  }
-}
-
-test "no link is left broken that one move would keep" (seed: u32, has_detours: Bool) {
-  expect_no_move_left(seed, has_detours)
-}
-
-test "no link is left broken that one move would keep, beside folders that are left out" (
-  seed: u32,
-  has_detours: Bool,
-) {
-  expect_no_move_left(seed, has_detours, left_out_count: 2)
-}
-
-test "no link is left broken that's only held back by one which mending has broken" {
-  expect_no_move_left(0, has_detours: true)
-}
-
-test "keeping links leaves nothing more behind, and changes no plan that has none" (seed: u32) {
-  var rng = random.new(seed)
-  drive = crowded_drive(edit rng, 2)
-  (groups, links) = (ties.hard_link_groups(drive), links_of(drive))
-  bans = drawn_bans(edit rng, drive)
-  for last in 1..=3 {
-    for limits in tight_limits(drive, last) {
-      terms = Terms { limits, dates: Days { first: 0, last: saturday(last) + 1 }, bans }
-      unmended = Terms { ..terms, has_last_date: false }
-      before = plan(drive, groups, links, unmended)
-      for id, place in plan(drive, groups, links, terms) {
-        expect place is :moves(_) or place == before[id]
-      }
-
-      expect plan(drive, groups, [], terms) == plan(drive, groups, [], unmended)
-    }
-  }
-}
-
-fn expect_promises_kept(seed: u32, has_new_folders: Bool, has_last_date: Bool) {
-  var rng = random.new(seed)
-  drive = crowded_drive(edit rng)
-  bans = drawn_bans(edit rng, drive)
-  promises = drawn_promises(edit rng, drive, has_new_folders)
-  dates = Days { first: 0, last: if has_last_date { saturday(2) + 1 } else { 999 } }
-  for limits in tight_limits(drive, 1) + tight_limits(drive, 2) {
-    terms = Terms { limits, dates, bans, has_last_date, keeps_a_plan: true, promises }
-    places = plan(drive, ties.hard_link_groups(drive), links_of(drive), terms)
-    for weekend in 0..=1 {
-      all = hopefuls(drive, terms, weekend)
-      kept = all.filter(group => places[group.folders[0]] == :moves(weekend))
-      lost = all.filter(group => not kept.has(group))
-      expect not lost.any(group => fit_alone(drive, terms, kept + [group], weekend))
-      if lost.is_empty() { continue }
-
-      enough = all.filter(one => fit_alone(drive, terms, all.filter(each => each != one), weekend))
-      if not enough.is_empty() { expect lost.size == 1 }
-      if enough.any(group => not breaks_a_link(drive, all, group)) {
-        expect not breaks_a_link(drive, all, lost[0])
-      }
-    }
-  }
-}
-
-test "a promise is only lost for want of room, by one folder if that's enough" (
-  seed: u32,
-  has_new_folders: Bool,
-  has_last_date: Bool,
-) {
-  expect_promises_kept(seed, has_new_folders, has_last_date)
-}
-
-test "folders whose own weekend is ruled out don't hide a link between two promises" {
-  expect_promises_kept(418_986, has_new_folders: false, has_last_date: false)
-}
-
-test "no link is left broken that one move would keep without costing a promise" (
-  seed: u32,
-  has_last_date: Bool,
-) {
-  var rng = random.new(seed)
-  drive = crowded_drive(edit rng)
-  (links, promises) = (links_of(drive), drawn_promises(edit rng, drive, has_new_folders: true))
-  bans = drawn_bans(edit rng, drive)
-  for last in 1..=3 {
-    dates = Days { first: 0, last: saturday(last) + 1 }
-    for limits in tight_limits(drive, last) {
-      terms = Terms { limits, dates, bans, has_last_date, keeps_a_plan: true, promises }
-      expect one_move_from_working(drive, links, terms, last).is_empty()
-    }
-  }
-}
-
-test "keeping the plan of an unchanged drive prints it again" (
-  seed: u32,
-  has_last_date: Bool,
-  leaves_out: Bool,
-) {
-  var rng = random.new(seed)
-  var drive = crowded_drive(edit rng, 2)
-  if rng.below(2) == 0 {
-    drive.mark_unknown(rng.below(drive.folders.size), "partly read")
-  }
-
-  (groups, links) = (ties.hard_link_groups(drive), links_of(drive))
-  bans = drawn_bans(edit rng, drive)
-  left_out = drawn_left_out(edit rng, drive, if leaves_out { 2 } else { 0 })
-  for limits in tight_limits(drive, 2) {
-    dates = Days { first: 0, last: saturday(2) + 1 }
-    terms = Terms { limits, dates, bans, has_last_date, left_out }
-    first = plan_writer.write(drive, limits, plan(drive, groups, links, terms), groups, links)
-    kept = kept_plan.look_up(drive, plan_reader.parse(first))
-    keeping = Terms { ..terms, keeps_a_plan: true, promises: kept.promises }
-    again = plan(drive, groups, links, keeping)
-    expect plan_writer.write(drive, limits, again, groups, links, kept) == first
-  }
-}
-
-test "the last date costs no link if splitting branches is enough to meet it" (seed: u32) {
-  var rng = random.new(seed)
-  drive = crowded_drive(edit rng)
-  (groups, links) = (ties.hard_link_groups(drive), links_of(drive))
-  for last in 1..=3 {
-    for limits in tight_limits(drive, last) {
-      unhurried = Terms { limits, dates: Days { first: 0, last: 999 }, has_last_date: false }
-      (kept, _) = kept_and_broken(drive, links, plan(drive, groups, links, unhurried))
-      terms = Terms { limits, dates: Days { first: 0, last: saturday(last) + 1 } }
-      if fits_in_linked_pieces(drive, kept, terms) {
-        expect kept_and_broken(drive, links, plan(drive, groups, links, terms)).0 == kept
-      }
-    }
-  }
-}
-
-test "files as large as Linux allows don't overflow a total" {
-  var drive = Drive.new()
-  for file, name in ["a", "b", "b2"] {
-    folder = if name == "b2" { 2 } else { drive.add_folder(top, name) }
-    drive.add_name(Name { folder, text: name, file }, bytes: Int.max_value(), link_count: 1)
-  }
-
-  limits = Load { bytes: Int.max_value(), files: Int.max_value() }
-  terms = Terms { limits, dates: Days { first: 0, last: 99 } }
-  expect plan(drive, ties.hard_link_groups(drive), [], terms)
-    == [:moves(0), :moves(0), :stays(:too_large)]
-  expect drive.total().describe() == "over 9.2 EB in 3 files"
 }
