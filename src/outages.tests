@@ -1,14 +1,9 @@
-import ./samples { links_of, surveyed }
+import ./samples { links_of, places_of, surveyed }
 
 // The outage of the first link, given a weekend for each folder below the top. With none, it stays.
 fn first_outage(lines: [Str], weekends: [Weekend?]) -> Outage? {
   drive = surveyed(lines)
-  var places: List<Place> = [:moves(0)]
-  for weekend in weekends {
-    places.push(if weekend is some(chosen) { :moves(chosen) } else { :stays(:no_room) })
-  }
-
-  outages(drive, places, links_of(drive).map(link => link.needs))[0]
+  outages(drive, places_of(weekends), links_of(drive).map(link => link.needs))[0]
 }
 
 const to_file: List<Str> = ["a/l -> ../b/f", "b/f 1"]

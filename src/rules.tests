@@ -1,16 +1,11 @@
-import ./samples { surveyed }
+import ./samples { places_of, surveyed }
 
 // Weekends 0 to 3 are within these dates.
 const terms = Terms { limits: Load { bytes: 10, files: 3 }, dates: Days { first: 0, last: 30 } }
 
 // Whether these weekends, for the folders below the top, pass the check. With none, a folder stays.
 fn passes(lines: [Str], weekends: [Weekend?], bans: [Ban] = []) -> Bool {
-  var places: List<Place> = [:moves(0)]
-  for weekend in weekends {
-    places.push(if weekend is some(chosen) { :moves(chosen) } else { :stays(:no_room) })
-  }
-
-  check(surveyed(lines), Terms { ..terms, bans }, places)
+  check(surveyed(lines), Terms { ..terms, bans }, places_of(weekends))
 }
 
 test "a folder can't be missing from the plan" {

@@ -2,8 +2,10 @@
 import file_details
 import io
 import system { FakeDisk }
+import ./calendar { Weekend }
 import ./drive { Drive, FolderId }
 import ./routes { Router }
+import ./rules { Place }
 import ./survey { survey }
 import ./ties { Link }
 
@@ -65,4 +67,15 @@ pub fn folder_at(drive: Drive, path: Str) -> FolderId {
 
 pub fn links_of(drive: Drive) -> List<Link> {
   ties.symbolic_links(drive, Router.new(drive, "/srv/drive", []))
+}
+
+// A plan with these weekends for the folders below the top, which has weekend 0. With none, a
+// folder stays.
+pub fn places_of(weekends: [Weekend?]) -> List<Place> {
+  var places: List<Place> = [:moves(0)]
+  for weekend in weekends {
+    places.push(if weekend is some(chosen) { :moves(chosen) } else { :stays(:no_room) })
+  }
+
+  places
 }
