@@ -7,7 +7,7 @@ import ../samples { folder_at, surveyed }
 
 // Small drives, made of a test's generated steps, so that a failure shrinks.
 
-// Generated drives have these folders, so that links and bans often meet.
+// They all have these folders, so that links and bans often meet.
 pub const spots: List<Str> = ["a", "a/x", "a/x/1", "a/y", "b", "b/x", "c"]
 
 pub type Spot = Int where 0 <= it < 7

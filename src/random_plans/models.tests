@@ -1,5 +1,5 @@
-// Slow, plain ways to find what the planner could have done better. They're kept apart from its
-// code, so that one slip can't change both.
+// Slow, plain ways to find what the planner could have done better. Don't merge them with the code
+// that they check, or one slip would change both.
 import ../calendar { Days, Weekend, weekends_within }
 import ../drive { Drive, FolderId, Load }
 import ../outages { outages }

@@ -2,13 +2,13 @@
 import random
 import ../calendar { Days, saturday }
 import ../drive { FolderId, Load }
+import ../kept_plan
+import ../plan_reader
+import ../plan_writer
 import ../planner { plan }
 import ../rules { Ban, Place, Terms }
 import ../samples { folder_at, links_of }
 import ../ties
-import ../kept_plan
-import ../plan_reader
-import ../plan_writer
 import ./drives {
   Detour, Early, Spot, Step, crowded_drive, drawn_bans, drawn_left_out, drawn_promises, generated,
   spots, tight_limits,
