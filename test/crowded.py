@@ -1,16 +1,11 @@
 #!/usr/bin/env python3
 """Plans drives that have many links to mend, and hardly any room to do it in."""
 import os
-import subprocess
+
+from support import attempt, make_file, output_of, save, summary
 
 # Each plan takes about a second, but 20 or more if the work grows with the square of the links.
 MAX_CPU_SECONDS = 10
-
-
-def add_file(folder, size=0):
-    os.makedirs(folder)
-    with open(f"{folder}/f", "wb") as file:
-        file.truncate(size)
 
 
 def add_link(folder, target):
@@ -21,23 +16,19 @@ def add_link(folder, target):
 def add_large_folders(top):
     """These only fit if D's link is parted, so the drive is packed without regard to any link."""
     for name, megabytes in zip("ABCDE", [550, 450, 400, 350, 200]):
-        add_file(f"{top}/{name}", megabytes * 1_000_000)
+        make_file(f"{top}/{name}/f", megabytes * 1_000_000)
     add_link(f"{top}/D", f"{top}/A/f")
 
 
 def expect_broken(top, max_files, dates, broken):
-    with open("dates", "w") as file:
-        file.write(dates)
-
+    save("dates", dates)
     before = os.times().children_user
-    run = subprocess.run([os.environ["PROGRAM"], top, "--max-bytes", "1020MB", "--max-files",
-                          str(max_files), "--from", "2027-01-09", "--until", "2027-01-17",
-                          "--ruled-out", "dates"], capture_output=True, text=True)
+    run = attempt(top, "1020MB", max_files, "2027-01-09", "--until", "2027-01-17",
+                  "--ruled-out", "dates")
     seconds = os.times().children_user - before
-    summary = run.stdout.split("\n\n")[0]
-    print(f"{summary}\n{seconds:.1f} s")
-    assert run.returncode == 0, run.stderr
-    assert f"The moves break {broken:,} of" in summary
+    totals = summary(output_of(run))
+    print(f"{totals}\n{seconds:.1f} s")
+    assert f"The moves break {broken:,} of" in totals
     assert seconds < MAX_CPU_SECONDS
 
 
@@ -45,7 +36,7 @@ def expect_broken(top, max_files, dates, broken):
 add_large_folders("seesaw")
 for n in range(10_000):
     for files, links in ("a", "n"), ("b", "m"):
-        add_file(f"seesaw/{files}/{n}")
+        make_file(f"seesaw/{files}/{n}/f")
         add_link(f"seesaw/{links}/{n}", f"seesaw/{files}/{n}/f")
 expect_broken("seesaw", 20_004, "2027-01-16 a\n2027-01-09 b\n", 1)
 
@@ -53,9 +44,9 @@ expect_broken("seesaw", 20_004, "2027-01-16 a\n2027-01-09 b\n", 1)
 # room to gather it.
 add_large_folders("hub")
 for n in range(25_000):
-    add_file(f"hub/f/{n}")
+    make_file(f"hub/f/{n}/f")
 for n in range(20_000):
-    add_file(f"hub/h/{n}")
+    make_file(f"hub/h/{n}/f")
     add_link(f"hub/l/{n}", "hub/h")
 expect_broken("hub", 32_504, "", 20_001)
 expect_broken("hub", 41_000, "", 1)
