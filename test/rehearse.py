@@ -4,15 +4,13 @@ import datetime
 import os
 import random
 import re
-import shutil
-import subprocess
 from collections import Counter
 from decimal import ROUND_HALF_UP, Decimal
 
+from support import attempt, each_seed, make_file, output_of, parse_row, save, sections, summary
+
 MAX_BYTES, MAX_FILES = 1000, 12
 OLD, NEW, ALIAS = "old/drive/", "new/drive/", "old/alias"
-# Root can read any folder, unless it gives that power up.
-UNPRIVILEGED = ["setpriv", "--bounding-set=-dac_override,-dac_read_search"] * (os.getuid() == 0)
 
 
 class Drive:
@@ -35,8 +33,7 @@ class Drive:
         for n in range(rng.randint(1, 70)):
             name, kind = f"{rng.choice(self.folders)}f{n}", rng.random()
             if kind < 0.65 or not plain:
-                with open(OLD + name, "wb") as file:
-                    file.truncate(rng.choice([0, 30, 100, 250, 600]))
+                make_file(OLD + name, rng.choice([0, 30, 100, 250, 600]))
                 plain.append(name)
             elif kind < 0.72:
                 os.link(OLD + rng.choice(plain), OLD + name)
@@ -119,47 +116,50 @@ def total_text(drive, folders):
     return "at least " * any(map(drive.is_locked, folders)) + load_text(drive.load(folders))
 
 
-def read_rows(drive, heading, lines):
+def checked_folders(drive, heading, lines):
     """Returns the folders that a section lists, once its bytes and counts are found true."""
     listed = []
-    for line in lines:
-        size, count, path, note = re.fullmatch(r"  (.{8})  (.{9})  (.*/)(.*)", line).groups()
-        path = path.removeprefix("./")
-        alone = "without subfolders" in note
-        row = [path] if alone else [f for f in drive.folders if f.startswith(path)]
-        load = drive.load(row)
-        expected = ("?", "?") if path in drive.locked else (size_text(load[0]), str(load[1]))
-        assert (size.strip(), count.strip()) == expected, f"{line} should have {expected}"
-        listed += row
+    for row in map(parse_row, lines):
+        assert row.path in drive.folders, row
+        covered = [folder for folder in drive.folders if row.covers(folder)]
+        load = drive.load(covered)
+        expected = ("?", "?") if row.path in drive.locked else (size_text(load[0]), str(load[1]))
+        assert (row.size, row.count) == expected, f"{row} should have {expected}"
+        listed += covered
     assert heading.endswith(": " + total_text(drive, listed)), heading
     return listed
+
+
+def dates_in(heading):
+    return [datetime.date.fromisoformat(d) for d in re.findall(r"\d{4}-\d\d-\d\d", heading)]
+
+
+def link_names(lines):
+    return [line[2:].split(" -> ")[0] for line in lines]
 
 
 def read_plan(drive, text):
     """Returns each folder's Saturday or None, the reason for each that's unplaced, and each listed
     link's first and last day."""
     days, reasons, outages = {}, {}, {}
-    for heading, *lines in map(str.splitlines, text.split("\n\n")):
-        dates = [datetime.date.fromisoformat(d) for d in re.findall(r"\d{4}-\d\d-\d\d", heading)]
-        if heading.startswith(("Weekend", "Left out", "Can't place")):
-            for folder in read_rows(drive, heading, lines):
-                assert folder not in days, f"{folder} is listed twice"
-                days[folder] = dates[0] if dates else None
-                assert heading.startswith("Left out") == drive.is_left_out(folder), folder
-                if heading.startswith("Can't place"):
-                    reasons[folder] = re.match("Can't place folders (.*):", heading)[1]
-        elif heading.startswith("Symbolic links broken"):
-            for line in lines:
-                outages[line[2:].split(" -> ")[0]] = (dates + [datetime.date.max])[:2]
+    for match, lines in sections(text, "(Weekend|Left out|Can't place).*"):
+        heading, kind = match[0], match[1]
+        for folder in checked_folders(drive, heading, lines):
+            assert folder not in days, f"{folder} is listed twice"
+            days[folder] = dates_in(heading)[0] if kind == "Weekend" else None
+            assert (kind == "Left out") == drive.is_left_out(folder), folder
+            if kind == "Can't place":
+                reasons[folder] = re.match("Can't place folders (.*):", heading)[1]
+    for match, lines in sections(text, "Symbolic links broken.*"):
+        outages |= dict.fromkeys(link_names(lines), (dates_in(match[0]) + [datetime.date.max])[:2])
     assert sorted(days) == sorted(drive.folders), "a folder isn't listed"
     return days, reasons, outages
 
 
 def check_warnings(drive, text):
     """Each link that the survey saw but couldn't trace is warned of, and no other."""
-    warned = [line[2:].split(" -> ")[0]
-              for heading, *lines in map(str.splitlines, text.split("\n\n"))
-              if heading.startswith("Symbolic links that lead into") for line in lines]
+    warned = [name for _, lines in sections(text, "Symbolic links that lead into")
+              for name in link_names(lines)]
     assert warned == [name for name in drive.seen if name in drive.entering], warned
 
 
@@ -179,7 +179,7 @@ def check_summary(drive, text, days, outages):
         lines.append(f"Can't place {load_text(drive.load(staying))}{unread}.")
     if links:
         lines.append(f"The moves break {len(outages)} of {count_text(len(links), 'symbolic link')}.")
-    assert text.split("\n\n")[0].splitlines() == lines, lines
+    assert summary(text).splitlines() == lines, lines
 
 
 def fits(load):
@@ -247,7 +247,7 @@ def rehearse(drive, days, outages):
     # Each of these stands for a folder itself, so that one without files is seen to move too.
     markers = [folder + "marker" for folder in drive.folders]
     for marker in markers:
-        open(OLD + marker, "w").close()
+        make_file(OLD + marker)
     links = {name: reached(OLD, name) for name in drive.names if os.path.islink(OLD + name)}
     broken = 0
     for day in sorted(set(days.values()) - {None}):
@@ -274,8 +274,7 @@ def try_drive(rng, leaves_out):
     start = datetime.date(2027, 1, 6)
     bans = [(start + datetime.timedelta(rng.randrange(30)), rng.choice(drive.folders))
             for _ in range(8)]
-    with open("dates", "w") as file:
-        file.writelines(f"{day} {path}\n" for day, path in bans)
+    save("dates", "".join(f"{day} {path}\n" for day, path in bans))
     # With no last date, 40 weekends are enough for each folder to have its own.
     weekends = rng.choice([1, 2, 5, 5, None, None])
     saturdays = [start + datetime.timedelta(3 + 7 * n) for n in range(weekends or 40)]
@@ -283,20 +282,17 @@ def try_drive(rng, leaves_out):
     leave_out = [f"--leave-out=./{folder}" for folder in drive.left_out]
     for folder in drive.locked:
         os.chmod(OLD + folder, 0)
-    run = subprocess.run(
-        UNPRIVILEGED + [os.environ["PROGRAM"], OLD, "--max-bytes", str(MAX_BYTES), "--max-files",
-                        str(MAX_FILES), "--from", str(start), "--ruled-out", "dates",
-                        "--alias", os.path.abspath(ALIAS)] + until + leave_out,
-        capture_output=True, text=True)
+    run = attempt(OLD, MAX_BYTES, MAX_FILES, start, "--ruled-out", "dates",
+                  "--alias", os.path.abspath(ALIAS), *until, *leave_out)
     for folder in drive.locked:
         os.chmod(OLD + folder, 0o755)
-    assert run.stderr == "", run.stderr
 
-    days, reasons, outages = read_plan(drive, run.stdout)
-    assert run.returncode == any(not days[f] and not drive.is_left_out(f) for f in days)
+    plan = output_of(run, exit_codes=(0, 1))
+    days, reasons, outages = read_plan(drive, plan)
+    assert run.exit_code == any(not days[f] and not drive.is_left_out(f) for f in days)
     assert not any(days[f] for f in days if drive.is_locked(f)), "a locked folder is scheduled"
-    check_summary(drive, run.stdout, days, outages)
-    check_warnings(drive, run.stdout)
+    check_summary(drive, plan, days, outages)
+    check_warnings(drive, plan)
     check_weekends(drive, days, saturdays, bans)
     for folder, reason in reasons.items():
         assert reason == true_reason(drive, folder, days, saturdays, bans), f"{folder}: {reason}"
@@ -304,15 +300,10 @@ def try_drive(rng, leaves_out):
 
 
 broken, reasons = 0, Counter()
-for seed in range(400):
-    print("seed", seed)
-    os.mkdir("round")
-    os.chdir("round")
+for seed in each_seed(400):
     found_broken, given = try_drive(random.Random(seed), leaves_out=seed >= 300)
     broken += found_broken
     reasons.update(given)
-    os.chdir("..")
-    shutil.rmtree("round")
 assert broken > 100, "too few links were broken to test anything"
 # The eighth reason takes a folder that's read in part, which src/plan_writer.tests has.
 assert len(reasons) == 7 and min(reasons.values()) >= 10, f"too few reasons were given: {reasons}"

@@ -1,6 +1,7 @@
 """What the scripts share: starting the built program, reading its plans, and making trees."""
 import os
 import re
+import shutil
 import subprocess
 from collections import namedtuple
 
@@ -73,3 +74,14 @@ def make_file(path, size=0):
     os.makedirs(os.path.dirname(path), exist_ok=True)
     with open(path, "wb") as file:
         file.truncate(size)
+
+
+def each_seed(count):
+    """Yields each seed while the working folder is a new, empty one."""
+    for seed in range(count):
+        print("seed", seed)
+        os.mkdir("round")
+        os.chdir("round")
+        yield seed
+        os.chdir("..")
+        shutil.rmtree("round")
