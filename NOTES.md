@@ -86,7 +86,6 @@
 
 ### Ruled-out dates and `--leave-out`
 - A weekend is a Saturday and its Sunday. Ruling out either day rules out both.
-- Ruled-out dates only stop a folder from moving. Its links may be broken on those dates.
 - A line of a ruled-out file ends with LF, CR LF or CR.
 - A ruled-out folder is relative to the drive's top, or absolute. One that doesn't exist is an error.
 - `--leave-out` takes a name with any spaces around it. If that's a symbolic link, the folder that it
