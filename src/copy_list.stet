@@ -58,7 +58,9 @@ fn folders_to_copy(
   // differ, or if the folder of one of the weekend's rows wasn't found.
   claim succeeds
     == (places.has(:moves(weekend))
-      and (every missing in kept.missing { missing.row.place.weekend() != weekend })
+      and (every missing in kept.missing {
+        missing.row.place != :moves(weekend) and missing.row.place != :moved(weekend)
+      })
       and every id, place in places {
         (place == :moves(weekend)) == (kept.promises.get(id) == weekend)
       })

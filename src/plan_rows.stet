@@ -28,7 +28,7 @@ pub fn changes(drive: Drive, places: [Place], kept: KeptPlan) -> List<(Weekend, 
   claim every missing in kept.missing {
     if is_unknown(drive, missing.last_found) {
       any change in result {
-        missing.row.place.weekend() == change.0
+        (missing.row.place == :moves(change.0) or missing.row.place == :moved(change.0))
           and change.1.path == missing.row.path
           and change.1.is_whole_branch == missing.row.is_whole_branch
       }
