@@ -27,7 +27,7 @@ pub fn plan(drive: Drive, groups: [Group], links: [Link], terms: Terms) -> List<
   places
 }
 
-// What `plan` claims, which each step passes on to the next.
+// The rules that each step keeps for the next.
 spec fn is_sound_plan(drive: Drive, terms: Terms, groups: [Group], places: [Place]) -> Bool {
   keeps_rules(drive, terms, places)
     and leaves_no_hidden_name(drive, places)
